@@ -1,0 +1,56 @@
+// What the rules mean. Nothing here runs: the claims in the other files are written in these terms,
+// and the code that does run is proved to agree with them.
+import ./atlas { Place, Trench }
+import ./routes { Cable, Connection, Leg }
+
+pub spec fn lies_in(route: [Leg], trench: Trench) -> Bool {
+  any leg in route { leg.cable.trenches.has(trench) }
+}
+
+pub spec fn holds(route: [Leg], cable_id: Int, strand: Int) -> Bool {
+  any leg in route { leg.cable.id == cable_id and leg.strand == strand }
+}
+
+pub spec fn one_cut_breaks_both(a: [Leg], b: [Leg]) -> Bool {
+  any trench: Trench { lies_in(a, trench) and lies_in(b, trench) }
+}
+
+pub spec fn share_a_strand(a: [Leg], b: [Leg]) -> Bool {
+  any ours in a {
+    any theirs in b {
+      ours.cable.id == theirs.cable.id and ours.strand == theirs.strand
+    }
+  }
+}
+
+// The route goes from one city to the other, with no gap.
+pub spec fn leads(route: [Leg], from: Place, to: Place) -> Bool {
+  route.size > 0
+    and route[0].from() == from
+    and route[route.size - 1].to() == to
+    and every k in 1..route.size { route[k - 1].to() == route[k].from() }
+}
+
+// The route uses only cables that have been laid, and only strands that they have.
+pub spec fn is_laid(route: [Leg], cables: Map<Int, Cable>) -> Bool {
+  every leg in route {
+    cables.get(leg.cable.id) == leg.cable and 0 <= leg.strand < leg.cable.strands
+  }
+}
+
+// Each route that the connection has joins its cities, and no one cut breaks both.
+pub spec fn is_sound(connection: Connection) -> Bool {
+  Connection { from, to, working, backup } = connection
+  (working.is_empty() or leads(working, from, to))
+    and (backup.is_empty() or (leads(backup, from, to) and not working.is_empty()))
+    and not one_cut_breaks_both(working, backup)
+}
+
+// A working strand belongs to one connection alone. Two backups may share a strand only if no
+// single cut would call on both.
+pub spec fn can_coexist(a: Connection, b: Connection) -> Bool {
+  not share_a_strand(a.working, b.working)
+    and not share_a_strand(a.working, b.backup)
+    and not share_a_strand(a.backup, b.working)
+    and if share_a_strand(a.backup, b.backup) { not one_cut_breaks_both(a.working, b.working) }
+}

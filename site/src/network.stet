@@ -1,0 +1,124 @@
+// The cables and the connections. Other modules can only change a Network through these methods, so
+// its rules hold whatever the planner proposes.
+import ./atlas { Place, Trench }
+import ./laws
+import ./routes { Cable, Connection, Leg, StrandCount }
+
+pub type Network {
+  pub readonly cables: Map<Int, Cable> = Map(),
+  pub readonly connections: Map<Int, Connection> = Map(),
+  next_id: Int = 0,
+}
+  claim every id, cable in @cables { cable.id == id and id < @next_id }
+  claim every id, _ in @connections { id < @next_id }
+  claim every _, connection in @connections { is_routed_well(connection, @cables) }
+  claim every i, a in @connections {
+    every j, b in @connections { i == j or laws.can_coexist(a, b) }
+  }
+
+spec fn is_routed_well(connection: Connection, cables: Map<Int, Cable>) -> Bool {
+  laws.is_sound(connection)
+    and laws.is_laid(connection.working, cables)
+    and laws.is_laid(connection.backup, cables)
+}
+
+pub fn Network.new() -> Network { Network {} }
+
+// Returns the new cable's id.
+pub fn Network.lay(
+  edit self,
+  from: Place,
+  to: Place,
+  take trenches: List<Trench>,
+  strands: StrandCount,
+) -> Int {
+  claim @cables.get(result) == Cable { id: result, from, to, trenches, strands }
+  claim identical(@connections, old @connections)
+
+  id = @next_id
+  @cables[id] = Cable { id, from, to, trenches, strands }
+  @next_id += 1
+  id
+}
+
+// Adds a connection that has no routes yet, and returns its id.
+pub fn Network.link(edit self, from: Place, to: Place) -> Int {
+  claim @connections.get(result) == Connection { from, to }
+  claim every id, other in old @connections { @connections.get(id) == other }
+
+  id = @next_id
+  @connections[id] = Connection { from, to }
+  @next_id += 1
+  id
+}
+
+pub fn Network.unlink(edit self, id: Int) {
+  claim not @connections.has(id)
+  claim every other_id, other in old @connections {
+    other_id == id or @connections.get(other_id) == other
+  }
+
+  @connections.retain((other_id, _) => other_id != id)
+}
+
+// Gives a connection new routes. Returns false, and changes nothing, if they would break a rule.
+pub fn Network.assign(edit self, id: Int, take working: List<Leg>, take backup: List<Leg>) -> Bool {
+  claim result
+    == ((old @connections).get(id) is some(before)
+      and (old self).is_allowed(id, Connection { ..before, working, backup }))
+  claim if result {
+    @connections[id] == Connection { ..(old @connections)[id], working, backup }
+  } else {
+    identical(self, old self)
+  }
+
+  claim every other_id, other in old @connections {
+    other_id == id or @connections.get(other_id) == other
+  }
+
+  before = @connections.get(id) else return false
+  proposal = Connection { ..before, working, backup }
+  if not (proposal.is_sound() and @has_laid(working) and @has_laid(backup)) { return false }
+  if @connections.any((other_id, other) => other_id != id and proposal.clashes_with(other)) {
+    return false
+  }
+
+  @connections[id] = proposal
+  true
+}
+
+spec fn Network.is_allowed(self, id: Int, proposal: Connection) -> Bool {
+  is_routed_well(proposal, @cables) and every other_id, other in @connections {
+    other_id == id or laws.can_coexist(proposal, other)
+  }
+}
+
+fn Network.has_laid(self, route: [Leg]) -> Bool {
+  route.all(leg => @cables.get(leg.cable.id) == leg.cable and 0 <= leg.strand < leg.cable.strands)
+}
+
+// Takes a cable up from the sea floor. A connection that worked over it loses both its routes, and
+// one that only kept a reserve there loses its backup.
+pub fn Network.raise(edit self, cable_id: Int) {
+  claim not @cables.has(cable_id)
+  claim every id, before in old @connections {
+    @connections.get(id) is some(after)
+      and (after.from, after.to) == (before.from, before.to)
+      and if not runs_over(before.working, cable_id) {
+        after.working == before.working
+          and (runs_over(before.backup, cable_id) or after.backup == before.backup)
+      }
+  }
+
+  for _, edit connection in @connections {
+    if runs_over(connection.working, cable_id) {
+      connection = Connection { from: connection.from, to: connection.to }
+    } else if runs_over(connection.backup, cable_id) {
+      connection.backup = []
+    }
+  }
+
+  @cables.retain((id, _) => id != cable_id)
+}
+
+fn runs_over(route: [Leg], cable_id: Int) -> Bool { route.any(leg => leg.cable.id == cable_id) }

@@ -1,0 +1,67 @@
+// Lays a cable from New York to Lisbon. The rules don't care whether its trenches join up.
+fn cable_in(edit network: Network, trenches: List<Trench>) -> Cable {
+  id = network.lay(:new_york, :lisbon, trenches, 2)
+  network.cables[id]
+}
+
+fn over(cable: Cable, strand: Int) -> List<Leg> { [Leg { cable, strand, is_forward: true }] }
+
+test "two backups share a strand if their working routes lie in different trenches" {
+  var network = Network()
+  north = cable_in(edit network, [:faraday])
+  south = cable_in(edit network, [:kane])
+  spare = cable_in(edit network, [:vema])
+  expect network.assign(network.link(:new_york, :lisbon), over(north, 0), over(spare, 0))
+  expect network.assign(network.link(:new_york, :lisbon), over(south, 0), over(spare, 0))
+}
+
+test "they can't share if two different cables lie in the same trench" {
+  var network = Network()
+  north = cable_in(edit network, [:hudson, :faraday])
+  south = cable_in(edit network, [:hudson, :kane])
+  spare = cable_in(edit network, [:vema])
+  (first, second) = (network.link(:new_york, :lisbon), network.link(:new_york, :lisbon))
+  expect network.assign(first, over(north, 0), over(spare, 0))
+  expect not network.assign(second, over(south, 0), over(spare, 0))
+  expect network.assign(second, over(south, 0), over(spare, 1))
+}
+
+test "a backup can't lie in a trench with its own working route" {
+  var network = Network()
+  north = cable_in(edit network, [:hudson, :faraday])
+  south = cable_in(edit network, [:hudson, :kane])
+  expect not network.assign(network.link(:new_york, :lisbon), over(north, 0), over(south, 0))
+}
+
+test "a route can't use a strand that's taken, or one that the cable doesn't have" {
+  var network = Network()
+  north = cable_in(edit network, [:faraday])
+  spare = cable_in(edit network, [:vema])
+  (first, second) = (network.link(:new_york, :lisbon), network.link(:new_york, :lisbon))
+  expect network.assign(first, over(north, 0), over(spare, 0))
+  for taken in [over(north, 0), over(spare, 0), over(north, 2), over(north, -1)] {
+    expect not network.assign(second, taken, [])
+  }
+
+  expect network.assign(second, over(north, 1), [])
+}
+
+test "a route has to join the connection's cities" {
+  var network = Network()
+  north = cable_in(edit network, [:faraday])
+  expect not network.assign(network.link(:new_york, :dakar), over(north, 0), [])
+  expect not network.assign(network.link(:lisbon, :new_york), over(north, 0), [])
+}
+
+test "raising a cable takes away the routes that used it" {
+  var network = Network()
+  north = cable_in(edit network, [:faraday])
+  spare = cable_in(edit network, [:vema])
+  id = network.link(:new_york, :lisbon)
+  expect network.assign(id, over(north, 0), over(spare, 0))
+  expect network.connections[id].standing() == :protected
+  network.raise(spare.id)
+  expect network.connections[id].standing() == :exposed
+  network.raise(north.id)
+  expect network.connections[id].standing() == :waiting
+}

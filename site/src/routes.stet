@@ -1,0 +1,89 @@
+// Cables, and the routes that connections take over their strands.
+import ./atlas { Place, Trench }
+import ./laws
+
+pub const most_strands = 6
+pub type StrandCount = Int where 1 <= it <= most_strands
+
+// `trenches` are in order, starting at `from`.
+pub data Cable { id: Int, from: Place, to: Place, trenches: List<Trench>, strands: StrandCount }
+
+// One strand of one cable, which a route follows in one direction.
+pub data Leg { cable: Cable, strand: Int, is_forward: Bool }
+
+pub fn Leg.from(self) -> Place {
+  if @is_forward { @cable.from } else { @cable.to }
+}
+
+pub fn Leg.to(self) -> Place {
+  if @is_forward { @cable.to } else { @cable.from }
+}
+
+// A route is empty until the planner has found one.
+pub data Connection { from: Place, to: Place, working: List<Leg> = [], backup: List<Leg> = [] }
+
+pub type Standing = protected | exposed | waiting
+
+pub fn Connection.standing(self) -> Standing {
+  if @working.is_empty() { :waiting } else if @backup.is_empty() { :exposed } else { :protected }
+}
+
+pub fn lies_in(route: [Leg], trench: Trench) -> Bool {
+  claim result == laws.lies_in(route, trench)
+
+  route.any(leg => leg.cable.trenches.has(trench))
+}
+
+pub fn holds(route: [Leg], cable_id: Int, strand: Int) -> Bool {
+  claim result == laws.holds(route, cable_id, strand)
+
+  route.any(leg => leg.cable.id == cable_id and leg.strand == strand)
+}
+
+pub fn share_a_trench(a: [Leg], b: [Leg]) -> Bool {
+  claim result == laws.one_cut_breaks_both(a, b)
+
+  a.any(leg => leg.cable.trenches.any(trench => lies_in(b, trench)))
+}
+
+pub fn share_a_strand(a: [Leg], b: [Leg]) -> Bool {
+  claim result == laws.share_a_strand(a, b)
+
+  a.any(leg => holds(b, leg.cable.id, leg.strand))
+}
+
+fn leads(route: [Leg], from: Place, to: Place) -> Bool {
+  claim result == laws.leads(route, from, to)
+
+  var reached = from
+  for k, leg in route {
+    invariant reached == (if k == 0 { from } else { route[k - 1].to() })
+    invariant k == 0 or laws.leads(route[..k], from, reached)
+
+    if leg.from() != reached { return false }
+    reached = leg.to()
+  }
+
+  not route.is_empty() and reached == to
+}
+
+pub fn Connection.is_sound(self) -> Bool {
+  claim result == laws.is_sound(self)
+
+  match @standing() {
+    :waiting => @backup.is_empty()
+    :exposed => leads(@working, @from, @to)
+    :protected => leads(@working, @from, @to)
+      and leads(@backup, @from, @to)
+      and not share_a_trench(@working, @backup)
+  }
+}
+
+pub fn Connection.clashes_with(self, other: Connection) -> Bool {
+  claim result == not laws.can_coexist(self, other)
+
+  share_a_strand(@working, other.working)
+    or share_a_strand(@working, other.backup)
+    or share_a_strand(@backup, other.working)
+    or (share_a_strand(@backup, other.backup) and share_a_trench(@working, other.working))
+}
