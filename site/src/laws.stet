@@ -44,6 +44,7 @@ pub spec fn is_sound(connection: Connection) -> Bool {
   (working.is_empty() or leads(working, from, to))
     and (backup.is_empty() or (leads(backup, from, to) and not working.is_empty()))
     and not one_cut_breaks_both(working, backup)
+    and not share_a_strand(working, backup)
 }
 
 // A working strand belongs to one connection alone. Two backups may share a strand only if no

@@ -1,8 +1,8 @@
 // The cables and the connections. Other modules can only change a Network through these methods, so
 // its rules hold whatever the planner proposes.
-import ./atlas { Place, Trench }
+import ./atlas { Place }
 import ./laws
-import ./routes { Cable, Connection, Leg, StrandCount }
+import ./routes { Cable, Connection, Course, Leg, StrandCount }
 
 pub type Network {
   pub readonly cables: Map<Int, Cable> = Map(),
@@ -29,7 +29,7 @@ pub fn Network.lay(
   edit self,
   from: Place,
   to: Place,
-  take trenches: List<Trench>,
+  take trenches: Course,
   strands: StrandCount,
 ) -> Int {
   claim @cables.get(result) == Cable { id: result, from, to, trenches, strands }
@@ -118,7 +118,13 @@ pub fn Network.raise(edit self, cable_id: Int) {
     }
   }
 
-  @cables.retain((id, _) => id != cable_id)
+  prove every _, connection in @connections {
+    is_routed_well(connection, @cables)
+      and not runs_over(connection.working, cable_id)
+      and not runs_over(connection.backup, cable_id)
+  }
+
+  _ = @cables.swap_remove(cable_id)
 }
 
 fn runs_over(route: [Leg], cable_id: Int) -> Bool { route.any(leg => leg.cable.id == cable_id) }

@@ -1,5 +1,5 @@
 // Lays a cable from New York to Lisbon. The rules don't care whether its trenches join up.
-fn cable_in(edit network: Network, trenches: List<Trench>) -> Cable {
+fn cable_in(edit network: Network, trenches: Course) -> Cable {
   id = network.lay(:new_york, :lisbon, trenches, 2)
   network.cables[id]
 }

@@ -5,8 +5,11 @@ import ./laws
 pub const most_strands = 6
 pub type StrandCount = Int where 1 <= it <= most_strands
 
-// `trenches` are in order, starting at `from`.
-pub data Cable { id: Int, from: Place, to: Place, trenches: List<Trench>, strands: StrandCount }
+// The trenches that a cable lies in, in order. A cable that lay in none could never be cut, and
+// would pass as its own backup.
+pub type Course = List<Trench> where it.size > 0
+
+pub data Cable { id: Int, from: Place, to: Place, trenches: Course, strands: StrandCount }
 
 // One strand of one cable, which a route follows in one direction.
 pub data Leg { cable: Cable, strand: Int, is_forward: Bool }
@@ -76,6 +79,7 @@ pub fn Connection.is_sound(self) -> Bool {
     :protected => leads(@working, @from, @to)
       and leads(@backup, @from, @to)
       and not share_a_trench(@working, @backup)
+      and not share_a_strand(@working, @backup)
   }
 }
 
