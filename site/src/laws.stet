@@ -55,3 +55,14 @@ pub spec fn can_coexist(a: Connection, b: Connection) -> Bool {
     and not share_a_strand(a.backup, b.working)
     and if share_a_strand(a.backup, b.backup) { not one_cut_breaks_both(a.working, b.working) }
 }
+
+pub spec fn is_broken(route: [Leg], cuts: [Trench]) -> Bool {
+  any trench in cuts { lies_in(route, trench) }
+}
+
+// The connection's working route is cut, and it has a backup that isn't.
+pub spec fn calls_on_backup(connection: Connection, cuts: [Trench]) -> Bool {
+  is_broken(connection.working, cuts)
+    and not connection.backup.is_empty()
+    and not is_broken(connection.backup, cuts)
+}

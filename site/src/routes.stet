@@ -37,6 +37,12 @@ pub fn lies_in(route: [Leg], trench: Trench) -> Bool {
   route.any(leg => leg.cable.trenches.has(trench))
 }
 
+pub fn is_broken(route: [Leg], cuts: [Trench]) -> Bool {
+  claim result == laws.is_broken(route, cuts)
+
+  cuts.any(trench => lies_in(route, trench))
+}
+
 pub fn holds(route: [Leg], cable_id: Int, strand: Int) -> Bool {
   claim result == laws.holds(route, cable_id, strand)
 
@@ -90,4 +96,10 @@ pub fn Connection.clashes_with(self, other: Connection) -> Bool {
     or share_a_strand(@working, other.backup)
     or share_a_strand(@backup, other.working)
     or (share_a_strand(@backup, other.backup) and share_a_trench(@working, other.working))
+}
+
+pub fn Connection.calls_on_backup(self, cuts: [Trench]) -> Bool {
+  claim result == laws.calls_on_backup(self, cuts)
+
+  is_broken(@working, cuts) and not @backup.is_empty() and not is_broken(@backup, cuts)
 }

@@ -1,0 +1,115 @@
+// Where the traffic goes while some trenches are cut.
+import ./atlas { Trench }
+import ./laws
+import ./network { Network }
+import ./routes { Connection, Leg, is_broken, share_a_strand }
+
+// `switched` has the connections that are running on their backups, oldest first.
+pub type Service {
+  pub readonly network: Network,
+  pub readonly cuts: List<Trench>,
+  pub readonly switched: List<Int>,
+}
+  claim are_fairly_switched(@network, @cuts, @switched)
+  // A connection is only refused its backup if another is already on one of its strands.
+  claim every id, connection in @network.connections {
+    @switched.has(id)
+      or not laws.calls_on_backup(connection, @cuts)
+      or is_blocked(connection, @network, @switched)
+  }
+
+spec fn are_fairly_switched(network: Network, cuts: [Trench], switched: [Int]) -> Bool {
+  every id in switched {
+    network.connections.has(id)
+      and laws.calls_on_backup(network.connections[id], cuts)
+      and every other in switched { other == id or not contend(network, id, other) }
+  }
+}
+
+spec fn contend(network: Network, a: Int, b: Int) -> Bool {
+  network.connections.get(a) is some(first)
+    and network.connections.get(b) is some(second)
+    and laws.share_a_strand(first.backup, second.backup)
+}
+
+spec fn is_blocked(connection: Connection, network: Network, switched: [Int]) -> Bool {
+  any id in switched {
+    network.connections.get(id) is some(other)
+      and laws.share_a_strand(connection.backup, other.backup)
+  }
+}
+
+// Two cuts can call on one reserved strand twice. The connections in `first` are served before the
+// rest, so that traffic which is already on a strand isn't thrown off it by a later accident.
+pub fn Service.new(take network: Network, take cuts: List<Trench>, first: [Int] = []) -> Service {
+  claim identical(result.network, network) and result.cuts == cuts
+
+  var switched = List<Int>()
+  queue = first + network.connections.keys()
+  for k, id in queue {
+    invariant are_fairly_switched(network, cuts, switched)
+    invariant every done in queue[..k] {
+      network.connections.get(done) is not some(connection)
+        or switched.has(done)
+        or not laws.calls_on_backup(connection, cuts)
+        or is_blocked(connection, network, switched)
+    }
+
+    connection = network.connections.get(id) else continue
+    if connection.calls_on_backup(cuts) and rival_of(connection, network, switched) is none {
+      switched.push(id)
+    }
+  }
+
+  Service { network, cuts, switched }
+}
+
+fn rival_of(connection: Connection, network: Network, switched: [Int]) -> Int? {
+  claim (result is not none) == is_blocked(connection, network, switched)
+
+  switched.first_where(
+    id => network.connections.get(id) is some(other)
+      and share_a_strand(connection.backup, other.backup)
+  )
+}
+
+// A connection that's `crowded_out` has a whole backup, but another has taken one of its strands.
+pub type Fate = working | on_backup | crowded_out(rival: Int) | cut_off | unrouted
+
+pub fn Service.fate(self, id: Int) -> Fate {
+  connection = @network.connections.get(id) else return :unrouted
+  if connection.working.is_empty() { return :unrouted }
+  if not is_broken(connection.working, @cuts) { return :working }
+  if @switched.has(id) { return :on_backup }
+  if not connection.calls_on_backup(@cuts) { return :cut_off }
+  :crowded_out(rival_of(connection, @network, @switched) else panic("it would have been switched"))
+}
+
+// The route that a connection's traffic is on, which is empty if the connection is dark.
+pub fn Service.carrier(self, id: Int) -> List<Leg> {
+  connection = @network.connections.get(id) else return []
+  if not is_broken(connection.working, @cuts) { return connection.working }
+  if @switched.has(id) { connection.backup } else { [] }
+}
+
+// A connection that's marked protected survives any one trench being cut.
+pub proof fn protected_survives_one_cut(service: Service, id: Int, trench: Trench) {
+  require service.network.connections.has(id)
+  require every cut in service.cuts { cut == trench }
+
+  spec connection = service.network.connections[id]
+  claim if connection.standing() == :protected {
+    laws.leads(service.carrier(id), connection.from, connection.to)
+      and service.fate(id) is :working | :on_backup
+  }
+}
+
+// However many trenches are cut, no traffic crosses a break, no strand carries two connections,
+// and a connection whose working route is whole stays on it.
+pub proof fn cuts_do_no_other_harm(service: Service, id: Int, other: Int) {
+  claim not laws.is_broken(service.carrier(id), service.cuts)
+  claim id == other or not laws.share_a_strand(service.carrier(id), service.carrier(other))
+  claim if service.network.connections.get(id) is some(connection) {
+    laws.is_broken(connection.working, service.cuts) or service.carrier(id) == connection.working
+  }
+}

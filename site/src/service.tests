@@ -1,0 +1,39 @@
+// Two connections work in the Faraday and the Kane, and share one spare strand in the Vema.
+fn sharing_pair() -> (Network, Int, Int) {
+  var network = Network()
+  spare = leg_in(edit network, :vema)
+  (north, south) = (network.link(:miami, :dakar), network.link(:miami, :dakar))
+  north_leg = leg_in(edit network, :faraday)
+  south_leg = leg_in(edit network, :kane)
+  expect network.assign(north, [north_leg], [spare]) and network.assign(south, [south_leg], [spare])
+  (network, north, south)
+}
+
+fn leg_in(edit network: Network, trench: Trench) -> Leg {
+  id = network.lay(:miami, :dakar, [trench], 1)
+  Leg { cable: network.cables[id], strand: 0, is_forward: true }
+}
+
+test "one cut moves only the connection that it breaks" {
+  (network, north, south) = sharing_pair()
+  service = Service(network, [:kane])
+  expect service.fate(north) == :working and service.fate(south) == :on_backup
+  expect service.carrier(south) == network.connections[south].backup
+}
+
+test "a second cut finds the shared strand taken, until the first is mended" {
+  (network, north, south) = sharing_pair()
+  one_cut = Service(network, [:kane])
+  two_cuts = Service(network, [:kane, :faraday], first: one_cut.switched)
+  expect two_cuts.fate(south) == :on_backup and two_cuts.fate(north) == :crowded_out(south)
+  expect two_cuts.carrier(north).is_empty()
+
+  mended = Service(network, [:faraday], first: two_cuts.switched)
+  expect mended.fate(south) == :working and mended.fate(north) == :on_backup
+}
+
+test "a connection is cut off if both its routes are" {
+  (network, north, south) = sharing_pair()
+  service = Service(network, [:kane, :vema])
+  expect service.fate(south) == :cut_off and service.fate(north) == :working
+}
