@@ -1,6 +1,7 @@
 // The places of the North Atlantic, and the trenches that join them. A cable can only lie in
 // trenches, so these are all the accidents that can befall one. The names are borrowed from the
 // real sea floor, but the trenches are made up.
+import math
 
 // A place is a city, or a junction of trenches out at sea, which has no title.
 pub table Place | title: Str   | east: F32 | north: F32 {
@@ -115,6 +116,20 @@ pub table Trench | title: Str                | from: Place | to: Place {
 pub fn Trench.across_from(self, end: Place) -> Place {
   if end == @from { @to } else { @from }
 }
+
+const kilometers_per_degree = 111.0
+const trench_lengths: List<Int> = Trench.all.map(trench => measure(trench.from, trench.to))
+
+pub fn Trench.kilometers(self) -> Int { trench_lengths[Int(self)] }
+
+// Trenches are short enough to treat the Earth as flat around each one.
+fn measure(a: Place, b: Place) -> Int {
+  shrink = (F64(a.north + b.north) / 2.0 * math.tau / 360.0).cos()
+  (across, up) = (F64(a.east - b.east) * shrink, F64(a.north - b.north))
+  ((across * across + up * up).sqrt() * kilometers_per_degree).to_int_clamped()
+}
+
+expect 1250 < Trench.hudson.kilometers() < 1310
 
 test "every city has two ways out to sea, so any of them can be protected" {
   for city in cities {

@@ -11,6 +11,8 @@ pub type Course = List<Trench> where it.size > 0
 
 pub data Cable { id: Int, from: Place, to: Place, trenches: Course, strands: StrandCount }
 
+pub fn Cable.kilometers(self) -> Int { @trenches.sum(trench => trench.kilometers()) }
+
 // One strand of one cable, which a route follows in one direction.
 pub data Leg { cable: Cable, strand: Int, is_forward: Bool }
 
@@ -29,6 +31,16 @@ pub type Standing = protected | exposed | waiting
 
 pub fn Connection.standing(self) -> Standing {
   if @working.is_empty() { :waiting } else if @backup.is_empty() { :exposed } else { :protected }
+}
+
+pub fn kilometers(route: [Leg]) -> Int { route.sum(leg => leg.cable.kilometers()) }
+
+pub fn trenches_of(route: [Leg]) -> List<Trench> {
+  route.flat_map(leg => if leg.is_forward {
+    leg.cable.trenches
+  } else {
+    leg.cable.trenches.reversed()
+  })
 }
 
 pub fn lies_in(route: [Leg], trench: Trench) -> Bool {

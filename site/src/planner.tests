@@ -1,0 +1,103 @@
+import random
+import ./atlas { Place, Trench }
+import ./routes { Course, Leg, lies_in }
+
+test "a backup avoids a second cable that lies in the working route's trench" {
+  var network = Network()
+  _ = network.lay(:new_york, :bermuda, [:baltimore, :hatteras], 4)
+  _ = network.lay(:new_york, :bermuda, [:baltimore, :abaco, :nares, :sargasso], 4)
+  id = network.link(:new_york, :bermuda)
+  plan(edit network)
+  expect network.connections[id].standing() == :exposed
+
+  apart = network.lay(:bermuda, :new_york, [:kelvin, :hudson], 4)
+  plan(edit network)
+  expect network.connections[id].backup.map(leg => leg.cable.id) == [apart]
+}
+
+test "the shortest route is passed over if it would block every backup" {
+  var network = Network()
+  trap = network.lay(:miami, :dakar, [:blake, :cayar], 4)
+  _ = network.lay(:miami, :dakar, [:blake, :romanche, :vema], 4)
+  _ = network.lay(:miami, :dakar, [:cayar, :sierra_leone, :tyro], 4)
+  id = network.link(:miami, :dakar)
+  plan(edit network)
+  expect network.connections[id].standing() == :protected
+  expect network.connections[id].working.all(leg => leg.cable.id != trap)
+}
+
+test "connections round a ring of two-strand cables all share the second strand" {
+  var network = Network()
+  ring: List<(Place, Place, Course)> = [
+    (:new_york, :bermuda, [:hudson, :kelvin]),
+    (:bermuda, :miami, [:sargasso, :nares, :providence]),
+    (:miami, :new_york, [:blake, :baltimore]),
+  ]
+
+  for (from, to, course) in ring { _ = network.lay(from, to, course, 2) }
+  for (from, to, _) in ring { _ = network.link(from, to) }
+  plan(edit network)
+  expect network.connections.all((_, connection) => connection.standing() == :protected)
+
+  late = network.link(:miami, :bermuda)
+  plan(edit network)
+  expect network.connections[late].standing() == :waiting
+}
+
+// ## Against a search of every pair of routes
+
+// Four cities and seven trenches make for crowded networks, where sharing matters.
+fn change_at_random(edit network: Network, edit rng: random.Rng) {
+  (from, to) = (Place.all[rng.below(4)], Place.all[rng.below(4)])
+  course: Course = [Trench.all[rng.below(7)], Trench.all[rng.below(7)]]
+  strands = if rng.below(4) == 0 { 1 } else { 2 }
+  match rng.below(10) {
+    0..=4 => if from != to and network.cables.size < 7 {
+      _ = network.lay(from, to, course, strands)
+    }
+    5..=7 => if from != to { _ = network.link(from, to) }
+    8 => if network.cables.keys().get(rng.below(7)) is some(id) { network.raise(id) }
+    else => if network.connections.keys().get(rng.below(7)) is some(id) { network.unlink(id) }
+  }
+}
+
+fn every_route(network: Network, from: Place, to: Place, visited: [Place]) -> List<List<Leg>> {
+  if from == to { return [[]] }
+  var found = List<List<Leg>>()
+  for _, cable in network.cables {
+    for strand in 0..cable.strands {
+      leg = Leg { cable, strand, is_forward: cable.from == from }
+      if leg.from() != from or visited.has(leg.to()) { continue }
+      for rest in every_route(network, leg.to(), to, visited + [from]) { found.push([leg] + rest) }
+    }
+  }
+
+  found
+}
+
+fn accepts(network: Network, id: Int, working: List<Leg>, backup: List<Leg>) -> Bool {
+  var trial = copy network
+  trial.assign(id, working, backup)
+}
+
+fn expect_nothing_better(network: Network, id: Int) {
+  connection = network.connections[id]
+  all = every_route(network, connection.from, connection.to, [])
+  for working in all.filter(route => accepts(network, id, route, [])) {
+    expect connection.standing() != :waiting
+    if all.any(backup => accepts(network, id, working, backup)) {
+      expect connection.standing() == :protected
+      expect kilometers(connection.working) <= kilometers(working)
+    }
+  }
+}
+
+test "no connection is left without a route or a backup that the rules would allow" (seed: u16) {
+  var network = Network(), rng = random.new(seed)
+  for _ in 0..24 {
+    change_at_random(edit network, edit rng)
+    plan(edit network)
+  }
+
+  for id, _ in network.connections { expect_nothing_better(network, id) }
+}

@@ -1,0 +1,124 @@
+// Finds routes for a connection. None of this is proved, since it only proposes, and
+// `Network.assign` decides.
+import ./atlas { Place, Trench }
+import ./network { Network }
+import ./paths { Edge }
+import ./routes { Cable, Connection, Leg, trenches_of }
+import ./strands
+
+// A backup pays this many times more for a dark strand than for one that it can share.
+const dark_strand_price = 4
+
+// What a cable has to offer: its first dark strand, and its reserved ones.
+data Stock { cable: Cable, kilometers: Int, dark: Int?, reserves: List<Reserve> }
+
+// `called_by` has the trenches whose cut already sends traffic to this strand.
+data Reserve { strand: Int, called_by: List<Trench> }
+
+// A working route that's still being extended. No route that finishes it is shorter than `bound`.
+data Draft { legs: List<Leg>, end: Place, bound: Int }
+
+pub type Search { from: Place, to: Place, stocks: List<Stock> }
+
+// A search for a new connection, which has to fit around those that the network already has.
+pub fn Search.new(network: Network, from: Place, to: Place) -> Search {
+  Search { from, to, stocks: network.cables.values().map(cable => stock_of(network, cable)) }
+}
+
+fn stock_of(network: Network, cable: Cable) -> Stock {
+  var stock = Stock { cable, kilometers: cable.kilometers(), dark: none, reserves: [] }
+  for strand in 0..cable.strands {
+    match strands.use_of(network, cable.id, strand) {
+      :dark => stock.dark = stock.dark else strand
+      :working(_) => {}
+      :reserved(sharers) => {
+        called_by = sharers.flat_map(id => trenches_of(network.connections[id].working))
+        stock.reserves.push(Reserve { strand, called_by })
+      }
+    }
+  }
+
+  stock
+}
+
+// The shortest route over dark strands, whether or not it could have a backup.
+pub fn Search.shortest(self) -> List<Leg>? { @route_along(@dark_edges()) }
+
+// The shortest working route that can have a backup, with its cheapest backup. The shortest route
+// of all may block every backup, so this tries them from short to long. A longer route is only ever
+// harder to back up, which lets it drop a draft as soon as that has no backup.
+pub fn Search.protected(self) -> Connection? {
+  remaining = paths.costs_from(@dark_edges(), @to)
+  var drafts = Heap<Draft>()
+  drafts.push(Draft { legs: [], end: @from, bound: 0 }, is_shorter)
+  while drafts.pop(is_shorter) is some(draft) {
+    backup = @backup_for(draft.legs) else continue
+    if draft.end == @to {
+      return Connection { from: @from, to: @to, working: draft.legs, backup }
+    }
+
+    for leg in @legs_after(draft) {
+      legs = draft.legs + [leg]
+      bound = routes.kilometers(legs) + (remaining[Int(leg.to())] else continue)
+      drafts.push(Draft { legs, end: leg.to(), bound }, is_shorter)
+    }
+  }
+
+  none
+}
+
+fn is_shorter(a: Draft, b: Draft) -> Bool { a.bound < b.bound }
+
+// The dark strands that lead on from the draft's end, to a city that it hasn't been through.
+fn Search.legs_after(self, draft: Draft) -> List<Leg> {
+  @stocks.filter_map(stock => {
+    if draft.end != stock.cable.from and draft.end != stock.cable.to { return none }
+    leg = Leg {
+      cable: stock.cable,
+      strand: try stock.dark,
+      is_forward: draft.end == stock.cable.from,
+    }
+
+    if draft.legs.any(earlier => earlier.from() == leg.to()) { none } else { leg }
+  })
+}
+
+fn Search.backup_for(self, working: [Leg]) -> List<Leg>? {
+  var is_at_risk = List.filled(Trench.all.size, false)
+  for trench in trenches_of(working) { is_at_risk[Int(trench)] = true }
+
+  @route_along(@edges((stock) => {
+    if stock.cable.trenches.any(trench => is_at_risk[Int(trench)]) { return none }
+    match stock.reserves.first_where(it => not it.called_by.any(cut => is_at_risk[Int(cut)])) {
+      some(reserve) => (reserve.strand, stock.kilometers)
+      none => (try stock.dark, stock.kilometers * dark_strand_price)
+    }
+  }))
+}
+
+// One strand of one of the search's stocks.
+data Pick { stock: Int, strand: Int }
+
+fn Search.dark_edges(self) -> List<Edge<Pick>> {
+  @edges(stock => (try stock.dark, stock.kilometers))
+}
+
+// `offer` gives the strand to use on a cable and its cost, or none to leave the cable out.
+fn Search.edges(self, offer: fn(Stock) -> (Int, Int)?) -> List<Edge<Pick>> {
+  var edges = List<Edge<Pick>>()
+  for index, stock in @stocks {
+    (strand, cost) = offer(stock) else continue
+    via = Pick { stock: index, strand }
+    edges.push(Edge { from: stock.cable.from, to: stock.cable.to, cost, via })
+  }
+
+  edges
+}
+
+fn Search.route_along(self, edges: [Edge<Pick>]) -> List<Leg>? {
+  (try paths.cheapest(edges, @from, @to)).map(step => Leg {
+    cable: @stocks[step.via.stock].cable,
+    strand: step.via.strand,
+    is_forward: step.is_forward,
+  })
+}
