@@ -1,0 +1,55 @@
+// Why a connection has no backup, and which cut would break it.
+import ./atlas { Trench }
+import ./laws
+import ./network { Network }
+import ./paths { Edge }
+import ./routes { Connection, trenches_of }
+import ./search { Search }
+import ./service { Service }
+
+pub type Cause =
+  | bottleneck  // Every way between the two cities lies in this one trench.
+  | no_room     // A safe pair of routes exists, but other connections have its strands.
+  | entangled   // Any two ways meet in a trench, though not always the same one.
+
+pub data Exposure { trench: Trench, cause: Cause }
+
+// Any trench of the working route would break an exposed connection. This picks one that no cable
+// gets round if there is one, and otherwise the one that holds the most cables.
+pub fn exposure_of(network: Network, connection: Connection) -> Exposure? {
+  claim (result is not none) == (connection.standing() == :exposed)
+  claim if result is some(found) { laws.lies_in(connection.working, found.trench) }
+
+  if connection.standing() != :exposed { return none }
+  trenches = trenches_of(connection.working)
+  if trenches.first_where(trench => parts(network, connection, trench)) is some(trench) {
+    return Exposure { trench, cause: :bottleneck }
+  }
+
+  busiest = try trenches.max_by(trench => network.cables.count((_, it) => it.trenches.has(trench)))
+  cause: Cause = if is_protectable_alone(network, connection) { :no_room } else { :entangled }
+  Exposure { trench: busiest, cause }
+}
+
+// Whether cutting the trench leaves no cables between the connection's cities.
+fn parts(network: Network, connection: Connection, trench: Trench) -> Bool {
+  whole = network.cables.values().filter(cable => not cable.trenches.has(trench))
+  edges = whole.map(cable => Edge { from: cable.from, to: cable.to, cost: 1, via: cable.id })
+  paths.cheapest(edges, connection.from, connection.to) is none
+}
+
+fn is_protectable_alone(network: Network, connection: Connection) -> Bool {
+  var emptied = copy network
+  for id in network.connections.keys() { emptied.unlink(id) }
+  Search(emptied, connection.from, connection.to).protected() is not none
+}
+
+// The cut that's shown for an exposed connection really does break it.
+pub proof fn the_cut_shown_breaks_it(service: Service, id: Int) {
+  require service.network.connections.has(id)
+
+  spec shown = exposure_of(service.network, service.network.connections[id])
+  claim if shown is some(found) and service.cuts.has(found.trench) {
+    service.carrier(id).is_empty() and service.fate(id) == :cut_off
+  }
+}
