@@ -6,7 +6,7 @@ import math
 // A place is a city, or a junction of trenches out at sea, which has no title.
 pub table Place | title: Str   | east: F32 | north: F32 {
   reykjavik     | "Reykjavík"  | -22.3     | 64.0
-  qaqortoq      | "Qaqortoq"   | -45.4     | 60.3
+  qaqortoq      | "Qaqortoq"   | -44.3     | 59.8
   st_johns      | "St John’s"  | -52.9     | 47.5
   new_york      | "New York"   | -74.0     | 40.6
   bermuda       | "Bermuda"    | -64.8     | 32.3
@@ -36,7 +36,7 @@ pub table Place | title: Str   | east: F32 | north: F32 {
   nares         | ""           | -59.0     | 24.0
   kane          | ""           | -45.0     | 23.5
   meteor        | ""           | -30.5     | 27.5
-  verde         | ""           | -26.5     | 18.5
+  verde         | ""           | -27.0     | 20.0
   demerara      | ""           | -53.5     | 15.0
   vema          | ""           | -40.0     | 13.5
   ceara         | ""           | -41.5     | 4.5

@@ -1,0 +1,31 @@
+// Draws a frame. A Scene holds only what's kept on the GPU, so it can be lost and made again.
+import browser
+import gpu
+import graphics { Frame }
+import shading { black }
+import ../sea/lens { Lens }
+import ../sea/world { World }
+import ./cables { Cables }
+import ./seabed { Seabed }
+import ./traffic
+
+// `revision` is the world's, from when the cables were built.
+pub type Scene { seabed: Seabed, cables: Cables, revision: Int }
+
+pub fn Scene.new(world: World) -> Scene {
+  Scene { seabed: Seabed(), cables: Cables(world), revision: world.revision }
+}
+
+pub fn Scene.draw(edit self, canvas: HTMLCanvasElement, world: World, lens: Lens) {
+  if @revision != world.revision { (@cables, @revision) = (Cables(world), world.revision) }
+  var frame = Frame.new(canvas)
+  (camera, time) = (lens.camera(), world.clock())
+  grain = camera.size.y / F32(frame.height)
+  painting = @seabed.painted(camera, frame.width, frame.height)
+  flows = gpu.Buffer.of(traffic.flows(world))
+  frame.render_to_screen(black, (edit pass) => {
+    pass.camera = camera
+    pass.fill(pixel => seabed.under_water(painting, pixel, time))
+    @cables.draw(edit pass, flows, grain)
+  })
+}

@@ -1,0 +1,67 @@
+// The part of the chart that the window shows.
+import shading { Camera2d, Vec2, vec2 }
+import extra/gestures { Motion, Placement }
+
+// The middle of the cities, and the room that they need with their labels, in degrees.
+const middle = vec2(-42.5, -30.2)
+const spread = vec2(90, 75)
+const most_zoom = 5.0
+
+// A window that's narrower than this has its panel along the bottom. style.css agrees.
+const narrow_width = 860.0
+
+// `size` is the window's, in the page's pixels.
+pub type Lens { size: Vec2, placement: Placement, home: Placement }
+
+// Shows all the cities, in the part of the window that the panel leaves clear.
+pub fn Lens.new(width: F64, height: F64) -> Lens {
+  (left, bottom) = if width < narrow_width { (0.0, height * 0.36) } else { (330.0, 0.0) }
+  scale = max(min((width - left) / F64(spread.x), (height - bottom) / F64(spread.y)), 0.1)
+  home = Placement {
+    x: (left + width) / 2.0 - F64(middle.x) * scale,
+    y: (height - bottom) / 2.0 - F64(middle.y) * scale,
+    scale,
+  }
+
+  Lens { size: vec2(F32(width), F32(height)), placement: home, home }
+}
+
+pub fn Lens.fits(self, width: F64, height: F64) -> Bool { @size == vec2(F32(width), F32(height)) }
+
+pub fn Lens.camera(self) -> Camera2d {
+  Camera2d { top_left: @point_under(0.0, 0.0), size: @size * @pixel() }
+}
+
+// The size of one of the page's pixels, in degrees.
+pub fn Lens.pixel(self) -> F32 { F32(1.0 / @placement.scale) }
+
+pub fn Lens.point_under(self, x: F64, y: F64) -> Vec2 {
+  (east, south) = @placement.point_under(x, y)
+  vec2(F32(east), F32(south))
+}
+
+pub fn Lens.on_page(self, point: Vec2) -> (F64, F64) {
+  (@placement.x + F64(point.x) * @placement.scale, @placement.y + F64(point.y) * @placement.scale)
+}
+
+// Pans and zooms, but never so far that the ocean is lost: the nearer the view is to showing
+// everything, the less it may stray.
+pub fn Lens.follow(edit self, motion: Motion) {
+  @placement.follow(motion, min_scale: @home.scale, max_scale: @home.scale * most_zoom)
+  slack = @placement.scale - @home.scale * 0.9
+  (x, y) = @on_page(middle)
+  home_x = @home.x + F64(middle.x) * @home.scale
+  home_y = @home.y + F64(middle.y) * @home.scale
+  (reach_x, reach_y) = (F64(spread.x) * slack * 0.6, F64(spread.y) * slack * 0.6)
+  @placement.x += x.clamp(home_x - reach_x, home_x + reach_x) - x
+  @placement.y += y.clamp(home_y - reach_y, home_y + reach_y) - y
+}
+
+test "zooming keeps the point under the pointer, and panning can't lose the ocean" {
+  var lens = Lens(1280.0, 800.0)
+  before = lens.point_under(700.0, 300.0)
+  lens.follow(Motion { x: 700.0, y: 300.0, scale: 2.0 })
+  expect (lens.point_under(700.0, 300.0) - before).length() < 0.01
+  lens.follow(Motion { x: 700.0, y: 300.0, dx: 90_000.0 })
+  expect lens.point_under(800.0, 400.0).x > -80
+}
