@@ -29,3 +29,10 @@ test "a working strand shines in its connection's color, and an unused one is da
   expect aqua.b > 150 and aqua.b > aqua.r + 40
   expect color_at(tab, on_strand(opening.network().cables[12], 0)).brightness() < 220
 }
+
+test "a city is lit if a cable lands there" {
+  set_time_limit(2m)
+  tab = open_ocean()
+  expect color_at(tab, chart.position(:dakar)).brightness() > 600
+  expect color_at(tab, chart.position(:bermuda)).brightness() < 350
+}

@@ -89,5 +89,5 @@ fn Strand.color(self, along: F32, tenants: [i32], flows: [Flow]) -> Rgb? {
   dash = smoothstep(0.36, 0.26, abs(fract(along / dash_length) - 0.5))
   idle = tenant.color * (tenant.emphasis * (if @is_reserved { dash * 0.24 } else { 0.05 }))
   carried = flows.get(Int(@carried)) else return idle
-  idle.mix(carried.color * (carried.emphasis * 0.75), carried.settled())
+  idle.mix(carried.color * (carried.emphasis * 0.42), carried.settled())
 }

@@ -2,30 +2,44 @@
 import browser
 import gpu
 import graphics { Frame }
-import shading { black }
+import shading { transparent }
 import ../sea/lens { Lens }
 import ../sea/world { World }
+import ./bloom
+import ./marks
 import ./cables { Cables }
 import ./seabed { Seabed }
-import ./traffic
+import ./traffic { Traffic }
 
-// `revision` is the world's, from when the cables were built.
-pub type Scene { seabed: Seabed, cables: Cables, revision: Int }
+// `revision` is the world's, from when the cables and the traffic were built.
+pub type Scene { seabed: Seabed, cables: Cables, traffic: Traffic, revision: Int }
 
 pub fn Scene.new(world: World) -> Scene {
-  Scene { seabed: Seabed(), cables: Cables(world), revision: world.revision }
+  Scene {
+    seabed: Seabed(),
+    cables: Cables(world),
+    traffic: Traffic(world),
+    revision: world.revision,
+  }
 }
 
 pub fn Scene.draw(edit self, canvas: HTMLCanvasElement, world: World, lens: Lens) {
-  if @revision != world.revision { (@cables, @revision) = (Cables(world), world.revision) }
+  if @revision != world.revision {
+    (@cables, @traffic, @revision) = (Cables(world), Traffic(world), world.revision)
+  }
+
   var frame = Frame.new(canvas)
   (camera, time) = (lens.camera(), world.clock())
   grain = camera.size.y / F32(frame.height)
   painting = @seabed.painted(camera, frame.width, frame.height)
   flows = gpu.Buffer.of(traffic.flows(world))
-  frame.render_to_screen(black, (edit pass) => {
+  picture = frame.render_to_texture(frame.width, frame.height, transparent, (edit pass) => {
     pass.camera = camera
     pass.fill(pixel => seabed.under_water(painting, pixel, time))
     @cables.draw(edit pass, flows, grain)
+    @traffic.draw(edit pass, flows, time, grain)
+    marks.draw(edit pass, marks.cities(world), grain)
   })
+
+  bloom.finish(frame, picture)
 }

@@ -106,9 +106,9 @@ fn terrain(soundings: Texture, at: Vec2) -> Terrain {
   shelf = smoothstep(0.1, 4.6, sounding.r + hills * 3.2 * saturate(sounding.r) + crags * 0.8)
   fractures = 1 - abs(roughness(vec2(at.x * 0.22, at.y * 0.7 + at.x * 0.12))) * 3.4
   ridge = sounding.b.powi(3) * (0.25 + fractures * 0.24 + crags * 0.3)
-  trench = smoothstep(0.3, 0.9, sounding.g + crags * 0.22) * saturate(offshore * 0.7)
+  trench = smoothstep(0.35, 0.75, sounding.g + crags * 0.22) * saturate(offshore * 0.7)
   floor =
-    shelf * (ridge + hills * 0.42 + crags * 0.04 - 0.86) - trench * 0.34 - saturate(offshore) * 0.07
+    shelf * (ridge + hills * 0.42 + crags * 0.04 - 0.86) - trench * 0.2 - saturate(offshore) * 0.07
   mountains = saturate(-offshore * 0.3) * (0.25 + hills * 0.6 + crags * saturate(hills + 0.2) * 0.9)
   Terrain { offshore, height: floor + mountains, trench }
 }
@@ -125,7 +125,7 @@ fn ground(soundings: Texture, at: Vec2, grain: F32) -> Rgba {
   light = shading.clamp(1 + (slope.x + slope.y) * 1.3, 0.35, 2)
   wetness = smoothstep(-grain, grain, here.offshore)
   color = land(at, here, light).mix(water(here, slope, light, grain), wetness)
-  surf = rgb(0.1, 0.22, 0.22) * exp(-abs(here.offshore) / (grain + 0.03))
+  surf = rgb(0.04, 0.11, 0.12) * exp(-abs(here.offshore) / (grain + 0.03))
   from_middle = ((at - sheet.top_left) / sheet.size - 0.5).abs()
   on_sheet = smoothstep(0.5, 0.4, from_middle.x) * smoothstep(0.5, 0.4, from_middle.y)
   rgb(0.001, 0.004, 0.012)
@@ -135,10 +135,10 @@ fn ground(soundings: Texture, at: Vec2, grain: F32) -> Rgba {
 
 fn water(here: Terrain, slope: Vec2, light: F32, grain: F32) -> Rgb {
   depth = -here.height
-  color = rgb(0.012, 0.115, 0.15)
-    .mix(rgb(0.005, 0.045, 0.1), smoothstep(0, 0.45, depth))
-    .mix(rgb(0.003, 0.017, 0.055), smoothstep(0.4, 0.95, depth))
-    .mix(rgb(0.001, 0.003, 0.016), here.trench * 0.8)
+  color = rgb(0.007, 0.062, 0.095)
+    .mix(rgb(0.004, 0.033, 0.075), smoothstep(0, 0.45, depth))
+    .mix(rgb(0.0025, 0.016, 0.048), smoothstep(0.4, 0.95, depth))
+    .mix(rgb(0.0008, 0.002, 0.011), here.trench * 0.9)
   to_contour = abs(fract(depth * 6) - 0.5) / (6 * slope.length() + 0.02)
   color * light * (1 + smoothstep(grain, 0, to_contour) * 0.4)
 }
@@ -148,11 +148,11 @@ fn land(at: Vec2, here: Terrain, light: F32) -> Rgb {
   desert = smoothstep(14, 21, latitude) * smoothstep(41, 35, latitude) * smoothstep(-40, -20, at.x)
   ice = smoothstep(62, 71, latitude)
   color =
-    rgb(0.016, 0.028, 0.024).mix(rgb(0.058, 0.043, 0.028), desert).mix(rgb(0.1, 0.135, 0.17), ice)
+    rgb(0.007, 0.014, 0.016).mix(rgb(0.028, 0.022, 0.02), desert).mix(rgb(0.04, 0.065, 0.1), ice)
 
   // Towns crowd along the coasts, and keep away from the sand and the ice.
   crowding = exp(here.offshore * 0.3) * noise(at * 0.45).powi(2) * (1 - desert * 0.85)
-    * smoothstep(64, 52, latitude)
+    * smoothstep(58, 47, latitude - min(at.x, 0) * 0.06)
   towns = (noise(at.rotate(vec2(4.1, 2.3))) * noise(at.rotate(vec2(3.2, -5.3)))).powi(5) * crowding
   color * light + rgb(3, 1.6, 0.5) * towns
 }

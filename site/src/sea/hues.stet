@@ -3,12 +3,12 @@ import shading { Rgb }
 
 // style.css has the same colors, under the same names.
 pub table Hue | hex: u32 {
-  aqua        | 0x3ee6ff
-  pink        | 0xff7ad9
-  lime        | 0xa8f54a
-  violet      | 0xa98bff
-  lemon       | 0xfff27a
-  mint        | 0x3df5b0
+  aqua        | 0x22dcff
+  pink        | 0xff5fcf
+  lime        | 0x9af02e
+  violet      | 0x9d7bff
+  lemon       | 0xffee55
+  mint        | 0x1ff0a0
   pearl       | 0xf2f0ff
   azure       | 0x5c9dff
   peach       | 0xffbfa8
