@@ -1,6 +1,11 @@
 // The network, and everything that moves on and around it. Nothing here touches the GPU.
+import shading { Vec2 }
+import ../rules/atlas { Trench }
 import ../rules/network { Network }
 import ../rules/service { Service }
+import ./breaks { Break }
+import ./chart
+import ./effects { Effect }
 import ./hues
 import ./layout { Layout }
 import ./stream { Stream }
@@ -11,7 +16,10 @@ pub type World {
   pub readonly service: Service,
   pub readonly layout: Layout,
   pub readonly streams: Map<Int, Stream> = Map(),
+  pub readonly breaks: List<Break> = [],
+  pub readonly effects: List<Effect> = [],
   pub readonly revision: Int = 0,
+  pub sends_repair_ships: Bool = true,
   time: F64 = 0.0,
 }
 
@@ -27,13 +35,55 @@ pub fn World.clock(self) -> F32 { F32(@time - (@time / 3600.0).floor() * 3600.0)
 pub fn World.step(edit self, seconds: F32) {
   @time += seconds
   for _, edit flow in @streams { flow.step(seconds) }
+  effects.step(edit @effects, seconds)
+  for edit broken in @breaks {
+    broken.age += seconds
+    if @sends_repair_ships { broken.effort += seconds }
+  }
+
+  if @breaks.first_where(it => it.spliced() == 1)?.trench is some(trench) { @mend(trench) }
+}
+
+// ## Accidents
+
+// Cuts each trench that the stroke crosses, in the order that the anchor reaches them.
+pub fn World.drag_anchor(edit self, from: Vec2, to: Vec2) {
+  effects.stir_silt(edit @effects, from, to)
+  crossings = Trench.all.filter_map(trench => (trench, try chart.bed(trench).crossing(from, to)))
+  for (trench, at) in crossings.sorted_by(((_, at)) => (at - from).length()) { @cut(trench, at) }
+}
+
+// Cuts every cable in a trench. An empty trench comes to no harm.
+pub fn World.cut(edit self, trench: Trench, at: Vec2) {
+  has_cables = @service.network.cables.any((_, cable) => cable.trenches.has(trench))
+  if not has_cables or @service.cuts.has(trench) { return }
+  @breaks.push(Break(trench, at))
+  @effects.push(Effect { kind: :snap, at })
+  @serve(@service.network)
+}
+
+pub fn World.mend(edit self, trench: Trench) {
+  index = @breaks.find_where(it => it.trench == trench) else return
+  @effects.push(Effect { kind: :splice, at: @breaks.remove(index).at })
+  @serve(@service.network)
+}
+
+// ## Keeping the traffic on its routes
+
+fn World.serve(edit self, take network: Network) {
+  @service = Service(network, @breaks.map(it => it.trench), first: @service.switched)
+  @steer_traffic()
 }
 
 fn World.steer_traffic(edit self) {
   for id, _ in @service.network.connections {
     route = @service.carrier(id)
-    hue = hues.least_used(@streams.values().map(it => it.hue))
-    @streams[id] = Stream(hue, @layout.trace(route))
+    if not @streams.has(id) {
+      hue = hues.least_used(@streams.values().map(it => it.hue))
+      @streams[id] = Stream(hue, @layout.trace(route))
+    }
+
+    @streams[id].follow(if route.is_empty() { none } else { @layout.trace(route) })
   }
 
   @revision += 1

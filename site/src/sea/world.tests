@@ -1,0 +1,51 @@
+import ./opening
+
+// Drags an anchor straight across the middle of a trench.
+fn rake(edit world: World, trench: Trench) {
+  bed = chart.bed(trench)
+  side = bed.heading(bed.length() / 2).perpendicular()
+  world.drag_anchor(bed.middle() - side, bed.middle() + side)
+}
+
+fn run_for(edit world: World, seconds: Int) {
+  for _ in 0..seconds * 10 { world.step(0.1) }
+}
+
+test "an anchor cuts a trench that has cables, and leaves an empty one alone" {
+  var world = World(opening.network())
+  rake(edit world, :tyro)
+  rake(edit world, :hudson)
+  rake(edit world, :hudson)
+  expect world.service.cuts == [:hudson]
+}
+
+test "one stroke cuts trenches in the order that it reaches them" {
+  var world = World(opening.network())
+  world.drag_anchor(shading.vec2(-30, -40), shading.vec2(-28, -54))
+  expect world.service.cuts == [:faraday, :charlie_gibbs]
+}
+
+test "whichever trench is cut, the traffic of each protected connection moves clear of it" {
+  for trench in Trench.all {
+    var world = World(opening.network())
+    rake(edit world, trench)
+    for id, connection in world.service.network.connections {
+      if connection.standing() != :protected or world.breaks.is_empty() { continue }
+      expect world.streams[id].is_lit
+      expect world.streams[id].to.all(point => (point - world.breaks[0].at).length() > 1.5)
+    }
+  }
+}
+
+test "a ship mends the break, unless the ships are held in port" {
+  var world = World(opening.network())
+  before = world.streams.values().map(it => it.to)
+  world.sends_repair_ships = false
+  rake(edit world, :hudson)
+  run_for(edit world, 30)
+  expect world.service.cuts == [:hudson] and world.streams.values().map(it => it.to) != before
+
+  world.sends_repair_ships = true
+  run_for(edit world, 16)
+  expect world.service.cuts.is_empty() and world.streams.values().map(it => it.to) == before
+}
