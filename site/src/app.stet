@@ -2,10 +2,9 @@
 import browser
 import gpu
 import graphics
+import extra/gestures
 import ./paint/scene { Scene }
-import ./sea/lens { Lens }
-import ./sea/opening
-import ./sea/world { World }
+import ./ui/state
 
 var screen: HTMLCanvasElement? = none
 var has_gpu: Bool? = none
@@ -26,16 +25,17 @@ task find_gpu {
 task play {
   run while @has_gpu == true and @screen is some(canvas)
 
-  var world = World(opening.network()), scene = Scene(world)
+  var scene = Scene(state.world)
   var last_frame = await Window.next_frame()
   loop {
     now = await Window.next_frame()
 
     // A hidden tab gets no frames, so the gap is limited.
-    world.step(F32(min(now - last_frame, 100.0) / 1000.0))
+    state.step(F32(min(now - last_frame, 100.0) / 1000.0))
     last_frame = now
     graphics.resize_to_display(canvas)
-    scene.draw(canvas, world, Lens(F64(canvas.client_width), F64(canvas.client_height)))
+    state.fit(F64(canvas.client_width), F64(canvas.client_height))
+    scene.draw(canvas, state.world, state.hand, state.lens)
   }
 }
 
@@ -45,6 +45,12 @@ view Page() {
       role="img"
       aria-label="A chart of the North Atlantic."
       on.mount={@screen = element}
+      on.pointerdown={state.press(event)}
+      on.pointermove={state.move(event)}
+      on.pointerup={state.lift(event)}
+      on.pointercancel={state.cancel(event)}
+      on.wheel.prevent={state.look(gestures.wheel(event, always_zooms: true))}
+      on.contextmenu.prevent={}
     ></canvas>
     if @has_gpu == false { <p>"This page needs WebGPU."</p> }
   </main>

@@ -1,38 +1,71 @@
+// These tests look for each kind of thing in the picture.
 import shading { Vec2, vec2 }
-import test_tabs
-import ./rules/routes { Cable, Leg }
+import test_tabs { wait }
+import ./rules/routes { Leg }
+import ./sea/breaks { Break }
+import ./sea/chart
 import ./sea/layout { Layout }
 import ./sea/opening
-import ./sea/chart
-import ./viewing { color_at, open_ocean }
+import ./viewing { Color, color_at, colors_around, develop, open_ocean, pull_across }
 
 with test_tabs
 
-test "the sea is blue, the desert isn't, and a trench is darker than the plain beside it" {
-  set_time_limit(2m)
+// A point on a strand of one of the opening cables, which is this share of the way along.
+fn on_strand(cable_id: Int, strand: Int, share: F32 = 0.5) -> Vec2 {
+  network = opening.network()
+  path = Layout(network).trace([Leg { cable: network.cables[cable_id], strand, is_forward: true }])
+  path.at(path.length() * share)
+}
+
+fn is_aqua(color: Color) -> Bool { color.b > 150 and color.g > 130 and color.b > color.r + 30 }
+
+fn is_red(color: Color) -> Bool { color.r > 180 and color.r > color.b + 60 }
+
+test "the first screen has sea, land, trenches, cities and strands" {
+  set_time_limit(3m)
   tab = open_ocean()
   (plain, desert) = (color_at(tab, vec2(-53, -29)), color_at(tab, vec2(-8, -22)))
   expect plain.b > plain.r + 30 and desert.r > desert.b
   expect color_at(tab, chart.bed(:tyro).middle()).brightness() < plain.brightness() - 20
-}
 
-// The middle of a strand, halfway along its cable.
-fn on_strand(cable: Cable, strand: Int) -> Vec2 {
-  Layout(opening.network()).trace([Leg { cable, strand, is_forward: true }]).middle()
-}
-
-test "a working strand shines in its connection's color, and an unused one is dark" {
-  set_time_limit(2m)
-  tab = open_ocean()
-  cable = opening.network().cables[1]
-  aqua = color_at(tab, on_strand(cable, 0))
-  expect aqua.b > 150 and aqua.b > aqua.r + 40
-  expect color_at(tab, on_strand(opening.network().cables[12], 0)).brightness() < 220
-}
-
-test "a city is lit if a cable lands there" {
-  set_time_limit(2m)
-  tab = open_ocean()
+  // A city is lit only if a cable lands there.
   expect color_at(tab, chart.position(:dakar)).brightness() > 600
   expect color_at(tab, chart.position(:bermuda)).brightness() < 350
+
+  // New York to Penzance works on the first of these, and nobody uses the second.
+  expect is_aqua(color_at(tab, on_strand(1, 0)))
+  expect color_at(tab, on_strand(12, 0, 0.4)).brightness() < 220
+
+  // Lime and lemon share a reserve here, so it's dashed, and has more red than the sea or a gap.
+  dashes = List.filled_by(12, k => color_at(tab, on_strand(2, 0, 0.3 + F32(k) * 0.004)))
+  expect dashes.any(color => color.r > 75) and dashes.any(color => color.r < 50)
+}
+
+test "an anchor breaks a cable, the traffic swings to its backup, and a ship mends the break" {
+  set_time_limit(3m)
+  tab = open_ocean()
+  (site, open_water, backup) = (chart.bed(:imarssuak).middle(), vec2(-59, -33), on_strand(5, 0))
+  expect colors_around(tab, open_water, 3).all(color => color.brightness() < 220)
+  expect not is_aqua(color_at(tab, backup))
+
+  pull_across(tab, :imarssuak)
+  wait(1s)
+  develop(tab)
+  anchor =
+    site + chart.bed(:imarssuak).heading(chart.bed(:imarssuak).length() / 2).perpendicular() * 4
+  expect color_at(tab, anchor).brightness() > 450
+  expect is_red(color_at(tab, site))
+  expect colors_around(tab, open_water, 3).count(color => color.brightness() > 300) >= 2
+
+  tab.pointer_up()
+  wait(10s)
+  develop(tab)
+  expect is_aqua(color_at(tab, backup)) and not is_aqua(color_at(tab, on_strand(1, 0, 0.7)))
+  voyage = Break(:imarssuak, site).voyage
+  stern = color_at(tab, voyage.at(voyage.length()) - voyage.heading(voyage.length()) * 0.08)
+  expect stern.r > 180 and stern.g > 120
+
+  wait(9s)
+  develop(tab)
+  expect not is_red(color_at(tab, site)) and is_aqua(color_at(tab, on_strand(1, 0, 0.7)))
 }

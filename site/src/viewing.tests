@@ -1,6 +1,8 @@
 // Helpers for tests that look at the picture.
-import shading { Vec2 }
+import shading { Vec2, vec2 }
 import test_tabs { BrowserTab, css, open_blank_tab, wait }
+import ./rules/atlas { Trench }
+import ./sea/chart
 import ./sea/lens { Lens }
 
 const width = 960
@@ -11,6 +13,7 @@ pub fn open_ocean() -> BrowserTab {
   tab = open_blank_tab()
   tab.add_gpu()
   tab.resize(width, height)
+  tab.set_frame_rate(10)
   tab.visit("/")
   develop(tab)
   tab
@@ -18,7 +21,7 @@ pub fn open_ocean() -> BrowserTab {
 
 pub fn develop(tab: BrowserTab) {
   tab.set_gpu_drawing(true)
-  wait(40ms)
+  wait(200ms)
   tab.set_gpu_drawing(false)
 }
 
@@ -33,3 +36,26 @@ pub fn color_at(tab: BrowserTab, point: Vec2) -> Color {
 }
 
 pub fn Color.brightness(self) -> Int { @r + @g + @b }
+
+// The colors at five by five points of a square, which is `radius` degrees from middle to side.
+pub fn colors_around(tab: BrowserTab, middle: Vec2, radius: F32) -> List<Color> {
+  List.filled_by(25, k => color_at(tab, middle + (vec2(F32(k % 5), F32(k / 5)) - 2) * radius / 2))
+}
+
+pub fn point_at(tab: BrowserTab, point: Vec2) {
+  (x, y) = on_page(point)
+  tab.point_at(css("canvas"), x, y)
+}
+
+// Presses at the first point and moves through the rest, without letting go.
+pub fn pull(tab: BrowserTab, points: [Vec2]) {
+  point_at(tab, points[0])
+  tab.pointer_down()
+  for point in points[1..] { point_at(tab, point) }
+}
+
+pub fn pull_across(tab: BrowserTab, trench: Trench) {
+  bed = chart.bed(trench)
+  side = bed.heading(bed.length() / 2).perpendicular() * 4
+  pull(tab, [bed.middle() - side, bed.middle() + side])
+}

@@ -11,6 +11,7 @@ import ./ribbon { Piece }
 import ./traffic { Flow }
 
 const dash_length: F32 = 0.9
+const gap_radius: F32 = 0.9
 
 // `first` is where the cable's strands begin in the list of all strands.
 data Sheath { first: i32, strands: i32 }
@@ -31,7 +32,10 @@ pub fn Cables.new(world: World) -> Cables {
     path = world.layout.lines[id]
     sheath = Sheath { first: i32(all.size), strands: i32(cable.strands) }
     half_width = layout.width_of(cable) / 2 + strand_width
-    pieces.append(ribbon.pieces(path, sheath, along => half_width * layout.taper(path, along)))
+    gaps =
+      world.breaks.filter(it => cable.trenches.has(it.trench)).map(it => path.approach(it.at).along)
+    whole = ribbon.pieces(path, sheath, along => half_width * layout.taper(path, along))
+    pieces.append(whole.filter(piece => gaps.all(gap => abs(piece.from.along - gap) > gap_radius)))
     for number in 0..cable.strands { all.push(describe(world, cable, number, edit tenants)) }
   }
 

@@ -1,20 +1,41 @@
-// The small things on the chart, each of which is cut out of a square by its shader.
-import gpu
-import graphics { RenderPass }
-import shading { Quad, Rgb, Rgba, Vec2, abs, exp, rgb, smoothstep, white }
+// Which marks there are on the chart, and where.
+import shading { direction, rgb, sin, smoothstep }
 import ../rules/atlas
+import ../sea/breaks { Break }
 import ../sea/chart
+import ../sea/effects { Effect }
+import ../sea/hand { Hand }
 import ../sea/world { World }
-
-pub type Shape = city
-
-// `amount` means something different for each shape.
-pub data Mark { shape: Shape, at: Vec2, radius: F32, color: Rgb, amount: F32 = 0 }
+import ./shapes { Mark }
 
 const lamplight = rgb(1.6, 1.15, 0.6)
+const alarm = rgb(2.6, 0.13, 0.08)
+const steel = rgb(0.85, 0.95, 1.1)
+
+// From the sea floor up to the surface.
+pub fn all(world: World, hand: Hand) -> List<Mark> {
+  var marks = world.effects.flat_map(of_effect) + cities(world)
+  for broken in world.breaks {
+    marks.push(Mark {
+      shape: :wound,
+      at: broken.at,
+      radius: 4,
+      color: alarm,
+      amount: broken.spliced(),
+    })
+  }
+
+  marks.extend(world.breaks.map(repair_ship))
+  if hand.anchor() is some(at) {
+    heading = direction(sin(world.clock() * 4) * 0.12)
+    marks.push(Mark { shape: :anchor, at, radius: 2.2, color: steel, heading })
+  }
+
+  marks
+}
 
 // A city is lit once a cable lands there.
-pub fn cities(world: World) -> List<Mark> {
+fn cities(world: World) -> List<Mark> {
   atlas.cities.map(city => Mark {
     shape: :city,
     at: chart.position(city),
@@ -24,30 +45,27 @@ pub fn cities(world: World) -> List<Mark> {
   })
 }
 
-pub fn draw(edit pass: RenderPass, all: List<Mark>, grain: F32) {
-  pass.draw_quads(
-    gpu.Buffer.of(all),
-    :premultiplied,
-    mark => Quad.square(mark.at, mark.radius),
-    (pixel, mark) => mark.color_at(pixel.uv * 2 - 1, grain / mark.radius),
-  )
-}
-
-// `at` runs from -1 to 1 across the mark, and `blur` is a pixel in the same units.
-fn Mark.color_at(self, at: Vec2, blur: F32) -> Rgba {
-  match @shape {
-    :city => @city(at.length(), blur)
+fn of_effect(effect: Effect) -> List<Mark> {
+  (at, amount) = (effect.at, effect.spent())
+  match effect.kind {
+    :silt => [Mark { shape: :silt, at, radius: 2, color: rgb(0.3, 0.27, 0.22), amount }]
+    :snap => [
+      Mark { shape: :ring, at, radius: 13, color: rgb(1.1, 0.5, 0.4), amount },
+      Mark { shape: :sparks, at, radius: 9, color: rgb(6, 3, 1.2), amount },
+    ]
+    :splice => [Mark { shape: :ring, at, radius: 7, color: rgb(0.3, 2, 1), amount }]
   }
 }
 
-// 1 where a distance is negative, and 0 a pixel beyond.
-fn inside(distance: F32, blur: F32) -> F32 { smoothstep(blur, -blur, distance) }
-
-fn Mark.city(self, reach: F32, blur: F32) -> Rgba {
-  ring = inside(abs(reach - 0.3) - 0.035, blur)
-  lamp = inside(reach - 0.16, blur) * (0.015 + @amount * 0.8)
-  halo = exp(reach * -5) * smoothstep(1, 0.6, reach) * @amount * 0.15
-  (white * (ring * (0.3 + @amount * 0.25)) + @color * (lamp + halo)).with_alpha(
-    inside(reach - 0.38, blur)
-  )
+fn repair_ship(broken: Break) -> Mark {
+  sailed = broken.sailed()
+  Mark {
+    shape: :ship,
+    at: broken.voyage.at(sailed),
+    radius: 3.4,
+    color: rgb(1.3, 0.42, 0.06),
+    amount: smoothstep(0, 1, min(sailed, broken.voyage.length() - sailed)),
+    heading: broken.voyage.heading(sailed),
+    opacity: smoothstep(0.5, 2, broken.effort) * smoothstep(1, 0.9, broken.spliced()),
+  }
 }

@@ -3,12 +3,14 @@ import browser
 import gpu
 import graphics { Frame }
 import shading { transparent }
+import ../sea/hand { Hand }
 import ../sea/lens { Lens }
 import ../sea/world { World }
 import ./bloom
 import ./marks
 import ./cables { Cables }
 import ./seabed { Seabed }
+import ./shapes
 import ./traffic { Traffic }
 
 // `revision` is the world's, from when the cables and the traffic were built.
@@ -23,7 +25,7 @@ pub fn Scene.new(world: World) -> Scene {
   }
 }
 
-pub fn Scene.draw(edit self, canvas: HTMLCanvasElement, world: World, lens: Lens) {
+pub fn Scene.draw(edit self, canvas: HTMLCanvasElement, world: World, hand: Hand, lens: Lens) {
   if @revision != world.revision {
     (@cables, @traffic, @revision) = (Cables(world), Traffic(world), world.revision)
   }
@@ -38,7 +40,7 @@ pub fn Scene.draw(edit self, canvas: HTMLCanvasElement, world: World, lens: Lens
     pass.fill(pixel => seabed.under_water(painting, pixel, time))
     @cables.draw(edit pass, flows, grain)
     @traffic.draw(edit pass, flows, time, grain)
-    marks.draw(edit pass, marks.cities(world), grain)
+    shapes.draw(edit pass, marks.all(world, hand), time, grain)
   })
 
   bloom.finish(frame, picture)

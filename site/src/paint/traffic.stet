@@ -7,7 +7,7 @@ import ../sea/stream { path_size }
 import ../sea/world { World }
 
 // Most of these show only during a swing.
-const specks_per_flow = 1400
+const specks_per_flow = 2000
 const specks_per_degree: F32 = 1.1
 
 // What the shaders know of a stream. `emphasis` is 1 unless a connection has been singled out.
@@ -30,7 +30,7 @@ pub fn position_of(world: World, id: Int) -> i32 {
 }
 
 // Goes from 0 to 1 as the traffic lands on its new route.
-pub fn Flow.settled(self) -> F32 { smoothstep(0.9, 1.9, @age) * @glow }
+pub fn Flow.settled(self) -> F32 { smoothstep(1.2, 2.6, @age) * @glow }
 
 // The paths of all the streams, one after another.
 pub type Traffic { from: gpu.Buffer<Vec2>, to: gpu.Buffer<Vec2> }
@@ -72,7 +72,7 @@ fn Flow.speck(self, number: Int, time: F32, from: [Vec2], to: [Vec2]) -> Speck? 
   age = @age - lag * lag * 0.55
   is_extra = F32(number % specks_per_flow) > @length * specks_per_degree
   presence =
-    @glow * (if is_extra { smoothstep(0, 0.15, age) * smoothstep(2.6, 1.2, age) } else { 1 })
+    @glow * (if is_extra { smoothstep(0, 0.15, age) * smoothstep(3.4, 1.5, age) * 0.8 } else { 1 })
   if presence <= 0 { return none }
 
   // Speeds are whole multiples of the phase, so that nothing jumps when that starts again.
@@ -89,7 +89,7 @@ fn Flow.speck(self, number: Int, time: F32, from: [Vec2], to: [Vec2]) -> Speck? 
   Speck {
     head: head + spray,
     tail: tail + spray,
-    radius: 0.2 + twinkle * 0.22,
+    radius: (0.2 + twinkle * 0.22) * (if is_extra { 0.6 } else { 1 }),
     color: @color.mix(white, twinkle * 0.4) * ((0.7 + twinkle * 5) * presence * @emphasis),
   }
 }

@@ -1,6 +1,7 @@
 // Where things are on the chart. Its unit is a degree, with x running east and y running south.
 import shading { Vec2, noise, sin, vec2 }
 import ../rules/atlas { Place, Trench }
+import ../rules/routes { Course }
 import ./line { Line }
 
 pub fn position(place: Place) -> Vec2 { vec2(place.east, -place.north) }
@@ -24,9 +25,8 @@ pub fn city_near(point: Vec2, reach: F32) -> Place? {
   if (position(nearest) - point).length() <= reach { nearest } else { none }
 }
 
-pub fn trench_near(point: Vec2, reach: F32) -> Trench? {
-  nearest = try Trench.all.min_by(trench => bed(trench).approach(point).gap)
-  if bed(nearest).approach(point).gap <= reach { nearest } else { none }
+pub fn nearest_of(trenches: Course, point: Vec2) -> Trench {
+  trenches.min_by(trench => bed(trench).approach(point).gap) else panic("a course isn't empty")
 }
 
 // One line through several trenches, each of which begins where the last one ended.
@@ -46,7 +46,7 @@ test "trenches meet only at their ends, so what looks apart is apart" {
   for a in Trench.all {
     inner = bed(a).points[1..12]
     for b in Trench.all.filter(it => it != a) {
-      for k in 1..inner.size { expect bed(b).crossing(inner[k - 1], inner[k]) is none }
+      for k in 1..inner.size { expect bed(b).crossings(inner[k - 1], inner[k]).is_empty() }
     }
   }
 }

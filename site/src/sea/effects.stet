@@ -2,9 +2,9 @@
 import shading { Vec2 }
 
 pub table Kind | seconds: F32 {
-  silt | 3.5
-  snap | 2.2
-  splice | 1.6
+  silt         | 3.5
+  snap         | 2.2
+  splice       | 1.6
 }
 
 pub data Effect { kind: Kind, at: Vec2, age: F32 = 0 }

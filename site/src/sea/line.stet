@@ -67,8 +67,9 @@ pub fn Line.approach(self, point: Vec2) -> Approach {
   best
 }
 
-// Where a straight stroke crosses the line, if it does.
-pub fn Line.crossing(self, from: Vec2, to: Vec2) -> Vec2? {
+// Where a straight stroke crosses the line.
+pub fn Line.crossings(self, from: Vec2, to: Vec2) -> List<Vec2> {
+  var found = List<Vec2>()
   stroke = to - from
   for k in 1..@points.size {
     (start, piece) = (@points[k - 1], @points[k] - @points[k - 1])
@@ -76,10 +77,10 @@ pub fn Line.crossing(self, from: Vec2, to: Vec2) -> Vec2? {
     if turn == 0 { continue }
     (on_stroke, on_piece) =
       ((start - from).cross(piece) / turn, (start - from).cross(stroke) / turn)
-    if 0 <= on_stroke <= 1 and 0 <= on_piece <= 1 { return from + stroke * on_stroke }
+    if 0 <= on_stroke <= 1 and 0 <= on_piece <= 1 { found.push(from + stroke * on_stroke) }
   }
 
-  none
+  found
 }
 
 // How far from `from` to `to` the point nearest to `point` is, from 0 to 1.
@@ -95,6 +96,6 @@ test "measures, approaches and crossings of a bent line" {
   bent = Line([shading.vec2(0, 0), shading.vec2(4, 0), shading.vec2(4, 4)])
   expect bent.length() == 8 and bent.at(6) == shading.vec2(4, 2) and bent.at(99) == bent.points[2]
   expect bent.approach(shading.vec2(7, 1)) == Approach { along: 5, gap: 3 }
-  expect bent.crossing(shading.vec2(3, 2), shading.vec2(5, 2)) == shading.vec2(4, 2)
-  expect bent.crossing(shading.vec2(1, 2), shading.vec2(3, 2)) is none
+  expect bent.crossings(shading.vec2(3, 2), shading.vec2(5, 2)) == [shading.vec2(4, 2)]
+  expect bent.crossings(shading.vec2(1, 2), shading.vec2(3, 2)).is_empty()
 }

@@ -5,7 +5,7 @@ import ./line { Line }
 
 // How many points a stream's path has.
 pub const path_size = 256
-pub const swing_seconds: F32 = 3.2
+pub const swing_seconds: F32 = 4.5
 
 // `from` and `to` are the paths that it's swinging between, and `age` is how long it has been doing
 // so. `phase` counts how often the slowest traffic has gone from end to end. `glow` fades to 0
@@ -53,7 +53,7 @@ pub fn Stream.step(edit self, seconds: F32) {
 // How far a point has swung, from 0 to 1, and a little beyond while it settles. `share` is how far
 // along the path the point is, and the swing runs down the path as a wave does.
 pub fn progress(age: F32, share: F32) -> F32 {
-  time = max(age - share * 0.5, 0)
+  time = max(age * 0.75 - share * 0.5, 0)
   1 - exp(-time * time * 1.5) * cos(time * time * 1.6) * smoothstep(2.4, 1.8, time)
 }
 

@@ -46,11 +46,20 @@ pub fn World.step(edit self, seconds: F32) {
 
 // ## Accidents
 
-// Cuts each trench that the stroke crosses, in the order that the anchor reaches them.
+// Cuts the trench of each cable that the stroke crosses, in the order that the anchor reaches them.
 pub fn World.drag_anchor(edit self, from: Vec2, to: Vec2) {
   effects.stir_silt(edit @effects, from, to)
-  crossings = Trench.all.filter_map(trench => (trench, try chart.bed(trench).crossing(from, to)))
-  for (trench, at) in crossings.sorted_by(((_, at)) => (at - from).length()) { @cut(trench, at) }
+  var snags = List<(Trench, Vec2)>()
+  for id, cable in @service.network.cables {
+    for at in @layout.lines[id].crossings(from, to) {
+      snags.push((chart.nearest_of(cable.trenches, at), at))
+    }
+  }
+
+  for (trench, at) in snags.sorted_by(((_, at)) => (at - from).length()) {
+    bed = chart.bed(trench)
+    @cut(trench, bed.at(bed.approach(at).along))
+  }
 }
 
 // Cuts every cable in a trench. An empty trench comes to no harm.

@@ -3,7 +3,7 @@ import ./opening
 // Drags an anchor straight across the middle of a trench.
 fn rake(edit world: World, trench: Trench) {
   bed = chart.bed(trench)
-  side = bed.heading(bed.length() / 2).perpendicular()
+  side = bed.heading(bed.length() / 2).perpendicular() * 2
   world.drag_anchor(bed.middle() - side, bed.middle() + side)
 }
 
