@@ -4,6 +4,8 @@ import gpu
 import graphics
 import extra/gestures
 import ./paint/scene { Scene }
+import ./ui/overlay { Labels, News }
+import ./ui/panel { Panel }
 import ./ui/state
 
 var screen: HTMLCanvasElement? = none
@@ -40,7 +42,7 @@ task play {
 }
 
 view Page() {
-  <main>
+  <main class="dark">
     <canvas
       role="img"
       aria-label="A chart of the North Atlantic."
@@ -52,6 +54,12 @@ view Page() {
       on.wheel.prevent={state.look(gestures.wheel(event, always_zooms: true))}
       on.contextmenu.prevent={}
     ></canvas>
-    if @has_gpu == false { <p>"This page needs WebGPU."</p> }
+    if @has_gpu == false {
+      <p class="alert no-gpu">"The ocean is drawn by WebGPU, which this browser doesn’t offer."</p>
+    } else {
+      <Labels/>
+    }
+    <News/>
+    <Panel/>
   </main>
 }

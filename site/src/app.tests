@@ -1,6 +1,6 @@
 // These tests look for each kind of thing in the picture.
 import shading { Vec2, vec2 }
-import test_tabs { wait }
+import test_tabs { BrowserTab, wait }
 import ./rules/routes { Leg }
 import ./sea/breaks { Break }
 import ./sea/chart
@@ -19,6 +19,13 @@ fn on_strand(cable_id: Int, strand: Int, share: F32 = 0.5) -> Vec2 {
 
 fn is_aqua(color: Color) -> Bool { color.b > 150 and color.g > 130 and color.b > color.r + 30 }
 
+// A strand is under two pixels wide here, so one pixel may fall between it and its neighbor.
+fn shines_aqua(tab: BrowserTab, cable_id: Int, strand: Int) -> Bool {
+  any k in 0..6 {
+    is_aqua(color_at(tab, on_strand(cable_id, strand, 0.6 + F32(k) * 0.03)))
+  }
+}
+
 fn is_red(color: Color) -> Bool { color.r > 180 and color.r > color.b + 60 }
 
 test "the first screen has sea, land, trenches, cities and strands" {
@@ -32,8 +39,11 @@ test "the first screen has sea, land, trenches, cities and strands" {
   expect color_at(tab, chart.position(:dakar)).brightness() > 600
   expect color_at(tab, chart.position(:bermuda)).brightness() < 350
 
+  // The cut that would break Reykjavík's connection is ringed in amber.
+  expect colors_around(tab, chart.bed(:maury).middle(), 1.6).any(color => color.r > color.b + 60)
+
   // New York to Penzance works on the first of these, and nobody uses the second.
-  expect is_aqua(color_at(tab, on_strand(1, 0)))
+  expect shines_aqua(tab, 1, 0)
   expect color_at(tab, on_strand(12, 0, 0.4)).brightness() < 220
 
   // Lime and lemon share a reserve here, so it's dashed, and has more red than the sea or a gap.
@@ -44,9 +54,9 @@ test "the first screen has sea, land, trenches, cities and strands" {
 test "an anchor breaks a cable, the traffic swings to its backup, and a ship mends the break" {
   set_time_limit(3m)
   tab = open_ocean()
-  (site, open_water, backup) = (chart.bed(:imarssuak).middle(), vec2(-59, -33), on_strand(5, 0))
+  (site, open_water) = (chart.bed(:imarssuak).middle(), vec2(-59, -33))
   expect colors_around(tab, open_water, 3).all(color => color.brightness() < 220)
-  expect not is_aqua(color_at(tab, backup))
+  expect not shines_aqua(tab, 5, 0)
 
   pull_across(tab, :imarssuak)
   wait(1s)
@@ -60,12 +70,12 @@ test "an anchor breaks a cable, the traffic swings to its backup, and a ship men
   tab.pointer_up()
   wait(10s)
   develop(tab)
-  expect is_aqua(color_at(tab, backup)) and not is_aqua(color_at(tab, on_strand(1, 0, 0.7)))
+  expect shines_aqua(tab, 5, 0) and not shines_aqua(tab, 1, 0)
   voyage = Break(:imarssuak, site).voyage
   stern = color_at(tab, voyage.at(voyage.length()) - voyage.heading(voyage.length()) * 0.08)
   expect stern.r > 180 and stern.g > 120
 
   wait(9s)
   develop(tab)
-  expect not is_red(color_at(tab, site)) and is_aqua(color_at(tab, on_strand(1, 0, 0.7)))
+  expect not is_red(color_at(tab, site)) and shines_aqua(tab, 1, 0)
 }

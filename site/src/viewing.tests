@@ -8,14 +8,17 @@ import ./sea/lens { Lens }
 const width = 960
 const height = 600
 
-// The GPU is drawn in software, so nothing is drawn until a test asks for a picture.
-pub fn open_ocean() -> BrowserTab {
+// The GPU is drawn in software, so after the first frame nothing is drawn until a test calls
+// `develop`. A test that only reads the page's words can do without even that frame.
+pub fn open_ocean(is_drawn: Bool = true) -> BrowserTab {
   tab = open_blank_tab()
   tab.add_gpu()
   tab.resize(width, height)
   tab.set_frame_rate(10)
+  tab.set_gpu_drawing(is_drawn)
   tab.visit("/")
-  develop(tab)
+  wait(200ms)
+  tab.set_gpu_drawing(false)
   tab
 }
 
@@ -59,3 +62,10 @@ pub fn pull_across(tab: BrowserTab, trench: Trench) {
   side = bed.heading(bed.length() / 2).perpendicular() * 4
   pull(tab, [bed.middle() - side, bed.middle() + side])
 }
+
+pub fn cut(tab: BrowserTab, trench: Trench) {
+  pull_across(tab, trench)
+  tab.pointer_up()
+}
+
+pub fn states(tab: BrowserTab) -> List<Text> { tab.texts(css(".roster .badge")) }

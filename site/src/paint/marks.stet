@@ -1,6 +1,6 @@
 // Which marks there are on the chart, and where.
 import shading { direction, rgb, sin, smoothstep }
-import ../rules/atlas
+import ../rules/atlas { Trench }
 import ../sea/breaks { Break }
 import ../sea/chart
 import ../sea/effects { Effect }
@@ -10,11 +10,12 @@ import ./shapes { Mark }
 
 const lamplight = rgb(1.6, 1.15, 0.6)
 const alarm = rgb(2.6, 0.13, 0.08)
+const amber = rgb(1.7, 0.62, 0.05)
 const steel = rgb(0.85, 0.95, 1.1)
 
 // From the sea floor up to the surface.
 pub fn all(world: World, hand: Hand) -> List<Mark> {
-  var marks = world.effects.flat_map(of_effect) + cities(world)
+  var marks = world.effects.flat_map(of_effect) + cities(world) + world.weak_trenches().map(hazard)
   for broken in world.breaks {
     marks.push(Mark {
       shape: :wound,
@@ -43,6 +44,12 @@ fn cities(world: World) -> List<Mark> {
     color: lamplight,
     amount: F32(Int(world.service.network.cables.any((_, it) => it.from == city or it.to == city))),
   })
+}
+
+fn hazard(trench: Trench) -> Mark {
+  bed = chart.bed(trench)
+  heading = bed.heading(bed.length() / 2)
+  Mark { shape: :hazard, at: bed.middle(), radius: 3.2, color: amber, heading }
 }
 
 fn of_effect(effect: Effect) -> List<Mark> {

@@ -7,7 +7,7 @@ import shading {
 }
 import ../sea/line { gap_to_segment }
 
-pub type Shape = city | anchor | ship | wound | ring | sparks | silt
+pub type Shape = city | anchor | ship | hazard | wound | ring | sparks | silt
 
 // `amount` runs from 0 to 1, and each shape says what it means.
 pub data Mark {
@@ -40,6 +40,7 @@ fn Mark.color_at(self, at: Vec2, time: F32, blur: F32) -> Rgba {
     :city => @city(at.length(), blur)
     :anchor => @anchor(at, blur)
     :ship => @ship(at, time, blur)
+    :hazard => @hazard(at, time, blur)
     :wound => @wound(at, time, blur)
     :ring => @ring(at.length(), blur)
     :sparks => (@color * (rays(at, @amount.sqrt(), blur) * (1 - @amount))).with_alpha(0)
@@ -85,6 +86,14 @@ fn Mark.ship(self, at: Vec2, time: F32, blur: F32) -> Rgba {
     * smoothstep(1.35, 0.4, astern)
   body = outlined(paint, hull, blur)
   body + (rgb(0.25, 0.42, 0.5) * (foam * @amount * (1 - body.a))).with_alpha(0)
+}
+
+// A dashed line where an anchor would do harm, in a ring that pulses.
+fn Mark.hazard(self, at: Vec2, time: F32, blur: F32) -> Rgba {
+  dash = abs(fract(at.y * 3.5 - time * 0.5) - 0.5) / 3.5 - 0.085
+  stroke = outlined(@color, max(max(abs(at.x) - 0.035, dash), abs(at.y) - 0.9), blur)
+  ring = inside(abs(at.length() - 0.5 - sin(time * 2.5) * 0.03) - 0.02, blur)
+  stroke + (@color * (ring * 0.7 + smoothstep(0.6, 0, at.length()) * 0.08)).with_alpha(0)
 }
 
 // A break, which spits sparks. `amount` is how much of the splice is done.

@@ -2,9 +2,9 @@
 import shading { Camera2d, Vec2, vec2 }
 import extra/gestures { Motion, Placement }
 
-// The middle of the cities, and the room that they need with their labels, in degrees.
+// The middle of the cities, and the room that they need, in degrees.
 const middle = vec2(-42.5, -30.2)
-const spread = vec2(90, 75)
+const spread = vec2(77, 75)
 const most_zoom = 5.0
 
 // A window that's narrower than this has its panel along the bottom. style.css agrees.
@@ -15,8 +15,10 @@ pub type Lens { size: Vec2, placement: Placement, home: Placement }
 
 // Shows all the cities, in the part of the window that the panel leaves clear.
 pub fn Lens.new(width: F64, height: F64) -> Lens {
-  (left, bottom) = if width < narrow_width { (0.0, height * 0.36) } else { (330.0, 0.0) }
-  scale = max(min((width - left) / F64(spread.x), (height - bottom) / F64(spread.y)), 0.1)
+  is_narrow = width < narrow_width
+  (left, bottom, labels) = if is_narrow { (0.0, height * 0.36, 36.0) } else { (330.0, 0.0, 150.0) }
+  fitting = min((width - left - labels) / F64(spread.x), (height - bottom) / F64(spread.y))
+  scale = max(fitting, 0.1)
   home = Placement {
     x: (left + width) / 2.0 - F64(middle.x) * scale,
     y: (height - bottom) / 2.0 - F64(middle.y) * scale,

@@ -1,6 +1,7 @@
 // The network, and everything that moves on and around it. Nothing here touches the GPU.
 import shading { Vec2 }
 import ../rules/atlas { Trench }
+import ../rules/exposure { Exposure }
 import ../rules/network { Network }
 import ../rules/service { Service }
 import ./breaks { Break }
@@ -15,6 +16,7 @@ import ./stream { Stream }
 pub type World {
   pub readonly service: Service,
   pub readonly layout: Layout,
+  pub readonly exposures: Map<Int, Exposure>,
   pub readonly streams: Map<Int, Stream> = Map(),
   pub readonly breaks: List<Break> = [],
   pub readonly effects: List<Effect> = [],
@@ -24,9 +26,30 @@ pub type World {
 }
 
 pub fn World.new(network: Network) -> World {
-  var world = World { service: Service(network, []), layout: Layout(network) }
+  var world = World {
+    service: Service(network, []),
+    layout: Layout(network),
+    exposures: exposures_in(network),
+  }
+
   world.steer_traffic()
   world
+}
+
+fn exposures_in(network: Network) -> Map<Int, Exposure> {
+  var found = Map<Int, Exposure>()
+  for id, connection in network.connections {
+    found[id] = exposure.exposure_of(network, connection) else continue
+  }
+
+  found
+}
+
+// The trenches whose cut would break an exposed connection, and that aren't cut already.
+pub fn World.weak_trenches(self) -> List<Trench> {
+  Trench.all.filter(
+    trench => @exposures.any((_, it) => it.trench == trench) and not @service.cuts.has(trench)
+  )
 }
 
 // The time for shaders, which starts again each hour so that it stays exact as an F32.

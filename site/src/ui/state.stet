@@ -10,6 +10,18 @@ pub var lens = Lens(1280.0, 800.0)
 pub var hand = Hand()
 var pointers = gestures.Pointers.new()
 
+// The world changes on every frame. Views read these instead, which seldom do.
+pub live service = @world.service
+pub live hues = Map.of(@world.streams.keys(), id => (id, @world.streams[id].hue))
+pub live weak_trenches = @world.weak_trenches()
+pub live sends_repair_ships = @world.sends_repair_ships
+
+pub fn send_repair_ships(is_on: Bool) { @world.sends_repair_ships = is_on }
+
+pub fn mend_all() {
+  for trench in copy @world.service.cuts { @world.mend(trench) }
+}
+
 pub fn step(seconds: F32) { @world.step(seconds) }
 
 pub fn fit(width: F64, height: F64) {

@@ -1,0 +1,42 @@
+// These tests read the page's words.
+import test_tabs { css, open_tab, wait }
+import ./viewing { cut, open_ocean, states }
+
+with test_tabs
+
+test "the opening network is listed, with the cut that would break its exposed connection" {
+  set_time_limit(2m)
+  tab = open_ocean(is_drawn: false)
+  expect tab.texts(css(".roster .name")).first() == "New York – Penzance"
+  expect states(tab) == List<Text>.filled(6, "Protected") + ["Exposed"]
+  expect tab.texts(css(".weak")) == ["Exposed at the Maury Channel"]
+  expect tab.texts(css(".sharing")) == ["By sharing, 18 spare strands do the work of 29."]
+
+  cut(tab, :maury)
+  expect states(tab)[6] == "Dark" and tab.count(css(".weak")) == 0
+  expect tab.texts(css(".news p")) == ["Reykjavík – Penzance is dark: it had no backup."]
+}
+
+test "one cut loses nothing, and a second finds a shared strand taken" {
+  set_time_limit(2m)
+  tab = open_ocean(is_drawn: false)
+  tab.click("Repair ships")
+  cut(tab, :imarssuak)
+  expect tab.texts(css(".news h2")) == ["The Imarssuak Channel is cut"]
+  expect tab.texts(css(".news p")) == ["2 connections swung onto spare strands. Nothing was lost."]
+
+  cut(tab, :vema)
+  wait(20s)
+  expect states(tab)[..4] == ["On backup", "On backup", "Dark", "Protected"]
+  expect tab.texts(css(".loss"))
+    == ["Miami – Fortaleza is dark: New York – Penzance got to their shared strand first."]
+
+  tab.click("Mend now")
+  expect states(tab)[..4] == List<Text>.filled(4, "Protected") and tab.count(css(".news h2")) == 0
+}
+
+test "a browser with no GPU is told why there's no ocean" {
+  tab = open_tab("/")
+  wait(100ms)
+  expect tab.is_visible("The ocean is drawn by WebGPU, which this browser doesn’t offer.")
+}

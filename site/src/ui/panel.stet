@@ -1,0 +1,25 @@
+// The panel beside the chart.
+import ./roster { Roster }
+import ./state
+import ./words
+
+pub view Panel() {
+  <aside class="panel">
+    <header>
+      <h1>"Spare Strands " <small>"under the sea"</small></h1>
+    </header>
+    <Roster/>
+    <p class="sharing">{words.sharing(state.service.network)}</p>
+    <footer>
+      <label>
+        <input
+          type="checkbox"
+          role="switch"
+          checked={state.sends_repair_ships}
+          on.change={state.send_repair_ships(checked)}
+        />
+        "Repair ships"
+      </label>
+    </footer>
+  </aside>
+}

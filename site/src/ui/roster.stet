@@ -1,0 +1,48 @@
+// The table of connections.
+import fields
+import extra/data_table
+import ./state
+import ./words
+
+data Row { id: Int, name: Text, status: Text }
+Row is fields.Fields
+
+pub view Roster() {
+  live rows = state.service.network.connections.map((id, connection) => Row {
+    id,
+    name: words.name_of(connection),
+    status: words.status_of(state.service, id).label,
+  })
+
+  live columns = [
+    data_table.column("name", "Connection"),
+    data_table.column("status", "State", width: 98),
+  ]
+  live table = data_table.table(@rows, row => "{row.id}", @columns, is_paged: false)
+
+  <data_table.Table
+    table={@table}
+    label="Connections"
+    empty="No cities are linked yet."
+    cards={false}
+    class="roster"
+  >
+    view cell(row, field) {
+      if field == "name" { <Name id={row.id}/> } else { <Badge id={row.id}/> }
+    }
+  </data_table.Table>
+}
+
+// A connection's name, after a dot of its color.
+pub view Name(id: Int) {
+  connection = state.service.network.connections.get(id) else return
+  hue = state.hues.get(id) else return
+
+  <span class="name hue-{hue.name}">{words.name_of(connection)}</span>
+}
+
+pub view Badge(id: Int) {
+  status = words.status_of(state.service, id)
+
+  <span class="badge {status.tone}">{status.label}</span>
+}

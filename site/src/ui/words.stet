@@ -1,0 +1,97 @@
+// What the page says about the network.
+import ../rules/atlas { Trench }
+import ../rules/exposure { Exposure }
+import ../rules/network { Network }
+import ../rules/routes { Connection }
+import ../rules/service { Service }
+import ../rules/strands
+
+pub fn name_of(connection: Connection) -> Text { "{connection.from.title} – {connection.to.title}" }
+
+// "a", "a and b", or "a, b and c".
+pub fn listed(names: [Text]) -> Text {
+  if names.size < 2 { return names.join("") }
+  names[..names.size - 1].join(", ") + " and " + names[names.size - 1]
+}
+
+pub fn trench_names(trenches: [Trench]) -> Text {
+  listed(trenches.map(trench => "the {trench.title}"))
+}
+
+pub table Status | label: Str  | tone: Literal {
+  protected      | "Protected" | "success"
+  exposed        | "Exposed"   | "warning"
+  on_backup      | "On backup" | "primary"
+  dark           | "Dark"      | "danger"
+  unrouted       | "No route"  | "muted"
+}
+
+pub fn status_of(service: Service, id: Int) -> Status {
+  match service.fate(id) {
+    :working => if service.network.connections[id].standing() == :protected {
+      :protected
+    } else {
+      :exposed
+    }
+    :on_backup => :on_backup
+    :crowded_out(_) | :cut_off => :dark
+    :unrouted => :unrouted
+  }
+}
+
+pub fn sharing(network: Network) -> Text {
+  tallies = network.cables.values().map(cable => strands.tally(network, cable))
+  (reserved, backups) = (tallies.sum(it => it.reserved), tallies.sum(it => it.backups))
+  if reserved == 0 { return "No strands are in reserve." }
+  if reserved == backups {
+    return "{reserved.with_noun("spare strand", "spare strands")}, none shared."
+  }
+
+  "By sharing, {reserved.with_noun("spare strand does", "spare strands do")} the work of {backups}."
+}
+
+pub fn why_exposed(found: Exposure) -> Text {
+  match found.cause {
+    :bottleneck => "Every way between these cities lies in the {found.trench.title}, so a cut there would break it. Lay a cable that goes round."
+    :no_room => "A cut in the {found.trench.title} would break it. There’s a way round, but no strand on it is free or safe to share."
+    :entangled => "A cut in the {found.trench.title} would break it. Any two ways between these cities meet in some trench."
+  }
+}
+
+// What the trenches that are cut now have done.
+pub data Report { headline: Text, outcome: Text, losses: List<Text> }
+
+pub fn report(service: Service) -> Report? {
+  headline = match service.cuts {
+    [] => return none
+    [only] => "The {only.title} is cut"
+    else => "{service.cuts.size} trenches are cut"
+  }
+
+  losses = service.network.connections.keys().filter_map(id => loss(service, id))
+  moved = service.switched.size
+  outcome = if moved > 0 {
+    "{moved.with_noun("connection", "connections")} swung onto spare strands."
+      + (if losses.is_empty() { " Nothing was lost." } else { "" })
+  } else if losses.is_empty() {
+    "No traffic was running there."
+  } else {
+    ""
+  }
+
+  Report { headline, outcome, losses }
+}
+
+// Why a connection has gone dark, if it has.
+pub fn loss(service: Service, id: Int) -> Text? {
+  connection = service.network.connections[id]
+  reason = match service.fate(id) {
+    :crowded_out(rival) =>
+      "{name_of(service.network.connections[rival])} got to their shared strand first"
+    :cut_off if connection.backup.is_empty() => "it had no backup"
+    :cut_off => "both its routes are cut"
+    else => return none
+  }
+
+  "{name_of(connection)} is dark: {reason}."
+}
