@@ -23,6 +23,8 @@ canvas { position: fixed; inset: 0; width: 100%; height: 100%; touch-action: non
 .labels { position: fixed; inset: 0; overflow: hidden; pointer-events: none; user-select: none; }
 .labels > * { position: absolute; white-space: nowrap; text-shadow: 0 0 4px #000, 0 1px 2px #000, 0 0 8px #000; }
 .city { color: #f4e9d4; font-size: 13px; font-weight: 500; letter-spacing: 0.03em; }
+.city button { all: unset; }
+.city button:focus-visible { outline: 2px solid var(--ring); outline-offset: 2px; }
 .city.east { translate: 14px -50%; }
 .city.west { translate: calc(-100% - 14px) -50%; }
 .city.north { translate: -50% calc(-100% - 10px); }
@@ -47,7 +49,10 @@ canvas { position: fixed; inset: 0; width: 100%; height: 100%; touch-action: non
 .panel h1 { font: 500 26px/1.1 Georgia, "Noto Serif", serif; color: #f4e9d4; }
 .panel h1 small { display: block; font-size: 16px; font-style: italic; color: #7fc4dd; }
 .panel > footer { display: flex; flex-wrap: wrap; gap: 8px 16px; padding-top: 12px; border-top: 1px solid var(--edge); font-size: 13px; }
-.sharing { color: var(--muted-foreground); font-size: 13px; }
+.toolbox { display: grid; gap: 8px; }
+.toolbox .segmented { display: flex; }
+.toolbox .segmented > * { flex: 1; }
+.sharing, .hint { color: var(--muted-foreground); font-size: 13px; }
 .panel .roster { flex: 0 1 auto; min-height: 110px; margin: 0 -8px; border: 0; background: none; --row-background: transparent; font-size: 13px; }
 .roster :is(td, th) { height: 30px; padding: 0 8px; }
 

@@ -3,6 +3,7 @@ import browser
 import gpu
 import graphics
 import extra/gestures
+import widgets/toasts
 import ./paint/scene { Scene }
 import ./ui/overlay { Labels, News }
 import ./ui/panel { Panel }
@@ -61,5 +62,6 @@ view Page() {
     }
     <News/>
     <Panel/>
+    <toasts.ToastList/>
   </main>
 }

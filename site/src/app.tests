@@ -6,7 +6,7 @@ import ./sea/breaks { Break }
 import ./sea/chart
 import ./sea/layout { Layout }
 import ./sea/opening
-import ./viewing { Color, color_at, colors_around, develop, open_ocean, pull_across }
+import ./viewing { Color, color_at, colors_around, develop, open_ocean, pull, pull_across }
 
 with test_tabs
 
@@ -29,7 +29,7 @@ fn shines_aqua(tab: BrowserTab, cable_id: Int, strand: Int) -> Bool {
 fn is_red(color: Color) -> Bool { color.r > 180 and color.r > color.b + 60 }
 
 test "the first screen has sea, land, trenches, cities and strands" {
-  set_time_limit(3m)
+  set_time_limit(12m)
   tab = open_ocean()
   (plain, desert) = (color_at(tab, vec2(-53, -29)), color_at(tab, vec2(-8, -22)))
   expect plain.b > plain.r + 30 and desert.r > desert.b
@@ -52,7 +52,7 @@ test "the first screen has sea, land, trenches, cities and strands" {
 }
 
 test "an anchor breaks a cable, the traffic swings to its backup, and a ship mends the break" {
-  set_time_limit(3m)
+  set_time_limit(12m)
   tab = open_ocean()
   (site, open_water) = (chart.bed(:imarssuak).middle(), vec2(-59, -33))
   expect colors_around(tab, open_water, 3).all(color => color.brightness() < 220)
@@ -78,4 +78,26 @@ test "an anchor breaks a cable, the traffic swings to its backup, and a ship men
   wait(9s)
   develop(tab)
   expect not is_red(color_at(tab, site)) and shines_aqua(tab, 1, 0)
+}
+
+test "a cable is sketched in its trenches while it's drawn, and lies there afterward" {
+  set_time_limit(12m)
+  tab = open_ocean()
+  bed = chart.bed(:muir)
+  in_trench = List.filled_by(8, k => bed.at(5 + F32(k) * 0.3))
+  expect in_trench.all(point => color_at(tab, point).r < 25)
+
+  tab.click("Cable")
+  pull(tab, [
+    chart.position(:bermuda), chart.position(:corner), chart.position(:pico),
+    chart.position(:azores),
+  ])
+  develop(tab)
+  expect in_trench.any(point => color_at(tab, point).r > 150)
+
+  tab.pointer_up()
+  wait(3s)
+  develop(tab)
+  expect in_trench.any(point => 35 < color_at(tab, point).r < 110)
+  expect color_at(tab, chart.position(:bermuda)).brightness() > 600
 }

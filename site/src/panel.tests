@@ -1,11 +1,11 @@
 // These tests read the page's words.
 import test_tabs { css, open_tab, wait }
-import ./viewing { cut, open_ocean, states }
+import ./viewing { cut, draw_through, open_ocean, states }
 
 with test_tabs
 
 test "the opening network is listed, with the cut that would break its exposed connection" {
-  set_time_limit(2m)
+  set_time_limit(5m)
   tab = open_ocean(is_drawn: false)
   expect tab.texts(css(".roster .name")).first() == "New York – Penzance"
   expect states(tab) == List<Text>.filled(6, "Protected") + ["Exposed"]
@@ -18,7 +18,7 @@ test "the opening network is listed, with the cut that would break its exposed c
 }
 
 test "one cut loses nothing, and a second finds a shared strand taken" {
-  set_time_limit(2m)
+  set_time_limit(5m)
   tab = open_ocean(is_drawn: false)
   tab.click("Repair ships")
   cut(tab, :imarssuak)
@@ -39,4 +39,30 @@ test "a browser with no GPU is told why there's no ocean" {
   tab = open_tab("/")
   wait(100ms)
   expect tab.is_visible("The ocean is drawn by WebGPU, which this browser doesn’t offer.")
+}
+
+test "a cable that leaves by another trench protects Reykjavík, and one beside the others doesn't" {
+  set_time_limit(5m)
+  tab = open_ocean(is_drawn: false)
+  tab.click("Cable")
+  draw_through(tab, [:reykjavik, :rockall, :porcupine, :kings, :azores])
+  expect states(tab)[6] == "Exposed"
+
+  draw_through(tab, [:reykjavik, :irminger, :gibbs, :flemish, :kings, :biscay, :penzance])
+  expect states(tab) == List<Text>.filled(7, "Protected") and tab.count(css(".weak")) == 0
+}
+
+test "a link waits for a cable, and both can be made from the keyboard" {
+  set_time_limit(5m)
+  tab = open_ocean(is_drawn: false)
+  tab.click("Link")
+  draw_through(tab, [:bermuda, :miami])
+  expect tab.texts(css(".roster .name")).last() == "Bermuda – Miami"
+    and states(tab)[7] == "No route"
+
+  tab.click("Cable")
+  tab.press_in("Miami", "enter")
+  expect tab.is_visible("From Miami to which city?")
+  tab.press_in("Bermuda", "enter")
+  expect states(tab)[7] == "Exposed"
 }

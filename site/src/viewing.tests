@@ -1,7 +1,7 @@
 // Helpers for tests that look at the picture.
 import shading { Vec2, vec2 }
 import test_tabs { BrowserTab, css, open_blank_tab, wait }
-import ./rules/atlas { Trench }
+import ./rules/atlas { Place, Trench }
 import ./sea/chart
 import ./sea/lens { Lens }
 
@@ -19,6 +19,10 @@ pub fn open_ocean(is_drawn: Bool = true) -> BrowserTab {
   tab.visit("/")
   wait(200ms)
   tab.set_gpu_drawing(false)
+
+  // The traffic swings down onto its routes as the page opens.
+  wait(5s)
+  if is_drawn { develop(tab) }
   tab
 }
 
@@ -69,3 +73,8 @@ pub fn cut(tab: BrowserTab, trench: Trench) {
 }
 
 pub fn states(tab: BrowserTab) -> List<Text> { tab.texts(css(".roster .badge")) }
+
+pub fn draw_through(tab: BrowserTab, places: [Place]) {
+  pull(tab, places.map(chart.position))
+  tab.pointer_up()
+}

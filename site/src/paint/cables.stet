@@ -6,15 +6,16 @@ import shading { Rgb, Rgba, abs, floor, fract, rgb, smoothstep }
 import ../rules/routes { Cable, holds }
 import ../rules/strands
 import ../sea/layout { strand_width }
-import ../sea/world { World }
+import ../sea/world { Laying, World }
 import ./ribbon { Piece }
 import ./traffic { Flow }
 
 const dash_length: F32 = 0.9
+const laying_speed: F32 = 45
 const gap_radius: F32 = 0.9
 
 // `first` is where the cable's strands begin in the list of all strands.
-data Sheath { first: i32, strands: i32 }
+data Sheath { cable_id: i32, first: i32, strands: i32 }
 
 // A strand's tenants are the `count` that begin at `first`. `carried` is the one whose traffic is
 // on it, or -1. Each is a position in the list of flows.
@@ -30,7 +31,7 @@ pub fn Cables.new(world: World) -> Cables {
   var pieces = List<Piece<Sheath>>(), all = List<Strand>(), tenants = List<i32>()
   for id, cable in world.service.network.cables {
     path = world.layout.lines[id]
-    sheath = Sheath { first: i32(all.size), strands: i32(cable.strands) }
+    sheath = Sheath { cable_id: i32(id), first: i32(all.size), strands: i32(cable.strands) }
     half_width = layout.width_of(cable) / 2 + strand_width
     gaps =
       world.breaks.filter(it => cable.trenches.has(it.trench)).map(it => path.approach(it.at).along)
@@ -66,9 +67,19 @@ fn describe(world: World, cable: Cable, number: Int, edit tenants: List<i32>) ->
 }
 
 // `grain` is the size of a pixel.
-pub fn Cables.draw(self, edit pass: RenderPass, flows: gpu.Buffer<Flow>, grain: F32) {
+pub fn Cables.draw(
+  self,
+  edit pass: RenderPass,
+  flows: gpu.Buffer<Flow>,
+  newest: Laying?,
+  grain: F32,
+) {
+  (newest_id, paid_out) = (i32(newest?.id else -1), (newest?.age else 0) * laying_speed)
   blur = grain / strand_width * 0.6
   ribbon.draw(edit pass, @pieces, :alpha, (along, across, sheath) => {
+    behind_tip = if sheath.cable_id == newest_id { paid_out - along } else { 99 }
+    if behind_tip < 0 { return none }
+
     // `x` counts strands from one edge of the cable.
     half = F32(sheath.strands) / 2
     x = half + across * (half + 1.5)
@@ -78,7 +89,8 @@ pub fn Cables.draw(self, edit pass: RenderPass, flows: gpu.Buffer<Flow>, grain: 
     if beyond < 0 {
       strand = try @strands.items().get(sheath.first +% floor(x).to_int_clamped(0, 5))
       core = smoothstep(0.3 + blur, 0.3 - blur, abs(fract(x) - 0.5))
-      color += (try strand.color(along, @tenants.items(), flows.items())) * core
+      heat = rgb(1.5, 2, 2.5) * smoothstep(14, 0, behind_tip).powi(2)
+      color += ((try strand.color(along, @tenants.items(), flows.items())) + heat) * core
     }
 
     color.with_alpha(cover)

@@ -1,6 +1,6 @@
 // Which marks there are on the chart, and where.
 import shading { direction, rgb, sin, smoothstep }
-import ../rules/atlas { Trench }
+import ../rules/atlas { Place, Trench }
 import ../sea/breaks { Break }
 import ../sea/chart
 import ../sea/effects { Effect }
@@ -27,6 +27,11 @@ pub fn all(world: World, hand: Hand) -> List<Mark> {
   }
 
   marks.extend(world.breaks.map(repair_ship))
+  if hand.sketch is some(sketch) {
+    marks.push(beacon(sketch.from, world.clock()))
+    if sketch.to is some(city) { marks.push(beacon(city, world.clock())) }
+  }
+
   if hand.anchor() is some(at) {
     heading = direction(sin(world.clock() * 4) * 0.12)
     marks.push(Mark { shape: :anchor, at, radius: 2.2, color: steel, heading })
@@ -44,6 +49,16 @@ fn cities(world: World) -> List<Mark> {
     color: lamplight,
     amount: F32(Int(world.service.network.cables.any((_, it) => it.from == city or it.to == city))),
   })
+}
+
+fn beacon(city: Place, time: F32) -> Mark {
+  Mark {
+    shape: :ring,
+    at: chart.position(city),
+    radius: 4,
+    color: steel * 2,
+    amount: shading.fract(time),
+  }
 }
 
 fn hazard(trench: Trench) -> Mark {

@@ -7,6 +7,7 @@ import ../sea/hand { Hand }
 import ../sea/lens { Lens }
 import ../sea/world { World }
 import ./bloom
+import ./guides
 import ./marks
 import ./cables { Cables }
 import ./seabed { Seabed }
@@ -38,7 +39,9 @@ pub fn Scene.draw(edit self, canvas: HTMLCanvasElement, world: World, hand: Hand
   picture = frame.render_to_texture(frame.width, frame.height, transparent, (edit pass) => {
     pass.camera = camera
     pass.fill(pixel => seabed.under_water(painting, pixel, time))
-    @cables.draw(edit pass, flows, grain)
+    guides.draw(edit pass, guides.below_cables(hand), time)
+    @cables.draw(edit pass, flows, world.newest_cable, grain)
+    guides.draw(edit pass, guides.above_cables(world, hand), time)
     @traffic.draw(edit pass, flows, time, grain)
     shapes.draw(edit pass, marks.all(world, hand), time, grain)
   })

@@ -1,6 +1,6 @@
 // The cables and the connections. Other modules can only change a Network through these methods, so
 // its rules hold whatever the planner proposes.
-import ./atlas { Place }
+import ./atlas { Place, Trench }
 import ./laws
 import ./routes { Cable, Connection, Course, Leg, StrandCount }
 
@@ -23,6 +23,10 @@ spec fn is_routed_well(connection: Connection, cables: Map<Int, Cable>) -> Bool 
 }
 
 pub fn Network.new() -> Network { Network {} }
+
+pub fn Network.has_cable_in(self, trench: Trench) -> Bool {
+  @cables.any((_, cable) => cable.trenches.has(trench))
+}
 
 // Returns the new cable's id.
 pub fn Network.lay(

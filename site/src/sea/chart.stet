@@ -29,6 +29,12 @@ pub fn nearest_of(trenches: Course, point: Vec2) -> Trench {
   trenches.min_by(trench => bed(trench).approach(point).gap) else panic("a course isn't empty")
 }
 
+// A gentle curve between two points, which bows toward the north.
+pub fn arc(from: Vec2, to: Vec2) -> Line {
+  bow = (to - from).perpendicular() * (if to.x > from.x { -0.22 } else { 0.22 })
+  Line([from, from.mix(to, 0.5) + bow, to]).rounded(4)
+}
+
 // One line through several trenches, each of which begins where the last one ended.
 pub fn line_along(start: Place, trenches: [Trench]) -> Line {
   var points: List<Vec2> = [position(start), position(start)], here = start

@@ -1,23 +1,102 @@
 // What the person is doing on the chart, in the chart's own units.
 import shading { Vec2 }
+import ../rules/atlas { Place, Trench }
+import ../rules/routes { Course, StrandCount }
+import ./chart
+import ./line { Line }
+import ./survey
 import ./world { World }
 
-pub type Grip = empty | anchor
+pub type Tool = anchor | cable | link
 
-pub type Hand { pub readonly at: Vec2? = none, pub readonly grip: Grip = :empty }
+// A cable or a link that has been begun. `to` is the city that it would end at if it were let go
+// now, and `course` has the trenches that a cable would lie in.
+pub data Sketch { from: Place, stroke: List<Vec2>, to: Place? = none, course: List<Trench> = [] }
+
+// What a finished sketch asks for.
+pub type Order =
+  | lay(from: Place, to: Place, course: Course, strands: StrandCount)
+  | link(from: Place, to: Place)
+
+const longest_stroke = 300
+
+// `reach` is how near to a city counts as on it.
+pub type Hand {
+  pub readonly tool: Tool = :anchor,
+  pub readonly at: Vec2? = none,
+  pub readonly is_dragging: Bool = false,
+  pub readonly sketch: Sketch? = none,
+  pub strands: StrandCount = 4,
+  pub reach: F32 = 2.5,
+}
 
 pub fn Hand.new() -> Hand { Hand {} }
 
+pub fn Hand.take_up(edit self, tool: Tool) {
+  @tool = tool
+  @drop()
+}
+
+// Gives up whatever was begun.
+pub fn Hand.drop(edit self) { (@is_dragging, @sketch) = (false, none) }
+
 // Where the anchor is, if it's down.
 pub fn Hand.anchor(self) -> Vec2? {
-  if @grip == :anchor { @at } else { none }
+  if @tool == :anchor and @is_dragging { @at } else { none }
 }
 
-pub fn Hand.press(edit self, at: Vec2) { (@at, @grip) = (at, :anchor) }
+// A cable or a link can be dragged from city to city, or made by a tap on each.
+pub fn Hand.press(edit self, at: Vec2) {
+  @at = at
+  if @tool == :anchor {
+    @is_dragging = true
+  } else if chart.city_near(at, @reach) is some(city) {
+    @is_dragging = true
+    if @sketch is none {
+      @sketch = Sketch { from: city, stroke: [chart.position(city)] }
+    }
 
-pub fn Hand.drag(edit self, edit world: World, to: Vec2) {
+    @aim(at)
+  } else {
+    @drop()
+  }
+}
+
+pub fn Hand.move(edit self, edit world: World, to: Vec2) {
   if @anchor() is some(from) { world.drag_anchor(from, to) }
+  if @is_dragging and edit @sketch is some(sketch) {
+    is_new = sketch.stroke.last() is some(last) and (last - to).length() > 1.5
+    if is_new and sketch.stroke.size < longest_stroke { sketch.stroke.push(to) }
+  }
+
   @at = to
+  @aim(to)
 }
 
-pub fn Hand.let_go(edit self) { @grip = :empty }
+// A sketch that's let go on its first city waits for a second one.
+pub fn Hand.release(edit self) -> Order? {
+  @is_dragging = false
+  sketch = try @sketch.take()
+  if chart.city_near(try @at, @reach) == sketch.from {
+    @sketch = Sketch { from: sketch.from, stroke: sketch.stroke[..1] }
+    return none
+  }
+
+  to = try sketch.to
+  if @tool == :link { return :link(sketch.from, to) }
+  :lay(sketch.from, to, sketch.course, @strands)
+}
+
+fn Hand.aim(edit self, at: Vec2) {
+  (reach, is_cable) = (@reach, @tool == :cable)
+  edit sketch = @sketch else return
+  city = chart.city_near(at, reach)
+  sketch.to = if city == sketch.from { none } else { city }
+  if not is_cable or city == sketch.from {
+    sketch.course = []
+    return
+  }
+
+  stroke = if sketch.stroke.size > 1 { Line(sketch.stroke + [at]) } else { none }
+  sketch.course = survey.course(sketch.from, sketch.to else survey.junction_near(at), stroke)
+}

@@ -1,8 +1,10 @@
 // The network, and everything that moves on and around it. Nothing here touches the GPU.
 import shading { Vec2 }
-import ../rules/atlas { Trench }
+import ../rules/atlas { Place, Trench }
 import ../rules/exposure { Exposure }
 import ../rules/network { Network }
+import ../rules/planner
+import ../rules/routes { Course, StrandCount }
 import ../rules/service { Service }
 import ./breaks { Break }
 import ./chart
@@ -20,10 +22,14 @@ pub type World {
   pub readonly streams: Map<Int, Stream> = Map(),
   pub readonly breaks: List<Break> = [],
   pub readonly effects: List<Effect> = [],
+  pub readonly newest_cable: Laying? = none,
   pub readonly revision: Int = 0,
   pub sends_repair_ships: Bool = true,
   time: F64 = 0.0,
 }
+
+// A cable is drawn being paid out from its first city, though it can be used at once.
+pub data Laying { id: Int, age: F32 = 0 }
 
 pub fn World.new(network: Network) -> World {
   var world = World {
@@ -58,6 +64,7 @@ pub fn World.clock(self) -> F32 { F32(@time - (@time / 3600.0).floor() * 3600.0)
 pub fn World.step(edit self, seconds: F32) {
   @time += seconds
   for _, edit flow in @streams { flow.step(seconds) }
+  if edit @newest_cable is some(laying) { laying.age += seconds }
   effects.step(edit @effects, seconds)
   for edit broken in @breaks {
     broken.age += seconds
@@ -65,6 +72,40 @@ pub fn World.step(edit self, seconds: F32) {
   }
 
   if @breaks.first_where(it => it.spliced() == 1)?.trench is some(trench) { @mend(trench) }
+}
+
+// ## Planning
+
+pub fn World.lay(edit self, from: Place, to: Place, course: Course, strands: StrandCount) {
+  var network = copy @service.network
+  @newest_cable = Laying { id: network.lay(from, to, course, strands) }
+  @chime_at([from, to])
+  @adopt(network)
+}
+
+// Returns the new connection's id.
+pub fn World.link(edit self, from: Place, to: Place) -> Int {
+  var network = copy @service.network
+  id = network.link(from, to)
+  @chime_at([from, to])
+  @adopt(network)
+  id
+}
+
+fn World.chime_at(edit self, cities: [Place]) {
+  for city in cities {
+    @effects.push(Effect { kind: :splice, at: chart.position(city) })
+  }
+}
+
+// Puts a changed network in place of the present one. It's planned for the ocean as it will be once
+// every break is mended.
+pub fn World.adopt(edit self, take network: Network) {
+  planner.plan(edit network)
+  (@layout, @exposures) = (Layout(network), exposures_in(network))
+  @streams.retain((id, _) => network.connections.has(id))
+  @breaks.retain(it => network.has_cable_in(it.trench))
+  @serve(network)
 }
 
 // ## Accidents
@@ -87,8 +128,7 @@ pub fn World.drag_anchor(edit self, from: Vec2, to: Vec2) {
 
 // Cuts every cable in a trench. An empty trench comes to no harm.
 pub fn World.cut(edit self, trench: Trench, at: Vec2) {
-  has_cables = @service.network.cables.any((_, cable) => cable.trenches.has(trench))
-  if not has_cables or @service.cuts.has(trench) { return }
+  if not @service.network.has_cable_in(trench) or @service.cuts.has(trench) { return }
   @breaks.push(Break(trench, at))
   @effects.push(Effect { kind: :snap, at })
   @serve(@service.network)
@@ -108,11 +148,14 @@ fn World.serve(edit self, take network: Network) {
 }
 
 fn World.steer_traffic(edit self) {
-  for id, _ in @service.network.connections {
+  for id, connection in @service.network.connections {
     route = @service.carrier(id)
     if not @streams.has(id) {
       hue = hues.least_used(@streams.values().map(it => it.hue))
-      @streams[id] = Stream(hue, @layout.trace(route))
+
+      // New traffic starts out in open water, and swings down onto its route.
+      arc = chart.arc(chart.position(connection.from), chart.position(connection.to))
+      @streams[id] = Stream(hue, arc)
     }
 
     @streams[id].follow(if route.is_empty() { none } else { @layout.trace(route) })

@@ -16,7 +16,12 @@ table side_of(city: Place) -> Literal {
 pub view Labels() {
   <div class="labels">
     for city in atlas.cities {
-      <Pinned at={chart.position(city)} class="city {side_of(city)}">{city.title}</Pinned>
+      <Pinned at={chart.position(city)} class="city {side_of(city)}">
+        // The pointer goes through to the chart, so these are for the keyboard.
+        <button class="plain" disabled={state.tool == :anchor} on.click={state.choose(city)}>
+          {city.title}
+        </button>
+      </Pinned>
     }
     for trench in state.weak_trenches {
       <Pinned at={chart.bed(trench).middle()} class="weak">

@@ -1,6 +1,7 @@
 // The panel beside the chart.
 import ./roster { Roster }
 import ./state
+import ./toolbox { Toolbox }
 import ./words
 
 pub view Panel() {
@@ -8,6 +9,7 @@ pub view Panel() {
     <header>
       <h1>"Spare Strands " <small>"under the sea"</small></h1>
     </header>
+    <Toolbox/>
     <Roster/>
     <p class="sharing">{words.sharing(state.service.network)}</p>
     <footer>

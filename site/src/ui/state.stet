@@ -1,9 +1,20 @@
 // All that the page knows, and the ways in which it changes.
 import extra/gestures
-import ../sea/hand { Hand }
+import widgets/toasts
+import ../rules/atlas { Place }
+import ../rules/routes { StrandCount }
+import ../sea/chart
+import ../sea/hand { Hand, Order, Tool }
 import ../sea/lens { Lens }
 import ../sea/opening
 import ../sea/world { World }
+
+// Beyond these the chart can't be read, and the planner would keep the person waiting.
+const most_cables = 30
+const most_connections = 24
+
+// How near to a city the pointer has to be, in the page's pixels.
+const reach: F32 = 24
 
 pub var world = World(opening.network())
 pub var lens = Lens(1280.0, 800.0)
@@ -15,6 +26,13 @@ pub live service = @world.service
 pub live hues = Map.of(@world.streams.keys(), id => (id, @world.streams[id].hue))
 pub live weak_trenches = @world.weak_trenches()
 pub live sends_repair_ships = @world.sends_repair_ships
+pub live tool = @hand.tool
+pub live strands = @hand.strands
+pub live first_city = @hand.sketch?.from
+
+pub fn take_up(chosen: Tool) { @hand.take_up(chosen) }
+
+pub fn set_strands(count: StrandCount) { @hand.strands = count }
 
 pub fn send_repair_ships(is_on: Bool) { @world.sends_repair_ships = is_on }
 
@@ -37,27 +55,45 @@ pub fn look(motion: gestures.Motion) { @lens.follow(motion) }
 pub fn press(event: PointerEvent) {
   @pointers.press(event)
   if @pointers.count() > 1 or event.button != 0 or event.shift {
-    @hand.let_go()
+    @hand.drop()
   } else {
+    @hand.reach = reach * @lens.pixel()
     @hand.press(@lens.point_under(event.x, event.y))
   }
 }
 
 pub fn move(event: PointerEvent) {
-  motion = @pointers.move(event) else return
-  if @hand.grip == :empty {
-    look(motion)
-  } else {
-    @hand.drag(edit @world, @lens.point_under(event.x, event.y))
+  motion = @pointers.move(event)
+  if not @hand.is_dragging and motion is some(panning) {
+    look(panning)
+  } else if motion is not none or @pointers.count() == 0 {
+    @hand.move(edit @world, @lens.point_under(event.x, event.y))
   }
 }
 
 pub fn lift(event: PointerEvent) {
   @pointers.lift(event)
-  @hand.let_go()
+  if @hand.release() is some(order) { carry_out(order) }
 }
 
 pub fn cancel(event: PointerEvent) {
   @pointers.cancel(event)
-  @hand.let_go()
+  @hand.drop()
+}
+
+// The same as a tap on the city.
+pub fn choose(city: Place) {
+  @hand.press(chart.position(city))
+  if @hand.release() is some(order) { carry_out(order) }
+}
+
+fn carry_out(order: Order) {
+  match order {
+    :lay(..) if @world.service.network.cables.size >= most_cables =>
+      toasts.show("The ocean has room for {most_cables} cables. Raise one first.", kind: :warning)
+    :link(..) if @world.service.network.connections.size >= most_connections =>
+      toasts.show("There can be {most_connections} connections. Remove one first.", kind: :warning)
+    :lay(from, to, course, count) => @world.lay(from, to, course, count)
+    :link(from, to) => _ = @world.link(from, to)
+  }
 }

@@ -1,0 +1,33 @@
+import ../rules/network { Network }
+
+fn drag_through(edit hand: Hand, places: [Place]) -> Order? {
+  var world = World(Network())
+  hand.press(chart.position(places[0]))
+  for place in places[1..] { hand.move(edit world, chart.position(place)) }
+  hand.release()
+}
+
+fn holding(tool: Tool) -> Hand { Hand { tool } }
+
+test "a drag from city to city lays a cable along the stroke" {
+  var hand = holding(:cable)
+  hand.strands = 6
+  expect drag_through(edit hand, [:new_york, :sohm, :bermuda])
+    == :lay(:new_york, :bermuda, [:hudson, :kelvin], 6)
+  expect hand.sketch is none
+}
+
+test "a tap on each city takes the shortest way" {
+  var hand = holding(:cable)
+  expect drag_through(edit hand, [:new_york]) is none
+  expect drag_through(edit hand, [:bermuda])
+    == :lay(:new_york, :bermuda, [:baltimore, :hatteras], 4)
+}
+
+test "nothing is ordered from open water, to open water, or from a city to itself" {
+  var hand = holding(:link)
+  expect drag_through(edit hand, [:sohm, :bermuda]) is none
+  expect drag_through(edit hand, [:bermuda, :sohm]) is none and hand.sketch is none
+  expect drag_through(edit hand, [:bermuda, :sohm, :bermuda]) is none
+  expect drag_through(edit hand, [:dakar]) == :link(:bermuda, :dakar)
+}

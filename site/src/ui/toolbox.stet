@@ -1,0 +1,55 @@
+// The choice of tool, with a line on how to use it.
+import icons { Icon }
+import ../sea/hand { Tool }
+import ./state
+
+pub table label_of(tool: Tool) -> Str {
+  :anchor => "Anchor"
+  :cable  => "Cable"
+  :link   => "Link"
+}
+
+table hint_for(tool: Tool) -> Str {
+  :anchor => "Drag across a cable to cut its whole trench."
+  :cable  => "Draw from city to city, along the trenches."
+  :link   => "Drag from one city to another to connect them."
+}
+
+pub view Toolbox() {
+  <div class="toolbox">
+    <div class="segmented" role="group" aria-label="Tool">
+      for tool in Tool.all {
+        <button aria-pressed={state.tool == tool} on.click={state.take_up(tool)}>
+          match tool {
+            :anchor => <Icon name={icons.anchor}/>
+            :cable => <Icon name={icons.cable}/>
+            :link => <Icon name={icons.spline}/>
+          }
+          {label_of(tool)}
+        </button>
+      }
+    </div>
+    <p class="hint">
+      if state.first_city is some(city) {
+        "From {city.title} to which city?"
+      } else {
+        {hint_for(state.tool)}
+      }
+    </p>
+    if state.tool == :cable { <Thickness/> }
+  </div>
+}
+
+view Thickness() {
+  <div class="segmented" role="group" aria-label="Strands in a new cable">
+    for count in 2..=6 by 2 {
+      <button
+        class="small"
+        aria-pressed={state.strands == count}
+        on.click={state.set_strands(count)}
+      >
+        "{count} strands"
+      </button>
+    }
+  </div>
+}
