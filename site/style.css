@@ -1,7 +1,7 @@
 @import "stet/look";
 @palette { color: #3cc4e8; gray: cool }
 
-:root { --font-size: 14px; --glass: rgb(5 12 24 / 0.9); --edge: rgb(120 190 230 / 0.18); --amber: #ffb43a; --alarm: #ff7563; }
+:root { --font-size: 14px; --glass: rgb(5 12 24 / 0.95); --edge: rgb(120 190 230 / 0.18); --amber: #ffb43a; --alarm: #ff7563; }
 html, body { margin: 0; height: 100%; overflow: hidden; background: #030b18; }
 canvas { position: fixed; inset: 0; width: 100%; height: 100%; touch-action: none; cursor: crosshair; }
 .no-gpu { position: fixed; top: 30%; left: 50%; max-width: 22rem; translate: -50% 0; }
@@ -29,14 +29,14 @@ canvas { position: fixed; inset: 0; width: 100%; height: 100%; touch-action: non
 .city.west { translate: calc(-100% - 14px) -50%; }
 .city.north { translate: -50% calc(-100% - 10px); }
 .city.south { translate: -50% 10px; }
-.weak { translate: 22px -50%; color: var(--amber); font-size: 11px; line-height: 1.25; }
+.weak { translate: 30px -50%; color: var(--amber); font-size: 11px; line-height: 1.25; }
 .weak b { display: block; }
 
 .panel, .news section { border: 1px solid var(--edge); border-radius: 12px; background: var(--glass); box-shadow: 0 8px 30px rgb(0 0 0 / 0.4); }
 .news { position: fixed; top: 12px; left: 342px; width: 290px; pointer-events: none; }
 .news section { display: grid; gap: 4px; justify-items: start; padding: 10px 14px 12px; border-left: 3px solid #3ee0a0; }
 .news section.grave { border-left-color: var(--alarm); }
-.news h2 { font-size: 15px; }
+.news h2 { margin: 0; font-size: 15px; }
 .news p { margin: 0; font-size: 13px; }
 .news button { margin-top: 4px; pointer-events: auto; }
 .loss { color: var(--alarm); }
@@ -46,7 +46,7 @@ canvas { position: fixed; inset: 0; width: 100%; height: 100%; touch-action: non
 .panel > * { flex: none; }
 .panel p { margin: 0; }
 .panel > header { display: flex; align-items: start; justify-content: space-between; }
-.panel h1 { font: 500 26px/1.1 Georgia, "Noto Serif", serif; color: #f4e9d4; }
+.panel h1 { margin: 0; letter-spacing: 0; font: 500 26px/1.1 Georgia, "Noto Serif", serif; color: #f4e9d4; }
 .panel h1 small { display: block; font-size: 16px; font-style: italic; color: #7fc4dd; }
 .panel > footer { display: flex; flex-wrap: wrap; gap: 8px 16px; padding-top: 12px; border-top: 1px solid var(--edge); font-size: 13px; }
 .toolbox { display: grid; gap: 8px; }
@@ -56,11 +56,25 @@ canvas { position: fixed; inset: 0; width: 100%; height: 100%; touch-action: non
 .panel .roster { flex: 0 1 auto; min-height: 110px; margin: 0 -8px; border: 0; background: none; --row-background: transparent; font-size: 13px; }
 .roster :is(td, th) { height: 30px; padding: 0 8px; }
 
+.panel .inspector { display: grid; flex: 0 1 auto; gap: 8px; justify-items: start; margin: 0 -8px; padding: 4px 8px; overflow-y: auto; font-size: 13px; }
+.inspector .back { margin-left: -8px; }
+.inspector h2 { margin: 0; display: flex; align-items: center; justify-content: space-between; width: 100%; font-size: 15px; }
+.inspector h3 { margin: 4px 0 0; text-wrap: wrap; font-size: 13px; }
+.inspector small { color: var(--muted-foreground); font-size: 12px; font-weight: 400; }
+.connections { display: grid; justify-items: start; }
+button:hover > .name { text-decoration: underline; }
+.strands { display: grid; width: 100%; margin: 0; padding: 0; }
+.strands li { display: grid; grid-template-columns: 70px 1fr; align-items: baseline; padding: 4px 0; border-top: 1px solid var(--edge); }
+.trenches { display: flex; flex-wrap: wrap; gap: 4px; }
+.trenches button { display: flex; align-items: center; gap: 4px; padding: 1px 8px; border: 1px solid var(--edge); border-radius: 99px; font-size: 11.5px; }
+.trenches svg { width: 11px; height: 11px; opacity: 0.6; }
+.trenches button:is(:hover, [aria-pressed="true"]) { border-color: var(--alarm); color: var(--alarm); }
+
 /* Lens.new leaves room for the panel in both of its places. */
 @media (width < 860px) {
   .panel { inset: auto 0 0; width: auto; height: 36%; max-height: none; padding: 12px; border-radius: 12px 12px 0 0; }
   .panel h1, .panel h1 small { display: inline; font-size: 17px; }
-  .panel .roster { flex: none; }
+  .panel :is(.roster, .inspector) { flex: none; }
   .news { top: 8px; left: 8px; width: min(290px, 100% - 16px); }
   .city { font-size: 10px; letter-spacing: 0; }
   .city.east { translate: -20% 4px; }

@@ -1,6 +1,6 @@
 // These tests look for each kind of thing in the picture.
 import shading { Vec2, vec2 }
-import test_tabs { BrowserTab, wait }
+import test_tabs { BrowserTab, css, wait }
 import ./rules/routes { Leg }
 import ./sea/breaks { Break }
 import ./sea/chart
@@ -100,4 +100,31 @@ test "a cable is sketched in its trenches while it's drawn, and lies there after
   develop(tab)
   expect in_trench.any(point => 35 < color_at(tab, point).r < 110)
   expect color_at(tab, chart.position(:bermuda)).brightness() > 600
+}
+
+test "singling out a connection dims the others and draws its backup" {
+  set_time_limit(12m)
+  tab = open_ocean()
+  tab.click("Miami – Fortaleza")
+  develop(tab)
+  expect not shines_aqua(tab, 1, 0)
+  backup = List.filled_by(6, k => color_at(tab, on_strand(2, 0, 0.3 + F32(k) * 0.004)))
+  expect backup.any(color => color.g > 170 and color.g > color.b + 60)
+}
+
+test "the wheel zooms the cities and the sea floor together" {
+  set_time_limit(12m)
+  tab = open_ocean()
+  tab.set_gpu_drawing(true)
+  for _ in 0..4 { tab.scroll_by(css("canvas"), 0.0, -500.0) }
+  develop(tab)
+
+  // The sea now fills the part of the window where the desert was.
+  was_desert = color_at(tab, vec2(-8, -22))
+  expect was_desert.b > was_desert.r + 20
+
+  // San Juan has moved, and its lamp is still just above its name.
+  name = tab.bounding_box(css(".city", text: "San Juan"))
+  expect name.y > 500.0
+  expect tab.color_at(css("canvas"), name.x + name.width / 2.0, name.y - 10.0).r > 200
 }

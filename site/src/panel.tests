@@ -1,6 +1,7 @@
 // These tests read the page's words.
 import test_tabs { css, open_tab, wait }
-import ./viewing { cut, draw_through, open_ocean, states }
+import ./sea/chart
+import ./viewing { cut, draw_through, open_ocean, states, tap }
 
 with test_tabs
 
@@ -65,4 +66,40 @@ test "a link waits for a cable, and both can be made from the keyboard" {
   expect tab.is_visible("From Miami to which city?")
   tab.press_in("Bermuda", "enter")
   expect states(tab)[7] == "Exposed"
+}
+
+test "a connection's details give its routes, who it shares with, and trenches to cut" {
+  set_time_limit(5m)
+  tab = open_ocean(is_drawn: false)
+  tab.click("San Juan – Azores")
+  itineraries = tab.texts(css(".inspector h3 small"))
+  expect itineraries[0].ends_with("km, direct")
+    and itineraries[1].ends_with("km, by Miami and New York")
+  expect tab.texts(css(".connections .name")).has("Miami – Fortaleza")
+  tab.click("Cut the Kane Fracture")
+  expect tab.texts(css(".inspector .badge")) == ["On backup"]
+
+  tab.click("All connections")
+  tab.click("Reykjavík – Penzance")
+  expect tab.has_text(css(".inspector"), "Every way between these cities lies in the Maury Channel")
+  tab.click("Remove this connection")
+  expect states(tab).size == 6
+  tab.click("Link it again")
+  expect states(tab)[6] == "Exposed"
+}
+
+test "a tap on a cable shows its strands, and it can be raised and laid again" {
+  set_time_limit(5m)
+  tab = open_ocean(is_drawn: false)
+  tap(tab, chart.bed(:faraday).middle())
+  expect tab.texts(css(".inspector h2")) == ["New York – Azores cable"]
+  expect tab.texts(css(".tally")) == ["0 working and 1 reserved, of 4 strands"]
+  expect tab.texts(css(".strands small")) == ["Shared", "Free", "Free", "Free"]
+
+  tab.click("Raise this cable")
+  tap(tab, chart.bed(:faraday).middle())
+  expect tab.count(css(".inspector")) == 0
+  tab.click("Lay it again")
+  tap(tab, chart.bed(:faraday).middle())
+  expect tab.texts(css(".inspector h2")) == ["New York – Azores cable"]
 }

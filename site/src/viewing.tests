@@ -78,3 +78,8 @@ pub fn draw_through(tab: BrowserTab, places: [Place]) {
   pull(tab, places.map(chart.position))
   tab.pointer_up()
 }
+
+pub fn tap(tab: BrowserTab, point: Vec2) {
+  pull(tab, [point])
+  tab.pointer_up()
+}

@@ -4,18 +4,21 @@ import gpu
 import graphics { RenderPass }
 import shading { Rgb, abs, fract, rgb, smoothstep }
 import ../rules/atlas { Trench }
+import ../rules/routes { Leg }
 import ../sea/chart
-import ../sea/hand { Hand, Sketch }
+import ../sea/hand { Focus, Hand, Sketch }
+import ../sea/layout
 import ../sea/line { Line }
 import ../sea/world { World }
 import ./ribbon { Piece }
 
-// `dashes` is how many there are in a degree, or 0 for a solid line.
-pub data Ink { color: Rgb, dashes: F32 = 0 }
+// `dashes` is how many there are in a degree, or 0 for a solid line. A hollow line has only edges.
+pub data Ink { color: Rgb, dashes: F32 = 0, is_hollow: Bool = false }
 
 const chalk = rgb(1.1, 1.3, 1.5)
 
-const trench_beds: List<Piece<Ink>> = Trench.all.flat_map(
+// These are shown while a cable can be laid.
+pub const trench_beds: List<Piece<Ink>> = Trench.all.flat_map(
   trench => stroke(chart.bed(trench), Ink { color: rgb(0.04, 0.13, 0.22), dashes: 2.2 }, 0.14)
 )
 
@@ -23,11 +26,28 @@ fn stroke(path: Line, ink: Ink, half_width: F32) -> List<Piece<Ink>> {
   ribbon.pieces(path, ink, _ => half_width)
 }
 
-pub fn below_cables(hand: Hand) -> List<Piece<Ink>> {
-  if hand.tool == :cable { trench_beds } else { [] }
+// A glow along a cable, or along both routes of a connection.
+pub fn halo(world: World, focus: Focus?) -> List<Piece<Ink>> {
+  match focus {
+    none => []
+    some(:cable(id)) => {
+      cable = world.service.network.cables.get(id) else return []
+      stroke(world.layout.lines[id], Ink { color: chalk * 0.5, is_hollow: true }, layout.width_of(cable) / 2 + 0.35)
+    }
+    some(:connection(id)) => {
+      connection = world.service.network.connections.get(id) else return []
+      color = world.streams[id].hue.color()
+      highlight(world, connection.working, Ink { color: color * 0.14 }, 0.9)
+        + highlight(world, connection.backup, Ink { color: color * 0.9, dashes: 0.8 }, 0.26)
+    }
+  }
 }
 
-pub fn above_cables(world: World, hand: Hand) -> List<Piece<Ink>> {
+fn highlight(world: World, route: [Leg], ink: Ink, half_width: F32) -> List<Piece<Ink>> {
+  route.flat_map(leg => stroke(world.layout.trace([leg]), ink, half_width))
+}
+
+pub fn sketches(world: World, hand: Hand) -> List<Piece<Ink>> {
   var all = List<Piece<Ink>>()
   for id, connection in world.service.network.connections {
     stream = world.streams[id]
@@ -61,9 +81,10 @@ fn of_sketch(sketch: Sketch, hand: Hand) -> List<Piece<Ink>> {
   )
 }
 
-pub fn draw(edit pass: RenderPass, all: List<Piece<Ink>>, time: F32) {
-  ribbon.draw(edit pass, gpu.Buffer.of(all), :add, (along, across, ink) => {
+pub fn draw(edit pass: RenderPass, all: gpu.Buffer<Piece<Ink>>, time: F32) {
+  ribbon.draw(edit pass, all, :add, (along, across, ink) => {
     dash = smoothstep(0.36, 0.26, abs(fract(along * ink.dashes - time * 0.8) - 0.5))
-    ink.color.with_alpha(smoothstep(1, 0.2, abs(across)) * (if ink.dashes > 0 { dash } else { 1 }))
+    body = if ink.is_hollow { smoothstep(0.14, 0, abs(abs(across) - 0.85)) } else { smoothstep(1, 0.2, abs(across)) }
+    ink.color.with_alpha(body * (if ink.dashes > 0 { dash } else { 1 }))
   })
 }

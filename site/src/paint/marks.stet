@@ -13,9 +13,9 @@ const alarm = rgb(2.6, 0.13, 0.08)
 const amber = rgb(1.7, 0.62, 0.05)
 const steel = rgb(0.85, 0.95, 1.1)
 
-// From the sea floor up to the surface.
-pub fn all(world: World, hand: Hand) -> List<Mark> {
-  var marks = world.effects.flat_map(of_effect) + cities(world) + world.weak_trenches().map(hazard)
+// From the sea floor up to the surface. `pixel` is the size of one of the page's pixels.
+pub fn all(world: World, hand: Hand, pixel: F32) -> List<Mark> {
+  var marks = world.effects.flat_map(of_effect) + cities(world, pixel) + world.weak_trenches().map(hazard)
   for broken in world.breaks {
     marks.push(Mark {
       shape: :wound,
@@ -40,12 +40,12 @@ pub fn all(world: World, hand: Hand) -> List<Mark> {
   marks
 }
 
-// A city is lit once a cable lands there.
-fn cities(world: World) -> List<Mark> {
+// A city is lit once a cable lands there. It doesn't grow with the zoom, or it would cover its name.
+fn cities(world: World, pixel: F32) -> List<Mark> {
   atlas.cities.map(city => Mark {
     shape: :city,
     at: chart.position(city),
-    radius: 2.2,
+    radius: min(2.4, pixel * 26),
     color: lamplight,
     amount: F32(Int(world.service.network.cables.any((_, it) => it.from == city or it.to == city))),
   })

@@ -3,47 +3,66 @@ import browser
 import gpu
 import graphics { Frame }
 import shading { transparent }
-import ../sea/hand { Hand }
+import ../sea/hand { Focus, Hand }
 import ../sea/lens { Lens }
 import ../sea/world { World }
 import ./bloom
-import ./guides
+import ./guides { Ink }
 import ./marks
 import ./cables { Cables }
+import ./ribbon { Piece }
 import ./seabed { Seabed }
 import ./shapes
 import ./traffic { Traffic }
 
-// `revision` is the world's, from when the cables and the traffic were built.
-pub type Scene { seabed: Seabed, cables: Cables, traffic: Traffic, revision: Int }
+pub type Scene { seabed: Seabed, trench_beds: gpu.Buffer<Piece<Ink>>, built: Built }
+
+// What only has to be built again when the service or the focus changes.
+data Built {
+  revision: Int,
+  focus: Focus?,
+  cables: Cables,
+  traffic: Traffic,
+  halo: gpu.Buffer<Piece<Ink>>,
+}
 
 pub fn Scene.new(world: World) -> Scene {
   Scene {
     seabed: Seabed(),
+    trench_beds: gpu.Buffer.of(guides.trench_beds),
+    built: build(world, none),
+  }
+}
+
+fn build(world: World, focus: Focus?) -> Built {
+  Built {
+    revision: world.revision,
+    focus,
     cables: Cables(world),
     traffic: Traffic(world),
-    revision: world.revision,
+    halo: gpu.Buffer.of(guides.halo(world, focus)),
   }
 }
 
 pub fn Scene.draw(edit self, canvas: HTMLCanvasElement, world: World, hand: Hand, lens: Lens) {
-  if @revision != world.revision {
-    (@cables, @traffic, @revision) = (Cables(world), Traffic(world), world.revision)
+  if @built.revision != world.revision or @built.focus != hand.focus {
+    @built = build(world, hand.focus)
   }
 
   var frame = Frame.new(canvas)
   (camera, time) = (lens.camera(), world.clock())
   grain = camera.size.y / F32(frame.height)
   painting = @seabed.painted(camera, frame.width, frame.height)
-  flows = gpu.Buffer.of(traffic.flows(world))
+  flows = gpu.Buffer.of(traffic.flows(world, hand.focus))
   picture = frame.render_to_texture(frame.width, frame.height, transparent, (edit pass) => {
     pass.camera = camera
     pass.fill(pixel => seabed.under_water(painting, pixel, time))
-    guides.draw(edit pass, guides.below_cables(hand), time)
-    @cables.draw(edit pass, flows, world.newest_cable, grain)
-    guides.draw(edit pass, guides.above_cables(world, hand), time)
-    @traffic.draw(edit pass, flows, time, grain)
-    shapes.draw(edit pass, marks.all(world, hand), time, grain)
+    if hand.tool == :cable { guides.draw(edit pass, @trench_beds, time) }
+    @built.cables.draw(edit pass, flows, world.newest_cable, grain)
+    guides.draw(edit pass, @built.halo, time)
+    guides.draw(edit pass, gpu.Buffer.of(guides.sketches(world, hand)), time)
+    @built.traffic.draw(edit pass, flows, time, grain)
+    shapes.draw(edit pass, marks.all(world, hand, lens.pixel()), time, grain)
   })
 
   bloom.finish(frame, picture)

@@ -3,6 +3,8 @@
 import gpu
 import graphics { RenderPass }
 import shading { Rgb, Vec2, direction, exp, floor, fract, random, sin, smoothstep, vec2, white }
+import ../rules/routes { runs_over }
+import ../sea/hand { Focus }
 import ../sea/stream { path_size }
 import ../sea/world { World }
 
@@ -10,18 +12,27 @@ import ../sea/world { World }
 const specks_per_flow = 2000
 const specks_per_degree: F32 = 1.1
 
-// What the shaders know of a stream. `emphasis` is 1 unless a connection has been singled out.
+// What the shaders know of a stream. `emphasis` is 1 unless something else is in focus.
 pub data Flow { color: Rgb, emphasis: F32, length: F32, age: F32, phase: F32, glow: F32 }
 
-pub fn flows(world: World) -> List<Flow> {
-  world.streams.values().map(it => Flow {
+pub fn flows(world: World, focus: Focus?) -> List<Flow> {
+  world.streams.map((id, it) => Flow {
     color: it.hue.color(),
-    emphasis: 1,
+    emphasis: if is_in_focus(world, id, focus) { 1 } else { 0.13 },
     length: it.length,
     age: it.age,
     phase: it.phase,
     glow: it.glow,
   })
+}
+
+fn is_in_focus(world: World, id: Int, focus: Focus?) -> Bool {
+  connection = world.service.network.connections[id]
+  chosen_one = focus else return true
+  match chosen_one {
+    :connection(chosen) => chosen == id
+    :cable(chosen) => runs_over(connection.working, chosen) or runs_over(connection.backup, chosen)
+  }
 }
 
 // Where a connection comes in the list of flows.

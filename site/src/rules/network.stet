@@ -2,7 +2,7 @@
 // its rules hold whatever the planner proposes.
 import ./atlas { Place, Trench }
 import ./laws
-import ./routes { Cable, Connection, Course, Leg, StrandCount }
+import ./routes { Cable, Connection, Course, Leg, StrandCount, runs_over }
 
 pub type Network {
   pub readonly cables: Map<Int, Cable> = Map(),
@@ -130,5 +130,3 @@ pub fn Network.raise(edit self, cable_id: Int) {
 
   _ = @cables.swap_remove(cable_id)
 }
-
-fn runs_over(route: [Leg], cable_id: Int) -> Bool { route.any(leg => leg.cable.id == cable_id) }

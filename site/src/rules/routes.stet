@@ -55,6 +55,8 @@ pub fn is_broken(route: [Leg], cuts: [Trench]) -> Bool {
   cuts.any(trench => lies_in(route, trench))
 }
 
+pub fn runs_over(route: [Leg], cable_id: Int) -> Bool { route.any(leg => leg.cable.id == cable_id) }
+
 pub fn holds(route: [Leg], cable_id: Int, strand: Int) -> Bool {
   claim result == laws.holds(route, cable_id, strand)
 

@@ -1,7 +1,7 @@
 // What each strand of a cable is used for.
 import ./laws
 import ./network { Network }
-import ./routes { Cable, holds }
+import ./routes { Cable, holds, share_a_strand }
 
 // The numbers are the ids of connections. A dark strand is one that nobody uses.
 pub type Use = dark | working(Int) | reserved(List<Int>)
@@ -28,6 +28,13 @@ pub fn use_of(network: Network, cable_id: Int, strand: Int) -> Use {
   }
 
   if sharers.is_empty() { :dark } else { :reserved(sharers) }
+}
+
+// The other connections whose backups have a strand in common with this one's.
+pub fn sharers_with(network: Network, id: Int) -> List<Int> {
+  backup = network.connections[id].backup
+  network.connections.keys()
+    .filter(other => other != id and share_a_strand(backup, network.connections[other].backup))
 }
 
 // `backups` counts the backups that rely on the reserved strands, so it's how many strands they

@@ -19,6 +19,7 @@ test "a cable's strands are counted once each, however many backups share them" 
   expect use_of(network, spare.id, 2) == :reserved([first, second])
   expect use_of(network, spare.id, 0) == :dark
   expect use_of(network, south.id, 3) == :working(second)
+  expect sharers_with(network, first) == [second]
   expect tally(network, spare) == Tally { working: 0, reserved: 1, backups: 2 }
   expect tally(network, north) == Tally { working: 1, reserved: 0, backups: 0 }
 }

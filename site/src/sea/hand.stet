@@ -18,14 +18,18 @@ pub type Order =
   | lay(from: Place, to: Place, course: Course, strands: StrandCount)
   | link(from: Place, to: Place)
 
+pub type Focus = connection(Int) | cable(Int)
+
 const longest_stroke = 300
 
-// `reach` is how near to a city counts as on it.
+// `focus` is what has been singled out for a closer look. `reach` is how near to a city counts as
+// on it.
 pub type Hand {
   pub readonly tool: Tool = :anchor,
   pub readonly at: Vec2? = none,
   pub readonly is_dragging: Bool = false,
   pub readonly sketch: Sketch? = none,
+  pub focus: Focus? = none,
   pub strands: StrandCount = 4,
   pub reach: F32 = 2.5,
 }
@@ -85,6 +89,12 @@ pub fn Hand.release(edit self) -> Order? {
   to = try sketch.to
   if @tool == :link { return :link(sketch.from, to) }
   :lay(sketch.from, to, sketch.course, @strands)
+}
+
+// A tap that isn't on a city singles out the cable under it, or clears the focus.
+pub fn Hand.tap(edit self, world: World, at: Vec2) {
+  if @tool != :anchor and chart.city_near(at, @reach) is not none { return }
+  @focus = world.layout.cable_near(at, @reach * 0.7).map(id => Focus.cable(id))
 }
 
 fn Hand.aim(edit self, at: Vec2) {

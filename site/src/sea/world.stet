@@ -83,13 +83,23 @@ pub fn World.lay(edit self, from: Place, to: Place, course: Course, strands: Str
   @adopt(network)
 }
 
-// Returns the new connection's id.
-pub fn World.link(edit self, from: Place, to: Place) -> Int {
+pub fn World.link(edit self, from: Place, to: Place) {
   var network = copy @service.network
-  id = network.link(from, to)
+  _ = network.link(from, to)
   @chime_at([from, to])
   @adopt(network)
-  id
+}
+
+pub fn World.raise(edit self, cable_id: Int) {
+  var network = copy @service.network
+  network.raise(cable_id)
+  @adopt(network)
+}
+
+pub fn World.unlink(edit self, id: Int) {
+  var network = copy @service.network
+  network.unlink(id)
+  @adopt(network)
 }
 
 fn World.chime_at(edit self, cities: [Place]) {
@@ -100,7 +110,7 @@ fn World.chime_at(edit self, cities: [Place]) {
 
 // Puts a changed network in place of the present one. It's planned for the ocean as it will be once
 // every break is mended.
-pub fn World.adopt(edit self, take network: Network) {
+fn World.adopt(edit self, take network: Network) {
   planner.plan(edit network)
   (@layout, @exposures) = (Layout(network), exposures_in(network))
   @streams.retain((id, _) => network.connections.has(id))

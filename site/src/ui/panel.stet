@@ -1,4 +1,5 @@
 // The panel beside the chart.
+import ./inspector { Inspector }
 import ./roster { Roster }
 import ./state
 import ./toolbox { Toolbox }
@@ -10,8 +11,12 @@ pub view Panel() {
       <h1>"Spare Strands " <small>"under the sea"</small></h1>
     </header>
     <Toolbox/>
-    <Roster/>
-    <p class="sharing">{words.sharing(state.service.network)}</p>
+    if state.focus is some(focus) {
+      <Inspector focus={focus}/>
+    } else {
+      <Roster/>
+      <p class="sharing">{words.sharing(state.service.network)}</p>
+    }
     <footer>
       <label>
         <input

@@ -28,9 +28,13 @@ pub view Roster() {
     class="roster"
   >
     view cell(row, field) {
-      if field == "name" { <Name id={row.id}/> } else { <Badge id={row.id}/> }
+      if field == "name" { <Link id={row.id}/> } else { <Badge id={row.id}/> }
     }
   </data_table.Table>
+}
+
+pub view Link(id: Int) {
+  <button class="plain" on.click={state.single_out(:connection(id))}><Name id={id}/></button>
 }
 
 // A connection's name, after a dot of its color.
@@ -42,6 +46,8 @@ pub view Name(id: Int) {
 }
 
 pub view Badge(id: Int) {
+  if not state.service.network.connections.has(id) { return }
+
   status = words.status_of(state.service, id)
 
   <span class="badge {status.tone}">{status.label}</span>

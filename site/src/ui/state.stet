@@ -1,10 +1,10 @@
 // All that the page knows, and the ways in which it changes.
 import extra/gestures
 import widgets/toasts
-import ../rules/atlas { Place }
-import ../rules/routes { StrandCount }
+import ../rules/atlas { Place, Trench }
+import ../rules/routes { Cable, Connection, StrandCount }
 import ../sea/chart
-import ../sea/hand { Hand, Order, Tool }
+import ../sea/hand { Focus, Hand, Order, Tool }
 import ../sea/lens { Lens }
 import ../sea/opening
 import ../sea/world { World }
@@ -26,6 +26,8 @@ pub live service = @world.service
 pub live hues = Map.of(@world.streams.keys(), id => (id, @world.streams[id].hue))
 pub live weak_trenches = @world.weak_trenches()
 pub live sends_repair_ships = @world.sends_repair_ships
+pub live exposures = @world.exposures
+pub live focus = @hand.focus
 pub live tool = @hand.tool
 pub live strands = @hand.strands
 pub live first_city = @hand.sketch?.from
@@ -35,6 +37,16 @@ pub fn take_up(chosen: Tool) { @hand.take_up(chosen) }
 pub fn set_strands(count: StrandCount) { @hand.strands = count }
 
 pub fn send_repair_ships(is_on: Bool) { @world.sends_repair_ships = is_on }
+
+pub fn single_out(chosen: Focus?) { @hand.focus = chosen }
+
+pub fn cut_or_mend(trench: Trench) {
+  if @world.service.cuts.has(trench) {
+    @world.mend(trench)
+  } else {
+    @world.cut(trench, chart.bed(trench).middle())
+  }
+}
 
 pub fn mend_all() {
   for trench in copy @world.service.cuts { @world.mend(trench) }
@@ -72,7 +84,7 @@ pub fn move(event: PointerEvent) {
 }
 
 pub fn lift(event: PointerEvent) {
-  @pointers.lift(event)
+  if @pointers.lift(event) { @hand.tap(@world, @lens.point_under(event.x, event.y)) }
   if @hand.release() is some(order) { carry_out(order) }
 }
 
@@ -87,6 +99,8 @@ pub fn choose(city: Place) {
   if @hand.release() is some(order) { carry_out(order) }
 }
 
+// ## Changing the network
+
 fn carry_out(order: Order) {
   match order {
     :lay(..) if @world.service.network.cables.size >= most_cables =>
@@ -94,6 +108,29 @@ fn carry_out(order: Order) {
     :link(..) if @world.service.network.connections.size >= most_connections =>
       toasts.show("There can be {most_connections} connections. Remove one first.", kind: :warning)
     :lay(from, to, course, count) => @world.lay(from, to, course, count)
-    :link(from, to) => _ = @world.link(from, to)
+    :link(from, to) => @world.link(from, to)
+  }
+}
+
+pub action raise(cable_id: Int) {
+  overlap if running
+
+  Cable { from, to, trenches, strands: count, .. } =
+    copy (@world.service.network.cables.get(cable_id) else return)
+  @hand.focus = none
+  @world.raise(cable_id)
+  if await toasts.show_with_button("The cable is raised.", "Lay it again") {
+    carry_out(:lay(from, to, trenches, count))
+  }
+}
+
+pub action unlink(id: Int) {
+  overlap if running
+
+  Connection { from, to, .. } = copy (@world.service.network.connections.get(id) else return)
+  @hand.focus = none
+  @world.unlink(id)
+  if await toasts.show_with_button("The connection is removed.", "Link it again") {
+    carry_out(:link(from, to))
   }
 }

@@ -1,21 +1,22 @@
 // What the page says about the network.
-import ../rules/atlas { Trench }
 import ../rules/exposure { Exposure }
 import ../rules/network { Network }
-import ../rules/routes { Connection }
+import ../rules/routes { Connection, Leg }
 import ../rules/service { Service }
 import ../rules/strands
 
 pub fn name_of(connection: Connection) -> Text { "{connection.from.title} – {connection.to.title}" }
 
-// "a", "a and b", or "a, b and c".
-pub fn listed(names: [Text]) -> Text {
-  if names.size < 2 { return names.join("") }
-  names[..names.size - 1].join(", ") + " and " + names[names.size - 1]
+pub fn itinerary(route: [Leg]) -> Text {
+  length = "{routes.kilometers(route).with_commas()} km"
+  if route.size == 1 { return "{length}, direct" }
+  "{length}, by " + listed(route[1..].map(leg => copy leg.from().title))
 }
 
-pub fn trench_names(trenches: [Trench]) -> Text {
-  listed(trenches.map(trench => "the {trench.title}"))
+// "a", "a and b", or "a, b and c".
+fn listed(names: [Text]) -> Text {
+  if names.size < 2 { return names.join("") }
+  names[..names.size - 1].join(", ") + " and " + names[names.size - 1]
 }
 
 pub table Status | label: Str  | tone: Literal {

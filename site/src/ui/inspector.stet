@@ -1,0 +1,107 @@
+// The details of the connection or the cable that's been singled out.
+import icons { Icon }
+import ../rules/atlas { Trench }
+import ../rules/routes { Cable, Connection, Leg }
+import ../rules/strands
+import ../sea/hand { Focus }
+import ./roster { Badge, Name }
+import ./state
+import ./words
+
+pub view Inspector(focus: Focus) {
+  network = state.service.network
+
+  <section class="inspector" aria-label="Details">
+    <button class="ghost small back" autofocus on.click={state.single_out(none)}>
+      <Icon name={icons.arrow_left}/>
+      "All connections"
+    </button>
+    match focus {
+      :connection(id) => if network.connections.get(id) is some(connection) {
+        <ConnectionDetails id={id} connection={connection}/>
+      }
+      :cable(id) => if network.cables.get(id) is some(cable) { <CableDetails cable={cable}/> }
+    }
+  </section>
+}
+
+view ConnectionDetails(id: Int, connection: Connection) {
+  <h2><Name id={id}/><Badge id={id}/></h2>
+  if words.loss(state.service, id) is some(loss) { <p class="loss">{loss}</p> }
+  if state.exposures.get(id) is some(found) { <p class="warning">{words.why_exposed(found)}</p> }
+  if connection.working.is_empty() {
+    <p>"No cables with a free strand join these cities. Lay one, and it will be routed."</p>
+  }
+  <RouteDetails title="Working" route={connection.working}/>
+  <RouteDetails title="Backup" route={connection.backup}/>
+
+  sharers = strands.sharers_with(state.service.network, id)
+
+  if not sharers.is_empty() {
+    <h3>"Shares spare strands with"</h3>
+    <Connections ids={sharers}/>
+  }
+  <button class="small" on.click={state.unlink(id)}>"Remove this connection"</button>
+}
+
+view RouteDetails(title: Str, route: List<Leg>) {
+  if route.is_empty() { return }
+  <h3>"{title} " <small>{words.itinerary(route)}</small></h3>
+  <Trenches trenches={routes.trenches_of(route)}/>
+}
+
+view CableDetails(cable: Cable) {
+  total = strands.tally(state.service.network, cable)
+
+  <h2>"{cable.from.title} – {cable.to.title} cable"</h2>
+  <p class="tally">
+    "{total.working} working and {total.reserved} reserved, of {cable.strands} strands"
+  </p>
+  <ol class="strands">
+    for number in 0..cable.strands {
+      <li>
+        match strands.use_of(state.service.network, cable.id, number) {
+          :dark => <small>"Free"</small>
+          :working(id) => {
+            <small>"Working"</small>
+            <Connections ids={[id]}/>
+          }
+          :reserved(sharers) => {
+            <small>
+              if sharers.size > 1 { "Shared" } else { "Reserved" }
+            </small>
+            <Connections ids={sharers}/>
+          }
+        }
+      </li>
+    }
+  </ol>
+  <h3>"Lies in " <small>"{cable.kilometers().with_commas()} km of trenches"</small></h3>
+  <Trenches trenches={cable.trenches}/>
+  <button class="small" on.click={state.raise(cable.id)}>"Raise this cable"</button>
+}
+
+view Connections(ids: List<Int>) {
+  <div class="connections">
+    for id in ids { <roster.Link id={id}/> }
+  </div>
+}
+
+// Each trench is a button that cuts it, or mends it.
+view Trenches(trenches: List<Trench>) {
+  <div class="trenches">
+    for k, trench in trenches key k {
+      // A route may go in to a city and out again by the same trench.
+      if trenches[..k].has(trench) { continue }
+      <button
+        class="plain"
+        aria-label="Cut the {trench.title}"
+        aria-pressed={state.service.cuts.has(trench)}
+        on.click={state.cut_or_mend(trench)}
+      >
+        <Icon name={icons.scissors}/>
+        {trench.title}
+      </button>
+    }
+  </div>
+}
