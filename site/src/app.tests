@@ -6,6 +6,7 @@ import ./sea/breaks { Break }
 import ./sea/chart
 import ./sea/layout { Layout }
 import ./sea/opening
+import ./sea/world { World }
 import ./viewing { Color, color_at, colors_around, develop, open_ocean, pull, pull_across }
 
 with test_tabs
@@ -127,4 +128,19 @@ test "the wheel zooms the cities and the sea floor together" {
   name = tab.bounding_box(css(".city", text: "San Juan"))
   expect name.y > 500.0
   expect tab.color_at(css("canvas"), name.x + name.width / 2.0, name.y - 10.0).r > 200
+}
+
+test "a trawler comes to a calm ocean, and cuts the trench that it crosses" {
+  set_time_limit(12m)
+  var twin = World(opening.network())
+  while (twin.trawler?.sailed else 0) < 5 { twin.step(0.1) }
+  boat = twin.trawler else panic("it has just sailed")
+
+  tab = open_ocean()
+  wait(Duration.from_ms((twin.clock() * 1000).to_int_clamped()) - 5400ms)
+  develop(tab)
+  expect any k in 0..7 { is_red(color_at(tab, boat.run.at(3.8 + F32(k) * 0.3))) }
+  expect tab.count(css(".news h2")) == 0
+  wait(5s)
+  expect tab.has_text(css(".news h2"), "is cut")
 }

@@ -5,6 +5,7 @@ import ../sea/breaks { Break }
 import ../sea/chart
 import ../sea/effects { Effect }
 import ../sea/hand { Hand }
+import ../sea/trawlers { Trawler }
 import ../sea/world { World }
 import ./shapes { Mark }
 
@@ -27,6 +28,7 @@ pub fn all(world: World, hand: Hand, pixel: F32) -> List<Mark> {
   }
 
   marks.extend(world.breaks.map(repair_ship))
+  if world.trawler is some(boat) { marks.extend(trawler(boat)) }
   if hand.sketch is some(sketch) {
     marks.push(beacon(sketch.from, world.clock()))
     if sketch.to is some(city) { marks.push(beacon(city, world.clock())) }
@@ -90,4 +92,19 @@ fn repair_ship(broken: Break) -> Mark {
     heading: broken.voyage.heading(sailed),
     opacity: smoothstep(0.5, 2, broken.effort) * smoothstep(1, 0.9, broken.spliced()),
   }
+}
+
+fn trawler(boat: Trawler) -> List<Mark> {
+  (heading, opacity) = (boat.run.heading(boat.sailed), boat.opacity())
+  [
+    Mark {
+      shape: :anchor,
+      at: boat.anchor(),
+      radius: 1.3,
+      color: steel,
+      heading: heading.perpendicular(),
+      opacity: opacity * smoothstep(2.6, 4, boat.sailed),
+    },
+    Mark { shape: :ship, at: boat.run.at(boat.sailed), radius: 3.8, color: rgb(0.8, 0.08, 0.06), amount: 1, heading, opacity },
+  ]
 }

@@ -8,8 +8,8 @@ import shading {
 }
 import ../rules/atlas { Trench }
 import ../sea/chart
+import ../sea/coast { Shore }
 import ../sea/line { Line, gap_to_segment }
-import ./coast { Shore }
 
 const sheet = Camera2d { top_left: vec2(-125, -82), size: vec2(165, 112) }
 const plain_sampler = Sampler { repeats: false, mipmaps: false }

@@ -12,9 +12,11 @@ import ./effects { Effect }
 import ./hues
 import ./layout { Layout }
 import ./stream { Stream }
+import ./trawlers { Trawler }
 
 // `streams` has one for each connection, under the same id. `revision` goes up whenever the service
-// changes, so that what's drawn from it can be kept until then.
+// changes, so that what's drawn from it can be kept until then. `calm` is how long it's been since
+// anything happened.
 pub type World {
   pub readonly service: Service,
   pub readonly layout: Layout,
@@ -23,8 +25,11 @@ pub type World {
   pub readonly breaks: List<Break> = [],
   pub readonly effects: List<Effect> = [],
   pub readonly newest_cable: Laying? = none,
+  pub readonly trawler: Trawler? = none,
   pub readonly revision: Int = 0,
   pub sends_repair_ships: Bool = true,
+  pub has_trawlers: Bool = true,
+  calm: F32 = 0,
   time: F64 = 0.0,
 }
 
@@ -72,6 +77,22 @@ pub fn World.step(edit self, seconds: F32) {
   }
 
   if @breaks.first_where(it => it.spliced() == 1)?.trench is some(trench) { @mend(trench) }
+  @trawl(seconds)
+}
+
+// Keeps the trawlers away for a while, so that they don't spoil what a person is doing.
+pub fn World.disturb(edit self) { @calm = 0 }
+
+fn World.trawl(edit self, seconds: F32) {
+  if not @has_trawlers or @trawler?.has_gone() == true { @trawler = none }
+  if edit @trawler is some(boat) {
+    if boat.step(seconds) is some((from, to)) { @drag_anchor(from, to) }
+  } else if @has_trawlers and @breaks.is_empty() {
+    @calm += seconds
+    if @calm < trawlers.calm_seconds { return }
+    @trawler = Trawler.set_out(@service, shading.random(@revision))
+    @calm = 0
+  }
 }
 
 // ## Planning
@@ -155,6 +176,7 @@ pub fn World.mend(edit self, trench: Trench) {
 fn World.serve(edit self, take network: Network) {
   @service = Service(network, @breaks.map(it => it.trench), first: @service.switched)
   @steer_traffic()
+  @disturb()
 }
 
 fn World.steer_traffic(edit self) {

@@ -49,3 +49,25 @@ test "a ship mends the break, unless the ships are held in port" {
   run_for(edit world, 16)
   expect world.service.cuts.is_empty() and world.streams.values().map(it => it.to) == before
 }
+
+test "left alone, trawlers cut one trench at a time, and no protected connection goes dark" {
+  var world = World(opening.network()), ever_cut = Set<Trench>()
+  for _ in 0..6000 {
+    world.step(0.1)
+    expect world.service.cuts.size <= 1
+    for trench in world.service.cuts { _ = ever_cut.add(trench) }
+    expect world.streams.all((id, flow) => flow.is_lit or world.exposures.has(id))
+  }
+
+  expect ever_cut.size >= 5
+}
+
+test "no trawler comes if they're turned off, or to an empty ocean" {
+  var guarded = World(opening.network()), empty = World(Network())
+  guarded.has_trawlers = false
+  for _ in 0..60 {
+    run_for(edit guarded, 1)
+    run_for(edit empty, 1)
+    expect guarded.trawler is none and empty.trawler is none
+  }
+}

@@ -27,6 +27,15 @@ pub view Panel() {
         />
         "Repair ships"
       </label>
+      <label>
+        <input
+          type="checkbox"
+          role="switch"
+          checked={state.has_trawlers}
+          on.change={state.allow_trawlers(checked)}
+        />
+        "Stray trawlers"
+      </label>
     </footer>
   </aside>
 }

@@ -26,6 +26,7 @@ pub live service = @world.service
 pub live hues = Map.of(@world.streams.keys(), id => (id, @world.streams[id].hue))
 pub live weak_trenches = @world.weak_trenches()
 pub live sends_repair_ships = @world.sends_repair_ships
+pub live has_trawlers = @world.has_trawlers
 pub live exposures = @world.exposures
 pub live focus = @hand.focus
 pub live tool = @hand.tool
@@ -37,6 +38,8 @@ pub fn take_up(chosen: Tool) { @hand.take_up(chosen) }
 pub fn set_strands(count: StrandCount) { @hand.strands = count }
 
 pub fn send_repair_ships(is_on: Bool) { @world.sends_repair_ships = is_on }
+
+pub fn allow_trawlers(is_on: Bool) { @world.has_trawlers = is_on }
 
 pub fn single_out(chosen: Focus?) { @hand.focus = chosen }
 
@@ -65,6 +68,7 @@ pub fn look(motion: gestures.Motion) { @lens.follow(motion) }
 // One finger or the main button works on the ocean. A second finger, another button or Shift moves
 // the view instead.
 pub fn press(event: PointerEvent) {
+  @world.disturb()
   @pointers.press(event)
   if @pointers.count() > 1 or event.button != 0 or event.shift {
     @hand.drop()

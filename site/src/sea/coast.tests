@@ -1,5 +1,5 @@
 import ../rules/atlas { Trench }
-import ../sea/chart
+import ./chart
 
 test "every city is on a coast, and every trench is at sea" {
   for city in atlas.cities { expect offshore(chart.position(city), shores).abs() < 0.6 }

@@ -1,7 +1,7 @@
-// The coasts, which are only scenery. Each line of coasts.txt is a name and an outline, in degrees
+// The coasts, which the rules know nothing of. Each line of coasts.txt is a name and an outline, in degrees
 // east and north. An outline of one point is a small round island.
 import shading { Vec2, vec2 }
-import ../sea/line { gap_to_segment }
+import ./line { gap_to_segment }
 
 pub data Shore { from: Vec2, to: Vec2, radius: F32 }
 
