@@ -1,6 +1,7 @@
 // These tests look for each kind of thing in the picture.
 import shading { Vec2, vec2 }
 import test_tabs { BrowserTab, css, wait }
+import ./paint/wildlife
 import ./rules/routes { Leg }
 import ./sea/breaks { Break }
 import ./sea/chart
@@ -35,6 +36,9 @@ test "the first screen has sea, land, trenches, cities and strands" {
   (plain, desert) = (color_at(tab, vec2(-53, -29)), color_at(tab, vec2(-8, -22)))
   expect plain.b > plain.r + 30 and desert.r > desert.b
   expect color_at(tab, chart.bed(:tyro).middle()).brightness() < plain.brightness() - 20
+
+  whale = color_at(tab, wildlife.whale_position(5.3))
+  expect whale.g > plain.g + 20
 
   // A city is lit only if a cable lands there.
   expect color_at(tab, chart.position(:dakar)).brightness() > 600

@@ -32,7 +32,11 @@ pub fn halo(world: World, focus: Focus?) -> List<Piece<Ink>> {
     none => []
     some(:cable(id)) => {
       cable = world.service.network.cables.get(id) else return []
-      stroke(world.layout.lines[id], Ink { color: chalk * 0.5, is_hollow: true }, layout.width_of(cable) / 2 + 0.35)
+      stroke(
+        world.layout.lines[id],
+        Ink { color: chalk * 0.5, is_hollow: true },
+        layout.width_of(cable) / 2 + 0.35,
+      )
     }
     some(:connection(id)) => {
       connection = world.service.network.connections.get(id) else return []
@@ -84,7 +88,12 @@ fn of_sketch(sketch: Sketch, hand: Hand) -> List<Piece<Ink>> {
 pub fn draw(edit pass: RenderPass, all: gpu.Buffer<Piece<Ink>>, time: F32) {
   ribbon.draw(edit pass, all, :add, (along, across, ink) => {
     dash = smoothstep(0.36, 0.26, abs(fract(along * ink.dashes - time * 0.8) - 0.5))
-    body = if ink.is_hollow { smoothstep(0.14, 0, abs(abs(across) - 0.85)) } else { smoothstep(1, 0.2, abs(across)) }
+    body = if ink.is_hollow {
+      smoothstep(0.14, 0, abs(abs(across) - 0.85))
+    } else {
+      smoothstep(1, 0.2, abs(across))
+    }
+
     ink.color.with_alpha(body * (if ink.dashes > 0 { dash } else { 1 }))
   })
 }

@@ -16,7 +16,8 @@ const steel = rgb(0.85, 0.95, 1.1)
 
 // From the sea floor up to the surface. `pixel` is the size of one of the page's pixels.
 pub fn all(world: World, hand: Hand, pixel: F32) -> List<Mark> {
-  var marks = world.effects.flat_map(of_effect) + cities(world, pixel) + world.weak_trenches().map(hazard)
+  var marks =
+    world.effects.flat_map(of_effect) + cities(world, pixel) + world.weak_trenches().map(hazard)
   for broken in world.breaks {
     marks.push(Mark {
       shape: :wound,
@@ -42,7 +43,8 @@ pub fn all(world: World, hand: Hand, pixel: F32) -> List<Mark> {
   marks
 }
 
-// A city is lit once a cable lands there. It doesn't grow with the zoom, or it would cover its name.
+// A city is lit once a cable lands there. It doesn't grow with the zoom, or it would cover its
+// name.
 fn cities(world: World, pixel: F32) -> List<Mark> {
   atlas.cities.map(city => Mark {
     shape: :city,
@@ -105,6 +107,14 @@ fn trawler(boat: Trawler) -> List<Mark> {
       heading: heading.perpendicular(),
       opacity: opacity * smoothstep(2.6, 4, boat.sailed),
     },
-    Mark { shape: :ship, at: boat.run.at(boat.sailed), radius: 3.8, color: rgb(0.8, 0.08, 0.06), amount: 1, heading, opacity },
+    Mark {
+      shape: :ship,
+      at: boat.run.at(boat.sailed),
+      radius: 3.8,
+      color: rgb(0.8, 0.08, 0.06),
+      amount: 1,
+      heading,
+      opacity,
+    },
   ]
 }

@@ -14,6 +14,7 @@ import ./ribbon { Piece }
 import ./seabed { Seabed }
 import ./shapes
 import ./traffic { Traffic }
+import ./wildlife
 
 pub type Scene { seabed: Seabed, trench_beds: gpu.Buffer<Piece<Ink>>, built: Built }
 
@@ -57,12 +58,18 @@ pub fn Scene.draw(edit self, canvas: HTMLCanvasElement, world: World, hand: Hand
   picture = frame.render_to_texture(frame.width, frame.height, transparent, (edit pass) => {
     pass.camera = camera
     pass.fill(pixel => seabed.under_water(painting, pixel, time))
+    wildlife.draw_currents(edit pass, painting, time, grain)
     if hand.tool == :cable { guides.draw(edit pass, @trench_beds, time) }
     @built.cables.draw(edit pass, flows, world.newest_cable, grain)
     guides.draw(edit pass, @built.halo, time)
     guides.draw(edit pass, gpu.Buffer.of(guides.sketches(world, hand)), time)
     @built.traffic.draw(edit pass, flows, time, grain)
-    shapes.draw(edit pass, marks.all(world, hand, lens.pixel()), time, grain)
+    shapes.draw(
+      edit pass,
+      wildlife.whales(time) + marks.all(world, hand, lens.pixel()),
+      time,
+      grain,
+    )
   })
 
   bloom.finish(frame, picture)

@@ -107,8 +107,9 @@ fn terrain(soundings: Texture, at: Vec2) -> Terrain {
   fractures = 1 - abs(roughness(vec2(at.x * 0.22, at.y * 0.7 + at.x * 0.12))) * 3.4
   ridge = sounding.b.powi(3) * (0.25 + fractures * 0.24 + crags * 0.3)
   trench = smoothstep(0.35, 0.75, sounding.g + crags * 0.22) * saturate(offshore * 0.7)
-  floor =
-    shelf * (ridge + hills * 0.42 + crags * (0.1 + hills * 0.2) - 0.86) - trench * 0.2 - saturate(offshore) * 0.07
+  floor = shelf * (ridge + hills * 0.42 + crags * (0.1 + hills * 0.2) - 0.86)
+    - trench * 0.2
+    - saturate(offshore) * 0.07
   mountains = saturate(-offshore * 0.3) * (0.25 + hills * 0.6 + crags * saturate(hills + 0.2) * 0.9)
   Terrain { offshore, height: floor + mountains, trench }
 }

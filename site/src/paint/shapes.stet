@@ -7,7 +7,7 @@ import shading {
 }
 import ../sea/line { gap_to_segment }
 
-pub type Shape = city | anchor | ship | hazard | wound | ring | sparks | silt
+pub type Shape = city | anchor | ship | hazard | wound | ring | sparks | silt | whale
 
 // `amount` runs from 0 to 1, and each shape says what it means.
 pub data Mark {
@@ -44,6 +44,7 @@ fn Mark.color_at(self, at: Vec2, time: F32, blur: F32) -> Rgba {
     :wound => @wound(at, time, blur)
     :ring => @ring(at.length(), blur)
     :sparks => (@color * (rays(at, @amount.sqrt(), blur) * (1 - @amount))).with_alpha(0)
+    :whale => @whale(at, time, blur)
     :silt => @silt(at)
   }
 }
@@ -128,4 +129,18 @@ fn Mark.silt(self, at: Vec2) -> Rgba {
   billows = noise(at * 2.5 + @at * 3.1) * 0.7 + noise(at * 6 + @at) * 0.3
   thickness = smoothstep(0.3 + @amount.sqrt() * 0.7, 0, at.length()) * billows
   @color.opaque() * (thickness * (1 - @amount).powi(2) * 0.7)
+}
+
+// A whale from above, with its head toward x. `amount` is where it is in its stroke.
+fn Mark.whale(self, at: Vec2, time: F32, blur: F32) -> Rgba {
+  beat = time * 1.5 + @amount * 6.28318
+  half = vec2(at.x, abs(at.y - sin(beat + at.x * 2.5) * (0.8 - at.x).powi(2) * 0.03))
+  head = gap_to_segment(half, vec2(0.25, 0), vec2(0.68, 0)) - 0.19 + max(at.x - 0.4, 0) * 0.2
+  back = gap_to_segment(half, vec2(-0.66, 0), vec2(0.25, 0)) - smoothstep(-0.9, 0.25, at.x) * 0.19
+  flipper = gap_to_segment(half, vec2(0.36, 0.16), vec2(0.1, 0.44 + sin(beat) * 0.04))
+    - 0.075
+    + half.y * 0.13
+  fluke = gap_to_segment(half, vec2(-0.68, 0.02), vec2(-0.84, 0.24)) - 0.075 + half.y * 0.24
+  outside = min(min(head, back), min(flipper, fluke))
+  (@color * (0.7 + smoothstep(-0.12, 0, outside))).opaque() * (inside(outside, blur) * 0.85)
 }

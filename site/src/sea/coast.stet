@@ -1,5 +1,5 @@
-// The coasts, which the rules know nothing of. Each line of coasts.txt is a name and an outline, in degrees
-// east and north. An outline of one point is a small round island.
+// The coasts, which the rules know nothing of. Each line of coasts.txt is a name and an outline, in
+// degrees east and north. An outline of one point is a small round island.
 import shading { Vec2, vec2 }
 import ./line { gap_to_segment }
 
