@@ -56,6 +56,12 @@ canvas { position: fixed; inset: 0; width: 100%; height: 100%; touch-action: non
 .panel .roster { flex: 0 1 auto; min-height: 110px; margin: 0 -8px; border: 0; background: none; --row-background: transparent; font-size: 13px; }
 .roster :is(td, th) { height: 30px; padding: 0 8px; }
 
+.goal { padding: 9px 12px; border-radius: 8px; background: rgb(60 196 232 / 0.09); font-size: 13px; }
+.goal h2 { display: flex; justify-content: space-between; margin: 0 0 2px; color: #7fc4dd; font-size: 12px; }
+.goal small { font-size: inherit; font-weight: 400; }
+.goal p { animation: arrive 1.2s; }
+@keyframes arrive { from { color: #3ee0a0; opacity: 0; } 40% { color: #3ee0a0; opacity: 1; } }
+.panel > footer .ghost { margin: -2px 0 -6px -10px; color: var(--muted-foreground); }
 .panel .inspector { display: grid; flex: 0 1 auto; gap: 8px; justify-items: start; margin: 0 -8px; padding: 4px 8px; overflow-y: auto; font-size: 13px; }
 .inspector .back { margin-left: -8px; }
 .inspector h2 { margin: 0; display: flex; align-items: center; justify-content: space-between; width: 100%; font-size: 15px; }

@@ -3,6 +3,7 @@ import browser
 import gpu
 import graphics
 import extra/gestures
+import widgets/dialog
 import widgets/toasts
 import ./paint/scene { Scene }
 import ./ui/overlay { Labels, News }
@@ -62,6 +63,7 @@ view Page() {
     }
     <News/>
     <Panel/>
+    <dialog.ConfirmDialog/>
     <toasts.ToastList/>
   </main>
 }

@@ -148,3 +148,21 @@ test "a trawler comes to a calm ocean, and cuts the trench that it crosses" {
   wait(5s)
   expect tab.has_text(css(".news h2"), "is cut")
 }
+
+test "a cleared ocean is drawn empty, and can be started over" {
+  set_time_limit(12m)
+  tab = open_ocean()
+  viewing.cut(tab, :vema)
+  tab.click("Clear the ocean")
+  tab.click(css("dialog .danger"))
+  wait(4s)
+  develop(tab)
+  expect tab.is_visible("No cities are linked yet.") and not shines_aqua(tab, 1, 0)
+  expect color_at(tab, chart.position(:dakar)).brightness() < 350
+
+  tab.click("Start over")
+  tab.click(css("dialog .danger"))
+  wait(5s)
+  develop(tab)
+  expect viewing.states(tab).size == 7 and shines_aqua(tab, 1, 0)
+}

@@ -11,7 +11,8 @@ test "the opening network is listed, with the cut that would break its exposed c
   expect tab.texts(css(".roster .name")).first() == "New York – Penzance"
   expect states(tab) == List<Text>.filled(6, "Protected") + ["Exposed"]
   expect tab.texts(css(".weak")) == ["Exposed at the Maury Channel"]
-  expect tab.texts(css(".sharing")) == ["By sharing, 18 spare strands do the work of 29."]
+  expect tab.has_text(css(".sharing"), "By sharing, 18 spare strands do the work of 29.")
+  expect tab.texts(css(".goal small")) == ["0 of 6 done"]
 
   cut(tab, :maury)
   expect states(tab)[6] == "Dark" and tab.count(css(".weak")) == 0
@@ -32,6 +33,8 @@ test "one cut loses nothing, and a second finds a shared strand taken" {
   expect tab.texts(css(".loss"))
     == ["Miami – Fortaleza is dark: New York – Penzance got to their shared strand first."]
 
+  expect tab.texts(css(".goal small")) == ["2 of 6 done"]
+    and tab.has_text(css(".goal"), "Reykjavík")
   tab.click("Mend now")
   expect states(tab)[..4] == List<Text>.filled(4, "Protected") and tab.count(css(".news h2")) == 0
 }

@@ -24,6 +24,8 @@ spec fn is_routed_well(connection: Connection, cables: Map<Int, Cable>) -> Bool 
 
 pub fn Network.new() -> Network { Network {} }
 
+pub fn Network.kilometers(self) -> Int { @cables.values().sum(cable => cable.kilometers()) }
+
 pub fn Network.has_cable_in(self, trench: Trench) -> Bool {
   @cables.any((_, cable) => cable.trenches.has(trench))
 }

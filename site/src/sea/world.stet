@@ -123,6 +123,12 @@ pub fn World.unlink(edit self, id: Int) {
   @adopt(network)
 }
 
+// Ids start again in a new network, so nothing that's kept by id can stay.
+pub fn World.start_over(edit self, network: Network) {
+  (@streams, @breaks, @newest_cable, @trawler) = (Map(), [], none, none)
+  @adopt(network)
+}
+
 fn World.chime_at(edit self, cities: [Place]) {
   for city in cities {
     @effects.push(Effect { kind: :splice, at: chart.position(city) })

@@ -1,4 +1,8 @@
 // The panel beside the chart.
+import widgets/dialog
+import ../rules/network { Network }
+import ../sea/opening
+import ./goals { Goal }
 import ./inspector { Inspector }
 import ./roster { Roster }
 import ./state
@@ -15,7 +19,12 @@ pub view Panel() {
       <Inspector focus={focus}/>
     } else {
       <Roster/>
-      <p class="sharing">{words.sharing(state.service.network)}</p>
+      <p class="sharing">
+        {words.sharing(state.service.network)}
+        <br/>
+        "{state.service.network.kilometers().with_commas()} km of cable is laid."
+      </p>
+      <NextGoal/>
     }
     <footer>
       <label>
@@ -36,6 +45,24 @@ pub view Panel() {
         />
         "Stray trawlers"
       </label>
+      <button class="ghost small" on.click={await start_over("Clear the ocean", Network())}>"Clear the ocean"</button>
+      <button class="ghost small" on.click={await start_over("Start over", opening.network())}>"Start over"</button>
     </footer>
   </aside>
+}
+
+fn start_over(verb: Str, network: Network) {
+  detail = "The cables and connections that are there now will be lost."
+  if await dialog.confirm("{verb}?", detail: detail, is_destructive: true) { state.start_over(network) }
+}
+
+view NextGoal() {
+  <section class="goal" aria-live="polite">
+    <h2>"Things to try " <small>"{state.goals_met.size} of {Goal.all.size} done"</small></h2>
+    if Goal.all.first_where(goal => not state.goals_met.has(goal)) is some(goal) {
+      <p key={goal.name}>{goals.wording(goal)}</p>
+    } else {
+      <p>"You’ve done them all. The ocean is yours."</p>
+    }
+  </section>
 }

@@ -2,12 +2,14 @@
 import extra/gestures
 import widgets/toasts
 import ../rules/atlas { Place, Trench }
+import ../rules/network { Network }
 import ../rules/routes { Cable, Connection, StrandCount }
 import ../sea/chart
 import ../sea/hand { Focus, Hand, Order, Tool }
 import ../sea/lens { Lens }
 import ../sea/opening
 import ../sea/world { World }
+import ./goals { Goal }
 
 // Beyond these the chart can't be read, and the planner would keep the person waiting.
 const most_cables = 30
@@ -19,6 +21,7 @@ const reach: F32 = 24
 pub var world = World(opening.network())
 pub var lens = Lens(1280.0, 800.0)
 pub var hand = Hand()
+pub var goals_met = List<Goal>()
 var pointers = gestures.Pointers.new()
 
 // The world changes on every frame. Views read these instead, which seldom do.
@@ -48,6 +51,7 @@ pub fn cut_or_mend(trench: Trench) {
     @world.mend(trench)
   } else {
     @world.cut(trench, chart.bed(trench).middle())
+    note_goals()
   }
 }
 
@@ -83,7 +87,9 @@ pub fn move(event: PointerEvent) {
   if not @hand.is_dragging and motion is some(panning) {
     look(panning)
   } else if motion is not none or @pointers.count() == 0 {
+    revision = @world.revision
     @hand.move(edit @world, @lens.point_under(event.x, event.y))
+    if @world.revision != revision { note_goals() }
   }
 }
 
@@ -114,6 +120,21 @@ fn carry_out(order: Order) {
     :lay(from, to, course, count) => @world.lay(from, to, course, count)
     :link(from, to) => @world.link(from, to)
   }
+
+  note_goals()
+}
+
+// This follows only what the person does, so a trawler can't meet a goal for them.
+fn note_goals() {
+  for goal in Goal.all {
+    if not @goals_met.has(goal) and goal.is_met(@world.service) { @goals_met.push(goal) }
+  }
+}
+
+pub fn start_over(network: Network) {
+  @hand.focus = none
+  @hand.drop()
+  @world.start_over(network)
 }
 
 pub action raise(cable_id: Int) {
@@ -123,6 +144,7 @@ pub action raise(cable_id: Int) {
     copy (@world.service.network.cables.get(cable_id) else return)
   @hand.focus = none
   @world.raise(cable_id)
+  note_goals()
   if await toasts.show_with_button("The cable is raised.", "Lay it again") {
     carry_out(:lay(from, to, trenches, count))
   }
@@ -134,6 +156,7 @@ pub action unlink(id: Int) {
   Connection { from, to, .. } = copy (@world.service.network.connections.get(id) else return)
   @hand.focus = none
   @world.unlink(id)
+  note_goals()
   if await toasts.show_with_button("The connection is removed.", "Link it again") {
     carry_out(:link(from, to))
   }
