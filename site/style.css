@@ -76,6 +76,15 @@ button:hover > .name { text-decoration: underline; }
 .trenches svg { width: 11px; height: 11px; opacity: 0.6; }
 .trenches button:is(:hover, [aria-pressed="true"]) { border-color: var(--alarm); color: var(--alarm); }
 
+/* The help dialog */
+.legend { display: grid; gap: 6px; padding: 0; }
+.legend li { display: flex; align-items: center; gap: 12px; margin: 0; }
+.sample { flex: none; width: 56px; height: 3px; }
+.sample.working { background: #22dcff; box-shadow: 0 0 8px #22dcff; }
+.sample.spare { background: repeating-linear-gradient(90deg, #9af02e 0 8px, #0000 0 12px, #ff5fcf 0 20px, #0000 0 24px); }
+.sample.free { background: #47556a; }
+.sample.hazard { width: 16px; height: 16px; margin: 0 20px; border: 2px solid var(--amber); border-radius: 50%; }
+
 /* Lens.new leaves room for the panel in both of its places. */
 @media (width < 860px) {
   .panel { inset: auto 0 0; width: auto; height: 36%; max-height: none; padding: 12px; border-radius: 12px 12px 0 0; }

@@ -1,11 +1,13 @@
-// The page: it finds a GPU, and draws the ocean on each frame.
+// The page: it finds a GPU, passes on the pointer, and steps and draws the ocean on each frame.
 import browser
 import gpu
 import graphics
 import extra/gestures
 import widgets/dialog
 import widgets/toasts
+import widgets/tooltips
 import ./paint/scene { Scene }
+import ./ui/help { Help }
 import ./ui/overlay { Labels, News }
 import ./ui/panel { Panel }
 import ./ui/state
@@ -44,10 +46,10 @@ task play {
 }
 
 view Page() {
-  <main class="dark">
+  <main class="dark" on.keydown={help.hear(event)}>
     <canvas
       role="img"
-      aria-label="A chart of the North Atlantic."
+      aria-label="A chart of the North Atlantic, with cables in the trenches of its floor and traffic glittering along them."
       on.mount={@screen = element}
       on.pointerdown={state.press(event)}
       on.pointermove={state.move(event)}
@@ -63,6 +65,8 @@ view Page() {
     }
     <News/>
     <Panel/>
+    <Help/>
+    <tooltips.Tooltips/>
     <dialog.ConfirmDialog/>
     <toasts.ToastList/>
   </main>

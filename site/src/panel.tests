@@ -106,3 +106,20 @@ test "a tap on a cable shows its strands, and it can be raised and laid again" {
   tap(tab, chart.bed(:faraday).middle())
   expect tab.texts(css(".inspector h2")) == ["New York – Azores cable"]
 }
+
+test "keys choose a tool, cancel a sketch, mend the breaks and open the help" {
+  set_time_limit(5m)
+  tab = open_ocean(is_drawn: false)
+  cut(tab, :vema)
+  tab.press("m")
+  expect tab.count(css(".news h2")) == 0 and states(tab)[2] == "Protected"
+
+  tab.press("l")
+  tap(tab, chart.position(:dakar))
+  expect tab.is_visible("From Dakar to which city?")
+  tab.press("escape")
+  expect tab.is_visible("Drag from one city to another to connect them.")
+
+  tab.press("?")
+  expect tab.is_visible("A free strand")
+}

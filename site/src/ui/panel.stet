@@ -3,6 +3,7 @@ import widgets/dialog
 import ../rules/network { Network }
 import ../sea/opening
 import ./goals { Goal }
+import ./help { HelpButton }
 import ./inspector { Inspector }
 import ./roster { Roster }
 import ./state
@@ -13,6 +14,7 @@ pub view Panel() {
   <aside class="panel">
     <header>
       <h1>"Spare Strands " <small>"under the sea"</small></h1>
+      <HelpButton/>
     </header>
     <Toolbox/>
     if state.focus is some(focus) {

@@ -46,6 +46,11 @@ pub fn allow_trawlers(is_on: Bool) { @world.has_trawlers = is_on }
 
 pub fn single_out(chosen: Focus?) { @hand.focus = chosen }
 
+pub fn dismiss() {
+  if @hand.sketch is none { @hand.focus = none }
+  @hand.drop()
+}
+
 pub fn cut_or_mend(trench: Trench) {
   if @world.service.cuts.has(trench) {
     @world.mend(trench)

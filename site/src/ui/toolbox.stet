@@ -3,7 +3,7 @@ import icons { Icon }
 import ../sea/hand { Tool }
 import ./state
 
-pub table label_of(tool: Tool) -> Str {
+table label_of(tool: Tool) -> Str {
   :anchor => "Anchor"
   :cable  => "Cable"
   :link   => "Link"

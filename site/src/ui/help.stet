@@ -1,0 +1,60 @@
+// The keyboard's commands, and the dialog that explains the chart.
+import icons { Icon }
+import widgets/dialog
+import widgets/shortcuts { Command }
+import ../sea/hand { Tool }
+import ./state
+
+type Action = take_up(Tool) | mend | dismiss | explain
+
+const commands: List<Command<Action>> = [
+  Command { id: :take_up(:anchor), label: "Drag the anchor", keys: "a" },
+  Command { id: :take_up(:cable), label: "Lay a cable", keys: "c" },
+  Command { id: :take_up(:link), label: "Link two cities", keys: "l" },
+  Command { id: :mend, label: "Mend every break", keys: "m" },
+  Command { id: :dismiss, label: "Cancel, or close the details", keys: "escape" },
+  Command { id: :explain, label: "How it works", keys: "?" },
+]
+
+var listener = shortcuts.Listener()
+var is_open = false
+
+pub fn hear(event: KeyEvent) {
+  match @listener.press(event, commands) {
+    some(:take_up(tool)) => state.take_up(tool)
+    some(:mend) => state.mend_all()
+    some(:dismiss) => state.dismiss()
+    some(:explain) => @is_open = true
+    none => if state.lens.motion_for(event) is some(motion) { state.look(motion) }
+  }
+}
+
+pub view HelpButton() {
+  <button class="ghost icon" aria-label="How it works" data-tip="How it works" on.click={@is_open = true}>
+    <Icon name={icons.circle_question_mark}/>
+  </button>
+}
+
+pub view Help() {
+  if not @is_open { return }
+  <dialog.Dialog class="help" aria-label="How it works" on.close={@is_open = false}>
+    <h2>"How it works"</h2>
+    <p>
+      "Each connection works on one strand of every cable along its way, and keeps a backup that "
+      "lies in none of the same trenches. Backups share a spare strand whenever no single cut could "
+      "call on both. So a protected connection survives any one cut, but two cuts are a gamble."
+    </p>
+    <ul class="legend">
+      <li><span class="sample working"></span>"A strand that carries traffic"</li>
+      <li><span class="sample spare"></span>"A spare strand, in the colors of all who share it"</li>
+      <li><span class="sample free"></span>"A free strand"</li>
+      <li><span class="sample hazard"></span>"The cut that would break an exposed connection"</li>
+    </ul>
+    <p>
+      "Tap a cable or a connection’s name to look inside it. Scroll or pinch to zoom, and move "
+      "with two fingers, Shift and a drag, or the arrow keys."
+    </p>
+    <shortcuts.Sheet commands={commands}/>
+    <button class="primary" on.click={@is_open = false}>"Back to the ocean"</button>
+  </dialog.Dialog>
+}
