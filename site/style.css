@@ -77,6 +77,7 @@ button:hover > .name { text-decoration: underline; }
 .trenches button:is(:hover, [aria-pressed="true"]) { border-color: var(--alarm); color: var(--alarm); }
 
 /* The help dialog */
+.help p { color: var(--foreground); }
 .legend { display: grid; gap: 6px; padding: 0; }
 .legend li { display: flex; align-items: center; gap: 12px; margin: 0; }
 .sample { flex: none; width: 56px; height: 3px; }
@@ -92,8 +93,8 @@ button:hover > .name { text-decoration: underline; }
   .panel :is(.roster, .inspector) { flex: none; }
   .news { top: 8px; left: 8px; width: min(290px, 100% - 16px); }
   .city { font-size: 10px; letter-spacing: 0; }
-  .city.east { translate: -20% 4px; }
-  .city.west { translate: -80% 4px; }
+  .city.east { translate: -42% 4px; }
+  .city.west { translate: -70% 4px; }
   .city.south { translate: -50% 4px; }
   .weak { translate: calc(-100% - 10px) -50%; font-size: 9px; }
 }

@@ -16,12 +16,15 @@ pub type Lens { size: Vec2, placement: Placement, home: Placement }
 // Shows all the cities, in the part of the window that the panel leaves clear.
 pub fn Lens.new(width: F64, height: F64) -> Lens {
   is_narrow = width < narrow_width
-  (left, bottom, labels) = if is_narrow { (0.0, height * 0.36, 36.0) } else { (330.0, 0.0, 150.0) }
+  (left, bottom, labels) = if is_narrow { (0.0, height * 0.36, 52.0) } else { (330.0, 0.0, 150.0) }
   fitting = min((width - left - labels) / F64(spread.x), (height - bottom) / F64(spread.y))
   scale = max(fitting, 0.1)
+
+  // On a tall screen the cities sit low, which leaves room above them for the news.
+  middle_y = if is_narrow { height - bottom - F64(spread.y) * scale / 2.0 } else { height / 2.0 }
   home = Placement {
     x: (left + width) / 2.0 - F64(middle.x) * scale,
-    y: (height - bottom) / 2.0 - F64(middle.y) * scale,
+    y: middle_y - F64(middle.y) * scale,
     scale,
   }
 
