@@ -48,6 +48,10 @@ pub fn Search.shortest(self) -> List<Leg>? { @route_along(@dark_edges()) }
 // of all may block every backup, so this tries them from short to long. A longer route is only ever
 // harder to back up, which lets it drop a draft as soon as that has no backup.
 pub fn Search.protected(self) -> Connection? {
+  // Trouble at the far end would otherwise be found only after trying every way of getting there.
+  last_legs = @legs_after(Draft { legs: [], end: @to, bound: 0 })
+  if last_legs.all(leg => @backup_for([leg]) is none) { return none }
+
   remaining = paths.costs_from(@dark_edges(), @to)
   var drafts = Heap<Draft>()
   drafts.push(Draft { legs: [], end: @from, bound: 0 }, is_shorter)

@@ -1,4 +1,6 @@
+import random
 import ./opening
+import ./survey
 
 // Drags an anchor straight across the middle of a trench.
 fn rake(edit world: World, trench: Trench) {
@@ -69,5 +71,38 @@ test "no trawler comes if they're turned off, or to an empty ocean" {
     run_for(edit guarded, 1)
     run_for(edit empty, 1)
     expect guarded.trawler is none and empty.trawler is none
+  }
+}
+
+fn play_at_random(edit world: World, edit rng: random.Rng) {
+  network = copy world.service.network
+  (from, to) = (atlas.cities[rng.below(14)], atlas.cities[rng.below(14)])
+  match rng.below(12) {
+    0..=3 => if from != to and network.cables.size < 30 {
+      world.lay(from, to, survey.course(from, to), rng.below(3) * 2 + 2)
+    }
+    4..=6 => if from != to and network.connections.size < 24 { world.link(from, to) }
+    7 => if network.cables.keys().get(rng.below(40)) is some(id) { world.raise(id) }
+    8 => if network.connections.keys().get(rng.below(40)) is some(id) { world.unlink(id) }
+    9 => world.drag_anchor(chart.position(from), chart.position(to))
+    else => run_for(edit world, 4)
+  }
+}
+
+test "whatever is done, the traffic that's drawn is the traffic that's carried" {
+  set_time_limit(5m)
+  var world = World(opening.network()), rng = random.new(each(0..4))
+  for _ in 0..90 {
+    play_at_random(edit world, edit rng)
+    network = world.service.network
+    expect world.streams.keys() == network.connections.keys()
+    expect world.breaks.map(it => it.trench) == world.service.cuts
+    for id, connection in network.connections {
+      route = world.service.carrier(id)
+      expect world.exposures.has(id) == (connection.standing() == :exposed)
+      expect world.streams[id].is_lit == not route.is_empty()
+      expect route.is_empty()
+        or world.streams[id].to == world.layout.trace(route).spaced(stream.path_size)
+    }
   }
 }
