@@ -30,7 +30,7 @@ canvas { position: fixed; inset: 0; width: 100%; height: 100%; touch-action: non
 .city.north { translate: -50% calc(-100% - 10px); }
 .city.south { translate: -50% 10px; }
 .weak { translate: 30px -50%; color: var(--amber); font-size: 11px; line-height: 1.25; }
-.weak b { display: block; }
+.weak > * { display: block; }
 
 .panel, .news section { border: 1px solid var(--edge); border-radius: 12px; background: var(--glass); box-shadow: 0 8px 30px rgb(0 0 0 / 0.4); }
 .news { position: fixed; top: 12px; left: 342px; width: 290px; pointer-events: none; }

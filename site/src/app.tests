@@ -166,3 +166,17 @@ test "a cleared ocean is drawn empty, and can be started over" {
   develop(tab)
   expect viewing.states(tab).size == 7 and shines_aqua(tab, 1, 0)
 }
+
+test "the network and its picture come back after the GPU is lost" {
+  set_time_limit(12m)
+  tab = open_ocean(is_drawn: false)
+  tab.click("Repair ships")
+  viewing.cut(tab, :imarssuak)
+  wait(5s)
+  tab.lose_gpu()
+  wait(1900ms)
+  tab.set_gpu_drawing(true)
+  wait(400ms)
+  expect shines_aqua(tab, 5, 0) and is_red(color_at(tab, chart.bed(:imarssuak).middle()))
+  expect color_at(tab, vec2(-53, -29)).b > 50
+}

@@ -10,7 +10,7 @@ test "the opening network is listed, with the cut that would break its exposed c
   tab = open_ocean(is_drawn: false)
   expect tab.texts(css(".roster .name")).first() == "New York – Penzance"
   expect states(tab) == List<Text>.filled(6, "Protected") + ["Exposed"]
-  expect tab.texts(css(".weak")) == ["Exposed at the Maury Channel"]
+  expect tab.texts(css(".weak")) == ["Reykjavík – Penzance exposed at the Maury Channel"]
   expect tab.has_text(css(".sharing"), "By sharing, 18 spare strands do the work of 29.")
   expect tab.texts(css(".goal small")) == ["0 of 6 done"]
 

@@ -25,7 +25,9 @@ pub view Labels() {
     }
     for trench in state.weak_trenches {
       <Pinned at={chart.bed(trench).middle()} class="weak">
-        "Exposed at the " <b>{trench.title}</b>
+        <span>{words.exposed_at(state.service.network, state.exposures, trench)}</span>
+        " exposed at the "
+        <b>{trench.title}</b>
       </Pinned>
     }
   </div>

@@ -1,4 +1,5 @@
 // What the page says about the network.
+import ../rules/atlas { Trench }
 import ../rules/exposure { Exposure }
 import ../rules/network { Network }
 import ../rules/routes { Connection, Leg }
@@ -49,6 +50,14 @@ pub fn sharing(network: Network) -> Text {
   }
 
   "By sharing, {reserved.with_noun("spare strand does", "spare strands do")} the work of {backups}."
+}
+
+// The connections that are shown as exposed at a trench: one by its name, or several by their count.
+pub fn exposed_at(network: Network, exposures: Map<Int, Exposure>, trench: Trench) -> Text {
+  match exposures.keys().filter(id => exposures[id].trench == trench) {
+    [only] => name_of(network.connections[only])
+    several => "{several.size} connections"
+  }
 }
 
 pub fn why_exposed(found: Exposure) -> Text {
