@@ -29,7 +29,7 @@ canvas { position: fixed; inset: 0; width: 100%; height: 100%; touch-action: non
 .city.west { translate: calc(-100% - 14px) -50%; }
 .city.north { translate: -50% calc(-100% - 10px); }
 .city.south { translate: -50% 10px; }
-.weak { translate: 30px -50%; color: var(--amber); font-size: 11px; line-height: 1.25; }
+.weak { translate: 34px -50%; padding: 3px 6px; border-radius: 6px; background: rgb(5 12 24 / 0.7); color: var(--amber); font-size: 11px; line-height: 1.25; }
 .weak > * { display: block; }
 
 .panel, .news section { border: 1px solid var(--edge); border-radius: 12px; background: var(--glass); box-shadow: 0 8px 30px rgb(0 0 0 / 0.4); }

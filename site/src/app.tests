@@ -174,9 +174,24 @@ test "the network and its picture come back after the GPU is lost" {
   viewing.cut(tab, :imarssuak)
   wait(5s)
   tab.lose_gpu()
+  tab.add_gpu()
+  tab.set_gpu_drawing(false)
   wait(1900ms)
   tab.set_gpu_drawing(true)
   wait(400ms)
   expect shines_aqua(tab, 5, 0) and is_red(color_at(tab, chart.bed(:imarssuak).middle()))
   expect color_at(tab, vec2(-53, -29)).b > 50
+}
+
+test "a connection with no route hangs over the water as a dashed arc" {
+  set_time_limit(12m)
+  tab = open_ocean()
+  arc = chart.arc(chart.position(:cayenne), chart.position(:las_palmas))
+  on_arc = List.filled_by(6, k => arc.at(arc.length() * 0.42 + F32(k) * 0.25))
+  expect on_arc.all(point => color_at(tab, point).b < 110)
+  tab.click("Link")
+  viewing.draw_through(tab, [:cayenne, :las_palmas])
+  wait(3s)
+  develop(tab)
+  expect on_arc.any(point => color_at(tab, point).b > 130)
 }

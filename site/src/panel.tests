@@ -64,6 +64,10 @@ test "a link waits for a cable, and both can be made from the keyboard" {
   expect tab.texts(css(".roster .name")).last() == "Bermuda – Miami"
     and states(tab)[7] == "No route"
 
+  draw_through(tab, [:miami, :bermuda])
+  expect tab.has_text(css(".toast"), "Miami and Bermuda are already linked.")
+    and states(tab).size == 8
+
   tab.click("Cable")
   tab.press_in("Miami", "enter")
   expect tab.is_visible("From Miami to which city?")

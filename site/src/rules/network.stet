@@ -30,6 +30,10 @@ pub fn Network.has_cable_in(self, trench: Trench) -> Bool {
   @cables.any((_, cable) => cable.trenches.has(trench))
 }
 
+pub fn Network.links(self, a: Place, b: Place) -> Bool {
+  @connections.any((_, it) => (it.from, it.to) == (a, b) or (it.from, it.to) == (b, a))
+}
+
 // Returns the new cable's id.
 pub fn Network.lay(
   edit self,

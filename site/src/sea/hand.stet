@@ -1,6 +1,7 @@
 // What the person is doing on the chart, in the chart's own units.
 import shading { Vec2 }
 import ../rules/atlas { Place, Trench }
+import ../rules/network { Network }
 import ../rules/routes { Course, StrandCount }
 import ./chart
 import ./line { Line }
@@ -17,6 +18,22 @@ pub data Sketch { from: Place, stroke: List<Vec2>, to: Place? = none, course: Li
 pub type Order =
   | lay(from: Place, to: Place, course: Course, strands: StrandCount)
   | link(from: Place, to: Place)
+
+// Beyond these, the chart can't be read.
+const most_cables = 30
+const most_connections = 24
+
+// Why the order can't be carried out, if it can't.
+pub fn Order.refusal(self, network: Network) -> Text? {
+  match self {
+    :lay(..) if network.cables.size >= most_cables =>
+      "The ocean has room for {most_cables} cables. Raise one first."
+    :link(from, to) if network.links(from, to) => "{from.title} and {to.title} are already linked."
+    :link(..) if network.connections.size >= most_connections =>
+      "There can be {most_connections} connections. Remove one first."
+    else => none
+  }
+}
 
 pub type Focus = connection(Int) | cable(Int)
 

@@ -1,5 +1,3 @@
-import ../rules/network { Network }
-
 fn drag_through(edit hand: Hand, places: [Place]) -> Order? {
   var world = World(Network())
   hand.press(chart.position(places[0]))
@@ -30,4 +28,21 @@ test "nothing is ordered from open water, to open water, or from a city to itsel
   expect drag_through(edit hand, [:bermuda, :sohm]) is none and hand.sketch is none
   expect drag_through(edit hand, [:bermuda, :sohm, :bermuda]) is none
   expect drag_through(edit hand, [:dakar]) == :link(:bermuda, :dakar)
+}
+
+test "a 31st cable, a 25th connection and a second link between two cities are refused" {
+  var network = Network()
+  (cable, link) = (Order.lay(:miami, :dakar, [:vema], 2), Order.link(:miami, :dakar))
+  for _ in 0..30 {
+    expect cable.refusal(network) is none
+    _ = network.lay(:miami, :dakar, [:vema], 2)
+  }
+
+  for _ in 0..24 {
+    expect link.refusal(network) is none
+    _ = network.link(:lisbon, :azores)
+  }
+
+  expect cable.refusal(network) is not none and link.refusal(network) is not none
+  expect Order.link(:azores, :lisbon).refusal(network) == "Azores and Lisbon are already linked."
 }

@@ -11,10 +11,6 @@ import ../sea/opening
 import ../sea/world { World }
 import ./goals { Goal }
 
-// Beyond these the chart can't be read, and the planner would keep the person waiting.
-const most_cables = 30
-const most_connections = 24
-
 // How near to a city the pointer has to be, in the page's pixels.
 const reach: F32 = 24
 
@@ -117,11 +113,12 @@ pub fn choose(city: Place) {
 // ## Changing the network
 
 fn carry_out(order: Order) {
+  if order.refusal(@world.service.network) is some(reason) {
+    toasts.show(reason, kind: :warning)
+    return
+  }
+
   match order {
-    :lay(..) if @world.service.network.cables.size >= most_cables =>
-      toasts.show("The ocean has room for {most_cables} cables. Raise one first.", kind: :warning)
-    :link(..) if @world.service.network.connections.size >= most_connections =>
-      toasts.show("There can be {most_connections} connections. Remove one first.", kind: :warning)
     :lay(from, to, course, count) => @world.lay(from, to, course, count)
     :link(from, to) => @world.link(from, to)
   }
