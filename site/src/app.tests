@@ -173,9 +173,7 @@ test "the network and its picture come back after the GPU is lost" {
   tab.click("Repair ships")
   viewing.cut(tab, :imarssuak)
   wait(5s)
-  tab.lose_gpu()
-  tab.add_gpu()
-  tab.set_gpu_drawing(false)
+  tab.lose_gpu(missing_for: 1s)
   wait(1900ms)
   tab.set_gpu_drawing(true)
   wait(400ms)
