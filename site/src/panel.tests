@@ -27,9 +27,12 @@ test "one cut loses nothing, and a second finds a shared strand taken" {
   expect tab.texts(css(".news h2")) == ["The Imarssuak Channel is cut"]
   expect tab.texts(css(".news p")) == ["2 connections swung onto spare strands. Nothing was lost."]
 
+  // The next four have a backup that's broken, or that shares a strand with those two.
+  expect states(tab)[2..6] == List<Text>.filled(4, "At risk")
+
   cut(tab, :vema)
   wait(20s)
-  expect states(tab)[..4] == ["On backup", "On backup", "Dark", "Protected"]
+  expect states(tab)[..4] == ["On backup", "On backup", "Dark", "At risk"]
   expect tab.texts(css(".loss"))
     == ["Miami – Fortaleza is dark: New York – Penzance got to their shared strand first."]
 

@@ -92,7 +92,39 @@ pub fn Service.carrier(self, id: Int) -> List<Leg> {
   if @switched.has(id) { connection.backup } else { [] }
 }
 
-// A connection that's marked protected survives any one trench being cut.
+// Whether a connection is protected as things stand. While a trench is cut, its backup may be
+// broken too, or another connection may be calling on a strand that they share.
+pub fn Service.is_covered(self, id: Int) -> Bool {
+  connection = @network.connections.get(id) else return false
+  connection.standing() == :protected
+    and not is_broken(connection.working, @cuts)
+    and not is_broken(connection.backup, @cuts)
+    and not @network.connections.any(
+      (_, other) => other.calls_on_backup(@cuts) and share_a_strand(connection.backup, other.backup)
+    )
+}
+
+// The page marks a connection protected only while it's covered. It then survives any one more
+// trench being cut, whatever is cut already.
+pub proof fn covered_survives_another_cut(
+  before: Service,
+  after: Service,
+  id: Int,
+  trench: Trench,
+) {
+  require identical(after.network, before.network) and after.cuts == before.cuts + [trench]
+
+  claim if before.network.connections.get(id) is some(connection) {
+    (if before.cuts.is_empty() {
+      before.is_covered(id) == (connection.standing() == :protected)
+    })
+      and if before.is_covered(id) {
+        laws.leads(after.carrier(id), connection.from, connection.to)
+      }
+  }
+}
+
+// A connection that has a backup survives any one trench being cut.
 pub proof fn protected_survives_one_cut(service: Service, id: Int, trench: Trench) {
   require service.network.connections.has(id)
   require every cut in service.cuts { cut == trench }

@@ -18,6 +18,7 @@ test "one cut moves only the connection that it breaks" {
   (network, north, south) = sharing_pair()
   service = Service(network, [:kane])
   expect service.fate(north) == :working and service.fate(south) == :on_backup
+  expect Service(network, []).is_covered(north) and not service.is_covered(north)
   expect service.carrier(south) == network.connections[south].backup
 }
 

@@ -23,6 +23,7 @@ fn listed(names: [Text]) -> Text {
 pub table Status | label: Str  | tone: Literal {
   protected      | "Protected" | "success"
   exposed        | "Exposed"   | "warning"
+  at_risk | "At risk" | "warning"
   on_backup      | "On backup" | "primary"
   dark           | "Dark"      | "danger"
   unrouted       | "No route"  | "muted"
@@ -30,11 +31,9 @@ pub table Status | label: Str  | tone: Literal {
 
 pub fn status_of(service: Service, id: Int) -> Status {
   match service.fate(id) {
-    :working => if service.network.connections[id].standing() == :protected {
-      :protected
-    } else {
-      :exposed
-    }
+    :working if service.is_covered(id) => :protected
+    :working if service.network.connections[id].standing() == :exposed => :exposed
+    :working => :at_risk
     :on_backup => :on_backup
     :crowded_out(_) | :cut_off => :dark
     :unrouted => :unrouted
