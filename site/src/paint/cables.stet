@@ -50,7 +50,7 @@ pub fn Cables.new(world: World) -> Cables {
 fn describe(world: World, cable: Cable, number: Int, edit tenants: List<i32>) -> Strand {
   use = strands.use_of(world.service.network, cable.id, number)
   ids: List<Int> = match use {
-    :dark => []
+    :free => []
     :working(id) => [id]
     :reserved(sharers) => sharers
   }

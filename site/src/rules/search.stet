@@ -6,11 +6,11 @@ import ./paths { Edge }
 import ./routes { Cable, Connection, Leg, trenches_of }
 import ./strands
 
-// A backup pays this many times more for a dark strand than for one that it can share.
-const dark_strand_price = 4
+// A backup pays this many times more for a free strand than for one that it can share.
+const free_strand_price = 4
 
-// What a cable has to offer: its first dark strand, and its reserved ones.
-data Stock { cable: Cable, kilometers: Int, dark: Int?, reserves: List<Reserve> }
+// What a cable has to offer: its first free strand, and its reserved ones.
+data Stock { cable: Cable, kilometers: Int, free: Int?, reserves: List<Reserve> }
 
 // `called_by` has the trenches whose cut already sends traffic to this strand.
 data Reserve { strand: Int, called_by: List<Trench> }
@@ -26,10 +26,10 @@ pub fn Search.new(network: Network, from: Place, to: Place) -> Search {
 }
 
 fn stock_of(network: Network, cable: Cable) -> Stock {
-  var stock = Stock { cable, kilometers: cable.kilometers(), dark: none, reserves: [] }
+  var stock = Stock { cable, kilometers: cable.kilometers(), free: none, reserves: [] }
   for strand in 0..cable.strands {
     match strands.use_of(network, cable.id, strand) {
-      :dark => stock.dark = stock.dark else strand
+      :free => stock.free = stock.free else strand
       :working(_) => {}
       :reserved(sharers) => {
         called_by = sharers.flat_map(id => trenches_of(network.connections[id].working))
@@ -41,8 +41,8 @@ fn stock_of(network: Network, cable: Cable) -> Stock {
   stock
 }
 
-// The shortest route over dark strands, whether or not it could have a backup.
-pub fn Search.shortest(self) -> List<Leg>? { @route_along(@dark_edges()) }
+// The shortest route over free strands, whether or not it could have a backup.
+pub fn Search.shortest(self) -> List<Leg>? { @route_along(@free_edges()) }
 
 // The shortest working route that can have a backup, with its cheapest backup. The shortest route
 // of all may block every backup, so this tries them from short to long. A longer route is only ever
@@ -52,7 +52,7 @@ pub fn Search.protected(self) -> Connection? {
   last_legs = @legs_after(Draft { legs: [], end: @to, bound: 0 })
   if last_legs.all(leg => @backup_for([leg]) is none) { return none }
 
-  remaining = paths.costs_from(@dark_edges(), @to)
+  remaining = paths.costs_from(@free_edges(), @to)
   var drafts = Heap<Draft>()
   drafts.push(Draft { legs: [], end: @from, bound: 0 }, is_shorter)
   while drafts.pop(is_shorter) is some(draft) {
@@ -73,13 +73,13 @@ pub fn Search.protected(self) -> Connection? {
 
 fn is_shorter(a: Draft, b: Draft) -> Bool { a.bound < b.bound }
 
-// The dark strands that lead on from the draft's end, to a city that it hasn't been through.
+// The free strands that lead on from the draft's end, to a city that it hasn't been through.
 fn Search.legs_after(self, draft: Draft) -> List<Leg> {
   @stocks.filter_map(stock => {
     if draft.end != stock.cable.from and draft.end != stock.cable.to { return none }
     leg = Leg {
       cable: stock.cable,
-      strand: try stock.dark,
+      strand: try stock.free,
       is_forward: draft.end == stock.cable.from,
     }
 
@@ -95,7 +95,7 @@ fn Search.backup_for(self, working: [Leg]) -> List<Leg>? {
     if stock.cable.trenches.any(trench => is_at_risk[Int(trench)]) { return none }
     match stock.reserves.first_where(it => not it.called_by.any(cut => is_at_risk[Int(cut)])) {
       some(reserve) => (reserve.strand, stock.kilometers)
-      none => (try stock.dark, stock.kilometers * dark_strand_price)
+      none => (try stock.free, stock.kilometers * free_strand_price)
     }
   }))
 }
@@ -103,8 +103,8 @@ fn Search.backup_for(self, working: [Leg]) -> List<Leg>? {
 // One strand of one of the search's stocks.
 data Pick { stock: Int, strand: Int }
 
-fn Search.dark_edges(self) -> List<Edge<Pick>> {
-  @edges(stock => (try stock.dark, stock.kilometers))
+fn Search.free_edges(self) -> List<Edge<Pick>> {
+  @edges(stock => (try stock.free, stock.kilometers))
 }
 
 // `offer` gives the strand to use on a cable and its cost, or none to leave the cable out.

@@ -3,8 +3,8 @@ import ./laws
 import ./network { Network }
 import ./routes { Cable, holds, share_a_strand }
 
-// The numbers are the ids of connections. A dark strand is one that nobody uses.
-pub type Use = dark | working(Int) | reserved(List<Int>)
+// The numbers are the ids of connections. A free strand is one that nobody uses.
+pub type Use = free | working(Int) | reserved(List<Int>)
 
 pub fn use_of(network: Network, cable_id: Int, strand: Int) -> Use {
   // No connection that has a claim on the strand is left out of the answer.
@@ -27,7 +27,7 @@ pub fn use_of(network: Network, cable_id: Int, strand: Int) -> Use {
     if holds(connection.backup, cable_id, strand) { sharers.push(id) }
   }
 
-  if sharers.is_empty() { :dark } else { :reserved(sharers) }
+  if sharers.is_empty() { :free } else { :reserved(sharers) }
 }
 
 // The other connections whose backups have a strand in common with this one's.
@@ -45,7 +45,7 @@ pub fn tally(network: Network, cable: Cable) -> Tally {
   var total = Tally {}
   for strand in 0..cable.strands {
     match use_of(network, cable.id, strand) {
-      :dark => {}
+      :free => {}
       :working(_) => total.working += 1
       :reserved(sharers) => {
         total.reserved += 1

@@ -17,7 +17,7 @@ test "a cable's strands are counted once each, however many backups share them" 
   expect network.assign(second, [Leg { cable: south, strand: 3, is_forward: true }], reserve)
 
   expect use_of(network, spare.id, 2) == :reserved([first, second])
-  expect use_of(network, spare.id, 0) == :dark
+  expect use_of(network, spare.id, 0) == :free
   expect use_of(network, south.id, 3) == :working(second)
   expect sharers_with(network, first) == [second]
   expect tally(network, spare) == Tally { working: 0, reserved: 1, backups: 2 }

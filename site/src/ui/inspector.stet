@@ -30,7 +30,9 @@ view ConnectionDetails(id: Int, connection: Connection) {
   if words.loss(state.service, id) is some(loss) { <p class="loss">{loss}</p> }
   if state.exposures.get(id) is some(found) { <p class="warning">{words.why_exposed(found)}</p> }
   if words.status_of(state.service, id) == :at_risk {
-    <p class="warning">"Until the ocean is mended, its backup is broken or another connection needs it."</p>
+    <p class="warning">
+      "Until the ocean is mended, its backup is broken or another connection needs it."
+    </p>
   }
   if connection.working.is_empty() {
     <p>"No cables with a free strand join these cities. Lay one, and it will be routed."</p>
@@ -64,7 +66,7 @@ view CableDetails(cable: Cable) {
     for number in 0..cable.strands {
       <li>
         match strands.use_of(state.service.network, cable.id, number) {
-          :dark => <small>"Free"</small>
+          :free => <small>"Free"</small>
           :working(id) => {
             <small>"Working"</small>
             <Connections ids={[id]}/>

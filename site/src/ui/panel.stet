@@ -47,15 +47,21 @@ pub view Panel() {
         />
         "Stray trawlers"
       </label>
-      <button class="ghost small" on.click={await start_over("Clear the ocean", Network())}>"Clear the ocean"</button>
-      <button class="ghost small" on.click={await start_over("Start over", opening.network())}>"Start over"</button>
+      <button class="ghost small" on.click={await start_over("Clear the ocean", Network())}>
+        "Clear the ocean"
+      </button>
+      <button class="ghost small" on.click={await start_over("Start over", opening.network())}>
+        "Start over"
+      </button>
     </footer>
   </aside>
 }
 
 fn start_over(verb: Str, network: Network) {
   detail = "The cables and connections that are there now will be lost."
-  if await dialog.confirm("{verb}?", detail: detail, is_destructive: true) { state.start_over(network) }
+  if await dialog.confirm("{verb}?", detail: detail, is_destructive: true) {
+    state.start_over(network)
+  }
 }
 
 view NextGoal() {

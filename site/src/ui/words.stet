@@ -23,7 +23,7 @@ fn listed(names: [Text]) -> Text {
 pub table Status | label: Str  | tone: Literal {
   protected      | "Protected" | "success"
   exposed        | "Exposed"   | "warning"
-  at_risk | "At risk" | "warning"
+  at_risk        | "At risk"   | "warning"
   on_backup      | "On backup" | "primary"
   dark           | "Dark"      | "danger"
   unrouted       | "No route"  | "muted"
@@ -51,7 +51,8 @@ pub fn sharing(network: Network) -> Text {
   "By sharing, {reserved.with_noun("spare strand does", "spare strands do")} the work of {backups}."
 }
 
-// The connections that are shown as exposed at a trench: one by its name, or several by their count.
+// The connections that are shown as exposed at a trench: one by its name, or several by their
+// count.
 pub fn exposed_at(network: Network, exposures: Map<Int, Exposure>, trench: Trench) -> Text {
   match exposures.keys().filter(id => exposures[id].trench == trench) {
     [only] => name_of(network.connections[only])
