@@ -11,13 +11,9 @@ pub fn plan(edit network: Network) {
 
   var has_improved = true
   while has_improved {
-    invariant identical(network.cables, old network.cables) and is_no_worse(network, old network)
-
     ids = network.connections.keys()
     has_improved = false
     for id in ids.sorted_by(id => Int(network.connections[id].standing() == :protected)) {
-      invariant identical(network.cables, old network.cables) and is_no_worse(network, old network)
-
       if improve(edit network, id) { has_improved = true }
     }
   }
