@@ -1,11 +1,14 @@
 // Gives every connection the best routes that the cables allow.
+import ./atlas { Trench }
 import ./network { Network }
-import ./routes { Connection, kilometers }
+import ./routes { Connection, is_broken, kilometers }
 import ./search { Search }
 
 // A connection that moves frees strands for others, so this goes round until none can do better.
 // Those with no backup go first, so that a new cable isn't used up on making safe routes shorter.
-pub fn plan(edit network: Network) {
+// Routes are for the ocean as it will be once `cuts` are mended, but nothing is moved onto a broken
+// route just to make it shorter.
+pub fn plan(edit network: Network, cuts: [Trench] = []) {
   claim identical(network.cables, old network.cables)
   claim is_no_worse(network, old network)
 
@@ -14,7 +17,7 @@ pub fn plan(edit network: Network) {
     ids = network.connections.keys()
     has_improved = false
     for id in ids.sorted_by(id => Int(network.connections[id].standing() == :protected)) {
-      if improve(edit network, id) { has_improved = true }
+      if improve(edit network, id, cuts) { has_improved = true }
     }
   }
 }
@@ -29,11 +32,11 @@ spec fn is_no_worse(after: Network, before: Network) -> Bool {
   }
 }
 
-fn improve(edit network: Network, id: Int) -> Bool {
+fn improve(edit network: Network, id: Int, cuts: [Trench]) -> Bool {
   claim identical(network.cables, old network.cables) and is_no_worse(network, old network)
 
   best = best_routes(network, id) else return false
-  if not is_better(best, network.connections[id]) { return false }
+  if not is_better(best, network.connections[id], cuts) { return false }
   network.assign(id, best.working, best.backup) or panic("the search proposed an unsafe route")
 }
 
@@ -45,7 +48,10 @@ fn best_routes(network: Network, id: Int) -> Connection? {
   search.protected() else Connection { from, to, working: try search.shortest() }
 }
 
-fn is_better(a: Connection, b: Connection) -> Bool {
-  if a.standing() == b.standing() { return kilometers(a.working) < kilometers(b.working) }
+fn is_better(a: Connection, b: Connection, cuts: [Trench]) -> Bool {
+  if a.standing() == b.standing() {
+    return kilometers(a.working) < kilometers(b.working) and not is_broken(a.working, cuts)
+  }
+
   a.standing() == :protected or b.standing() == :waiting
 }

@@ -1,6 +1,6 @@
 import random
-import ./atlas { Place, Trench }
-import ./routes { Course, Leg, lies_in }
+import ./atlas { Place }
+import ./routes { Course, Leg }
 
 test "a backup avoids a second cable that lies in the working route's trench" {
   var network = Network()
@@ -24,6 +24,18 @@ test "the shortest route is passed over if it would block every backup" {
   plan(edit network)
   expect network.connections[id].standing() == :protected
   expect network.connections[id].working.all(leg => leg.cable.id != trap)
+}
+
+test "a connection moves to a shorter cable, but not while that one is cut" {
+  var network = Network()
+  long = network.lay(:new_york, :bermuda, [:hudson, :sohm, :muir], 2)
+  id = network.link(:new_york, :bermuda)
+  plan(edit network)
+  short = network.lay(:new_york, :bermuda, [:hudson, :kelvin], 2)
+  plan(edit network, cuts: [:kelvin])
+  expect network.connections[id].working[0].cable.id == long
+  plan(edit network)
+  expect network.connections[id].working[0].cable.id == short
 }
 
 test "connections round a ring of two-strand cables all share the second strand" {

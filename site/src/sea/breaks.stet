@@ -8,9 +8,8 @@ import ./survey
 const sailing_seconds: F32 = 11
 const splicing_seconds: F32 = 4
 
-// `effort` is how long the ship has been on the job, which is less than `age` if the ships are held
-// in port.
-pub data Break { trench: Trench, at: Vec2, voyage: Line, age: F32 = 0, effort: F32 = 0 }
+// `effort` is how long the ship has been on the job.
+pub data Break { trench: Trench, at: Vec2, voyage: Line, effort: F32 = 0 }
 
 // The ship comes from the nearest city, and keeps over the trenches, where there's sure to be
 // water.

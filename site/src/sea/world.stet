@@ -71,9 +71,8 @@ pub fn World.step(edit self, seconds: F32) {
   for _, edit flow in @streams { flow.step(seconds) }
   if edit @newest_cable is some(laying) { laying.age += seconds }
   effects.step(edit @effects, seconds)
-  for edit broken in @breaks {
-    broken.age += seconds
-    if @sends_repair_ships { broken.effort += seconds }
+  if @sends_repair_ships {
+    for edit broken in @breaks { broken.effort += seconds }
   }
 
   if @breaks.first_where(it => it.spliced() == 1)?.trench is some(trench) { @mend(trench) }
@@ -135,10 +134,9 @@ fn World.chime_at(edit self, cities: [Place]) {
   }
 }
 
-// Puts a changed network in place of the present one. It's planned for the ocean as it will be once
-// every break is mended.
+// Plans a changed network, and puts it in place of the present one.
 fn World.adopt(edit self, take network: Network) {
-  planner.plan(edit network)
+  planner.plan(edit network, cuts: @breaks.map(it => it.trench))
   (@layout, @exposures) = (Layout(network), exposures_in(network))
   @streams.retain((id, _) => network.connections.has(id))
   @breaks.retain(it => network.has_cable_in(it.trench))

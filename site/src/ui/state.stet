@@ -126,7 +126,7 @@ fn carry_out(order: Order) {
   note_goals()
 }
 
-// This follows only what the person does, so a trawler can't meet a goal for them.
+// Goals are only looked at after the person has changed something, and not on every frame.
 fn note_goals() {
   for goal in Goal.all {
     if not @goals_met.has(goal) and goal.is_met(@world.service) { @goals_met.push(goal) }
