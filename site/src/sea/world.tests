@@ -39,6 +39,16 @@ test "whichever trench is cut, the traffic of each protected connection moves cl
   }
 }
 
+test "traffic that's on a shared strand keeps it, even against an older connection" {
+  var world = World(opening.network())
+  ids = world.service.network.connections.keys()
+  (to_penzance, to_fortaleza) = (ids[0], ids[2])
+  rake(edit world, :vema)
+  rake(edit world, :imarssuak)
+  expect world.service.fate(to_fortaleza) == :on_backup
+  expect world.service.fate(to_penzance) == :crowded_out(to_fortaleza)
+}
+
 test "a ship mends the break, unless the ships are held in port" {
   var world = World(opening.network())
   before = world.streams.values().map(it => it.to)
