@@ -63,7 +63,7 @@ canvas { position: fixed; inset: 0; width: 100%; height: 100%; touch-action: non
 @keyframes arrive { from { color: #3ee0a0; opacity: 0; } 40% { color: #3ee0a0; opacity: 1; } }
 .panel > footer .ghost { margin: -2px 0 -6px -10px; color: var(--muted-foreground); }
 .panel .inspector { display: grid; flex: 0 1 auto; gap: 8px; justify-items: start; margin: 0 -8px; padding: 4px 8px; overflow-y: auto; font-size: 13px; }
-.inspector .back { margin-left: -8px; }
+.inspector .back { margin-left: -8px; outline-offset: -2px; }
 .inspector h2 { margin: 0; display: flex; align-items: center; justify-content: space-between; width: 100%; font-size: 15px; }
 .inspector h3 { margin: 4px 0 0; text-wrap: wrap; font-size: 13px; }
 .inspector small { color: var(--muted-foreground); font-size: 12px; font-weight: 400; }
