@@ -7,6 +7,10 @@ pub spec fn lies_in(route: [Leg], trench: Trench) -> Bool {
   any leg in route { leg.cable.trenches.has(trench) }
 }
 
+pub spec fn runs_over(route: [Leg], cable_id: Int) -> Bool {
+  any leg in route { leg.cable.id == cable_id }
+}
+
 pub spec fn holds(route: [Leg], cable_id: Int, strand: Int) -> Bool {
   any leg in route { leg.cable.id == cable_id and leg.strand == strand }
 }

@@ -43,6 +43,11 @@ pub fn Network.lay(
   strands: StrandCount,
 ) -> Int {
   claim @cables.get(result) == Cable { id: result, from, to, trenches, strands }
+  claim not (old @cables).has(result)
+  claim every other: Int {
+    other == result or @cables.get(other) == (old @cables).get(other)
+  }
+
   claim identical(@connections, old @connections)
 
   id = @next_id
@@ -54,7 +59,7 @@ pub fn Network.lay(
 // Adds a connection that has no routes yet, and returns its id.
 pub fn Network.link(edit self, from: Place, to: Place) -> Int {
   claim @connections.get(result) == Connection { from, to }
-  claim every id, other in old @connections { @connections.get(id) == other }
+  claim not (old @connections).has(result) and @changes_only(result, old self)
 
   id = @next_id
   @connections[id] = Connection { from, to }
@@ -63,10 +68,7 @@ pub fn Network.link(edit self, from: Place, to: Place) -> Int {
 }
 
 pub fn Network.unlink(edit self, id: Int) {
-  claim not @connections.has(id)
-  claim every other_id, other in old @connections {
-    other_id == id or @connections.get(other_id) == other
-  }
+  claim not @connections.has(id) and @changes_only(id, old self)
 
   @connections.retain((other_id, _) => other_id != id)
 }
@@ -82,9 +84,7 @@ pub fn Network.assign(edit self, id: Int, take working: List<Leg>, take backup: 
     identical(self, old self)
   }
 
-  claim every other_id, other in old @connections {
-    other_id == id or @connections.get(other_id) == other
-  }
+  claim @changes_only(id, old self)
 
   before = @connections.get(id) else return false
   proposal = Connection { ..before, working, backup }
@@ -95,6 +95,13 @@ pub fn Network.assign(edit self, id: Int, take working: List<Leg>, take backup: 
 
   @connections[id] = proposal
   true
+}
+
+// The cables are as they were, and no other connection has come, gone or changed.
+pub spec fn Network.changes_only(self, id: Int, before: Network) -> Bool {
+  identical(@cables, before.cables) and every other: Int {
+    other == id or @connections.get(other) == before.connections.get(other)
+  }
 }
 
 spec fn Network.is_allowed(self, id: Int, proposal: Connection) -> Bool {
@@ -111,12 +118,20 @@ fn Network.has_laid(self, route: [Leg]) -> Bool {
 // one that only kept a reserve there loses its backup.
 pub fn Network.raise(edit self, cable_id: Int) {
   claim not @cables.has(cable_id)
+  claim every other: Int {
+    other == cable_id or @cables.get(other) == (old @cables).get(other)
+  }
+
+  claim every id, _ in @connections { (old @connections).has(id) }
   claim every id, before in old @connections {
     @connections.get(id) is some(after)
       and (after.from, after.to) == (before.from, before.to)
-      and if not runs_over(before.working, cable_id) {
-        after.working == before.working
-          and (runs_over(before.backup, cable_id) or after.backup == before.backup)
+      and if laws.runs_over(before.working, cable_id) {
+        after.working.is_empty() and after.backup.is_empty()
+      } else if laws.runs_over(before.backup, cable_id) {
+        after.working == before.working and after.backup.is_empty()
+      } else {
+        after == before
       }
   }
 

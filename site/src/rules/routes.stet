@@ -55,7 +55,11 @@ pub fn is_broken(route: [Leg], cuts: [Trench]) -> Bool {
   cuts.any(trench => lies_in(route, trench))
 }
 
-pub fn runs_over(route: [Leg], cable_id: Int) -> Bool { route.any(leg => leg.cable.id == cable_id) }
+pub fn runs_over(route: [Leg], cable_id: Int) -> Bool {
+  claim result == laws.runs_over(route, cable_id)
+
+  route.any(leg => leg.cable.id == cable_id)
+}
 
 pub fn holds(route: [Leg], cable_id: Int, strand: Int) -> Bool {
   claim result == laws.holds(route, cable_id, strand)
