@@ -19,18 +19,16 @@ pub proof fn no_cable_is_overbooked(network: Network, cable: Cable, counted: Siz
 }
 
 // What's asked of the cable's first `counted` strands, whether or not it has that many.
-spec fn demand(all: [Connection], cable_id: Int, counted: Size) -> Int {
+pub spec fn demand(all: [Connection], cable_id: Int, counted: Size) -> Int {
   if counted == 0 { return 0 }
   demand(all, cable_id, counted - 1) + demand_for(all, cable_id, counted - 1)
 }
 
 spec fn demand_for(all: [Connection], cable_id: Int, strand: Int) -> Int {
-  working = all.count(connection => laws.holds(connection.working, cable_id, strand))
-  is_reserved = all.any(connection => laws.holds(connection.backup, cable_id, strand))
-  working + Int(is_reserved)
+  laws.workers_on(all, cable_id, strand) + Int(laws.backups_on(all, cable_id, strand) > 0)
 }
 
-proof fn a_strand_is_booked_once(all: [Connection], cable_id: Int, strand: Int) {
+pub proof fn a_strand_is_booked_once(all: [Connection], cable_id: Int, strand: Int) {
   require every connection in all {
     not laws.share_a_strand(connection.working, connection.backup)
   }

@@ -70,3 +70,13 @@ pub spec fn calls_on_backup(connection: Connection, cuts: [Trench]) -> Bool {
     and not connection.backup.is_empty()
     and not is_broken(connection.backup, cuts)
 }
+
+// How many of the connections work on a strand.
+pub spec fn workers_on(all: [Connection], cable_id: Int, strand: Int) -> Int {
+  all.count(connection => holds(connection.working, cable_id, strand))
+}
+
+// How many of the connections keep a strand in reserve.
+pub spec fn backups_on(all: [Connection], cable_id: Int, strand: Int) -> Int {
+  all.count(connection => holds(connection.backup, cable_id, strand))
+}

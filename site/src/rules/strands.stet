@@ -1,4 +1,5 @@
 // What each strand of a cable is used for.
+import ./capacity
 import ./laws
 import ./network { Network }
 import ./routes { Cable, holds, share_a_strand }
@@ -15,6 +16,23 @@ pub fn use_of(network: Network, cable_id: Int, strand: Int) -> Use {
       }
   }
 
+  // Nobody is named who has no claim on it, and nobody is named twice.
+  claim match result {
+    :free => true
+    :working(id) => network.connections.get(id) is some(connection)
+      and laws.holds(connection.working, cable_id, strand)
+    :reserved(sharers) => not sharers.is_empty()
+      and sharers == network.connections.keys()
+        .filter(id => laws.holds(network.connections[id].backup, cable_id, strand))
+  }
+
+  // So counting the answers is the same as counting the connections.
+  spec all = network.connections.values()
+  claim laws.workers_on(all, cable_id, strand) == Int(result is :working(_))
+  claim laws.backups_on(all, cable_id, strand)
+    == (if result is :reserved(sharers) { sharers.size } else { 0 })
+
+  proof capacity.a_strand_is_booked_once(all, cable_id, strand)
   var sharers = List<Int>()
   for id, connection in network.connections {
     invariant every done_id, done in network.connections {
@@ -32,6 +50,13 @@ pub fn use_of(network: Network, cable_id: Int, strand: Int) -> Use {
 
 // The other connections whose backups have a strand in common with this one's.
 pub fn sharers_with(network: Network, id: Int) -> List<Int> {
+  claim every other: Int {
+    result.has(other)
+      == (other != id
+        and network.connections.get(other) is some(theirs)
+        and laws.share_a_strand(network.connections[id].backup, theirs.backup))
+  }
+
   backup = network.connections[id].backup
   network.connections.keys()
     .filter(other => other != id and share_a_strand(backup, network.connections[other].backup))
@@ -42,8 +67,24 @@ pub fn sharers_with(network: Network, id: Int) -> List<Int> {
 pub data Tally { working: Int = 0, reserved: Int = 0, backups: Int = 0 }
 
 pub fn tally(network: Network, cable: Cable) -> Tally {
+  spec all = network.connections.values()
+  spec numbers = range_list(0, cable.strands)
+  claim result.working == numbers.sum(strand => laws.workers_on(all, cable.id, strand))
+  claim result.reserved == numbers.count(strand => laws.backups_on(all, cable.id, strand) > 0)
+  claim result.backups == numbers.sum(strand => laws.backups_on(all, cable.id, strand))
+
+  // These are the numbers that the page shows, and the ones that the capacity proof is about.
+  claim result.working + result.reserved == capacity.demand(all, cable.id, cable.strands)
+  claim result.working + result.reserved <= cable.strands
+
   var total = Tally {}
   for strand in 0..cable.strands {
+    invariant total.working == numbers[..strand].sum(it => laws.workers_on(all, cable.id, it))
+    invariant total.reserved
+      == numbers[..strand].count(it => laws.backups_on(all, cable.id, it) > 0)
+    invariant total.backups == numbers[..strand].sum(it => laws.backups_on(all, cable.id, it))
+    invariant total.working + total.reserved == capacity.demand(all, cable.id, strand)
+
     match use_of(network, cable.id, strand) {
       :free => {}
       :working(_) => total.working += 1
