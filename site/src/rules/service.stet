@@ -32,6 +32,16 @@ spec fn contend(network: Network, a: Int, b: Int) -> Bool {
     and laws.share_a_strand(first.backup, second.backup)
 }
 
+spec fn are_apart(network: Network, ids: [Int]) -> Bool {
+  every a in ids {
+    every b in ids { a == b or not contend(network, a, b) }
+  }
+}
+
+spec fn wants_backup(network: Network, cuts: [Trench], id: Int) -> Bool {
+  network.connections.get(id) is some(connection) and laws.calls_on_backup(connection, cuts)
+}
+
 spec fn is_blocked(connection: Connection, network: Network, switched: [Int]) -> Bool {
   any id in switched {
     network.connections.get(id) is some(other)
@@ -44,6 +54,13 @@ spec fn is_blocked(connection: Connection, network: Network, switched: [Int]) ->
 pub fn Service.new(take network: Network, take cuts: List<Trench>, first: [Int] = []) -> Service {
   claim identical(result.network, network) and result.cuts == cuts
 
+  // Those in `first` get their backups, unless they want the same strand as each other.
+  claim if are_apart(network, first) {
+    every id in first {
+      result.switched.has(id) or not wants_backup(network, cuts, id)
+    }
+  }
+
   var switched = List<Int>()
   queue = first + network.connections.keys()
   for k, id in queue {
@@ -53,6 +70,13 @@ pub fn Service.new(take network: Network, take cuts: List<Trench>, first: [Int] 
         or switched.has(done)
         or not laws.calls_on_backup(connection, cuts)
         or is_blocked(connection, network, switched)
+    }
+
+    invariant k > first.size or every served in switched { first.has(served) }
+    invariant if are_apart(network, first) {
+      every j in 0..min(k, first.size) {
+        switched.has(first[j]) or not wants_backup(network, cuts, first[j])
+      }
     }
 
     connection = network.connections.get(id) else continue
@@ -77,6 +101,13 @@ fn rival_of(connection: Connection, network: Network, switched: [Int]) -> Int? {
 pub type Fate = working | on_backup | crowded_out(rival: Int) | cut_off | unrouted
 
 pub fn Service.fate(self, id: Int) -> Fate {
+  claim never panics
+
+  // The rival that's blamed really has its traffic on a strand of this connection's backup.
+  claim if result is :crowded_out(rival) {
+    rival != id and laws.share_a_strand(@network.connections[id].backup, @carrier(rival))
+  }
+
   connection = @network.connections.get(id) else return :unrouted
   if connection.working.is_empty() { return :unrouted }
   if not is_broken(connection.working, @cuts) { return :working }
@@ -95,6 +126,16 @@ pub fn Service.carrier(self, id: Int) -> List<Leg> {
 // Whether a connection is protected as things stand. While a trench is cut, its backup may be
 // broken too, or another connection may be calling on a strand that they share.
 pub fn Service.is_covered(self, id: Int) -> Bool {
+  claim result
+    == (@network.connections.get(id) is some(ours)
+      and not ours.backup.is_empty()
+      and not laws.is_broken(ours.working, @cuts)
+      and not laws.is_broken(ours.backup, @cuts)
+      and every _, theirs in @network.connections {
+        not (laws.calls_on_backup(theirs, @cuts)
+          and laws.share_a_strand(ours.backup, theirs.backup))
+      })
+
   connection = @network.connections.get(id) else return false
   connection.standing() == :protected
     and not is_broken(connection.working, @cuts)

@@ -1,6 +1,7 @@
 // What the page says about the network.
 import ../rules/atlas { Trench }
 import ../rules/exposure { Exposure }
+import ../rules/laws
 import ../rules/network { Network }
 import ../rules/routes { Connection, Leg }
 import ../rules/service { Service }
@@ -30,6 +31,21 @@ pub table Status | label: Str  | tone: Literal {
 }
 
 pub fn status_of(service: Service, id: Int) -> Status {
+  claim (result == :protected) == service.is_covered(id)
+  claim (result is :dark | :unrouted) == service.carrier(id).is_empty()
+  claim if service.network.connections.get(id) is some(connection) {
+    (has_route, has_backup) = (not connection.working.is_empty(), not connection.backup.is_empty())
+    is_whole = not laws.is_broken(connection.working, service.cuts)
+    match result {
+      :protected => has_backup and is_whole
+      :at_risk => has_backup and is_whole and not service.cuts.is_empty()
+      :exposed => has_route and not has_backup and is_whole
+      :on_backup => not is_whole and service.carrier(id) == connection.backup
+      :dark => not is_whole
+      :unrouted => not has_route
+    }
+  }
+
   match service.fate(id) {
     :working if service.is_covered(id) => :protected
     :working if service.network.connections[id].standing() == :exposed => :exposed

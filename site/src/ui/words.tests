@@ -29,3 +29,48 @@ test "the spare strands of all the cables are added up, with the backups that re
   _ = connect(edit network, [:kane], south)
   expect sharing(network) == "By sharing, 2 spare strands do the work of 3."
 }
+
+// The first two share a spare strand in the Vema, the third has no backup, and the last no route.
+fn after_cuts(cuts: List<Trench>) -> Service {
+  var network = Network()
+  spare = route_in(edit network, [:vema])
+  _ = connect(edit network, [:faraday], spare)
+  _ = connect(edit network, [:kane], spare)
+  _ = connect(edit network, [:blake], [])
+  _ = network.link(:lisbon, :azores)
+  Service(network, cuts)
+}
+
+fn marks_after(cuts: List<Trench>) -> Text {
+  service = after_cuts(cuts)
+  service.network.connections.keys().map(id => status_of(service, id).label).join(", ")
+}
+
+test marks_after {
+  []                => "Protected, Protected, Exposed, No route"
+  [:tyro]           => "Protected, Protected, Exposed, No route"
+  [:blake]          => "Protected, Protected, Dark, No route"
+  [:faraday]        => "On backup, At risk, Exposed, No route"
+  [:vema]           => "At risk, At risk, Exposed, No route"
+  [:faraday, :kane] => "On backup, Dark, Exposed, No route"
+  [:kane, :vema]    => "At risk, Dark, Exposed, No route"
+}
+
+fn news_after(cuts: List<Trench>) -> List<Text> {
+  news = report(after_cuts(cuts)) else return []
+  [news.headline, news.outcome] + news.losses
+}
+
+test "the news says that nothing was lost only if nothing was" {
+  expect news_after([]).is_empty()
+  expect news_after([:vema]) == ["The Vema Fracture is cut", "No traffic was running there."]
+  expect news_after([:kane])
+    == ["The Kane Fracture is cut", "1 connection swung onto spare strands. Nothing was lost."]
+  expect news_after([:kane, :blake]) == [
+    "2 trenches are cut",
+    "1 connection swung onto spare strands.",
+    "Miami – Dakar is dark: it had no backup.",
+  ]
+  expect news_after([:kane, :vema])
+    == ["2 trenches are cut", "", "Miami – Dakar is dark: both its routes are cut."]
+}
