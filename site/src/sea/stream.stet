@@ -29,6 +29,8 @@ pub fn Stream.new(hue: Hue, path: Line) -> Stream {
 // Sends the traffic along a path, or puts it out if there's none. A cable that shifts in its trench
 // takes its traffic with it, without a swing.
 pub fn Stream.follow(edit self, wanted: Line?) {
+  claim @is_lit == (wanted is not none)
+
   @is_lit = wanted is not none
   path = wanted else return
   points = path.spaced(path_size)

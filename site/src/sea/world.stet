@@ -2,6 +2,7 @@
 import shading { Vec2 }
 import ../rules/atlas { Place, Trench }
 import ../rules/exposure { Exposure }
+import ../rules/laws
 import ../rules/network { Network }
 import ../rules/planner
 import ../rules/routes { Course, StrandCount }
@@ -32,22 +33,52 @@ pub type World {
   calm: F32 = 0,
   time: F64 = 0.0,
 }
+  // The breaks on the chart are the cuts that the traffic is routed round.
+  claim @service.cuts == @breaks.map(it => it.trench)
+  claim are_shown(@exposures, @service.network)
+  claim are_lit_by(@streams, @service)
+  // What's drawn is kept until the revision changes.
+  claim every method {
+    @revision >= old @revision and (@revision > old @revision or identical(@service, old @service))
+  }
+  // No accident, and no passing of time, changes a cable or a route.
+  claim every pub method except [lay, link, raise, unlink, start_over] {
+    identical(@service.network, old @service.network)
+  }
+
+// The exposed connections, and no others, each have a trench of their working route to show.
+spec fn are_shown(exposures: Map<Int, Exposure>, network: Network) -> Bool {
+  (every id, _ in exposures { network.connections.has(id) })
+    and every id, connection in network.connections {
+      match exposures.get(id) {
+        some(found) =>
+          connection.standing() == :exposed and laws.lies_in(connection.working, found.trench)
+        none => connection.standing() != :exposed
+      }
+    }
+}
+
+// Each connection has a stream, which is lit just while its traffic gets through.
+spec fn are_lit_by(streams: Map<Int, Stream>, service: Service) -> Bool {
+  (every id, _ in streams { service.network.connections.has(id) })
+    and every id, _ in service.network.connections {
+      streams.get(id) is some(flow) and flow.is_lit == not service.carrier(id).is_empty()
+    }
+}
 
 // A cable is drawn being paid out from its first city, though it can be used at once.
 pub data Laying { id: Int, age: F32 = 0 }
 
 pub fn World.new(network: Network) -> World {
-  var world = World {
-    service: Service(network, []),
-    layout: Layout(network),
-    exposures: exposures_in(network),
-  }
-
-  world.steer_traffic()
-  world
+  (service, layout) = (Service(network, []), Layout(network))
+  var streams = Map<Int, Stream>()
+  steer_traffic(edit streams, service, layout)
+  World { service, layout, exposures: exposures_in(network), streams }
 }
 
 fn exposures_in(network: Network) -> Map<Int, Exposure> {
+  claim are_shown(result, network)
+
   var found = Map<Int, Exposure>()
   for id, connection in network.connections {
     found[id] = exposure.exposure_of(network, connection) else continue
@@ -58,6 +89,11 @@ fn exposures_in(network: Network) -> Map<Int, Exposure> {
 
 // The trenches whose cut would break an exposed connection, and that aren't cut already.
 pub fn World.weak_trenches(self) -> List<Trench> {
+  claim every trench: Trench {
+    result.has(trench)
+      == (not @service.cuts.has(trench) and any _, found in @exposures { found.trench == trench })
+  }
+
   Trench.all.filter(
     trench => @exposures.any((_, it) => it.trench == trench) and not @service.cuts.has(trench)
   )
@@ -124,7 +160,8 @@ pub fn World.unlink(edit self, id: Int) {
 
 // Ids start again in a new network, so nothing that's kept by id can stay.
 pub fn World.start_over(edit self, network: Network) {
-  (@streams, @breaks, @newest_cable, @trawler) = (Map(), [], none, none)
+  (@newest_cable, @trawler) = (none, none)
+  @serve(Network(), Map(), [])
   @adopt(network)
 }
 
@@ -136,11 +173,9 @@ fn World.chime_at(edit self, cities: [Place]) {
 
 // Plans a changed network, and puts it in place of the present one.
 fn World.adopt(edit self, take network: Network) {
-  planner.plan(edit network, cuts: @breaks.map(it => it.trench))
-  (@layout, @exposures) = (Layout(network), exposures_in(network))
-  @streams.retain((id, _) => network.connections.has(id))
-  @breaks.retain(it => network.has_cable_in(it.trench))
-  @serve(network)
+  planner.plan(edit network, cuts: @service.cuts)
+  @layout = Layout(network)
+  @serve(network, exposures_in(network), @breaks.filter(it => network.has_cable_in(it.trench)))
 }
 
 // ## Accidents
@@ -163,39 +198,99 @@ pub fn World.drag_anchor(edit self, from: Vec2, to: Vec2) {
 
 // Cuts every cable in a trench. An empty trench comes to no harm.
 pub fn World.cut(edit self, trench: Trench, at: Vec2) {
+  spec before = old @service
+  spec has_cable = any _, cable in before.network.cables { cable.trenches.has(trench) }
+  claim @service.cuts
+    == (if has_cable and not before.cuts.has(trench) {
+      before.cuts + [trench]
+    } else {
+      before.cuts
+    })
+
+  // A connection that was marked protected still gets through.
+  claim every id, connection in before.network.connections {
+    if before.is_covered(id) {
+      laws.leads(@service.carrier(id), connection.from, connection.to)
+    }
+  }
+
+  // Traffic that's on its backup stays there, unless that's what is cut.
+  claim every id in before.switched {
+    @service.switched.has(id) or laws.lies_in(before.network.connections[id].backup, trench)
+  }
+
   if not @service.network.has_cable_in(trench) or @service.cuts.has(trench) { return }
-  @breaks.push(Break(trench, at))
   @effects.push(Effect { kind: :snap, at })
-  @serve(@service.network)
+  @serve(@service.network, @exposures, @breaks + [Break(trench, at)])
+  prove @service.cuts == before.cuts + [trench]
+  prove every id, connection in before.network.connections {
+    if before.is_covered(id) {
+      laws.leads(@service.carrier(id), connection.from, connection.to)
+    }
+  } by {
+    service.covered_survives_another_cut(before, @service, id, trench)
+  }
 }
 
 pub fn World.mend(edit self, trench: Trench) {
-  index = @breaks.find_where(it => it.trench == trench) else return
-  @effects.push(Effect { kind: :splice, at: @breaks.remove(index).at })
-  @serve(@service.network)
+  claim every other: Trench {
+    @service.cuts.has(other) == (other != trench and (old @service.cuts).has(other))
+  }
+
+  // Mending puts nobody's traffic out.
+  claim every id, _ in @service.network.connections {
+    (old @service).carrier(id).is_empty() or not @service.carrier(id).is_empty()
+  }
+
+  mended = @breaks.first_where(it => it.trench == trench) else return
+  @effects.push(Effect { kind: :splice, at: mended.at })
+  @serve(@service.network, @exposures, @breaks.filter(it => it.trench != trench))
 }
 
 // ## Keeping the traffic on its routes
 
-fn World.serve(edit self, take network: Network) {
-  @service = Service(network, @breaks.map(it => it.trench), first: @service.switched)
-  @steer_traffic()
+// These change together, since each has to agree with the others.
+fn World.serve(
+  edit self,
+  take network: Network,
+  take exposures: Map<Int, Exposure>,
+  take breaks: List<Break>,
+) {
+  proved require are_shown(exposures, network)
+  claim identical(@service.network, network) and @service.cuts == breaks.map(it => it.trench)
+  claim if identical(network, old @service.network) {
+    every id in old @service.switched {
+      @service.switched.has(id) or not laws.calls_on_backup(network.connections[id], @service.cuts)
+    }
+  }
+
+  @service = Service(network, breaks.map(it => it.trench), first: @service.switched)
+  (@exposures, @breaks) = (exposures, breaks)
+  steer_traffic(edit @streams, @service, @layout)
+  @revision += 1
   @disturb()
 }
 
-fn World.steer_traffic(edit self) {
-  for id, connection in @service.network.connections {
-    route = @service.carrier(id)
-    if not @streams.has(id) {
-      hue = hues.least_used(@streams.values().map(it => it.hue))
+fn steer_traffic(edit streams: Map<Int, Stream>, service: Service, layout: Layout) {
+  claim are_lit_by(streams, service)
+
+  streams.retain((id, _) => service.network.connections.has(id))
+  for id, connection in service.network.connections {
+    invariant every known, _ in streams { service.network.connections.has(known) }
+    invariant every done, _ in service.network.connections {
+      _rest.has(done)
+        or (streams.get(done) is some(flow) and flow.is_lit == not service.carrier(done).is_empty())
+    }
+
+    route = service.carrier(id)
+    if not streams.has(id) {
+      hue = hues.least_used(streams.values().map(it => it.hue))
 
       // New traffic starts out in open water, and swings down onto its route.
       arc = chart.arc(chart.position(connection.from), chart.position(connection.to))
-      @streams[id] = Stream(hue, arc)
+      streams[id] = Stream(hue, arc)
     }
 
-    @streams[id].follow(if route.is_empty() { none } else { @layout.trace(route) })
+    streams[id].follow(if route.is_empty() { none } else { layout.trace(route) })
   }
-
-  @revision += 1
 }

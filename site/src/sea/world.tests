@@ -116,3 +116,12 @@ test "whatever is done, the traffic that's drawn is the traffic that's carried" 
     }
   }
 }
+
+test "starting over leaves no break or stream behind, though the ids are used again" {
+  var world = World(opening.network())
+  world.unlink(world.service.network.connections.keys()[0])
+  world.link(:bermuda, :miami)
+  rake(edit world, :hudson)
+  world.start_over(opening.network())
+  expect world.service.cuts.is_empty() and world.streams == World(opening.network()).streams
+}
