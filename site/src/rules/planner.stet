@@ -1,8 +1,10 @@
 // Gives every connection the best routes that the cables allow.
 import ./atlas { Trench }
+import ./laws
 import ./network { Network }
 import ./routes { Connection, is_broken, kilometers }
 import ./search { Search }
+import ./service { Service }
 
 // A connection that moves frees strands for others, so this goes round until none can do better.
 // Those with no backup go first, so that a new cable isn't used up on making safe routes shorter.
@@ -10,7 +12,7 @@ import ./search { Search }
 // route just to make it shorter.
 pub fn plan(edit network: Network, cuts: [Trench] = []) {
   claim identical(network.cables, old network.cables)
-  claim is_no_worse(network, old network)
+  claim is_no_worse(network, old network, cuts)
 
   var has_improved = true
   while has_improved {
@@ -22,18 +24,33 @@ pub fn plan(edit network: Network, cuts: [Trench] = []) {
   }
 }
 
-// No connection has gone, or lost its working route or its protection.
-spec fn is_no_worse(after: Network, before: Network) -> Bool {
-  every id, was in before.connections {
-    after.connections.get(id) is some(now)
-      and (now.from, now.to) == (was.from, was.to)
-      and (was.standing() == :waiting or now.standing() != :waiting)
-      and (was.standing() != :protected or now.standing() == :protected)
-  }
+// No connection has come or gone, or lost its working route or its protection. One that gained
+// neither has the routes that it had, or else works on a shorter route that isn't cut.
+pub spec fn is_no_worse(after: Network, before: Network, cuts: [Trench]) -> Bool {
+  (every id, _ in after.connections { before.connections.has(id) })
+    and every id, was in before.connections {
+      after.connections.get(id) is some(now)
+        and (now.from, now.to) == (was.from, was.to)
+        and (was.standing() == :waiting or now.standing() != :waiting)
+        and (was.standing() != :protected or now.standing() == :protected)
+        and if now.standing() == was.standing() and now != was {
+          kilometers(now.working) < kilometers(was.working)
+            and not laws.is_broken(now.working, cuts)
+        }
+    }
+}
+
+// While at most one trench is cut, planning puts nobody's traffic out.
+pub proof fn planning_darkens_nobody(before: Service, after: Service, id: Int, trench: Trench) {
+  require is_no_worse(after.network, before.network, before.cuts)
+  require every cut in before.cuts { cut == trench }
+  require every cut in after.cuts { before.cuts.has(cut) }
+
+  claim before.carrier(id).is_empty() or not after.carrier(id).is_empty()
 }
 
 fn improve(edit network: Network, id: Int, cuts: [Trench]) -> Bool {
-  claim identical(network.cables, old network.cables) and is_no_worse(network, old network)
+  claim identical(network.cables, old network.cables) and is_no_worse(network, old network, cuts)
 
   best = best_routes(network, id) else return false
   if not is_better(best, network.connections[id], cuts) { return false }

@@ -38,6 +38,35 @@ test "a connection moves to a shorter cable, but not while that one is cut" {
   expect network.connections[id].working[0].cable.id == short
 }
 
+test "a cut cable is still used for a first route, or for a backup" {
+  var network = Network()
+  _ = network.lay(:new_york, :bermuda, [:hudson, :kelvin], 2)
+  id = network.link(:new_york, :bermuda)
+  plan(edit network, cuts: [:kelvin])
+  expect network.connections[id].standing() == :exposed
+
+  _ = network.lay(:new_york, :bermuda, [:baltimore, :hatteras], 2)
+  plan(edit network, cuts: [:kelvin, :hatteras])
+  expect network.connections[id].standing() == :protected
+}
+
+// Here the only safe pair is the two cables that are cut, so the connection can't be both lit now
+// and protected afterward. README.md has this as an open question.
+test "under two cuts, a lit connection may go dark until one is mended, to gain a backup" {
+  var network = Network()
+  _ = network.lay(:miami, :dakar, [:blake, :cayar], 2)
+  _ = network.lay(:miami, :dakar, [:blake, :romanche, :vema], 2)
+  id = network.link(:miami, :dakar)
+  cuts: List<Trench> = [:vema, :tyro]
+  plan(edit network, cuts: cuts)
+  expect Service(network, cuts).fate(id) == :working
+
+  _ = network.lay(:miami, :dakar, [:cayar, :sierra_leone, :tyro], 2)
+  plan(edit network, cuts: cuts)
+  expect Service(network, cuts).fate(id) == :cut_off
+  for cut in cuts { expect not Service(network, [cut]).carrier(id).is_empty() }
+}
+
 test "connections round a ring of two-strand cables all share the second strand" {
   var network = Network()
   ring: List<(Place, Place, Course)> = [

@@ -5,7 +5,7 @@ import ../rules/exposure { Exposure }
 import ../rules/laws
 import ../rules/network { Network }
 import ../rules/planner
-import ../rules/routes { Course, StrandCount }
+import ../rules/routes { Cable, Course, StrandCount }
 import ../rules/service { Service }
 import ./breaks { Break }
 import ./chart
@@ -133,6 +133,10 @@ fn World.trawl(edit self, seconds: F32) {
 // ## Planning
 
 pub fn World.lay(edit self, from: Place, to: Place, course: Course, strands: StrandCount) {
+  claim @newest_cable is some(laid)
+    and @service.network.cables.get(laid.id) == Cable { id: laid.id, from, to, trenches: course, strands }
+  claim every id, cable in old @service.network.cables { @service.network.cables.get(id) == cable }
+
   var network = copy @service.network
   @newest_cable = Laying { id: network.lay(from, to, course, strands) }
   @chime_at([from, to])
@@ -140,6 +144,9 @@ pub fn World.lay(edit self, from: Place, to: Place, course: Course, strands: Str
 }
 
 pub fn World.link(edit self, from: Place, to: Place) {
+  claim @service.network.links(from, to)
+  claim identical(@service.network.cables, old @service.network.cables)
+
   var network = copy @service.network
   _ = network.link(from, to)
   @chime_at([from, to])
@@ -147,12 +154,19 @@ pub fn World.link(edit self, from: Place, to: Place) {
 }
 
 pub fn World.raise(edit self, cable_id: Int) {
+  claim every id: Int {
+    @service.network.cables.get(id) == (if id == cable_id { none } else { (old @service.network.cables).get(id) })
+  }
+
   var network = copy @service.network
   network.raise(cable_id)
   @adopt(network)
 }
 
 pub fn World.unlink(edit self, id: Int) {
+  claim not @service.network.connections.has(id)
+  claim identical(@service.network.cables, old @service.network.cables)
+
   var network = copy @service.network
   network.unlink(id)
   @adopt(network)
@@ -173,6 +187,12 @@ fn World.chime_at(edit self, cities: [Place]) {
 
 // Plans a changed network, and puts it in place of the present one.
 fn World.adopt(edit self, take network: Network) {
+  claim identical(@service.network.cables, network.cables)
+  claim planner.is_no_worse(@service.network, network, old @service.cuts)
+  claim every trench: Trench {
+    @service.cuts.has(trench) == ((old @service.cuts).has(trench) and network.has_cable_in(trench))
+  }
+
   planner.plan(edit network, cuts: @service.cuts)
   @layout = Layout(network)
   @serve(network, exposures_in(network), @breaks.filter(it => network.has_cable_in(it.trench)))
