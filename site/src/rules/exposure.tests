@@ -1,3 +1,5 @@
+import random
+import ./model { Ocean }
 import ./planner
 import ./routes { Course }
 
@@ -28,4 +30,50 @@ test "a full cable is told apart from a missing one" {
 test "three cables that meet in pairs have no bottleneck, and no safe pair either" {
   expect first_exposure([[:blake, :kane], [:kane, :vema], [:vema, :blake]])?.cause
     == Cause.entangled
+}
+
+// Works the cause out from every way between the cities, and checks the trench that's shown.
+fn expect_true_reason(network: Network, connection: Connection, found: Exposure) {
+  cables = network.cables.values()
+  ways = model.every_way(cables, connection.from, connection.to)
+  bottlenecks = Trench.all.filter(trench => ways.all(way => model.lies_in(way, trench)))
+  if not bottlenecks.is_empty() {
+    expect found.cause == :bottleneck and bottlenecks.has(found.trench)
+    return
+  }
+
+  has_safe_pair = ways.any(a => ways.any(b => not model.meet(a, b)))
+  expect found.cause == (if has_safe_pair { Cause.no_room } else { :entangled })
+  crowds = Trench.all.map(trench => cables.count(it => it.trenches.has(trench)))
+  for trench in Trench.all.filter(it => model.lies_in(model.way_of(connection.working), it)) {
+    expect crowds[Int(trench)] <= crowds[Int(found.trench)]
+  }
+}
+
+// Returns the causes that came up.
+fn check_reasons(seed: u16) -> List<Cause> {
+  var network = Network(), rng = random.new(seed), causes = List<Cause>()
+  ocean = Ocean(edit rng)
+  for _ in 0..60 {
+    ocean.change(edit network, edit rng)
+    planner.plan(edit network, cuts: [ocean.trench(edit rng)])
+    for _, connection in network.connections {
+      found = exposure_of(network, connection) else continue
+      expect_true_reason(network, connection, found)
+      causes.push(found.cause)
+    }
+  }
+
+  causes
+}
+
+test "the reason given for an exposure is the one that a search of every way finds" (seed: u16) {
+  set_time_limit(2m)
+  _ = check_reasons(seed)
+}
+
+test "the random networks bring up each reason many times" {
+  set_time_limit(2m)
+  causes = List.filled_by(30, seed => check_reasons(u16(seed))).flat_map(it => it)
+  for cause in Cause.all { expect causes.count(it => it == cause) >= 20 }
 }

@@ -1,5 +1,6 @@
 import random
 import ./atlas { Place }
+import ./model { Ocean }
 import ./routes { Course, Leg }
 
 test "a backup avoids a second cable that lies in the working route's trench" {
@@ -141,4 +142,32 @@ test "no connection is left without a route or a backup that the rules would all
   }
 
   for id, _ in network.connections { expect_nothing_better(network, id) }
+}
+
+// ## Against a plain model, on larger networks and with trenches cut
+
+fn expect_best_choice(network: Network, id: Int, cuts: [Trench]) {
+  connection = network.connections[id]
+  (open, safe) = model.choices(network, id)
+  expect (connection.standing() == :waiting) == open.is_empty()
+  expect (connection.standing() == :protected) == not safe.is_empty()
+
+  // It works on a longer way than it might only while a shortest one is cut.
+  ways = if safe.is_empty() { open } else { safe }
+  least = ways.map(model.length).min() else return
+  if model.length(model.way_of(connection.working)) != least {
+    expect ways.any(way => model.length(way) == least and cuts.any(it => model.lies_in(way, it)))
+  }
+}
+
+test "after each change, every connection has the best choice that the cuts allow" (seed: u16) {
+  set_time_limit(2m)
+  var network = Network(), rng = random.new(seed)
+  ocean = Ocean(edit rng)
+  for _ in 0..60 {
+    ocean.change(edit network, edit rng)
+    cuts = List.filled_by(rng.below(4), _ => ocean.trench(edit rng))
+    plan(edit network, cuts: cuts)
+    for id, _ in network.connections { expect_best_choice(network, id, cuts) }
+  }
 }

@@ -1,0 +1,93 @@
+// A slow, plain model of what the planner should find, and random networks to try it on. It's
+// written from the rules alone, and calls nothing that the search does.
+import random
+import ./atlas { Place, Trench }
+import ./network { Network }
+import ./routes { Cable, Connection, Leg }
+
+// The cables that a route follows, whichever strands it takes.
+pub type Way = List<Cable>
+
+// Every way over these cables that visits no city twice.
+pub fn every_way(cables: [Cable], from: Place, to: Place) -> List<Way> {
+  if from == to { return [[]] }
+  onward = cables.filter(it => it.from != from and it.to != from)
+  var found = List<Way>()
+  for cable in cables.filter(it => it.from == from or it.to == from) {
+    next = if cable.from == from { cable.to } else { cable.from }
+    for rest in every_way(onward, next, to) { found.push([cable] + rest) }
+  }
+
+  found
+}
+
+pub fn way_of(route: [Leg]) -> Way { route.map(leg => leg.cable) }
+
+pub fn length(way: [Cable]) -> Int { way.sum(cable => cable.trenches.sum(it => it.kilometers())) }
+
+pub fn lies_in(way: [Cable], trench: Trench) -> Bool { way.any(it => it.trenches.has(trench)) }
+
+pub fn meet(a: [Cable], b: [Cable]) -> Bool {
+  a.any(cable => cable.trenches.any(trench => lies_in(b, trench)))
+}
+
+fn uses(route: [Leg], cable: Cable, strand: Int) -> Bool {
+  route.any(leg => leg.cable.id == cable.id and leg.strand == strand)
+}
+
+fn can_work_on(cable: Cable, others: [Connection]) -> Bool {
+  any strand in 0..cable.strands {
+    others.all(it => not uses(it.working, cable, strand) and not uses(it.backup, cable, strand))
+  }
+}
+
+fn can_back_up(cable: Cable, working: [Cable], others: [Connection]) -> Bool {
+  not meet([cable], working) and any strand in 0..cable.strands {
+    others.all(
+      it => not uses(it.working, cable, strand)
+        and not (uses(it.backup, cable, strand) and meet(way_of(it.working), working))
+    )
+  }
+}
+
+// The ways on which a connection could work, with the others left as they are. The second list has
+// those that could also have a backup.
+pub fn choices(network: Network, id: Int) -> (List<Way>, List<Way>) {
+  Connection { from, to, .. } = network.connections[id]
+  others = network.connections.keys().filter(it => it != id).map(it => network.connections[it])
+  cables = network.cables.values()
+  open = every_way(cables.filter(it => can_work_on(it, others)), from, to)
+  safe = open.filter(
+    working => not every_way(cables.filter(it => can_back_up(it, working, others)), from, to).is_empty()
+  )
+  (open, safe)
+}
+
+// ## Random networks
+
+// With few trenches most cables meet, and with many, most connections can be protected.
+pub data Ocean { cities: Int, trenches: Int, most_strands: Int }
+
+pub fn Ocean.new(edit rng: random.Rng) -> Ocean {
+  Ocean {
+    cities: 3 + rng.below(atlas.cities.size - 2),
+    trenches: 6 + rng.below(40),
+    most_strands: 1 + rng.below(routes.most_strands),
+  }
+}
+
+pub fn Ocean.trench(self, edit rng: random.Rng) -> Trench { Trench.all[rng.below(@trenches)] }
+
+pub fn Ocean.change(self, edit network: Network, edit rng: random.Rng) {
+  first = rng.below(@cities)
+  (from, to) = (atlas.cities[first], atlas.cities[(first + 1 + rng.below(@cities - 1)) % @cities])
+  match rng.below(12) {
+    0..=6 => if network.cables.size < @cities + 8 {
+      course = List.filled_by(1 + rng.below(3), _ => @trench(edit rng))
+      _ = network.lay(from, to, course, 1 + rng.below(@most_strands))
+    }
+    7..=9 => _ = network.link(from, to)
+    10 => if network.cables.keys().get(rng.below(20)) is some(id) { network.raise(id) }
+    else => if network.connections.keys().get(rng.below(20)) is some(id) { network.unlink(id) }
+  }
+}
