@@ -67,21 +67,25 @@ pub fn Line.approach(self, point: Vec2) -> Approach {
   best
 }
 
-// Where a straight stroke crosses the line.
+// Where a straight stroke crosses the line. Each point is put on one side or the other by the same
+// sum whichever piece or stroke it ends, so rounding can't let a stroke slip through a joint.
 pub fn Line.crossings(self, from: Vec2, to: Vec2) -> List<Vec2> {
   var found = List<Vec2>()
-  stroke = to - from
   for k in 1..@points.size {
-    (start, piece) = (@points[k - 1], @points[k] - @points[k - 1])
-    turn = stroke.cross(piece)
-    if turn == 0 { continue }
-    (on_stroke, on_piece) =
-      ((start - from).cross(piece) / turn, (start - from).cross(stroke) / turn)
-    if 0 <= on_stroke <= 1 and 0 <= on_piece <= 1 { found.push(from + stroke * on_stroke) }
+    (start, end) = (@points[k - 1], @points[k])
+    (before, after) = (side_of(start, from, to), side_of(end, from, to))
+    if straddle(before, after) and straddle(side_of(from, start, end), side_of(to, start, end)) {
+      found.push(start.mix(end, before / (before - after)))
+    }
   }
 
   found
 }
+
+// Its sign says which side of the line through `from` and `to` the point is on.
+fn side_of(point: Vec2, from: Vec2, to: Vec2) -> F32 { (to - from).cross(point - from) }
+
+fn straddle(a: F32, b: F32) -> Bool { a != b and min(a, b) <= 0 <= max(a, b) }
 
 // How far from `from` to `to` the point nearest to `point` is, from 0 to 1.
 fn share_toward(point: Vec2, from: Vec2, to: Vec2) -> F32 {
@@ -98,4 +102,31 @@ test "measures, approaches and crossings of a bent line" {
   expect bent.approach(shading.vec2(7, 1)) == Approach { along: 5, gap: 3 }
   expect bent.crossings(shading.vec2(3, 2), shading.vec2(5, 2)) == [shading.vec2(4, 2)]
   expect bent.crossings(shading.vec2(1, 2), shading.vec2(3, 2)).is_empty()
+}
+
+fn wavy() -> Line {
+  Line(
+    List.filled_by(200, k => shading.vec2(F32(k) * 0.37 - 70, shading.sin(F32(k) * 0.1) * 9 - 41))
+  )
+}
+
+test "a stroke can't slip through a joint between two pieces" {
+  path = wavy()
+  for k in 1..path.points.size - 1 {
+    for turn in 0..40 {
+      side = path.heading(path.distances[k]).rotate(shading.direction(1 + F32(turn) * 0.03)) * 7.3
+      expect not path.crossings(path.points[k] - side, path.points[k] + side * 0.6).is_empty()
+    }
+  }
+}
+
+test "a stroke that pauses on the line still crosses it" {
+  path = wavy()
+  for k in 1..3000 {
+    along = path.length() * F32(k) / 3000
+    (pause, side) = (path.at(along), path.heading(along).perpendicular() * 0.7)
+    expect not (
+      path.crossings(pause - side, pause) + path.crossings(pause, pause + side)
+    ).is_empty()
+  }
 }
