@@ -58,7 +58,8 @@ pub fn choices(network: Network, id: Int) -> (List<Way>, List<Way>) {
   cables = network.cables.values()
   open = every_way(cables.filter(it => can_work_on(it, others)), from, to)
   safe = open.filter(
-    working => not every_way(cables.filter(it => can_back_up(it, working, others)), from, to).is_empty()
+    working => not every_way(cables.filter(it => can_back_up(it, working, others)), from, to)
+      .is_empty()
   )
   (open, safe)
 }

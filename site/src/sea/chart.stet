@@ -1,7 +1,6 @@
 // Where things are on the chart. Its unit is a degree, with x running east and y running south.
 import shading { Vec2, noise, sin, vec2 }
 import ../rules/atlas { Place, Trench }
-import ../rules/routes { Course }
 import ./line { Line }
 
 pub fn position(place: Place) -> Vec2 { vec2(place.east, -place.north) }
@@ -23,10 +22,6 @@ fn meander(trench: Trench) -> Line {
 pub fn city_near(point: Vec2, reach: F32) -> Place? {
   nearest = try atlas.cities.min_by(city => (position(city) - point).length())
   if (position(nearest) - point).length() <= reach { nearest } else { none }
-}
-
-pub fn nearest_of(trenches: Course, point: Vec2) -> Trench {
-  trenches.min_by(trench => bed(trench).approach(point).gap) else panic("a course isn't empty")
 }
 
 // A gentle curve between two points, which bows toward the north.

@@ -14,11 +14,22 @@ const trench_width: F32 = 3.8
 // A cable leaves its lane this far from a junction, to turn the corner.
 const turning_room: F32 = 2.4
 
-pub type Layout { pub readonly lines: Map<Int, Line> }
+// How many points mark out a cable's lane in each trench.
+const lane_points = 5
+
+// `turns` says how far along its line each cable passes from one trench to the next.
+pub type Layout { pub readonly lines: Map<Int, Line> = Map(), turns: Map<Int, List<F32>> = Map() }
 
 pub fn Layout.new(network: Network) -> Layout {
   cables = network.cables.values()
-  Layout { lines: Map.of(cables, cable => (cable.id, lay_out(cable, cables))) }
+  var built = Layout {}
+  for cable in cables {
+    (path, turns) = lay_out(cable, cables)
+    built.lines[cable.id] = path
+    built.turns[cable.id] = turns
+  }
+
+  built
 }
 
 // The width of a cable with its sheath.
@@ -29,12 +40,12 @@ pub fn taper(path: Line, along: F32) -> F32 {
   0.3 + 0.7 * smoothstep(0, 3, min(along, path.length() - along))
 }
 
-fn lay_out(cable: Cable, all: [Cable]) -> Line {
+fn lay_out(cable: Cable, all: [Cable]) -> (Line, List<F32>) {
   var points: List<Vec2> = [chart.position(cable.from)], here = cable.from
   for trench in cable.trenches {
     (bed, lane) = (chart.bed(trench), lane_of(cable, trench, all))
-    for k in 0..=4 {
-      share = F32(if here == trench.from { k } else { 4 - k }) / 4
+    for k in 0..lane_points {
+      share = F32(if here == trench.from { k } else { lane_points - 1 - k }) / F32(lane_points - 1)
       along = shading.mix(turning_room, bed.length() - turning_room, share)
       points.push(bed.at(along) + bed.heading(along).perpendicular() * lane)
     }
@@ -44,7 +55,16 @@ fn lay_out(cable: Cable, all: [Cable]) -> Line {
 
   points.push(chart.position(cable.to))
   smooth = Line(points).rounded(3)
-  Line(smooth.spaced((smooth.length() * 3).to_int_clamped(2, 2000)))
+  path = Line(smooth.spaced((smooth.length() * 3).to_int_clamped(2, 2000)))
+
+  // A turn is halfway from the end of one lane to the start of the next, which is a point that
+  // rounding leaves on the line.
+  turns = List.filled_by(cable.trenches.size - 1, k => {
+    last = (k + 1) * lane_points
+    smooth.approach(points[last].mix(points[last + 1], 0.5)).along * path.length() / smooth.length()
+  })
+
+  (path, turns)
 }
 
 // How far the cable lies to the side of the trench's bed.
@@ -75,6 +95,18 @@ pub fn Layout.trace(self, route: [Leg]) -> Line {
     )
     if leg.is_forward { points } else { points.reversed() }
   }))
+}
+
+// Where a stroke crosses a cable, and the trench that the cable is lying in there. Near a sharp
+// junction, that may not be the trench whose bed is nearest.
+pub data Snag { trench: Trench, at: Vec2 }
+
+pub fn Layout.snags(self, cable: Cable, from: Vec2, to: Vec2) -> List<Snag> {
+  path = @lines[cable.id]
+  path.crossings(from, to).map(along => Snag {
+    trench: cable.trenches[@turns[cable.id].count(turn => turn < along)],
+    at: path.at(along),
+  })
 }
 
 pub fn Layout.cable_near(self, point: Vec2, reach: F32) -> Int? {

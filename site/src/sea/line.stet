@@ -67,15 +67,15 @@ pub fn Line.approach(self, point: Vec2) -> Approach {
   best
 }
 
-// Where a straight stroke crosses the line. Each point is put on one side or the other by the same
-// sum whichever piece or stroke it ends, so rounding can't let a stroke slip through a joint.
-pub fn Line.crossings(self, from: Vec2, to: Vec2) -> List<Vec2> {
-  var found = List<Vec2>()
+// How far along the line a straight stroke crosses it. A point's side is worked out in the same way
+// for both the pieces or strokes that meet there, so rounding can't let one slip through a joint.
+pub fn Line.crossings(self, from: Vec2, to: Vec2) -> List<F32> {
+  var found = List<F32>()
   for k in 1..@points.size {
     (start, end) = (@points[k - 1], @points[k])
     (before, after) = (side_of(start, from, to), side_of(end, from, to))
     if straddle(before, after) and straddle(side_of(from, start, end), side_of(to, start, end)) {
-      found.push(start.mix(end, before / (before - after)))
+      found.push(shading.mix(@distances[k - 1], @distances[k], before / (before - after)))
     }
   }
 
@@ -100,7 +100,7 @@ test "measures, approaches and crossings of a bent line" {
   bent = Line([shading.vec2(0, 0), shading.vec2(4, 0), shading.vec2(4, 4)])
   expect bent.length() == 8 and bent.at(6) == shading.vec2(4, 2) and bent.at(99) == bent.points[2]
   expect bent.approach(shading.vec2(7, 1)) == Approach { along: 5, gap: 3 }
-  expect bent.crossings(shading.vec2(3, 2), shading.vec2(5, 2)) == [shading.vec2(4, 2)]
+  expect bent.crossings(shading.vec2(3, 2), shading.vec2(5, 2)) == [6]
   expect bent.crossings(shading.vec2(1, 2), shading.vec2(3, 2)).is_empty()
 }
 

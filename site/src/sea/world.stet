@@ -134,7 +134,8 @@ fn World.trawl(edit self, seconds: F32) {
 
 pub fn World.lay(edit self, from: Place, to: Place, course: Course, strands: StrandCount) {
   claim @newest_cable is some(laid)
-    and @service.network.cables.get(laid.id) == Cable { id: laid.id, from, to, trenches: course, strands }
+    and @service.network.cables.get(laid.id)
+      == Cable { id: laid.id, from, to, trenches: course, strands }
   claim every id, cable in old @service.network.cables { @service.network.cables.get(id) == cable }
 
   var network = copy @service.network
@@ -155,7 +156,8 @@ pub fn World.link(edit self, from: Place, to: Place) {
 
 pub fn World.raise(edit self, cable_id: Int) {
   claim every id: Int {
-    @service.network.cables.get(id) == (if id == cable_id { none } else { (old @service.network.cables).get(id) })
+    @service.network.cables.get(id)
+      == (if id == cable_id { none } else { (old @service.network.cables).get(id) })
   }
 
   var network = copy @service.network
@@ -203,16 +205,10 @@ fn World.adopt(edit self, take network: Network) {
 // Cuts the trench of each cable that the stroke crosses, in the order that the anchor reaches them.
 pub fn World.drag_anchor(edit self, from: Vec2, to: Vec2) {
   effects.stir_silt(edit @effects, from, to)
-  var snags = List<(Trench, Vec2)>()
-  for id, cable in @service.network.cables {
-    for at in @layout.lines[id].crossings(from, to) {
-      snags.push((chart.nearest_of(cable.trenches, at), at))
-    }
-  }
-
-  for (trench, at) in snags.sorted_by(((_, at)) => (at - from).length()) {
-    bed = chart.bed(trench)
-    @cut(trench, bed.at(bed.approach(at).along))
+  snags = @service.network.cables.values().flat_map(cable => @layout.snags(cable, from, to))
+  for snag in snags.sorted_by(it => (it.at - from).length()) {
+    bed = chart.bed(snag.trench)
+    @cut(snag.trench, bed.at(bed.approach(snag.at).along))
   }
 }
 

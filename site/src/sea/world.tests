@@ -27,6 +27,23 @@ test "one stroke cuts trenches in the order that it reaches them" {
   expect world.service.cuts == [:faraday, :charlie_gibbs]
 }
 
+// The Titanic Canyon and the Flemish Pass meet at a sharp angle, so the outer lanes of one pass
+// nearer to the bed of the other.
+test "a cable at the edge of a crowded trench is cut in that trench, and not in its next one" {
+  var network = Network()
+  _ = network.lay(:new_york, :st_johns, [:hudson, :titanic, :flemish], 2)
+  for _ in 0..2 {
+    _ = network.lay(:new_york, :azores, [:hudson, :titanic, :milne, :pico], 6)
+  }
+
+  var world = World(network)
+  bed = chart.bed(:titanic)
+  along = bed.length() - 5
+  side = bed.heading(along).perpendicular() * 1.9
+  world.drag_anchor(bed.at(along) - side, bed.at(along) + side)
+  expect world.service.cuts == [:titanic]
+}
+
 test "whichever trench is cut, the traffic of each protected connection moves clear of it" {
   for trench in Trench.all {
     var world = World(opening.network())

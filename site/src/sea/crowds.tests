@@ -1,0 +1,22 @@
+// Networks for tests of the chart, with cables as a person could draw them.
+import random
+import ../rules/atlas { Place }
+import ../rules/network { Network }
+import ./chart
+import ./line { Line }
+import ./survey
+
+// Each cable is drawn by way of some junction, so they turn every corner and crowd the trenches.
+pub fn of_cables(count: Int, edit rng: random.Rng) -> Network {
+  junctions = Place.all.filter(place => not place.is_city())
+  var network = Network()
+  while network.cables.size < count {
+    ends = List.filled_by(2, _ => atlas.cities[rng.below(atlas.cities.size)])
+    if ends[0] == ends[1] { continue }
+    stroke = Line([ends[0], junctions[rng.below(junctions.size)], ends[1]].map(chart.position))
+    course = survey.course(ends[0], ends[1], stroke)
+    _ = network.lay(ends[0], ends[1], course, rng.below(3) * 2 + 2)
+  }
+
+  network
+}
