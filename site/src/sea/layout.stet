@@ -9,7 +9,7 @@ import ./line { Line }
 pub const strand_width: F32 = 0.25
 
 // More cables than fit in this width overlap.
-const trench_width: F32 = 3.8
+pub const trench_width: F32 = 3.8
 
 // A cable leaves its lane this far from a junction, to turn the corner.
 const turning_room: F32 = 2.4

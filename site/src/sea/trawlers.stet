@@ -5,6 +5,7 @@ import ../rules/routes
 import ../rules/service { Service }
 import ./chart
 import ./coast
+import ./layout
 import ./line { Line }
 
 pub const calm_seconds: F32 = 10
@@ -25,7 +26,18 @@ fn run_across(trench: Trench) -> Line {
 
 const fishing_grounds: List<Trench> = Trench.all.filter(
   trench => run_across(trench).spaced(6).all(point => coast.offshore(point, coast.shores) > 1)
+    and is_clear_of_others(trench)
 )
+
+// Whether the anchor would miss the cables in every other trench, however crowded those were.
+fn is_clear_of_others(trench: Trench) -> Bool {
+  run = run_across(trench)
+  ends = [-dragging_length, dragging_length].map(it => run.at(run_length / 2 + it))
+  Trench.all.all(
+    other => other == trench
+      or ends.all(point => chart.bed(other).approach(point).gap > layout.trench_width / 2 + 0.7)
+  )
+}
 
 // Heads for a trench that has traffic in it. `luck` runs from 0 to 1, and picks which.
 pub fn Trawler.set_out(service: Service, luck: F32) -> Trawler? {

@@ -1,4 +1,5 @@
 import random
+import ./crowds
 import ./opening
 import ./survey
 
@@ -42,6 +43,31 @@ test "a cable at the edge of a crowded trench is cut in that trench, and not in 
   side = bed.heading(along).perpendicular() * 1.9
   world.drag_anchor(bed.at(along) - side, bed.at(along) + side)
   expect world.service.cuts == [:titanic]
+}
+
+test "a stroke round a junction cuts each trench that has a cable there" (seed: u16) {
+  set_time_limit(2m)
+  var rng = random.new(seed)
+  network = crowds.of_cables(1 + rng.below(30), edit rng)
+  calm = World(network)
+  for junction in Place.all.filter(place => not place.is_city()) {
+    var world = copy calm
+    ring = List.filled_by(
+      25,
+      k => chart.position(junction) + shading.direction(F32(k % 24) / 24 * 6.2832) * 4.5,
+    )
+    for k in 1..ring.size { world.drag_anchor(ring[k - 1], ring[k]) }
+    for trench in Trench.all {
+      if trench.from == junction or trench.to == junction {
+        expect world.service.cuts.has(trench) == network.has_cable_in(trench)
+      } else if world.service.cuts.has(trench) {
+        // Another trench can only be cut if one of its lanes may come that near.
+        expect ring.any(
+          point => chart.bed(trench).approach(point).gap < layout.trench_width / 2 + 0.5
+        )
+      }
+    }
+  }
 }
 
 test "whichever trench is cut, the traffic of each protected connection moves clear of it" {
@@ -89,6 +115,22 @@ test "left alone, trawlers cut one trench at a time, and no protected connection
   }
 
   expect ever_cut.size >= 5
+}
+
+test "a trawler cuts just one trench, however crowded the ocean is" (seed: u16) {
+  set_time_limit(2m)
+  var rng = random.new(seed)
+  var world = World(crowds.of_cables(30, edit rng))
+  for _, cable in copy world.service.network.cables {
+    if world.service.network.connections.size < 12 { world.link(cable.from, cable.to) }
+  }
+
+  world.sends_repair_ships = false
+  for _ in 0..20 {
+    run_for(edit world, 20)
+    expect world.trawler is none and world.service.cuts.size == 1
+    world.mend(world.service.cuts[0])
+  }
 }
 
 test "no trawler comes if they're turned off, or to an empty ocean" {
