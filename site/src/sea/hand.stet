@@ -25,6 +25,13 @@ const most_connections = 24
 
 // Why the order can't be carried out, if it can't.
 pub fn Order.refusal(self, network: Network) -> Text? {
+  claim (result is none) == match self {
+    :lay(..) => network.cables.size < 30
+    :link(from, to) => network.connections.size < 24 and every _, other in network.connections {
+      (other.from, other.to) != (from, to) and (other.to, other.from) != (from, to)
+    }
+  }
+
   match self {
     :lay(..) if network.cables.size >= most_cables =>
       "The ocean has room for {most_cables} cables. Raise one first."

@@ -1,3 +1,5 @@
+import random
+
 fn drag_through(edit hand: Hand, places: [Place]) -> Order? {
   var world = World(Network())
   hand.press(chart.position(places[0]))
@@ -45,4 +47,30 @@ test "a 31st cable, a 25th connection and a second link between two cities are r
 
   expect cable.refusal(network) is not none and link.refusal(network) is not none
   expect Order.link(:azores, :lisbon).refusal(network) == "Azores and Lisbon are already linked."
+}
+
+// Half the points are on or near a city, and the rest are anywhere, even far off the chart.
+fn any_point(edit rng: random.Rng) -> Vec2 {
+  spread: F32 = if rng.below(2) == 0 { 5 } else { 200 }
+  city = chart.position(atlas.cities[rng.below(atlas.cities.size)])
+  city + (shading.vec2(F32(rng.float()), F32(rng.float())) - 0.5) * spread
+}
+
+test "however the pointer wanders, a cable runs unbroken between two different cities" (seed: u16) {
+  var hand = holding(:cable), world = World(Network()), rng = random.new(seed)
+  for _ in 0..20 {
+    hand.press(any_point(edit rng))
+    for _ in 0..rng.below(6) { hand.move(edit world, any_point(edit rng)) }
+    some(:lay(from, to, course, _)) = hand.release() else continue
+    expect from != to and from.is_city() and to.is_city()
+
+    var here = from
+    for k, trench in course {
+      expect (trench.from == here or trench.to == here) and (k == 0 or not here.is_city())
+      expect not course[..k].has(trench)
+      here = trench.across_from(here)
+    }
+
+    expect here == to
+  }
 }

@@ -110,6 +110,8 @@ pub fn report(service: Service) -> Report? {
 
 // Why a connection has gone dark, if it has.
 pub fn loss(service: Service, id: Int) -> Text? {
+  claim (result is not none) == (status_of(service, id) == :dark)
+
   connection = service.network.connections[id]
   reason = match service.fate(id) {
     :crowded_out(rival) =>

@@ -74,3 +74,20 @@ test "the news says that nothing was lost only if nothing was" {
   expect news_after([:kane, :vema])
     == ["2 trenches are cut", "", "Miami – Dakar is dark: both its routes are cut."]
 }
+
+test "each exposure is explained by its own cause" {
+  texts = exposure.Cause.all.map(cause => why_exposed(Exposure { trench: :kane, cause }))
+  expect texts[0].starts_with("Every way between these cities lies in the Kane Fracture,")
+  expect texts[1].starts_with("A cut in the Kane Fracture would break it. There’s a way round,")
+  expect texts[2].starts_with("A cut in the Kane Fracture would break it. Any two ways")
+}
+
+test "a weak trench names its one exposed connection, or counts several" {
+  var network = Network(), exposures = Map<Int, Exposure>()
+  for trench in [Trench.kane, :vema, :kane] {
+    exposures[connect(edit network, [trench], [])] = Exposure { trench, cause: :bottleneck }
+  }
+
+  expect exposed_at(network, exposures, :vema) == "Miami – Dakar"
+  expect exposed_at(network, exposures, :kane) == "2 connections"
+}
