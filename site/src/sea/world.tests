@@ -166,9 +166,11 @@ test "whatever is done, the traffic that's drawn is the traffic that's carried" 
     network = world.service.network
     expect world.streams.keys() == network.connections.keys()
     expect world.breaks.map(it => it.trench) == world.service.cuts
+    expect world.layout == Layout(network)
     for id, connection in network.connections {
       route = world.service.carrier(id)
       expect world.exposures.has(id) == (connection.standing() == :exposed)
+      expect world.exposures.get(id) == exposure.exposure_of(network, connection)
       expect world.streams[id].is_lit == not route.is_empty()
       expect route.is_empty()
         or world.streams[id].to == world.layout.trace(route).spaced(stream.path_size)
