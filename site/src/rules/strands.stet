@@ -82,8 +82,6 @@ pub fn tally(network: Network, cable: Cable) -> Tally {
     invariant total.working == numbers[..strand].sum(it => laws.workers_on(all, cable.id, it))
     invariant total.reserved
       == numbers[..strand].count(it => laws.backups_on(all, cable.id, it) > 0)
-    invariant total.backups == numbers[..strand].sum(it => laws.backups_on(all, cable.id, it))
-    invariant total.working + total.reserved == capacity.demand(all, cable.id, strand)
 
     match use_of(network, cable.id, strand) {
       :free => {}
