@@ -24,19 +24,21 @@ pub fn plan(edit network: Network, cuts: [Trench] = []) {
   }
 }
 
-// No connection has come or gone, or lost its working route or its protection. One that gained
-// neither has the routes that it had, or else works on a shorter route that isn't cut.
+// No connection has come or gone, and none is worse off.
 pub spec fn is_no_worse(after: Network, before: Network, cuts: [Trench]) -> Bool {
   (every id, _ in after.connections { before.connections.has(id) })
-    and every id, was in before.connections {
-      after.connections.get(id) is some(now)
-        and (now.from, now.to) == (was.from, was.to)
-        and (was.standing() == :waiting or now.standing() != :waiting)
-        and (was.standing() != :protected or now.standing() == :protected)
-        and if now.standing() == was.standing() and now != was {
-          kilometers(now.working) < kilometers(was.working)
-            and not laws.is_broken(now.working, cuts)
-        }
+    and every id, was in before.connections { keeps(after, id, was, cuts) }
+}
+
+// The connection hasn't lost its working route or its protection. If it gained neither, it has the
+// routes that it had, or else works on a shorter route that isn't cut.
+pub spec fn keeps(after: Network, id: Int, was: Connection, cuts: [Trench]) -> Bool {
+  after.connections.get(id) is some(now)
+    and (now.from, now.to) == (was.from, was.to)
+    and (was.standing() == :waiting or now.standing() != :waiting)
+    and (was.standing() != :protected or now.standing() == :protected)
+    and if now.standing() == was.standing() and now != was {
+      kilometers(now.working) < kilometers(was.working) and not laws.is_broken(now.working, cuts)
     }
 }
 
@@ -47,6 +49,12 @@ pub proof fn planning_darkens_nobody(before: Service, after: Service, id: Int, t
   require every cut in after.cuts { before.cuts.has(cut) }
 
   claim before.carrier(id).is_empty() or not after.carrier(id).is_empty()
+
+  // It has a backup now, which is enough for one cut, or else its working route is still whole.
+  if before.network.connections.get(id) is some(was) {
+    prove keeps(after.network, id, was, before.cuts)
+    service.protected_survives_one_cut(after, id, trench)
+  }
 }
 
 fn improve(edit network: Network, id: Int, cuts: [Trench]) -> Bool {

@@ -137,6 +137,7 @@ pub fn World.lay(edit self, from: Place, to: Place, course: Course, strands: Str
     and @service.network.cables.get(laid.id)
       == Cable { id: laid.id, from, to, trenches: course, strands }
   claim every id, cable in old @service.network.cables { @service.network.cables.get(id) == cable }
+  claim planner.is_no_worse(@service.network, old @service.network, old @service.cuts)
 
   var network = copy @service.network
   @newest_cable = Laying { id: network.lay(from, to, course, strands) }
@@ -146,6 +147,10 @@ pub fn World.lay(edit self, from: Place, to: Place, course: Course, strands: Str
 
 pub fn World.link(edit self, from: Place, to: Place) {
   claim @service.network.links(from, to)
+  claim every id, was in old @service.network.connections {
+    planner.keeps(@service.network, id, was, old @service.cuts)
+  }
+
   claim identical(@service.network.cables, old @service.network.cables)
 
   var network = copy @service.network
@@ -155,6 +160,12 @@ pub fn World.link(edit self, from: Place, to: Place) {
 }
 
 pub fn World.raise(edit self, cable_id: Int) {
+  claim every id, was in old @service.network.connections {
+    laws.runs_over(was.working, cable_id)
+      or laws.runs_over(was.backup, cable_id)
+      or planner.keeps(@service.network, id, was, old @service.cuts)
+  }
+
   claim every id: Int {
     @service.network.cables.get(id)
       == (if id == cable_id { none } else { (old @service.network.cables).get(id) })
@@ -167,6 +178,10 @@ pub fn World.raise(edit self, cable_id: Int) {
 
 pub fn World.unlink(edit self, id: Int) {
   claim not @service.network.connections.has(id)
+  claim every other, was in old @service.network.connections {
+    other == id or planner.keeps(@service.network, other, was, old @service.cuts)
+  }
+
   claim identical(@service.network.cables, old @service.network.cables)
 
   var network = copy @service.network
