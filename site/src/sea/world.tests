@@ -1,4 +1,5 @@
 import random
+import ../rules/routes { Leg }
 import ./crowds
 import ./opening
 import ./survey
@@ -90,6 +91,31 @@ test "traffic that's on a shared strand keeps it, even against an older connecti
   rake(edit world, :imarssuak)
   expect world.service.fate(to_fortaleza) == :on_backup
   expect world.service.fate(to_penzance) == :crowded_out(to_fortaleza)
+}
+
+// A route from Miami to Dakar, over a new cable of one strand.
+fn route_in(edit network: Network, course: Course) -> List<Leg> {
+  id = network.lay(:miami, :dakar, course, 1)
+  [Leg { cable: network.cables[id], strand: 0, is_forward: true }]
+}
+
+test "traffic that's on a shared strand keeps it against a connection that's given a new backup" {
+  var network = Network()
+  raised = route_in(edit network, [:faraday])
+  _ = route_in(edit network, [:faraday])
+  (south, west) = (route_in(edit network, [:kane]), route_in(edit network, [:blake]))
+  (short, long) = (route_in(edit network, [:vema]), route_in(edit network, [:tyro, :romanche]))
+  [mover, holder, idler] = List.filled_by(3, _ => network.link(:miami, :dakar)) else panic("three")
+  expect network.assign(mover, raised, long) and network.assign(idler, west, long)
+  expect network.assign(holder, south, short)
+
+  var world = World(network)
+  for trench in [Trench.faraday, :kane] { world.cut(trench, chart.bed(trench).middle()) }
+  expect world.service.switched == [mover, holder]
+
+  world.raise(raised[0].cable.id)
+  expect world.service.network.connections[mover].backup == short
+  expect world.service.fate(holder) == :on_backup
 }
 
 test "a ship mends the break, unless the ships are held in port" {
