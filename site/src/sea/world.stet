@@ -45,6 +45,19 @@ pub type World {
   claim every pub method except [lay, link, raise, unlink, start_over] {
     identical(@service.network, old @service.network)
   }
+  // The first two exceptions are only a series of cuts and repairs.
+  claim every pub method except [step, drag_anchor, start_over] {
+    nobody_is_displaced(@service, old @service)
+  }
+
+// Traffic that's on its backup stays there, as long as it has the same routes and still needs to.
+spec fn nobody_is_displaced(after: Service, before: Service) -> Bool {
+  every id in before.switched {
+    after.switched.has(id)
+      or after.network.connections.get(id) != before.network.connections.get(id)
+      or not laws.calls_on_backup(before.network.connections[id], after.cuts)
+  }
+}
 
 // The exposed connections, and no others, each have a trench of their working route to show.
 spec fn are_shown(exposures: Map<Int, Exposure>, network: Network) -> Bool {
@@ -206,6 +219,7 @@ fn World.chime_at(edit self, cities: [Place]) {
 fn World.adopt(edit self, take network: Network) {
   claim identical(@service.network.cables, network.cables)
   claim planner.is_no_worse(@service.network, network, old @service.cuts)
+  claim nobody_is_displaced(@service, old @service)
   claim every trench: Trench {
     @service.cuts.has(trench) == ((old @service.cuts).has(trench) and network.has_cable_in(trench))
   }
@@ -289,11 +303,7 @@ fn World.serve(
 ) {
   proved require are_shown(exposures, network)
   claim identical(@service.network, network) and @service.cuts == breaks.map(it => it.trench)
-  claim if identical(network, old @service.network) {
-    every id in old @service.switched {
-      @service.switched.has(id) or not laws.calls_on_backup(network.connections[id], @service.cuts)
-    }
-  }
+  claim nobody_is_displaced(@service, old @service)
 
   @service = Service(network, breaks.map(it => it.trench), first: @service.switched)
   (@exposures, @breaks) = (exposures, breaks)
