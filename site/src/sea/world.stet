@@ -305,7 +305,11 @@ fn World.serve(
   claim identical(@service.network, network) and @service.cuts == breaks.map(it => it.trench)
   claim nobody_is_displaced(@service, old @service)
 
-  @service = Service(network, breaks.map(it => it.trench), first: @service.switched)
+  // A connection that has been given new routes isn't on their strands yet, so it waits its turn.
+  unmoved = @service.switched.filter(
+    id => network.connections.get(id) == @service.network.connections.get(id)
+  )
+  @service = Service(network, breaks.map(it => it.trench), first: unmoved)
   (@exposures, @breaks) = (exposures, breaks)
   steer_traffic(edit @streams, @service, @layout)
   @revision += 1
