@@ -51,6 +51,33 @@ test "a cut cable is still used for a first route, or for a backup" {
   expect network.connections[id].standing() == :protected
 }
 
+test "raising a cut cable doesn't move traffic from its backup onto another cut cable" {
+  var network = Network()
+  raised = network.lay(:new_york, :bermuda, [:baltimore, :hatteras], 2)
+  _ = network.lay(:new_york, :bermuda, [:hudson, :hatteras], 2)
+  _ = network.lay(:new_york, :bermuda, [:hudson, :sohm, :muir], 2)
+  id = network.link(:new_york, :bermuda)
+  plan(edit network)
+  expect Service(network, [:hatteras]).fate(id) == :on_backup
+
+  network.raise(raised)
+  plan(edit network, cuts: [:hatteras])
+  expect Service(network, [:hatteras]).fate(id) == :working
+}
+
+test "under two cuts, a connection gains its backup without going dark, if it can" {
+  var network = Network()
+  _ = network.lay(:miami, :dakar, [:blake, :romanche, :tyro], 2)
+  _ = network.lay(:miami, :dakar, [:blake, :vema], 2)
+  id = network.link(:miami, :dakar)
+  expect network.assign(id, [Leg { cable: network.cables[0], strand: 0, is_forward: true }], [])
+
+  _ = network.lay(:miami, :dakar, [:kane], 2)
+  plan(edit network, cuts: [:vema, :kane])
+  expect network.connections[id].standing() == :protected
+  expect Service(network, [:vema, :kane]).fate(id) == :working
+}
+
 // Here the only safe pair is the two cables that are cut, so the connection can't be both lit now
 // and protected afterward. README.md has this as an open question.
 test "under two cuts, a lit connection may go dark until one is mended, to gain a backup" {
