@@ -198,3 +198,25 @@ test "after each change, every connection has the best choice that the cuts allo
     for id, _ in network.connections { expect_best_choice(network, id, cuts) }
   }
 }
+
+// The connection has just lost its routes, or is new, and nobody else moves.
+test "a connection isn't routed into the dark if a way that's as safe is whole" (seed: u16) {
+  set_time_limit(2m)
+  var network = Network(), rng = random.new(seed)
+  ocean = Ocean(edit rng)
+  for _ in 0..40 {
+    ocean.change(edit network, edit rng)
+    plan(edit network)
+    cuts = List.filled_by(1 + rng.below(3), _ => ocean.trench(edit rng))
+    for id, _ in network.connections {
+      (open, safe) = model.choices(network, id)
+      ways = if safe.is_empty() { open } else { safe }
+      if ways.all(way => cuts.any(it => model.lies_in(way, it))) { continue }
+
+      var trial = copy network
+      expect trial.assign(id, [], []) and improve(edit trial, id, cuts)
+      expect (trial.connections[id].standing() == :protected) == not safe.is_empty()
+      expect Service(trial, cuts).fate(id) is :working | :on_backup
+    }
+  }
+}
