@@ -8,8 +8,8 @@ import ./service { Service }
 
 // A connection that moves frees strands for others, so this goes round until none can do better.
 // Those with no backup go first, so that a new cable isn't used up on making safe routes shorter.
-// Routes are for the ocean as it will be once `cuts` are mended, but nothing is moved onto a broken
-// route just to make it shorter.
+// Routes are for the ocean as it will be once `cuts` are mended, but no traffic is put out just to
+// make its route shorter.
 pub fn plan(edit network: Network, cuts: [Trench] = []) {
   claim identical(network.cables, old network.cables)
   claim is_no_worse(network, old network, cuts)
@@ -60,17 +60,24 @@ pub proof fn planning_darkens_nobody(before: Service, after: Service, id: Int, t
 fn improve(edit network: Network, id: Int, cuts: [Trench]) -> Bool {
   claim identical(network.cables, old network.cables) and is_no_worse(network, old network, cuts)
 
-  best = best_routes(network, id) else return false
+  best = best_routes(network, id, cuts) else return false
   if not is_better(best, network.connections[id], cuts) { return false }
   network.assign(id, best.working, best.backup) or panic("the search proposed an unsafe route")
 }
 
-fn best_routes(network: Network, id: Int) -> Connection? {
+fn best_routes(network: Network, id: Int, cuts: [Trench]) -> Connection? {
   Connection { from, to, .. } = network.connections[id]
   var others = copy network
   others.unlink(id)
   search = Search(others, from, to)
-  search.protected() else Connection { from, to, working: try search.shortest() }
+  if search.protected() is some(pair) {
+    // A safe pair gets through one cut. Under several, its backup may be broken or taken.
+    if cuts.size < 2 or not is_broken(pair.working, cuts) { return pair }
+    return search.protected(avoided: cuts) else pair
+  }
+
+  working = search.shortest(avoided: cuts) else try search.shortest()
+  Connection { from, to, working }
 }
 
 fn is_better(a: Connection, b: Connection, cuts: [Trench]) -> Bool {

@@ -41,18 +41,24 @@ fn stock_of(network: Network, cable: Cable) -> Stock {
   stock
 }
 
-// The shortest route over free strands, whether or not it could have a backup.
-pub fn Search.shortest(self) -> List<Leg>? { @route_along(@free_edges()) }
+// The shortest route over free strands that lies in none of the `avoided` trenches, whether or not
+// it could have a backup.
+pub fn Search.shortest(self, avoided: [Trench] = []) -> List<Leg>? {
+  @route_along(@free_edges(avoided))
+}
 
 // The shortest working route that can have a backup, with its cheapest backup. The shortest route
 // of all may block every backup, so this tries them from short to long. A longer route is only ever
-// harder to back up, which lets it drop a draft as soon as that has no backup.
-pub fn Search.protected(self) -> Connection? {
+// harder to back up, which lets it drop a draft as soon as that has no backup. Only the working
+// route keeps out of the `avoided` trenches.
+pub fn Search.protected(self, avoided: [Trench] = []) -> Connection? {
+  open = @free_edges(avoided)
+
   // Trouble at the far end would otherwise be found only after trying every way of getting there.
-  last_legs = @legs_after(Draft { legs: [], end: @to, bound: 0 })
+  last_legs = @legs_after(Draft { legs: [], end: @to, bound: 0 }, open)
   if last_legs.all(leg => @backup_for([leg]) is none) { return none }
 
-  remaining = paths.costs_from(@free_edges(), @to)
+  remaining = paths.costs_from(open, @to)
   var drafts = Heap<Draft>()
   drafts.push(Draft { legs: [], end: @from, bound: 0 }, is_shorter)
   while drafts.pop(is_shorter) is some(draft) {
@@ -61,7 +67,7 @@ pub fn Search.protected(self) -> Connection? {
       return Connection { from: @from, to: @to, working: draft.legs, backup }
     }
 
-    for leg in @legs_after(draft) {
+    for leg in @legs_after(draft, open) {
       legs = draft.legs + [leg]
       bound = routes.kilometers(legs) + (remaining[Int(leg.to())] else continue)
       drafts.push(Draft { legs, end: leg.to(), bound }, is_shorter)
@@ -73,16 +79,11 @@ pub fn Search.protected(self) -> Connection? {
 
 fn is_shorter(a: Draft, b: Draft) -> Bool { a.bound < b.bound }
 
-// The free strands that lead on from the draft's end, to a city that it hasn't been through.
-fn Search.legs_after(self, draft: Draft) -> List<Leg> {
-  @stocks.filter_map(stock => {
-    if draft.end != stock.cable.from and draft.end != stock.cable.to { return none }
-    leg = Leg {
-      cable: stock.cable,
-      strand: try stock.free,
-      is_forward: draft.end == stock.cable.from,
-    }
-
+// The `open` strands that lead on from the draft's end, to a city that it hasn't been through.
+fn Search.legs_after(self, draft: Draft, open: [Edge<Pick>]) -> List<Leg> {
+  open.filter_map(edge => {
+    if draft.end != edge.from and draft.end != edge.to { return none }
+    leg = @leg_on(edge.via, draft.end == edge.from)
     if draft.legs.any(earlier => earlier.from() == leg.to()) { none } else { leg }
   })
 }
@@ -103,8 +104,15 @@ fn Search.backup_for(self, working: [Leg]) -> List<Leg>? {
 // One strand of one of the search's stocks.
 data Pick { stock: Int, strand: Int }
 
-fn Search.free_edges(self) -> List<Edge<Pick>> {
-  @edges(stock => (try stock.free, stock.kilometers))
+fn Search.leg_on(self, pick: Pick, is_forward: Bool) -> Leg {
+  Leg { cable: @stocks[pick.stock].cable, strand: pick.strand, is_forward }
+}
+
+fn Search.free_edges(self, avoided: [Trench]) -> List<Edge<Pick>> {
+  @edges(stock => {
+    if avoided.any(trench => stock.cable.trenches.has(trench)) { return none }
+    (try stock.free, stock.kilometers)
+  })
 }
 
 // `offer` gives the strand to use on a cable and its cost, or none to leave the cable out.
@@ -120,9 +128,5 @@ fn Search.edges(self, offer: fn(Stock) -> (Int, Int)?) -> List<Edge<Pick>> {
 }
 
 fn Search.route_along(self, edges: [Edge<Pick>]) -> List<Leg>? {
-  (try paths.cheapest(edges, @from, @to)).map(step => Leg {
-    cable: @stocks[step.via.stock].cable,
-    strand: step.via.strand,
-    is_forward: step.is_forward,
-  })
+  (try paths.cheapest(edges, @from, @to)).map(step => @leg_on(step.via, step.is_forward))
 }

@@ -100,7 +100,7 @@ pub fn report(service: Service) -> Report? {
     "{moved.with_noun("connection", "connections")} swung onto spare strands."
       + (if losses.is_empty() { " Nothing was lost." } else { "" })
   } else if losses.is_empty() {
-    "No traffic was running there."
+    "No traffic is routed there."
   } else {
     ""
   }

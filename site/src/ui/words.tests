@@ -63,7 +63,7 @@ fn news_after(cuts: List<Trench>) -> List<Text> {
 
 test "the news says that nothing was lost only if nothing was" {
   expect news_after([]).is_empty()
-  expect news_after([:vema]) == ["The Vema Fracture is cut", "No traffic was running there."]
+  expect news_after([:vema]) == ["The Vema Fracture is cut", "No traffic is routed there."]
   expect news_after([:kane])
     == ["The Kane Fracture is cut", "1 connection swung onto spare strands. Nothing was lost."]
   expect news_after([:kane, :blake]) == [
