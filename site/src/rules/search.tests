@@ -19,3 +19,24 @@ test "a lone cable that's one hop short of the far end is found quickly" {
   // Twenty orders make about this many searches, if there are 24 such connections.
   for _ in 0..1000 { expect not can_protect_ends(network) }
 }
+
+// One cable, two in the same trench, and three that meet in pairs.
+const weak_spots: List<List<routes.Course>> = [
+  [[:vema]],
+  [[:vema, :ceara], [:vema, :amazon]],
+  [[:vema, :ceara], [:ceara, :amazon], [:amazon, :vema]],
+]
+
+test "each kind of weak spot is found quickly, wherever it is and however many ways lead to it" {
+  (weak_hop, courses) = (each(0..13), each(weak_spots))
+  var network = Network()
+  for hop in 0..13 {
+    if hop == weak_hop {
+      for course in courses { join(edit network, hop, course) }
+    } else {
+      for k in 0..4 { join(edit network, hop, [Trench.all[hop * 4 + k]]) }
+    }
+  }
+
+  expect not can_protect_ends(network)
+}
