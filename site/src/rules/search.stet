@@ -52,12 +52,9 @@ pub fn Search.shortest(self, avoided: [Trench] = []) -> List<Leg>? {
 // harder to back up, which lets it drop a draft as soon as that has no backup. Only the working
 // route keeps out of the `avoided` trenches.
 pub fn Search.protected(self, avoided: [Trench] = []) -> Connection? {
-  open = @free_edges(avoided)
-
-  // Trouble at the far end would otherwise be found only after trying every way of getting there.
-  last_legs = @legs_after(Draft { legs: [], end: @to, bound: 0 }, open)
-  if last_legs.all(leg => @backup_for([leg]) is none) { return none }
-
+  // A cable that can't be backed up by itself is no use in any route. It would otherwise be found
+  // out only after trying every way of getting to it.
+  open = @free_edges(avoided).filter(edge => @backup_for([@leg_on(edge.via, true)]) is not none)
   remaining = paths.costs_from(open, @to)
   var drafts = Heap<Draft>()
   drafts.push(Draft { legs: [], end: @from, bound: 0 }, is_shorter)
