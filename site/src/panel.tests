@@ -130,3 +130,12 @@ test "keys choose a tool, cancel a sketch, mend the breaks and open the help" {
   tab.press("?")
   expect tab.is_visible("A free strand")
 }
+
+test "the chart can be zoomed by a key after a tool has been chosen" {
+  set_time_limit(5m)
+  tab = open_ocean(is_drawn: false)
+  before = tab.bounding_box("Miami")
+  tab.press_in("Cable", "enter")
+  tab.press("+")
+  expect tab.bounding_box("Miami").x < before.x
+}
