@@ -139,3 +139,17 @@ test "the chart can be zoomed by a key after a tool has been chosen" {
   tab.press("+")
   expect tab.bounding_box("Miami").x < before.x
 }
+
+test "the keys that move the chart work wherever the focus is" {
+  set_time_limit(5m)
+  tab = open_ocean(is_drawn: false)
+  tab.press("c")
+  for _ in 0..36 {
+    tab.press("tab")
+    for key in ["+", "left", "0"] {
+      before = tab.bounding_box("Miami")
+      tab.press(key)
+      expect tab.bounding_box("Miami").x != before.x
+    }
+  }
+}
