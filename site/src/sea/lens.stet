@@ -49,8 +49,9 @@ pub fn Lens.on_page(self, point: Vec2) -> (F64, F64) {
   (@placement.x + F64(point.x) * @placement.scale, @placement.y + F64(point.y) * @placement.scale)
 }
 
+// The chart can't take the focus, so a key counts as pressed on it wherever the focus is.
 pub fn Lens.motion_for(self, key: KeyEvent) -> Motion? {
-  gestures.key(key, F64(@size.x), F64(@size.y))
+  gestures.key(KeyEvent { ..key, target_is_self: true }, F64(@size.x), F64(@size.y))
 }
 
 // Pans and zooms, but never so far that the ocean is lost: the nearer the view is to showing

@@ -56,8 +56,8 @@ pub view Help() {
       <li><span class="sample hazard"></span>"The cut that would break an exposed connection"</li>
     </ul>
     <p>
-      "Tap a cable or a connection’s name to look inside it. Scroll or pinch to zoom, and move "
-      "with two fingers, Shift and a drag, or the arrow keys."
+      "Tap a cable or a connection’s name to look inside it. Scroll, pinch or press + and − to "
+      "zoom, and move with two fingers, Shift and a drag, or the arrow keys."
     </p>
     <shortcuts.Sheet commands={commands}/>
     <button class="primary" on.click={@is_open = false}>"Back to the ocean"</button>
