@@ -153,3 +153,15 @@ test "the keys that move the chart work wherever the focus is" {
     }
   }
 }
+
+test "a cable that nobody uses can be inspected, cut and raised from the keyboard" {
+  set_time_limit(5m)
+  tab = open_ocean(is_drawn: false)
+  tab.press_in(css(".cables summary"), "enter")
+  tab.press_in("Reykjavík – St John’s by the Maury Channel", "enter")
+  expect tab.texts(css(".tally")) == ["0 working and 0 reserved, of 2 strands"]
+  tab.press_in("Cut the Bight Fracture", "enter")
+  expect tab.texts(css(".news h2")) == ["The Bight Fracture is cut"]
+  tab.press_in("Raise this cable", "enter")
+  expect tab.texts(css(".cables summary"))[0].starts_with("12 cables,")
+}
