@@ -1,6 +1,7 @@
 // These tests read the page's words.
 import test_tabs { css, open_tab, wait }
 import ./sea/chart
+import ./sea/opening
 import ./viewing { cut, draw_through, open_ocean, states, tap }
 
 with test_tabs
@@ -164,4 +165,16 @@ test "a cable that nobody uses can be inspected, cut and raised from the keyboar
   expect tab.texts(css(".news h2")) == ["The Bight Fracture is cut"]
   tab.press_in("Raise this cable", "enter")
   expect tab.texts(css(".cables summary"))[0].starts_with("12 cables,")
+}
+
+test "every cable is listed, and opens its own details" {
+  set_time_limit(5m)
+  tab = open_ocean(is_drawn: false)
+  for k, cable in opening.network().cables.values() {
+    tab.press_in(css(".cables summary"), "enter")
+    for _ in 0..=k { tab.press("tab") }
+    tab.press("enter")
+    expect tab.texts(css(".inspector .trenches button")) == cable.trenches.map(it => copy it.title)
+    tab.press("escape")
+  }
 }
