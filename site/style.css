@@ -53,6 +53,10 @@ canvas { position: fixed; inset: 0; width: 100%; height: 100%; touch-action: non
 .toolbox .segmented { display: flex; }
 .toolbox .segmented > * { flex: 1; }
 .sharing, .hint { color: var(--muted-foreground); font-size: 13px; }
+.cables { margin: -12px 0 0; padding: 0; border: 0; font-size: 13px; }
+.cables summary { margin: 0; padding: 0; color: var(--muted-foreground); font-weight: 400; }
+.cables button { display: block; margin: 0; padding: 3px 0; text-align: left; }
+.cables small { color: var(--muted-foreground); }
 .panel .roster { flex: 0 1 auto; min-height: 110px; margin: 0 -8px; border: 0; background: none; --row-background: transparent; font-size: 13px; }
 .roster :is(td, th) { height: 30px; padding: 0 8px; }
 

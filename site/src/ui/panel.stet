@@ -5,7 +5,7 @@ import ../sea/opening
 import ./goals { Goal }
 import ./help { HelpButton }
 import ./inspector { Inspector }
-import ./roster { Roster }
+import ./roster { CableList, Roster }
 import ./state
 import ./toolbox { Toolbox }
 import ./words
@@ -21,11 +21,8 @@ pub view Panel() {
       <Inspector focus={focus}/>
     } else {
       <Roster/>
-      <p class="sharing">
-        {words.sharing(state.service.network)}
-        <br/>
-        "{state.service.network.kilometers().with_commas()} km of cable is laid."
-      </p>
+      <p class="sharing">{words.sharing(state.service.network)}</p>
+      <CableList/>
       <NextGoal/>
     }
     <footer>

@@ -1,4 +1,4 @@
-// The table of connections.
+// The table of connections, and the list of cables.
 import fields
 import extra/data_table
 import ./state
@@ -31,6 +31,23 @@ pub view Roster() {
       if field == "name" { <Link id={row.id}/> } else { <Badge id={row.id}/> }
     }
   </data_table.Table>
+}
+
+// This is the keyboard's way to a cable, which a pointer can tap on the chart.
+pub view CableList() {
+  network = state.service.network
+
+  <details class="cables">
+    <summary>
+      "{network.cables.size.with_noun("cable", "cables")}, {network.kilometers().with_commas()} km in all"
+    </summary>
+    for id, cable in network.cables {
+      <button class="plain" on.click={state.single_out(:cable(id))}>
+        "{cable.from.title} – {cable.to.title} "
+        <small>"by the {cable.trenches[0].title}"</small>
+      </button>
+    }
+  </details>
 }
 
 pub view Link(id: Int) {
