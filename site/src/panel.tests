@@ -178,3 +178,18 @@ test "every cable is listed, and opens its own details" {
     tab.press("escape")
   }
 }
+
+test "a second cable can be steered into other trenches from the keyboard" {
+  set_time_limit(5m)
+  tab = open_ocean(is_drawn: false)
+  for tool in ["Link", "Cable"] {
+    for label in [tool, "New York", "Bermuda"] { tab.press_in(label, "enter") }
+  }
+
+  expect states(tab)[7] == "Exposed"
+  for label in ["New York", "Hudson Canyon, east", "Kelvin Gap, to Bermuda"] {
+    tab.press_in(label, "enter")
+  }
+
+  expect states(tab)[7] == "Protected"
+}
