@@ -74,3 +74,38 @@ test "however the pointer wanders, a cable runs unbroken between two different c
     expect here == to
   }
 }
+
+// Every course of up to `most` trenches that goes on from the last of `passed` to a city.
+fn every_course(passed: [Place], most: Int) -> List<List<Trench>> {
+  here = passed[passed.size - 1]
+  if passed.size > 1 and here.is_city() { return [[]] }
+  var found = List<List<Trench>>()
+  for trench in Trench.all.filter(it => most > 0 and (it.from == here or it.to == here)) {
+    next = trench.across_from(here)
+    if passed.has(next) { continue }
+    for rest in every_course(passed + [next], most - 1) { found.push([trench] + rest) }
+  }
+
+  found
+}
+
+test "each course of up to six trenches can be traced by the pointer, or steered by keys" {
+  from = each(atlas.cities)
+  var world = World(Network())
+  for course in every_course([from], 6) {
+    path = chart.line_along(from, course)
+    to = chart.city_near(path.at(path.length()), 0.1) else panic("it ends at a city")
+    var hand = holding(:cable)
+    hand.press(path.at(0))
+    for point in path.spaced(course.size * 4) { hand.move(edit world, point) }
+    expect hand.release() == :lay(from, to, course, 4)
+
+    expect drag_through(edit hand, [from]) is none
+    for trench in course[..course.size - 1] {
+      expect hand.steer(trench) is none and not hand.ways_on().has(trench)
+    }
+
+    expect hand.steer(course[course.size - 1]) == :lay(from, to, course, 4)
+    expect hand.sketch is none
+  }
+}
