@@ -11,8 +11,22 @@ import ./world { World }
 pub type Tool = anchor | cable | link
 
 // A cable or a link that has been begun. `to` is the city that it would end at if it were let go
-// now, and `course` has the trenches that a cable would lie in.
-pub data Sketch { from: Place, stroke: List<Vec2>, to: Place? = none, course: List<Trench> = [] }
+// now, and `course` has the trenches that a cable would lie in. `picked` has those that were chosen
+// one at a time, in place of a stroke.
+pub data Sketch {
+  from: Place,
+  stroke: List<Vec2>,
+  to: Place? = none,
+  course: List<Trench> = [],
+  picked: List<Trench> = [],
+}
+
+// Where the picked trenches have got to.
+pub fn Sketch.tip(self) -> Place {
+  var here = @from
+  for trench in @picked { here = trench.across_from(here) }
+  here
+}
 
 // What a finished sketch asks for.
 pub type Order =
@@ -113,6 +127,33 @@ pub fn Hand.release(edit self) -> Order? {
   to = try sketch.to
   if @tool == :link { return :link(sketch.from, to) }
   :lay(sketch.from, to, sketch.course, @strands)
+}
+
+// The trenches that a waiting cable can take next, without coming back to where it has been.
+pub fn Hand.ways_on(self) -> List<Trench> {
+  if @tool != :cable or @is_dragging { return [] }
+  sketch = @sketch else return []
+  tip = sketch.tip()
+  Trench.all.filter(trench => {
+    next = trench.across_from(tip)
+    (trench.from == tip or trench.to == tip)
+      and not sketch.picked.any(it => it.from == next or it.to == next)
+  })
+}
+
+// Takes a waiting cable along one more trench, and orders it once it has reached a city.
+pub fn Hand.steer(edit self, trench: Trench) -> Order? {
+  if not @ways_on().has(trench) { return none }
+  before = try @sketch.take()
+  picked = before.picked + [trench]
+  stroke = chart.line_along(before.from, picked).points
+  sketch = Sketch { from: before.from, stroke, course: picked, picked }
+  if sketch.tip().is_city() {
+    return :lay(sketch.from, sketch.tip(), sketch.course, @strands)
+  }
+
+  @sketch = sketch
+  none
 }
 
 // A tap that isn't on a city singles out the cable under it, or clears the focus.

@@ -31,6 +31,8 @@ pub live focus = @hand.focus
 pub live tool = @hand.tool
 pub live strands = @hand.strands
 pub live first_city = @hand.sketch?.from
+pub live cable_tip = @hand.sketch?.tip()
+pub live ways_on = @hand.ways_on()
 
 pub fn take_up(chosen: Tool) { @hand.take_up(chosen) }
 
@@ -108,6 +110,10 @@ pub fn cancel(event: PointerEvent) {
 pub fn choose(city: Place) {
   @hand.press(chart.position(city))
   if @hand.release() is some(order) { carry_out(order) }
+}
+
+pub fn steer(trench: Trench) {
+  if @hand.steer(trench) is some(order) { carry_out(order) }
 }
 
 // ## Changing the network

@@ -2,6 +2,7 @@
 import icons { Icon }
 import ../sea/hand { Tool }
 import ./state
+import ./words
 
 table label_of(tool: Tool) -> Str {
   :anchor => "Anchor"
@@ -36,7 +37,22 @@ pub view Toolbox() {
         {hint_for(state.tool)}
       }
     </p>
-    if state.tool == :cable { <Thickness/> }
+    if state.tool == :cable {
+      <WaysOn/>
+      <Thickness/>
+    }
+  </div>
+}
+
+// This is the keyboard's way to draw. The group takes the focus when a pressed button goes.
+view WaysOn() {
+  tip = state.cable_tip else return
+  if state.ways_on.is_empty() { return }
+  <div class="trenches" role="group" aria-label="The cable’s next trench" tabindex="-1">
+    <span class="hint">"Or go by"</span>
+    for trench in state.ways_on {
+      <button class="plain" on.click={state.steer(trench)}>{words.way_from(tip, trench)}</button>
+    }
   </div>
 }
 

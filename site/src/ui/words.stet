@@ -1,5 +1,5 @@
 // What the page says about the network.
-import ../rules/atlas { Trench }
+import ../rules/atlas { Place, Trench }
 import ../rules/exposure { Exposure }
 import ../rules/laws
 import ../rules/network { Network }
@@ -13,6 +13,18 @@ pub fn itinerary(route: [Leg]) -> Text {
   length = "{routes.kilometers(route).with_commas()} km"
   if route.size == 1 { return "{length}, direct" }
   "{length}, by " + listed(route[1..].map(leg => copy leg.from().title))
+}
+
+const compass: List<Text> = [
+  "west", "southwest", "south", "southeast", "east", "northeast", "north", "northwest", "west",
+]
+
+// A junction has no name, so a trench that leads to one is told by its direction.
+pub fn way_from(start: Place, trench: Trench) -> Text {
+  end = trench.across_from(start)
+  if end.is_city() { return "{trench.title}, to {end.title}" }
+  eighths = (end.north - start.north).atan2(end.east - start.east) / 6.28318 * 8
+  "{trench.title}, {compass[(eighths + 4).round().to_int_clamped(0, 8)]}"
 }
 
 // "a", "a and b", or "a, b and c".

@@ -91,3 +91,6 @@ test "a weak trench names its one exposed connection, or counts several" {
   expect exposed_at(network, exposures, :vema) == "Miami – Dakar"
   expect exposed_at(network, exposures, :kane) == "2 connections"
 }
+
+expect way_from(:reykjavik, :denmark) == "Denmark Strait, southwest"
+expect way_from(:gibbs, :reykjanes) == "Reykjanes Rift, north"
