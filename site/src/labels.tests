@@ -1,4 +1,5 @@
 // These tests measure the words that lie over the chart, as the browser lays them out.
+import random
 import test_tabs { BrowserTab, css, wait }
 import ./rules/atlas { Place }
 import ./viewing { open_ocean }
@@ -44,4 +45,16 @@ test "the warnings for both of Penzance's trenches can be read" {
   tab = exposed_ocean([(:penzance, :lisbon), (:penzance, :reykjavik)])
   expect_readable(tab, 960, 600)
   expect tab.texts(css(".weak b")) == ["Goban Canyon", "Whittard Canyon"]
+}
+
+test "the warnings on random oceans can be read, in windows of any shape" {
+  set_time_limit(10m)
+  var rng = random.new(each(0..3)), cities = copy atlas.cities
+  rng.shuffle(edit cities)
+  tab = exposed_ocean(List.filled_by(7, k => (cities[k * 2], cities[k * 2 + 1])))
+  sizes: List<(Size, Size)> = [(1440, 900), (960, 600), (800, 1100), (390, 800), (844, 390)]
+  for (width, height) in sizes {
+    expect_readable(tab, width, height)
+    expect tab.count(css(".weak")) >= (if min(width, height) >= 600 { 7 } else { 3 })
+  }
 }
