@@ -19,7 +19,7 @@ canvas { position: fixed; inset: 0; width: 100%; height: 100%; touch-action: non
 .hue-orchid { --hue: #dd5cff; }
 .name::before { content: ""; display: inline-block; width: 8px; height: 8px; margin-right: 8px; border-radius: 50%; background: var(--hue); box-shadow: 0 0 7px var(--hue); }
 
-/* Over the chart */
+/* Over the chart. ui/placards.stet knows these sizes and offsets. */
 .labels { position: fixed; inset: 0; overflow: hidden; pointer-events: none; user-select: none; }
 .labels > * { position: absolute; white-space: nowrap; text-shadow: 0 0 4px #000, 0 1px 2px #000, 0 0 8px #000; }
 .city { color: #f4e9d4; font-size: 13px; font-weight: 500; letter-spacing: 0.03em; }
@@ -29,7 +29,8 @@ canvas { position: fixed; inset: 0; width: 100%; height: 100%; touch-action: non
 .city.west { translate: calc(-100% - 14px) -50%; }
 .city.north { translate: -50% calc(-100% - 10px); }
 .city.south { translate: -50% 10px; }
-.weak { translate: 34px -50%; padding: 3px 6px; border-radius: 6px; background: rgb(5 12 24 / 0.7); color: var(--amber); font-size: 11px; line-height: 1.25; }
+.weak { translate: -50% -50%; padding: 3px 6px; border-radius: 6px; background: var(--glass); color: var(--amber); font-size: 11px; line-height: 1.25; }
+.tethers { width: 100%; height: 100%; stroke: var(--amber); opacity: 0.6; }
 .weak > * { display: block; }
 
 .panel, .news section { border: 1px solid var(--edge); border-radius: 12px; background: var(--glass); box-shadow: 0 8px 30px rgb(0 0 0 / 0.4); }
@@ -100,5 +101,5 @@ button:hover > .name { text-decoration: underline; }
   .city.east { translate: -42% 4px; }
   .city.west { translate: -70% 4px; }
   .city.south { translate: -50% 4px; }
-  .weak { translate: calc(-100% - 10px) -50%; font-size: 9px; }
+  .weak { font-size: 9px; }
 }

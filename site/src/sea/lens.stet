@@ -9,6 +9,8 @@ const most_zoom = 5.0
 
 // A window that's narrower than this has its panel along the bottom. style.css agrees.
 const narrow_width = 860.0
+const panel_width = 330.0
+const panel_share_of_height = 0.36
 
 // `size` is the window's, in the page's pixels.
 pub type Lens { size: Vec2, placement: Placement, home: Placement }
@@ -16,7 +18,7 @@ pub type Lens { size: Vec2, placement: Placement, home: Placement }
 // Shows all the cities, in the part of the window that the panel leaves clear.
 pub fn Lens.new(width: F64, height: F64) -> Lens {
   is_narrow = width < narrow_width
-  (left, bottom, labels) = if is_narrow { (0.0, height * 0.36, 52.0) } else { (330.0, 0.0, 150.0) }
+  (left, bottom, labels) = if is_narrow { (0.0, height * panel_share_of_height, 52.0) } else { (panel_width, 0.0, 150.0) }
   fitting = min((width - left - labels) / F64(spread.x), (height - bottom) / F64(spread.y))
   scale = max(fitting, 0.1)
 
@@ -32,6 +34,15 @@ pub fn Lens.new(width: F64, height: F64) -> Lens {
 }
 
 pub fn Lens.fits(self, width: F64, height: F64) -> Bool { @size == vec2(F32(width), F32(height)) }
+
+pub fn Lens.is_narrow(self) -> Bool { F64(@size.x) < narrow_width }
+
+// Whether a point of the page is in the window, and clear of the panel.
+pub fn Lens.is_clear(self, point: Vec2) -> Bool {
+  left = if @is_narrow() { F32(0) } else { F32(panel_width) }
+  bottom = if @is_narrow() { @size.y * F32(1.0 - panel_share_of_height) } else { @size.y }
+  left <= point.x <= @size.x and 0 <= point.y <= bottom
+}
 
 pub fn Lens.camera(self) -> Camera2d {
   Camera2d { top_left: @point_under(0.0, 0.0), size: @size * @pixel() }

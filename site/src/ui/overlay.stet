@@ -1,41 +1,38 @@
 // The words that lie over the chart.
-import shading { Vec2 }
-import ../rules/atlas { Place }
+import ../rules/atlas
 import ../sea/chart
+import ./placards
 import ./state
 import ./words
 
-// Each city's name is on the side that has no cables.
-table side_of(city: Place) -> Literal {
-  :new_york or :miami or :st_johns or :cayenne or :fortaleza => "west"
-  :san_juan or :las_palmas or :azores or :bermuda => "south"
-  :qaqortoq => "north"
-  else      => "east"
-}
-
 pub view Labels() {
+  live arranged = placards.arrange(state.lens, state.weak_trenches)
+
   <div class="labels">
+    <svg class="tethers" aria-hidden="true">
+      for placard in @arranged {
+        placards.Placard { middle, tether, .. } = placard
+        <line x1={F64(tether.x)} y1={F64(tether.y)} x2={F64(middle.x)} y2={F64(middle.y)}/>
+      }
+    </svg>
     for city in atlas.cities {
-      <Pinned at={chart.position(city)} class="city {side_of(city)}">
+      (x, y) = state.lens.on_page(chart.position(city))
+      <span class="city {placards.side_of(city).name}" style.left="{x}px" style.top="{y}px">
         // The pointer goes through to the chart, so these are for the keyboard.
         <button class="plain" disabled={state.tool == :anchor} on.click={state.choose(city)}>
           {city.title}
         </button>
-      </Pinned>
+      </span>
     }
-    for trench in state.weak_trenches {
-      <Pinned at={chart.bed(trench).middle()} class="weak">
-        <span>{words.exposed_at(state.service.network, state.exposures, trench)}</span>
+    for placard in @arranged {
+      middle = placard.middle
+      <span class="weak" style.left="{middle.x}px" style.top="{middle.y}px">
+        <span>{words.exposed_at(state.service.network, state.exposures, placard.trench)}</span>
         " exposed at the "
-        <b>{trench.title}</b>
-      </Pinned>
+        <b>{placard.trench.title}</b>
+      </span>
     }
   </div>
-}
-
-view Pinned(at: Vec2, children: view(), ...span) {
-  (x, y) = state.lens.on_page(at)
-  <span style.left="{x}px" style.top="{y}px" ...>children()</span>
 }
 
 const most_losses = 3

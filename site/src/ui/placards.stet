@@ -1,0 +1,88 @@
+// Where the words go that name each weak trench. Sizes are in the page's pixels, and style.css
+// agrees with them.
+import shading { Vec2, direction, vec2 }
+import ../rules/atlas { Place, Trench }
+import ../sea/chart
+import ../sea/lens { Lens }
+
+pub type Side = north | east | south | west
+
+// Each city's name is on the side that has no cables.
+pub table side_of(city: Place) -> Side {
+  :new_york or :miami or :st_johns or :cayenne or :fortaleza => :west
+  :san_juan or :las_palmas or :azores or :bermuda => :south
+  :qaqortoq => :north
+  else      => :east
+}
+
+data Patch { middle: Vec2, size: Vec2 }
+
+fn Patch.meets(self, other: Patch) -> Bool {
+  gap = (@middle - other.middle).abs() - (@size + other.size) / 2
+  gap.x < 0 and gap.y < 0
+}
+
+// A line runs from `middle` to `tether`, which is on the trench's ring.
+pub data Placard { key trench: Trench, middle: Vec2, tether: Vec2 }
+
+// Each goes beside its trench's ring, where it hides no name, ring or other placard. One that has
+// no room is left out until the chart is zoomed.
+pub fn arrange(lens: Lens, trenches: [Trench]) -> List<Placard> {
+  rings = trenches.map(trench => around(lens, chart.bed(trench).middle(), 4 / lens.pixel()))
+  lamps = atlas.cities.map(city => around(lens, chart.position(city), 12))
+  var taken = rings + lamps + atlas.cities.map(city => name_of(lens, city))
+  var placed = List<Placard>()
+  size = if lens.is_narrow() { vec2(128, 42) } else { vec2(156, 50) }
+  for k, trench in trenches {
+    if not lens.is_clear(rings[k].middle) { continue }
+    patch = beside(rings[k], size).first_where(it => is_free(lens, it, taken)) else continue
+    taken.push(patch)
+    outward = (patch.middle - rings[k].middle).normalize_or_zero()
+    tether = rings[k].middle + outward * (rings[k].size.x * 0.4)
+    placed.push(Placard { trench, middle: patch.middle, tether })
+  }
+
+  placed
+}
+
+fn is_free(lens: Lens, patch: Patch, taken: [Patch]) -> Bool {
+  lens.is_clear(patch.middle - patch.size / 2)
+    and lens.is_clear(patch.middle + patch.size / 2)
+    and not taken.any(other => patch.meets(other))
+}
+
+// Circuits of the ring, each further out than the last.
+fn beside(ring: Patch, size: Vec2) -> List<Patch> {
+  [F32(6), 18, 32, 48, 66, 90, 120, 160].flat_map(gap => List.filled_by(24, turn => {
+    way = direction(F32(turn) / 24 * 6.28318)
+    reach = ((ring.size + size) / 2 + gap) / max(way.x.abs(), way.y.abs())
+    Patch { middle: ring.middle + way * reach, size }
+  }))
+}
+
+fn around(lens: Lens, point: Vec2, width: F32) -> Patch {
+  (x, y) = lens.on_page(point)
+  Patch { middle: vec2(F32(x), F32(y)), size: vec2(width, width) }
+}
+
+// The width allows for a broad font.
+fn name_of(lens: Lens, city: Place) -> Patch {
+  letters = F32(city.title.char_count() + 1)
+  size = if lens.is_narrow() { vec2(letters * 6.5, 16) } else { vec2(letters * 8.5, 20) }
+  offset = match (side_of(city), lens.is_narrow()) {
+    (:north, _) => vec2(0, -10 - size.y / 2)
+    (:east, false) => vec2(14 + size.x / 2, 0)
+    (:west, false) => vec2(-14 - size.x / 2, 0)
+    (:south, false) => vec2(0, 10 + size.y / 2)
+    (:east, true) => vec2(size.x * 0.08, 4 + size.y / 2)
+    (:west, true) => vec2(size.x * -0.2, 4 + size.y / 2)
+    (:south, true) => vec2(0, 4 + size.y / 2)
+  }
+
+  Patch { middle: around(lens, chart.position(city), 0).middle + offset, size }
+}
+
+test "a lone weak trench always has room for its placard" {
+  (width, height) = each((1440.0, 900.0), (960.0, 600.0), (800.0, 1100.0), (390.0, 800.0))
+  expect Trench.all.filter(trench => arrange(Lens(width, height), [trench]).is_empty()) == []
+}
