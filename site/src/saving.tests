@@ -57,3 +57,18 @@ test "every kind of change reaches a tab that's open, and one that's loaded afte
     expect shown(other) == after
   }
 }
+
+test "a save that can't be used gives the opening network, and isn't erased by a visit" {
+  set_time_limit(5m)
+  text = each(
+    "not JSON",
+    `{"cables":[{"from":"miami","to":"dakar","trenches":["vema"],"strands":2}],"connections":[]}`,
+  )
+  tab = open_ocean(is_drawn: false)
+  make(tab, :clear)
+  expect tab.stored(:local, "network") == `{"cables":[],"connections":[]}`
+  tab.store(:local, "network", text)
+  tab.reload()
+  wait(200ms)
+  expect states(tab).size == 7 and tab.stored(:local, "network") == text
+}

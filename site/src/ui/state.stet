@@ -1,4 +1,5 @@
 // All that the page knows, and the ways in which it changes.
+import storage
 import extra/gestures
 import widgets/toasts
 import ../rules/atlas { Place, Trench }
@@ -7,6 +8,7 @@ import ../rules/routes { Cable, Connection, StrandCount }
 import ../sea/chart
 import ../sea/hand { Focus, Hand, Order, Tool }
 import ../sea/lens { Lens }
+import ../sea/logbook { Logbook }
 import ../sea/opening
 import ../sea/world { World }
 import ./goals { Goal }
@@ -14,7 +16,10 @@ import ./goals { Goal }
 // How near to a city the pointer has to be, in the page's pixels.
 const reach: F32 = 24
 
-pub var world = World(opening.network())
+// Each tab follows what the others save, or its next change would undo theirs.
+live saved = storage.slot("network", Logbook(opening.network()), on.outside_change: show(saved_network()))
+
+pub var world = World(saved_network())
 pub var lens = Lens(1280.0, 800.0)
 pub var hand = Hand()
 pub var goals_met = List<Goal>()
@@ -129,8 +134,13 @@ fn carry_out(order: Order) {
     :link(from, to) => @world.link(from, to)
   }
 
+  save()
   note_goals()
 }
+
+fn save() { @saved.set(Logbook(@world.service.network)) }
+
+fn saved_network() -> Network { @saved.value.rebuild() else opening.network() }
 
 // Goals are only looked at after the person has changed something, and not on every frame.
 fn note_goals() {
@@ -140,6 +150,11 @@ fn note_goals() {
 }
 
 pub fn start_over(network: Network) {
+  show(network)
+  save()
+}
+
+fn show(network: Network) {
   @hand.focus = none
   @hand.drop()
   @world.start_over(network)
@@ -152,6 +167,7 @@ pub action raise(cable_id: Int) {
     copy (@world.service.network.cables.get(cable_id) else return)
   @hand.focus = none
   @world.raise(cable_id)
+  save()
   note_goals()
   if await toasts.show_with_button("The cable is raised.", "Lay it again") {
     carry_out(:lay(from, to, trenches, count))
@@ -164,6 +180,7 @@ pub action unlink(id: Int) {
   Connection { from, to, .. } = copy (@world.service.network.connections.get(id) else return)
   @hand.focus = none
   @world.unlink(id)
+  save()
   note_goals()
   if await toasts.show_with_button("The connection is removed.", "Link it again") {
     carry_out(:link(from, to))
