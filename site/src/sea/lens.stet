@@ -18,7 +18,12 @@ pub type Lens { size: Vec2, placement: Placement, home: Placement }
 // Shows all the cities, in the part of the window that the panel leaves clear.
 pub fn Lens.new(width: F64, height: F64) -> Lens {
   is_narrow = width < narrow_width
-  (left, bottom, labels) = if is_narrow { (0.0, height * panel_share_of_height, 52.0) } else { (panel_width, 0.0, 150.0) }
+  (left, bottom, labels) = if is_narrow {
+    (0.0, height * panel_share_of_height, 52.0)
+  } else {
+    (panel_width, 0.0, 150.0)
+  }
+
   fitting = min((width - left - labels) / F64(spread.x), (height - bottom) / F64(spread.y))
   scale = max(fitting, 0.1)
 

@@ -17,7 +17,8 @@ import ./goals { Goal }
 const reach: F32 = 24
 
 // Each tab follows what the others save, or its next change would undo theirs.
-live saved = storage.slot("network", Logbook(opening.network()), on.outside_change: show(saved_network()))
+live saved =
+  storage.slot("network", Logbook(opening.network()), on.outside_change: show(saved_network()))
 
 pub var world = World(saved_network())
 pub var lens = Lens(1280.0, 800.0)

@@ -47,6 +47,7 @@ pub view Toolbox() {
 // This is the keyboard's way to draw. The group takes the focus when a pressed button goes.
 view WaysOn() {
   tip = state.cable_tip else return
+
   if state.ways_on.is_empty() { return }
   <div class="trenches" role="group" aria-label="The cable’s next trench" tabindex="-1">
     <span class="hint">"Or go by"</span>
