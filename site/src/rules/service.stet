@@ -102,6 +102,11 @@ pub type Fate = working | on_backup | crowded_out(rival: Int) | cut_off | unrout
 
 pub fn Service.fate(self, id: Int) -> Fate {
   claim never panics
+  claim (result is :working | :on_backup) == not @carrier(id).is_empty()
+  claim (result == :on_backup) == @switched.has(id)
+
+  // A connection is only said to be cut off if it has no whole backup to be crowded out of.
+  claim (result is :crowded_out(_)) == (wants_backup(@network, @cuts, id) and not @switched.has(id))
 
   // The rival that's blamed really has its traffic on a strand of this connection's backup.
   claim if result is :crowded_out(rival) {

@@ -45,10 +45,27 @@ pub type World {
   claim every pub method except [lay, link, raise, unlink, start_over] {
     identical(@service.network, old @service.network)
   }
+  // No order cuts a trench, or mends one that still has a cable.
+  claim every pub method except [step, drag_anchor, cut, mend, start_over] {
+    every trench: Trench {
+      @service.cuts.has(trench) == (old @service.cuts).has(trench)
+        or (not @service.cuts.has(trench) and not @service.network.has_cable_in(trench))
+    }
+  }
+  // Connections come and go only when that's asked for, even if they lose their cables.
+  claim every pub method except [link, unlink, start_over] {
+    every id: Int {
+      cities_of(@service.network, id) == cities_of(old @service.network, id)
+    }
+  }
   // The first two exceptions are only a series of cuts and repairs.
   claim every pub method except [step, drag_anchor, start_over] {
     nobody_is_displaced(@service, old @service)
   }
+
+spec fn cities_of(network: Network, id: Int) -> (Place, Place)? {
+  network.connections.get(id).map(it => (it.from, it.to))
+}
 
 // Traffic that's on its backup stays there, as long as it has the same routes and still needs to.
 spec fn nobody_is_displaced(after: Service, before: Service) -> Bool {
@@ -150,6 +167,10 @@ pub fn World.lay(edit self, from: Place, to: Place, course: Course, strands: Str
     and @service.network.cables.get(laid.id)
       == Cable { id: laid.id, from, to, trenches: course, strands }
   claim every id, cable in old @service.network.cables { @service.network.cables.get(id) == cable }
+  claim every id, _ in @service.network.cables {
+    (old @service.network.cables).has(id) != (@newest_cable?.id == id)
+  }
+
   claim planner.is_no_worse(@service.network, old @service.network, old @service.cuts)
 
   var network = copy @service.network
