@@ -78,6 +78,16 @@ test "under two cuts, a connection gains its backup without going dark, if it ca
   expect Service(network, [:vema, :kane]).fate(id) == :working
 }
 
+test "a dark connection with no backup takes a longer cable that goes round the break" {
+  var network = Network()
+  _ = network.lay(:new_york, :bermuda, [:hudson, :kelvin], 2)
+  id = network.link(:new_york, :bermuda)
+  plan(edit network)
+  _ = network.lay(:new_york, :bermuda, [:hudson, :sohm, :muir], 2)
+  plan(edit network, cuts: [:kelvin])
+  expect Service(network, [:kelvin]).fate(id) == :working
+}
+
 // Here the only safe pair is the two cables that are cut, so the connection can't be both lit now
 // and protected afterward. README.md has this as an open question.
 test "under two cuts, a lit connection may go dark until one is mended, to gain a backup" {
