@@ -189,6 +189,11 @@ fn expect_best_choice(network: Network, id: Int, cuts: [Trench]) {
   expect (connection.standing() == :waiting) == open.is_empty()
   expect (connection.standing() == :protected) == not safe.is_empty()
 
+  // With no backup to fall back on, it stays on a cut route only if every way is cut.
+  if safe.is_empty() and cuts.any(it => model.lies_in(model.way_of(connection.working), it)) {
+    expect open.all(way => cuts.any(it => model.lies_in(way, it)))
+  }
+
   // It works on a longer way than it might only while a shortest one is cut.
   ways = if safe.is_empty() { open } else { safe }
   least = ways.map(model.length).min() else return
