@@ -31,14 +31,17 @@ pub spec fn is_no_worse(after: Network, before: Network, cuts: [Trench]) -> Bool
 }
 
 // The connection hasn't lost its working route or its protection. If it gained neither, it has the
-// routes that it had, or else works on a shorter route that isn't cut.
+// routes that it had, or else works on a route that isn't cut. That's a shorter one, unless the
+// connection was dark and had no backup.
 pub spec fn keeps(after: Network, id: Int, was: Connection, cuts: [Trench]) -> Bool {
   after.connections.get(id) is some(now)
     and (now.from, now.to) == (was.from, was.to)
     and (was.standing() == :waiting or now.standing() != :waiting)
     and (was.standing() != :protected or now.standing() == :protected)
     and if now.standing() == was.standing() and now != was {
-      kilometers(now.working) < kilometers(was.working) and not laws.is_broken(now.working, cuts)
+      not laws.is_broken(now.working, cuts)
+        and (kilometers(now.working) < kilometers(was.working)
+          or (was.backup.is_empty() and laws.is_broken(was.working, cuts)))
     }
 }
 
@@ -82,7 +85,9 @@ fn best_routes(network: Network, id: Int, cuts: [Trench]) -> Connection? {
 
 fn is_better(a: Connection, b: Connection, cuts: [Trench]) -> Bool {
   if a.standing() == b.standing() {
-    return kilometers(a.working) < kilometers(b.working) and not is_broken(a.working, cuts)
+    if is_broken(a.working, cuts) { return false }
+    is_stranded = b.backup.is_empty() and is_broken(b.working, cuts)
+    return is_stranded or kilometers(a.working) < kilometers(b.working)
   }
 
   a.standing() == :protected or b.standing() == :waiting
