@@ -159,6 +159,15 @@ test "a trawler cuts just one trench, however crowded the ocean is" (seed: u16) 
   }
 }
 
+test "a trawler that has set out doesn't turn a person's one cut into two" {
+  var world = World(opening.network())
+  run_for(edit world, 11)
+  expect world.trawler is not none
+  rake(edit world, :hudson)
+  run_for(edit world, 8)
+  expect world.service.cuts == [:hudson]
+}
+
 test "no trawler comes if they're turned off, or to an empty ocean" {
   var guarded = World(opening.network()), empty = World(Network())
   guarded.has_trawlers = false
