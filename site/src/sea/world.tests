@@ -168,6 +168,17 @@ test "a trawler that has set out doesn't turn a person's one cut into two" {
   expect world.service.cuts == [:hudson]
 }
 
+test "whenever a person cuts, the passing of time never adds a second break" (seed: u16) {
+  set_time_limit(2m)
+  var world = World(opening.network()), rng = random.new(seed)
+  for _ in 0..1200 {
+    if rng.below(150) == 0 { rake(edit world, Trench.all[rng.below(Trench.all.size)]) }
+    before = copy world.service.cuts
+    world.step(0.1)
+    expect world.service.cuts.size <= 1 or world.service.cuts.all(it => before.has(it))
+  }
+}
+
 test "no trawler comes if they're turned off, or to an empty ocean" {
   var guarded = World(opening.network()), empty = World(Network())
   guarded.has_trawlers = false
