@@ -29,7 +29,7 @@ pub fn all(world: World, hand: Hand, pixel: F32) -> List<Mark> {
   }
 
   marks.extend(world.breaks.map(repair_ship))
-  if world.trawler is some(boat) { marks.extend(trawler(boat)) }
+  if world.trawler is some(boat) { marks.extend(trawler(boat, world.service.cuts)) }
   if hand.sketch is some(sketch) {
     marks.push(beacon(sketch.from, world.clock()))
     if sketch.to is some(city) { marks.push(beacon(city, world.clock())) }
@@ -96,7 +96,7 @@ fn repair_ship(broken: Break) -> Mark {
   }
 }
 
-fn trawler(boat: Trawler) -> List<Mark> {
+fn trawler(boat: Trawler, cuts: [Trench]) -> List<Mark> {
   (heading, opacity) = (boat.run.heading(boat.sailed), boat.opacity())
   [
     Mark {
@@ -105,7 +105,11 @@ fn trawler(boat: Trawler) -> List<Mark> {
       radius: 1.3,
       color: steel,
       heading: heading.perpendicular(),
-      opacity: opacity * smoothstep(2.6, 4, boat.sailed),
+      opacity: if boat.has_anchor_out(cuts) {
+        opacity * smoothstep(2.6, 4, boat.sailed)
+      } else {
+        0
+      },
     },
     Mark {
       shape: :ship,

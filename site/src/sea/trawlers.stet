@@ -16,7 +16,7 @@ const run_length: F32 = 15
 const chain_length: F32 = 2.6
 const dragging_length: F32 = 2.4
 
-pub data Trawler { run: Line, sailed: F32 = 0 }
+pub data Trawler { trench: Trench, run: Line, sailed: F32 = 0 }
 
 fn run_across(trench: Trench) -> Line {
   bed = chart.bed(trench)
@@ -44,8 +44,12 @@ pub fn Trawler.set_out(service: Service, luck: F32) -> Trawler? {
   busy = fishing_grounds.filter(
     trench => service.network.connections.any((_, it) => routes.lies_in(it.working, trench))
   )
-  Trawler { run: run_across(try busy.get((luck * F32(busy.size)).to_int_clamped())) }
+  trench = try busy.get((luck * F32(busy.size)).to_int_clamped())
+  Trawler { trench, run: run_across(trench) }
 }
+
+// It hauls its anchor in while another trench is cut, so that it never makes one break into two.
+pub fn Trawler.has_anchor_out(self, cuts: [Trench]) -> Bool { cuts.all(cut => cut == @trench) }
 
 // Returns the stretch of the sea floor that the anchor scraped, if it's down.
 pub fn Trawler.step(edit self, seconds: F32) -> (Vec2, Vec2)? {

@@ -151,7 +151,9 @@ pub fn World.disturb(edit self) { @calm = 0 }
 fn World.trawl(edit self, seconds: F32) {
   if not @has_trawlers or @trawler?.has_gone() == true { @trawler = none }
   if edit @trawler is some(boat) {
-    if boat.step(seconds) is some((from, to)) { @drag_anchor(from, to) }
+    if boat.step(seconds) is some((from, to)) and boat.has_anchor_out(@service.cuts) {
+      @drag_anchor(from, to)
+    }
   } else if @has_trawlers and @breaks.is_empty() {
     @calm += seconds
     if @calm < trawlers.calm_seconds { return }
