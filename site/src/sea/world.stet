@@ -313,6 +313,13 @@ pub fn World.mend(edit self, trench: Trench) {
   mended = @breaks.first_where(it => it.trench == trench) else return
   @effects.push(Effect { kind: :splice, at: mended.at })
   @serve(@service.network, @exposures, @breaks.filter(it => it.trench != trench))
+
+  // Without these steps, the proof takes a long search.
+  prove every cut in @service.cuts { (old @service.cuts).has(cut) }
+  prove every id in old @service.switched {
+    @service.switched.has(id)
+      or not laws.is_broken(@service.network.connections[id].working, @service.cuts)
+  }
 }
 
 // ## Keeping the traffic on its routes
