@@ -1,0 +1,68 @@
+// These tests give orders and make repairs while trenches are cut.
+import ../rules/atlas { Trench }
+import ../rules/network { Network }
+import ../rules/routes { Course, kilometers }
+import ./chart
+import ./world { World }
+
+fn cut(edit world: World, trenches: [Trench]) {
+  for trench in trenches { world.cut(trench, chart.bed(trench).middle()) }
+}
+
+// The lengths of the first connection's working route, its backup, and whichever carries it.
+fn lengths(world: World) -> (Int, Int, Int) {
+  id = world.service.network.connections.keys()[0]
+  connection = world.service.network.connections[id]
+  carrier = world.service.carrier(id)
+  (kilometers(connection.working), kilometers(connection.backup), kilometers(carrier))
+}
+
+// Of the cables to the Azores, only the one by Hayes and this one make a safe pair.
+const by_nazare: Course = [:nazare, :tore, :gloria]
+
+fn off_lisbon() -> World {
+  var world = World(Network())
+  world.lay(:lisbon, :azores, [:setubal, :gloria], 4)
+  world.lay(:lisbon, :azores, [:setubal, :madeira, :hayes, :pico], 4)
+  world.lay(:lisbon, :penzance, [:nazare, :whittard], 4)
+  world
+}
+
+test "laying a cable doesn't put a running connection out for the sake of a backup" {
+  var world = off_lisbon()
+  world.link(:lisbon, :azores)
+  cut(edit world, [:hayes, :nazare])
+  world.lay(:lisbon, :azores, by_nazare, 4)
+  expect lengths(world) == (1714, 0, 1714)
+}
+
+test "a new link takes a whole route, if its safe pair is cut" {
+  var world = off_lisbon()
+  world.lay(:lisbon, :azores, by_nazare, 4)
+  cut(edit world, [:hayes, :nazare])
+  world.link(:lisbon, :azores)
+  expect lengths(world) == (1714, 0, 1714)
+}
+
+test "a connection whose cable is raised takes a whole route, if its safe pair is cut" {
+  var world = off_lisbon()
+  world.link(:lisbon, :azores)
+  world.lay(:lisbon, :azores, [:setubal, :gloria], 4)
+  cut(edit world, [:hayes, :nazare])
+  world.lay(:lisbon, :azores, by_nazare, 4)
+  world.raise(0)
+  expect lengths(world) == (1714, 0, 1714)
+}
+
+test "unlinking doesn't put a running connection out for the sake of a backup" {
+  var world = off_lisbon()
+  world.lay(:penzance, :azores, [:whittard, :tore, :gloria], 1)
+  world.link(:penzance, :azores)
+  world.link(:lisbon, :azores)
+  [removed, kept] = world.service.network.connections.keys() else panic("there are two")
+  cut(edit world, [:hayes, :nazare])
+  expect world.service.fate(kept) == :working
+
+  world.unlink(removed)
+  expect lengths(world) == (1714, 0, 1714)
+}
