@@ -128,6 +128,11 @@ pub fn Service.carrier(self, id: Int) -> List<Leg> {
   if @switched.has(id) { connection.backup } else { [] }
 }
 
+// If the connection's traffic got through before, it still does.
+pub spec fn stays_lit(after: Service, before: Service, id: Int) -> Bool {
+  before.carrier(id).is_empty() or not after.carrier(id).is_empty()
+}
+
 // Whether a connection is protected as things stand. While a trench is cut, its backup may be
 // broken too, or another connection may be calling on a strand that they share.
 pub fn Service.is_covered(self, id: Int) -> Bool {

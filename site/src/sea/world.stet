@@ -6,7 +6,7 @@ import ../rules/laws
 import ../rules/network { Network }
 import ../rules/planner
 import ../rules/routes { Cable, Course, StrandCount }
-import ../rules/service { Service }
+import ../rules/service { Service, stays_lit }
 import ./breaks { Break }
 import ./chart
 import ./effects { Effect }
@@ -61,6 +61,10 @@ pub type World {
   // The first two exceptions are only a series of cuts and repairs.
   claim every pub method except [step, drag_anchor, start_over] {
     nobody_is_displaced(@service, old @service)
+  }
+  // Only a cut puts traffic out, or taking something away. `raise` and `unlink` say whose.
+  claim every pub method except [step, drag_anchor, cut, raise, unlink, start_over] {
+    every id: Int { stays_lit(@service, old @service, id) }
   }
 
 spec fn cities_of(network: Network, id: Int) -> (Place, Place)? {
@@ -199,7 +203,8 @@ pub fn World.raise(edit self, cable_id: Int) {
   claim every id, was in old @service.network.connections {
     laws.runs_over(was.working, cable_id)
       or laws.runs_over(was.backup, cable_id)
-      or planner.keeps(@service.network, id, was, old @service.cuts)
+      or (planner.keeps(@service.network, id, was, old @service.cuts)
+        and stays_lit(@service, old @service, id))
   }
 
   claim every id: Int {
@@ -217,6 +222,8 @@ pub fn World.unlink(edit self, id: Int) {
   claim every other, was in old @service.network.connections {
     other == id or planner.keeps(@service.network, other, was, old @service.cuts)
   }
+
+  claim every other: Int { other == id or stays_lit(@service, old @service, other) }
 
   claim identical(@service.network.cables, old @service.network.cables)
 
