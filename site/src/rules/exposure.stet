@@ -11,6 +11,7 @@ pub type Cause =
   | bottleneck  // Every way between the two cities lies in this one trench.
   | no_room     // A safe pair of routes exists, but other connections have its strands.
   | entangled   // Any two ways meet in a trench, though not always the same one.
+  | repair      // A safe pair of routes is free, but traffic can't get through on it yet.
 
 pub data Exposure { trench: Trench, cause: Cause }
 
@@ -27,8 +28,7 @@ pub fn exposure_of(network: Network, connection: Connection) -> Exposure? {
   }
 
   busiest = try trenches.max_by(trench => network.cables.count((_, it) => it.trenches.has(trench)))
-  cause: Cause = if is_protectable_alone(network, connection) { :no_room } else { :entangled }
-  Exposure { trench: busiest, cause }
+  Exposure { trench: busiest, cause: cause_of(network, connection) }
 }
 
 // Whether cutting the trench leaves no cables between the connection's cities.
@@ -38,9 +38,17 @@ fn parts(network: Network, connection: Connection, trench: Trench) -> Bool {
   paths.cheapest(edges, connection.from, connection.to) is none
 }
 
-fn is_protectable_alone(network: Network, connection: Connection) -> Bool {
+// The planner only passes over a safe pair while it waits for a repair.
+fn cause_of(network: Network, connection: Connection) -> Cause {
+  ids = network.connections.keys()
+  if not is_protectable_without(ids, network, connection) { return :entangled }
+  own = ids.filter(id => network.connections[id] == connection)
+  if is_protectable_without(own, network, connection) { :repair } else { :no_room }
+}
+
+fn is_protectable_without(ids: [Int], network: Network, connection: Connection) -> Bool {
   var emptied = copy network
-  for id in network.connections.keys() { emptied.unlink(id) }
+  for id in ids { emptied.unlink(id) }
   Search(emptied, connection.from, connection.to).protected() is not none
 }
 

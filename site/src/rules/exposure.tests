@@ -33,7 +33,8 @@ test "three cables that meet in pairs have no bottleneck, and no safe pair eithe
 }
 
 // Works the cause out from every way between the cities, and checks the trench that's shown.
-fn expect_true_reason(network: Network, connection: Connection, found: Exposure) {
+fn expect_true_reason(network: Network, id: Int, found: Exposure) {
+  connection = network.connections[id]
   cables = network.cables.values()
   ways = model.every_way(cables, connection.from, connection.to)
   bottlenecks = Trench.all.filter(trench => ways.all(way => model.lies_in(way, trench)))
@@ -43,7 +44,12 @@ fn expect_true_reason(network: Network, connection: Connection, found: Exposure)
   }
 
   has_safe_pair = ways.any(a => ways.any(b => not model.meet(a, b)))
-  expect found.cause == (if has_safe_pair { Cause.no_room } else { :entangled })
+  if model.choices(network, id).1.is_empty() {
+    expect found.cause == (if has_safe_pair { Cause.no_room } else { :entangled })
+  } else {
+    expect found.cause == :repair
+  }
+
   crowds = Trench.all.map(trench => cables.count(it => it.trenches.has(trench)))
   for trench in Trench.all.filter(it => model.lies_in(model.way_of(connection.working), it)) {
     expect crowds[Int(trench)] <= crowds[Int(found.trench)]
@@ -56,10 +62,10 @@ fn check_reasons(seed: u16) -> List<Cause> {
   ocean = Ocean(edit rng)
   for _ in 0..60 {
     ocean.change(edit network, edit rng)
-    planner.plan(edit network, cuts: [ocean.trench(edit rng)])
-    for _, connection in network.connections {
+    planner.plan(edit network, cuts: ocean.cuts(network, edit rng))
+    for id, connection in network.connections {
       found = exposure_of(network, connection) else continue
-      expect_true_reason(network, connection, found)
+      expect_true_reason(network, id, found)
       causes.push(found.cause)
     }
   }
@@ -74,6 +80,6 @@ test "the reason given for an exposure is the one that a search of every way fin
 
 test "the random networks bring up each reason many times" {
   set_time_limit(2m)
-  causes = List.filled_by(30, seed => check_reasons(u16(seed))).flat_map(it => it)
+  causes = List.filled_by(100, seed => check_reasons(u16(seed))).flat_map(it => it)
   for cause in Cause.all { expect causes.count(it => it == cause) >= 20 }
 }

@@ -27,6 +27,8 @@ pub fn length(way: [Cable]) -> Int { way.sum(cable => cable.trenches.sum(it => i
 
 pub fn lies_in(way: [Cable], trench: Trench) -> Bool { way.any(it => it.trenches.has(trench)) }
 
+pub fn is_cut(way: [Cable], cuts: [Trench]) -> Bool { cuts.any(it => lies_in(way, it)) }
+
 pub fn meet(a: [Cable], b: [Cable]) -> Bool {
   a.any(cable => cable.trenches.any(trench => lies_in(b, trench)))
 }
@@ -41,12 +43,13 @@ fn can_work_on(cable: Cable, others: [Connection]) -> Bool {
   }
 }
 
-fn can_back_up(cable: Cable, working: [Cable], others: [Connection]) -> Bool {
+fn can_back_up(cable: Cable, working: [Cable], others: [Connection], busy: [Leg] = []) -> Bool {
   not meet([cable], working) and any strand in 0..cable.strands {
-    others.all(
-      it => not uses(it.working, cable, strand)
-        and not (uses(it.backup, cable, strand) and meet(way_of(it.working), working))
-    )
+    not uses(busy, cable, strand)
+      and others.all(
+        it => not uses(it.working, cable, strand)
+          and not (uses(it.backup, cable, strand) and meet(way_of(it.working), working))
+      )
   }
 }
 
@@ -64,6 +67,18 @@ pub fn choices(network: Network, id: Int) -> (List<Way>, List<Way>) {
   (open, safe)
 }
 
+// Whether some safe pair would get a connection's traffic through now. `busy` has the strands that
+// others' backups are carrying traffic on.
+pub fn has_lit_pair(network: Network, id: Int, cuts: [Trench], busy: [Leg]) -> Bool {
+  Connection { from, to, .. } = network.connections[id]
+  others = network.connections.keys().filter(it => it != id).map(it => network.connections[it])
+  whole = network.cables.values().filter(cable => not is_cut([cable], cuts))
+  choices(network, id).1.any(working => {
+    ready = whole.filter(it => can_back_up(it, working, others, busy: busy))
+    not is_cut(working, cuts) or not every_way(ready, from, to).is_empty()
+  })
+}
+
 // ## Random networks
 
 // With few trenches most cables meet, and with many, most connections can be protected.
@@ -78,6 +93,20 @@ pub fn Ocean.new(edit rng: random.Rng) -> Ocean {
 }
 
 pub fn Ocean.trench(self, edit rng: random.Rng) -> Trench { Trench.all[rng.below(@trenches)] }
+
+// A few trenches, or else most of those that spare a connection which is about to gain a backup.
+// That often leaves its route whole, and cuts every safe pair.
+pub fn Ocean.cuts(self, network: Network, edit rng: random.Rng) -> List<Trench> {
+  gainer = network.connections.keys().first_where(
+    id => network.connections[id].standing() == :exposed and not choices(network, id).1.is_empty()
+  )
+  if gainer is some(id) and rng.below(4) > 0 {
+    spared = way_of(network.connections[id].working)
+    return Trench.all[..@trenches].filter(trench => not lies_in(spared, trench) and rng.below(8) > 0)
+  }
+
+  List.filled_by(rng.below(4), _ => @trench(edit rng))
+}
 
 pub fn Ocean.change(self, edit network: Network, edit rng: random.Rng) {
   first = rng.below(@cities)

@@ -30,6 +30,34 @@ pub fn Network.has_cable_in(self, trench: Trench) -> Bool {
   @cables.any((_, cable) => cable.trenches.has(trench))
 }
 
+// A cut makes no difference to any route if its trench has no cable.
+pub proof fn Network.ignores_empty_trenches(self, fewer: [Trench], cuts: [Trench]) {
+  require every trench: Trench {
+    fewer.has(trench) == (cuts.has(trench) and @has_cable_in(trench))
+  }
+
+  claim every _, connection in @connections {
+    laws.is_broken(connection.working, fewer) == laws.is_broken(connection.working, cuts)
+      and laws.is_broken(connection.backup, fewer) == laws.is_broken(connection.backup, cuts)
+  }
+
+  prove every _, connection in @connections {
+    (every trench in cuts { fewer.has(trench) or not laws.lies_in(connection.working, trench) })
+      and every trench in cuts { fewer.has(trench) or not laws.lies_in(connection.backup, trench) }
+  } by {
+    @has_cables_under(connection.working)
+    @has_cables_under(connection.backup)
+  }
+
+  prove every trench in fewer { cuts.has(trench) }
+}
+
+proof fn Network.has_cables_under(self, route: [Leg]) {
+  require laws.is_laid(route, @cables)
+
+  claim every trench: Trench { @has_cable_in(trench) or not laws.lies_in(route, trench) }
+}
+
 pub fn Network.links(self, a: Place, b: Place) -> Bool {
   @connections.any((_, it) => (it.from, it.to) == (a, b) or (it.from, it.to) == (b, a))
 }

@@ -4,24 +4,44 @@ import ./laws
 import ./network { Network }
 import ./routes { Connection, is_broken, kilometers }
 import ./search { Search }
-import ./service { Service }
+import ./service { Service, stays_lit }
 
-// A connection that moves frees strands for others, so this goes round until none can do better.
-// Those with no backup go first, so that a new cable isn't used up on making safe routes shorter.
-// Routes are for the ocean as it will be once `cuts` are mended, but no traffic is put out just to
-// make its route shorter.
+// Plans a network that isn't carrying traffic yet.
 pub fn plan(edit network: Network, cuts: [Trench] = []) {
   claim identical(network.cables, old network.cables)
   claim is_no_worse(network, old network, cuts)
 
-  var has_improved = true
+  network = replanned(Service(network, cuts)).network
+}
+
+// A connection that moves frees strands for others, so this goes round until none can do better.
+// Those with no backup go first, so that a new cable isn't used up on making safe routes shorter.
+// Routes are for the ocean as it will be once it's mended, but no traffic is put out for them.
+pub fn replanned(start: Service) -> Service {
+  claim harms_nobody(result, start)
+
+  var planned = start, has_improved = true
   while has_improved {
-    ids = network.connections.keys()
+    invariant harms_nobody(planned, start)
+
+    ids = planned.network.connections.keys()
     has_improved = false
-    for id in ids.sorted_by(id => Int(network.connections[id].standing() == :protected)) {
-      if improve(edit network, id, cuts) { has_improved = true }
+    for id in ids.sorted_by(id => Int(planned.network.connections[id].standing() == :protected)) {
+      invariant harms_nobody(planned, start)
+
+      if improve(edit planned, id, start) { has_improved = true }
     }
   }
+
+  planned
+}
+
+// Only routes have changed, nobody is worse off, and no traffic has been put out.
+pub spec fn harms_nobody(after: Service, before: Service) -> Bool {
+  identical(after.network.cables, before.network.cables)
+    and after.cuts == before.cuts
+    and is_no_worse(after.network, before.network, before.cuts)
+    and every id: Int { stays_lit(after, before, id) }
 }
 
 // No connection has come or gone, and none is worse off.
@@ -45,49 +65,60 @@ pub spec fn keeps(after: Network, id: Int, was: Connection, cuts: [Trench]) -> B
     }
 }
 
-// While at most one trench is cut, planning puts nobody's traffic out.
-pub proof fn planning_darkens_nobody(before: Service, after: Service, id: Int, trench: Trench) {
-  require is_no_worse(after.network, before.network, before.cuts)
-  require every cut in before.cuts { cut == trench }
-  require every cut in after.cuts { before.cuts.has(cut) }
+fn improve(edit planned: Service, id: Int, start: Service) -> Bool {
+  proved require harms_nobody(planned, start)
+  claim harms_nobody(planned, start)
 
-  claim before.carrier(id).is_empty() or not after.carrier(id).is_empty()
+  // This goes by the start, since a backup that has only just been found is no reason to stay dark
+  // if another connection then frees a whole route.
+  had_backup = not start.network.connections[id].backup.is_empty()
+  is_dark = planned.carrier(id).is_empty()
+  best = best_routes(planned, id, had_backup) else return false
+  is_gain = is_better(best, planned.network.connections[id], planned.cuts)
+  if not is_gain and (had_backup or not is_dark) { return false }
 
-  // It has a backup now, which is enough for one cut, or else its working route is still whole.
-  if before.network.connections.get(id) is some(was) {
-    prove keeps(after.network, id, was, before.cuts)
-    service.protected_survives_one_cut(after, id, trench)
+  var network = copy planned.network
+  if not network.assign(id, best.working, best.backup) {
+    panic("the search proposed an unsafe route")
   }
+
+  moved = planned.changed_to(network, planned.cuts)
+  if moved.carrier(id).is_empty() {
+    if not is_dark {
+      panic("the search proposed routes that would put the traffic out")
+    }
+
+    if not is_gain { return false }
+  }
+
+  planned = moved
+  true
 }
 
-fn improve(edit network: Network, id: Int, cuts: [Trench]) -> Bool {
-  claim identical(network.cables, old network.cables) and is_no_worse(network, old network, cuts)
-
-  best = best_routes(network, id, cuts) else return false
-  if not is_better(best, network.connections[id], cuts) { return false }
-  network.assign(id, best.working, best.backup) or panic("the search proposed an unsafe route")
-}
-
-fn best_routes(network: Network, id: Int, cuts: [Trench]) -> Connection? {
-  Connection { from, to, .. } = network.connections[id]
-  var others = copy network
+// A safe pair that gets the traffic through comes first, then a whole route, and then the dark.
+fn best_routes(service: Service, id: Int, had_backup: Bool) -> Connection? {
+  Connection { from, to, .. } = service.network.connections[id]
+  cuts = service.cuts
+  var others = copy service.network
   others.unlink(id)
   search = Search(others, from, to)
-  if search.protected() is some(pair) {
+  shortest_pair = search.protected()
+  if shortest_pair is some(pair) {
     // A safe pair gets through one cut. Under several, its backup may be broken or taken.
     if cuts.size < 2 or not is_broken(pair.working, cuts) { return pair }
-    return search.protected(avoided: cuts) else pair
+    if search.protected(avoided: cuts) is some(whole) { return whole }
+    if had_backup { return none }
+    busy = service.switched.flat_map(other => service.carrier(other))
+    if search.with_ready_backups(cuts, busy).protected() is some(lit) { return lit }
   }
 
-  working = search.shortest(avoided: cuts) else try search.shortest()
-  Connection { from, to, working }
+  if search.shortest(avoided: cuts) is some(working) { return Connection { from, to, working } }
+  shortest_pair else Connection { from, to, working: try search.shortest() }
 }
 
 fn is_better(a: Connection, b: Connection, cuts: [Trench]) -> Bool {
   if a.standing() == b.standing() {
-    if is_broken(a.working, cuts) { return false }
-    is_stranded = b.backup.is_empty() and is_broken(b.working, cuts)
-    return is_stranded or kilometers(a.working) < kilometers(b.working)
+    return not is_broken(a.working, cuts) and kilometers(a.working) < kilometers(b.working)
   }
 
   a.standing() == :protected or b.standing() == :waiting

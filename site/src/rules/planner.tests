@@ -88,9 +88,9 @@ test "a dark connection with no backup takes a longer cable that goes round the 
   expect Service(network, [:kelvin]).fate(id) == :working
 }
 
-// Here the only safe pair is the two cables that are cut, so the connection can't be both lit now
-// and protected afterward. README.md has this as an open question.
-test "under two cuts, a lit connection may go dark until one is mended, to gain a backup" {
+// The only safe pair is the two cables that are cut, so the connection can't be both lit now and
+// protected afterward.
+test "under two cuts, a lit connection waits for its backup until one is mended" {
   var network = Network()
   _ = network.lay(:miami, :dakar, [:blake, :cayar], 2)
   _ = network.lay(:miami, :dakar, [:blake, :romanche, :vema], 2)
@@ -101,8 +101,26 @@ test "under two cuts, a lit connection may go dark until one is mended, to gain 
 
   _ = network.lay(:miami, :dakar, [:cayar, :sierra_leone, :tyro], 2)
   plan(edit network, cuts: cuts)
-  expect Service(network, cuts).fate(id) == :cut_off
+  expect Service(network, cuts).fate(id) == :working
+  expect network.connections[id].standing() == :exposed
+
+  plan(edit network, cuts: [each(cuts)])
   for cut in cuts { expect not Service(network, [cut]).carrier(id).is_empty() }
+}
+
+test "a new link doesn't stay dark on a safe pair, if a whole route comes free in the same plan" {
+  var network = Network()
+  whole = network.lay(:miami, :dakar, [:blake, :vema], 1)
+  _ = network.lay(:dakar, :lisbon, [:cayar], 1)
+  (late, early) = (network.link(:miami, :dakar), network.link(:miami, :lisbon))
+  detour = network.cables.values().map(cable => Leg { cable, strand: 0, is_forward: true })
+  expect network.assign(early, detour, [])
+
+  _ = network.lay(:miami, :dakar, [:blake, :kane], 1)
+  _ = network.lay(:miami, :dakar, [:vema, :tyro], 1)
+  _ = network.lay(:miami, :lisbon, [:pico], 1)
+  plan(edit network, cuts: [:kane, :tyro])
+  expect Service(network, [:kane, :tyro]).carrier(late).map(leg => leg.cable.id) == [whole]
 }
 
 test "connections round a ring of two-strand cables all share the second strand" {
@@ -183,22 +201,34 @@ test "no connection is left without a route or a backup that the rules would all
 
 // ## Against a plain model, on larger networks and with trenches cut
 
-fn expect_best_choice(network: Network, id: Int, cuts: [Trench]) {
-  connection = network.connections[id]
-  (open, safe) = model.choices(network, id)
-  expect (connection.standing() == :waiting) == open.is_empty()
-  expect (connection.standing() == :protected) == not safe.is_empty()
+fn has_lit_pair(service: Service, id: Int) -> Bool {
+  busy = service.switched.flat_map(other => service.network.connections[other].backup)
+  model.has_lit_pair(service.network, id, service.cuts, busy)
+}
 
-  // With no backup to fall back on, it stays on a cut route only if every way is cut.
-  if safe.is_empty() and cuts.any(it => model.lies_in(model.way_of(connection.working), it)) {
-    expect open.all(way => cuts.any(it => model.lies_in(way, it)))
+fn expect_best_choice(service: Service, id: Int, had_backup: Bool) {
+  (connection, cuts) = (service.network.connections[id], service.cuts)
+  (is_protected, is_dark) = (connection.standing() == :protected, service.carrier(id).is_empty())
+  (open, safe) = model.choices(service.network, id)
+  expect (connection.standing() == :waiting) == open.is_empty()
+
+  // It only waits for a backup while it's lit, and wouldn't be on any safe pair.
+  if is_protected {
+    expect not safe.is_empty()
+  } else if not safe.is_empty() {
+    expect not is_dark and not has_lit_pair(service, id)
+  }
+
+  // Unless it had a backup to keep, it's dark only if it would be whatever it took.
+  if is_dark and not had_backup {
+    expect open.all(way => model.is_cut(way, cuts)) and not has_lit_pair(service, id)
   }
 
   // It works on a longer way than it might only while a shortest one is cut.
-  ways = if safe.is_empty() { open } else { safe }
+  ways = if is_protected { safe } else { open }
   least = ways.map(model.length).min() else return
   if model.length(model.way_of(connection.working)) != least {
-    expect ways.any(way => model.length(way) == least and cuts.any(it => model.lies_in(way, it)))
+    expect ways.any(way => model.length(way) == least and model.is_cut(way, cuts))
   }
 }
 
@@ -208,14 +238,18 @@ test "after each change, every connection has the best choice that the cuts allo
   ocean = Ocean(edit rng)
   for _ in 0..60 {
     ocean.change(edit network, edit rng)
-    cuts = List.filled_by(rng.below(4), _ => ocean.trench(edit rng))
-    plan(edit network, cuts: cuts)
-    for id, _ in network.connections { expect_best_choice(network, id, cuts) }
+    cuts = ocean.cuts(network, edit rng)
+    planned = replanned(Service(network, cuts))
+    for id, was in network.connections {
+      expect_best_choice(planned, id, was.standing() == :protected)
+    }
+
+    network = planned.network
   }
 }
 
 // The connection has just lost its routes, or is new, and nobody else moves.
-test "a connection isn't routed into the dark if a way that's as safe is whole" (seed: u16) {
+test "a connection isn't routed into the dark if any way is whole" (seed: u16) {
   set_time_limit(2m)
   var network = Network(), rng = random.new(seed)
   ocean = Ocean(edit rng)
@@ -224,14 +258,15 @@ test "a connection isn't routed into the dark if a way that's as safe is whole" 
     plan(edit network)
     cuts = List.filled_by(1 + rng.below(3), _ => ocean.trench(edit rng))
     for id, _ in network.connections {
-      (open, safe) = model.choices(network, id)
-      ways = if safe.is_empty() { open } else { safe }
-      if ways.all(way => cuts.any(it => model.lies_in(way, it))) { continue }
+      if model.choices(network, id).0.all(way => model.is_cut(way, cuts)) { continue }
 
       var trial = copy network
-      expect trial.assign(id, [], []) and improve(edit trial, id, cuts)
-      expect (trial.connections[id].standing() == :protected) == not safe.is_empty()
-      expect Service(trial, cuts).fate(id) is :working | :on_backup
+      expect trial.assign(id, [], [])
+      start = Service(trial, cuts)
+      var planned = copy start
+      expect improve(edit planned, id, start)
+      expect (planned.network.connections[id].standing() == :protected) == has_lit_pair(start, id)
+      expect planned.fate(id) is :working | :on_backup
     }
   }
 }

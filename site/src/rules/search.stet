@@ -10,7 +10,13 @@ import ./strands
 const free_strand_price = 4
 
 // What a cable has to offer: its first free strand, and its reserved ones.
-data Stock { cable: Cable, kilometers: Int, free: Int?, reserves: List<Reserve> }
+data Stock {
+  cable: Cable,
+  kilometers: Int,
+  free: Int?,
+  reserves: List<Reserve>,
+  takes_backups: Bool = true,
+}
 
 // `called_by` has the trenches whose cut already sends traffic to this strand.
 data Reserve { strand: Int, called_by: List<Trench> }
@@ -39,6 +45,18 @@ fn stock_of(network: Network, cable: Cable) -> Stock {
   }
 
   stock
+}
+
+// The same search, but for a backup that traffic could take at once. That lies in none of the
+// `cuts`, and shares no strand with the `busy` ones.
+pub fn Search.with_ready_backups(take self, cuts: [Trench], busy: [Leg]) -> Search {
+  for edit stock in @stocks {
+    id = stock.cable.id
+    stock.takes_backups = not stock.cable.trenches.any(trench => cuts.has(trench))
+    stock.reserves.retain(it => not routes.holds(busy, id, it.strand))
+  }
+
+  self
 }
 
 // The shortest route over free strands that lies in none of the `avoided` trenches, whether or not
@@ -90,6 +108,7 @@ fn Search.backup_for(self, working: [Leg]) -> List<Leg>? {
   for trench in trenches_of(working) { is_at_risk[Int(trench)] = true }
 
   @route_along(@edges((stock) => {
+    if not stock.takes_backups { return none }
     if stock.cable.trenches.any(trench => is_at_risk[Int(trench)]) { return none }
     match stock.reserves.first_where(it => not it.called_by.any(cut => is_at_risk[Int(cut)])) {
       some(reserve) => (reserve.strand, stock.kilometers)

@@ -88,6 +88,25 @@ pub fn Service.new(take network: Network, take cuts: List<Trench>, first: [Int] 
   Service { network, cuts, switched }
 }
 
+// The service after a change to the network or to the cuts.
+pub fn Service.changed_to(self, take network: Network, take cuts: List<Trench>) -> Service {
+  claim identical(result.network, network) and result.cuts == cuts
+  claim nobody_is_displaced(result, self)
+
+  // A connection that has been given new routes isn't on their strands yet, so it waits its turn.
+  unmoved = @switched.filter(id => network.connections.get(id) == @network.connections.get(id))
+  Service(network, cuts, first: unmoved)
+}
+
+// Traffic that's on its backup stays there, as long as it has the same routes and still needs to.
+pub spec fn nobody_is_displaced(after: Service, before: Service) -> Bool {
+  every id in before.switched {
+    after.switched.has(id)
+      or after.network.connections.get(id) != before.network.connections.get(id)
+      or not laws.calls_on_backup(before.network.connections[id], after.cuts)
+  }
+}
+
 fn rival_of(connection: Connection, network: Network, switched: [Int]) -> Int? {
   claim (result is not none) == is_blocked(connection, network, switched)
 

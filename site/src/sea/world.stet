@@ -6,7 +6,7 @@ import ../rules/laws
 import ../rules/network { Network }
 import ../rules/planner
 import ../rules/routes { Cable, Course, StrandCount }
-import ../rules/service { Service, stays_lit }
+import ../rules/service { Service, nobody_is_displaced, stays_lit }
 import ./breaks { Break }
 import ./chart
 import ./effects { Effect }
@@ -69,15 +69,6 @@ pub type World {
 
 spec fn cities_of(network: Network, id: Int) -> (Place, Place)? {
   network.connections.get(id).map(it => (it.from, it.to))
-}
-
-// Traffic that's on its backup stays there, as long as it has the same routes and still needs to.
-spec fn nobody_is_displaced(after: Service, before: Service) -> Bool {
-  every id in before.switched {
-    after.switched.has(id)
-      or after.network.connections.get(id) != before.network.connections.get(id)
-      or not laws.calls_on_backup(before.network.connections[id], after.cuts)
-  }
 }
 
 // The exposed connections, and no others, each have a trench of their working route to show.
@@ -235,7 +226,7 @@ pub fn World.unlink(edit self, id: Int) {
 // Ids start again in a new network, so nothing that's kept by id can stay.
 pub fn World.start_over(edit self, network: Network) {
   (@newest_cable, @trawler) = (none, none)
-  @serve(Network(), Map(), [])
+  @serve(Service(Network(), []), Map(), [])
   @adopt(network)
 }
 
@@ -246,17 +237,31 @@ fn World.chime_at(edit self, cities: [Place]) {
 }
 
 // Plans a changed network, and puts it in place of the present one.
-fn World.adopt(edit self, take network: Network) {
+fn World.adopt(edit self, network: Network) {
   claim identical(@service.network.cables, network.cables)
   claim planner.is_no_worse(@service.network, network, old @service.cuts)
-  claim nobody_is_displaced(@service, old @service)
   claim every trench: Trench {
     @service.cuts.has(trench) == ((old @service.cuts).has(trench) and network.has_cable_in(trench))
   }
 
-  planner.plan(edit network, cuts: @service.cuts)
-  @layout = Layout(network)
-  @serve(network, exposures_in(network), @breaks.filter(it => network.has_cable_in(it.trench)))
+  claim every id: Int {
+    network.connections.get(id) != (old @service.network.connections).get(id)
+      or stays_lit(@service, old @service, id)
+  }
+
+  breaks = @breaks.filter(it => network.has_cable_in(it.trench))
+  changed = @service.changed_to(network, breaks.map(it => it.trench))
+  planned = planner.replanned(changed)
+  proof network.ignores_empty_trenches(changed.cuts, @service.cuts)
+  proof planned.network.ignores_empty_trenches(changed.cuts, @service.cuts)
+  prove planner.is_no_worse(planned.network, network, @service.cuts)
+  prove every id: Int {
+    network.connections.get(id) != @service.network.connections.get(id)
+      or stays_lit(changed, @service, id)
+  }
+
+  @layout = Layout(planned.network)
+  @serve(planned, exposures_in(planned.network), breaks)
 }
 
 // ## Accidents
@@ -296,7 +301,8 @@ pub fn World.cut(edit self, trench: Trench, at: Vec2) {
 
   if not @service.network.has_cable_in(trench) or @service.cuts.has(trench) { return }
   @effects.push(Effect { kind: :snap, at })
-  @serve(@service.network, @exposures, @breaks + [Break(trench, at)])
+  damaged = @service.changed_to(@service.network, @service.cuts + [trench])
+  @serve(damaged, @exposures, @breaks + [Break(trench, at)])
   prove @service.cuts == before.cuts + [trench]
   prove every id, connection in before.network.connections {
     if before.is_covered(id) {
@@ -319,7 +325,8 @@ pub fn World.mend(edit self, trench: Trench) {
 
   mended = @breaks.first_where(it => it.trench == trench) else return
   @effects.push(Effect { kind: :splice, at: mended.at })
-  @serve(@service.network, @exposures, @breaks.filter(it => it.trench != trench))
+  breaks = @breaks.filter(it => it.trench != trench)
+  @serve(@service.changed_to(@service.network, breaks.map(it => it.trench)), @exposures, breaks)
 
   // Without these steps, the proof takes a long search.
   prove every cut in @service.cuts { (old @service.cuts).has(cut) }
@@ -334,20 +341,14 @@ pub fn World.mend(edit self, trench: Trench) {
 // These change together, since each has to agree with the others.
 fn World.serve(
   edit self,
-  take network: Network,
+  take next: Service,
   take exposures: Map<Int, Exposure>,
   take breaks: List<Break>,
 ) {
-  proved require are_shown(exposures, network)
-  claim identical(@service.network, network) and @service.cuts == breaks.map(it => it.trench)
-  claim nobody_is_displaced(@service, old @service)
+  proved require are_shown(exposures, next.network) and next.cuts == breaks.map(it => it.trench)
+  claim identical(@service, next)
 
-  // A connection that has been given new routes isn't on their strands yet, so it waits its turn.
-  unmoved = @service.switched.filter(
-    id => network.connections.get(id) == @service.network.connections.get(id)
-  )
-  @service = Service(network, breaks.map(it => it.trench), first: unmoved)
-  (@exposures, @breaks) = (exposures, breaks)
+  (@service, @exposures, @breaks) = (next, exposures, breaks)
   steer_traffic(edit @streams, @service, @layout)
   @revision += 1
   @disturb()

@@ -113,9 +113,13 @@ test "traffic that's on a shared strand keeps it against a connection that's giv
   for trench in [Trench.faraday, :kane] { world.cut(trench, chart.bed(trench).middle()) }
   expect world.service.switched == [mover, holder]
 
-  world.raise(raised[0].cable.id)
-  expect world.service.network.connections[mover].backup == short
+  // The mover takes the long backup while there is one, since it would be dark on the short one.
+  (lost, backup) = each((raised, long), (long, short))
+  world.raise(lost[0].cable.id)
+  expect world.service.network.connections[mover].backup == backup
   expect world.service.fate(holder) == :on_backup
+  expect world.service.fate(mover)
+    == (if backup == long { :on_backup } else { :crowded_out(holder) })
 }
 
 test "a ship mends the break, unless the ships are held in port" {

@@ -93,6 +93,7 @@ pub fn why_exposed(found: Exposure) -> Text {
     :bottleneck => "Every way between these cities lies in the {found.trench.title}, so a cut there would break it. Lay a cable that goes round."
     :no_room => "A cut in the {found.trench.title} would break it. There’s a way round, but no strand on it is free or safe to share."
     :entangled => "A cut in the {found.trench.title} would break it. Any two ways between these cities meet in some trench."
+    :repair => "A cut in the {found.trench.title} would break it. Its backup waits for a repair."
   }
 }
 

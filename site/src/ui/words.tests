@@ -80,6 +80,7 @@ test "each exposure is explained by its own cause" {
   expect texts[0].starts_with("Every way between these cities lies in the Kane Fracture,")
   expect texts[1].starts_with("A cut in the Kane Fracture would break it. There’s a way round,")
   expect texts[2].starts_with("A cut in the Kane Fracture would break it. Any two ways")
+  expect texts[3] == "A cut in the Kane Fracture would break it. Its backup waits for a repair."
 }
 
 test "a weak trench names its one exposed connection, or counts several" {
