@@ -1,7 +1,8 @@
 // These tests look for ways to lose what a person has built.
 import test_tabs { BrowserTab, css, wait }
+import ./rules/atlas
 import ./sea/chart
-import ./viewing { draw_through, open_ocean, states }
+import ./viewing { cut, draw_through, lay, link, open_ocean, states }
 
 with test_tabs
 
@@ -71,4 +72,52 @@ test "a save that can't be used gives the opening network, and isn't erased by a
   tab.reload()
   wait(200ms)
   expect states(tab).size == 7 and tab.stored(:local, "network") == text
+}
+
+// The state of a connection, and then its routes.
+fn details(tab: BrowserTab, name: Str) -> List<Text> {
+  wait(200ms)
+  tab.click(name)
+  found = tab.texts(css(".inspector .badge, .inspector h3 small"))
+  tab.click("All connections")
+  found
+}
+
+fn on_detour() -> BrowserTab {
+  tab = viewing.open_empty_ocean()
+  lay(tab, :new_york, [:hudson, :kelvin])
+  link(tab, :new_york, :bermuda)
+  cut(tab, :kelvin)
+  expect states(tab) == ["Dark"]
+  lay(tab, :new_york, [:hudson, :sohm, :muir])
+  expect details(tab, "New York – Bermuda") == ["Exposed", "3,674 km, direct"]
+  tab
+}
+
+test "a connection is back from its detour after a repair, and after a reload" {
+  set_time_limit(5m)
+  tab = on_detour()
+  tab.click("Mend now")
+  expect details(tab, "New York – Bermuda") == ["Exposed", "2,234 km, direct"]
+  tab.reload()
+  expect details(tab, "New York – Bermuda") == ["Exposed", "2,234 km, direct"]
+}
+
+test "a backup that waits for a repair is there after a reload" {
+  set_time_limit(5m)
+  tab = viewing.open_empty_ocean()
+  lay(tab, :lisbon, [:setubal, :gloria])
+  lay(tab, :lisbon, [:setubal, :madeira, :hayes, :pico])
+  lay(tab, :lisbon, [:nazare, :whittard])
+  lay(tab, :lisbon, [:nazare, :tore, :gloria])
+  for trench in [atlas.Trench.hayes, :nazare] { cut(tab, trench) }
+  link(tab, :lisbon, :azores)
+  expect details(tab, "Lisbon – Azores") == ["Exposed", "1,714 km, direct"]
+  expect tab.texts(css(".weak b")) == ["Setúbal Canyon"]
+  tab.click("Lisbon – Azores")
+  expect tab.texts(css(".inspector p"))
+    == ["A cut in the Setúbal Canyon would break it. Its backup waits for a repair."]
+
+  tab.reload()
+  expect details(tab, "Lisbon – Azores") == ["Protected", "2,501 km, direct", "4,418 km, direct"]
 }

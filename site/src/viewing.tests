@@ -4,6 +4,7 @@ import test_tabs { BrowserTab, css, open_blank_tab, wait }
 import ./rules/atlas { Place, Trench }
 import ./sea/chart
 import ./sea/lens { Lens }
+import ./ui/words
 
 const width = 960
 const height = 600
@@ -82,4 +83,31 @@ pub fn draw_through(tab: BrowserTab, places: [Place]) {
 pub fn tap(tab: BrowserTab, point: Vec2) {
   pull(tab, [point])
   tab.pointer_up()
+}
+
+// An ocean with no cables, and no ships or trawlers.
+pub fn open_empty_ocean() -> BrowserTab {
+  tab = open_ocean(is_drawn: false)
+  for label in ["Repair ships", "Stray trawlers", "Clear the ocean"] { tab.click(label) }
+  tab.click(css("dialog .danger"))
+  tab
+}
+
+// These two leave the anchor in hand.
+pub fn lay(tab: BrowserTab, from: Place, course: [Trench]) {
+  tab.click("Cable")
+  tab.press_in(from.title, "enter")
+  var here = from
+  for trench in course {
+    tab.click(words.way_from(here, trench))
+    here = trench.across_from(here)
+  }
+
+  tab.click("Anchor")
+}
+
+pub fn link(tab: BrowserTab, from: Place, to: Place) {
+  tab.click("Link")
+  draw_through(tab, [from, to])
+  tab.click("Anchor")
 }

@@ -66,3 +66,40 @@ test "unlinking doesn't put a running connection out for the sake of a backup" {
   world.unlink(removed)
   expect lengths(world) == (1714, 0, 1714)
 }
+
+test "a connection that waits for its backup gets it at the repair, and then its shortest route" {
+  var world = off_lisbon()
+  world.link(:lisbon, :azores)
+  cut(edit world, [:hayes, :nazare])
+  world.lay(:lisbon, :azores, by_nazare, 4)
+  world.mend(:hayes)
+  expect lengths(world) == (2501, 4418, 4418)
+  world.mend(:nazare)
+  expect lengths(world) == (2501, 4418, 2501)
+}
+
+const by_kelvin: Course = [:hudson, :kelvin]
+const by_muir: Course = [:hudson, :sohm, :muir]
+
+test "a repair brings a connection back from its detour" {
+  var world = World(Network())
+  world.lay(:new_york, :bermuda, by_kelvin, 4)
+  world.link(:new_york, :bermuda)
+  cut(edit world, [:kelvin])
+  expect lengths(world) == (2234, 0, 0)
+  world.lay(:new_york, :bermuda, by_muir, 4)
+  expect lengths(world) == (3674, 0, 3674)
+  world.mend(:kelvin)
+  expect lengths(world) == (2234, 0, 2234)
+}
+
+test "with no order since the ocean was whole, cuts and repairs move no route" {
+  var world = World(Network())
+  for course in [by_kelvin, by_muir] { world.lay(:new_york, :bermuda, course, 4) }
+  world.link(:new_york, :bermuda)
+  cut(edit world, [:kelvin, :muir])
+  world.mend(:muir)
+  expect lengths(world) == (2234, 0, 0)
+  world.mend(:kelvin)
+  expect lengths(world) == (2234, 0, 2234)
+}
