@@ -1,7 +1,9 @@
 // These tests look for ways to lose what a person has built.
+import json
 import test_tabs { BrowserTab, css, wait }
 import ./rules/atlas
 import ./sea/chart
+import ./sea/logbook { Logbook }
 import ./viewing { cut, draw_through, lay, link, open_ocean, states }
 
 with test_tabs
@@ -120,4 +122,27 @@ test "a backup that waits for a repair is there after a reload" {
 
   tab.reload()
   expect details(tab, "Lisbon – Azores") == ["Protected", "2,501 km, direct", "4,418 km, direct"]
+}
+
+type Repair = key | details | ship | reload
+
+test "every kind of repair saves the routes that it gives" {
+  set_time_limit(10m)
+  tab = on_detour()
+  match each(Repair.all) {
+    :key => tab.press("m")
+    :details => {
+      viewing.tap(tab, chart.bed(:kelvin).middle())
+      tab.click("Cut the Kelvin Gap")
+    }
+    :ship => {
+      tab.click("Repair ships")
+      wait(16s)
+    }
+    :reload => tab.reload()
+  }
+
+  wait(200ms)
+  saved = json.decode<Logbook>(tab.stored(:local, "network") else "")
+  expect saved.connections[0].working.map(leg => leg.cable) == [0]
 }

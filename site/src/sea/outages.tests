@@ -1,8 +1,12 @@
 // These tests give orders and make repairs while trenches are cut.
-import ../rules/atlas { Trench }
+import random
+import ../rules/atlas { Place, Trench }
+import ../rules/model
 import ../rules/network { Network }
 import ../rules/routes { Course, kilometers }
 import ./chart
+import ./line { Line }
+import ./survey
 import ./world { World }
 
 fn cut(edit world: World, trenches: [Trench]) {
@@ -102,4 +106,61 @@ test "with no order since the ocean was whole, cuts and repairs move no route" {
   expect lengths(world) == (2234, 0, 0)
   world.mend(:kelvin)
   expect lengths(world) == (2234, 0, 2234)
+}
+
+// ## Random orders, cuts and repairs
+
+// These are near each other, so their cables often share trenches and give a choice of routes.
+const cities: List<Place> = [:lisbon, :azores, :penzance, :las_palmas]
+const junctions: List<Place> = [:biscay, :madeira, :kings, :porcupine, :meteor, :pico]
+
+// Returns false if the order that was drawn can't be given.
+fn order_at_random(edit world: World, edit rng: random.Rng) -> Bool {
+  network = copy world.service.network
+  (from, to) = (cities[rng.below(4)], cities[rng.below(4)])
+  match rng.below(8) {
+    0..=3 if from != to and network.cables.size < 9 => {
+      stroke = Line([from, junctions[rng.below(junctions.size)], to].map(chart.position))
+      world.lay(from, to, survey.course(from, to, stroke), 2)
+    }
+    4..=5 if from != to and not network.links(from, to) => world.link(from, to)
+    6 => world.raise(network.cables.keys().get(rng.below(9)) else return false)
+    7 => world.unlink(network.connections.keys().get(rng.below(6)) else return false)
+    else => return false
+  }
+
+  true
+}
+
+fn expect_nobody_waits(network: Network) {
+  for id, connection in network.connections {
+    (open, safe) = model.choices(network, id)
+    expect connection.backup.is_empty() == safe.is_empty()
+    ways = if safe.is_empty() { open } else { safe }
+    expect kilometers(connection.working) == (ways.map(model.length).min() else 0)
+  }
+}
+
+test "a whole ocean has nobody waiting, and routes only move if an order has been given" (
+  seed: u16,
+) {
+  set_time_limit(2m)
+  var world = World(Network()), rng = random.new(seed), has_ordered = false
+  world.has_trawlers = false
+  for _ in 0..100 {
+    before = copy world.service
+    laid = Trench.all.filter(trench => before.network.has_cable_in(trench))
+    match rng.below(10) {
+      0..=4 => if order_at_random(edit world, edit rng) { has_ordered = true }
+      5..=6 => if not laid.is_empty() { cut(edit world, [laid[rng.below(laid.size)]]) }
+      7..=8 => if before.cuts.get(rng.below(2)) is some(trench) { world.mend(trench) }
+      else => for _ in 0..8 { world.step(1) }
+    }
+
+    expect has_ordered or world.service.network == before.network
+    if world.service.cuts.is_empty() {
+      expect_nobody_waits(world.service.network)
+      has_ordered = false
+    }
+  }
 }
