@@ -146,3 +146,11 @@ test "every kind of repair saves the routes that it gives" {
   saved = json.decode<Logbook>(tab.stored(:local, "network") else "")
   expect saved.connections[0].working.map(leg => leg.cable) == [0]
 }
+
+test "opening a second tab leaves the first one's break and its detour alone" {
+  set_time_limit(5m)
+  (tab, other) = (on_detour(), open_ocean(is_drawn: false))
+  expect details(other, "New York – Bermuda") == ["Exposed", "2,234 km, direct"]
+  expect details(tab, "New York – Bermuda") == ["Exposed", "3,674 km, direct"]
+  expect tab.texts(css(".news h2")) == ["The Kelvin Gap is cut"]
+}

@@ -102,7 +102,9 @@ pub fn Ocean.cuts(self, network: Network, edit rng: random.Rng) -> List<Trench> 
   )
   if gainer is some(id) and rng.below(4) > 0 {
     spared = way_of(network.connections[id].working)
-    return Trench.all[..@trenches].filter(trench => not lies_in(spared, trench) and rng.below(8) > 0)
+    return Trench.all[..@trenches].filter(
+      trench => not lies_in(spared, trench) and rng.below(8) > 0
+    )
   }
 
   List.filled_by(rng.below(4), _ => @trench(edit rng))

@@ -42,8 +42,12 @@ pub proof fn Network.ignores_empty_trenches(self, fewer: [Trench], cuts: [Trench
   }
 
   prove every _, connection in @connections {
-    (every trench in cuts { fewer.has(trench) or not laws.lies_in(connection.working, trench) })
-      and every trench in cuts { fewer.has(trench) or not laws.lies_in(connection.backup, trench) }
+    (every trench in cuts {
+      fewer.has(trench) or not laws.lies_in(connection.working, trench)
+    })
+      and every trench in cuts {
+        fewer.has(trench) or not laws.lies_in(connection.backup, trench)
+      }
   } by {
     @has_cables_under(connection.working)
     @has_cables_under(connection.backup)

@@ -17,7 +17,8 @@ import ./trawlers { Trawler }
 
 // `streams` has one for each connection, under the same id. `revision` goes up whenever the service
 // changes, so that what's drawn from it can be kept until then. `calm` is how long it's been since
-// anything happened.
+// anything happened. `has_new_orders` says whether there's been an order since the ocean was last
+// whole, so that some routes may have been chosen round a break.
 pub type World {
   pub readonly service: Service,
   pub readonly layout: Layout,
@@ -30,6 +31,7 @@ pub type World {
   pub readonly revision: Int = 0,
   pub sends_repair_ships: Bool = true,
   pub has_trawlers: Bool = true,
+  has_new_orders: Bool = false,
   calm: F32 = 0,
   time: F64 = 0.0,
 }
@@ -41,10 +43,14 @@ pub type World {
   claim every method {
     @revision >= old @revision and (@revision > old @revision or identical(@service, old @service))
   }
-  // No accident, and no passing of time, changes a cable or a route.
+  // Only an order changes a cable. Until there's been one in a broken ocean, the same goes for a
+  // route.
   claim every pub method except [lay, link, raise, unlink, start_over] {
-    identical(@service.network, old @service.network)
+    identical(@service.network.cables, old @service.network.cables)
+      and (old @has_new_orders
+        or (identical(@service.network, old @service.network) and not @has_new_orders))
   }
+  claim not (@has_new_orders and @breaks.is_empty())
   // No order cuts a trench, or mends one that still has a cable.
   claim every pub method except [step, drag_anchor, cut, mend, start_over] {
     every trench: Trench {
@@ -127,7 +133,10 @@ pub fn World.weak_trenches(self) -> List<Trench> {
 // The time for shaders, which starts again each hour so that it stays exact as an F32.
 pub fn World.clock(self) -> F32 { F32(@time - (@time / 3600.0).floor() * 3600.0) }
 
-pub fn World.step(edit self, seconds: F32) {
+// Returns whether a repair moved any route.
+pub fn World.step(edit self, seconds: F32) -> ignorable Bool {
+  claim result == (@service.network != old @service.network)
+
   @time += seconds
   for _, edit flow in @streams { flow.step(seconds) }
   if edit @newest_cable is some(laying) { laying.age += seconds }
@@ -136,8 +145,9 @@ pub fn World.step(edit self, seconds: F32) {
     for edit broken in @breaks { broken.effort += seconds }
   }
 
-  if @breaks.first_where(it => it.spliced() == 1)?.trench is some(trench) { @mend(trench) }
+  has_moved = @breaks.first_where(it => it.spliced() == 1)?.trench is some(trench) and @mend(trench)
   @trawl(seconds)
+  has_moved
 }
 
 // Keeps the trawlers away for a while, so that they don't spoil what a person is doing.
@@ -262,12 +272,15 @@ fn World.adopt(edit self, network: Network) {
 
   @layout = Layout(planned.network)
   @serve(planned, exposures_in(planned.network), breaks)
+  @has_new_orders = not @breaks.is_empty()
 }
 
 // ## Accidents
 
 // Cuts the trench of each cable that the stroke crosses, in the order that the anchor reaches them.
 pub fn World.drag_anchor(edit self, from: Vec2, to: Vec2) {
+  claim identical(@service.network, old @service.network)
+
   effects.stir_silt(edit @effects, from, to)
   snags = @service.network.cables.values().flat_map(cable => @layout.snags(cable, from, to))
   for snag in snags.sorted_by(it => (it.at - from).length()) {
@@ -280,6 +293,7 @@ pub fn World.drag_anchor(edit self, from: Vec2, to: Vec2) {
 pub fn World.cut(edit self, trench: Trench, at: Vec2) {
   spec before = old @service
   spec has_cable = any _, cable in before.network.cables { cable.trenches.has(trench) }
+  claim identical(@service.network, before.network)
   claim @service.cuts
     == (if has_cable and not before.cuts.has(trench) {
       before.cuts + [trench]
@@ -313,27 +327,36 @@ pub fn World.cut(edit self, trench: Trench, at: Vec2) {
   }
 }
 
-pub fn World.mend(edit self, trench: Trench) {
+// Returns whether it moved any route.
+pub fn World.mend(edit self, trench: Trench) -> ignorable Bool {
+  claim result == (@service.network != old @service.network)
+  claim planner.is_no_worse(@service.network, old @service.network, @service.cuts)
   claim every other: Trench {
     @service.cuts.has(other) == (other != trench and (old @service.cuts).has(other))
   }
 
-  // Mending puts nobody's traffic out.
-  claim every id, _ in @service.network.connections {
-    (old @service).carrier(id).is_empty() or not @service.carrier(id).is_empty()
-  }
-
-  mended = @breaks.first_where(it => it.trench == trench) else return
+  mended = @breaks.first_where(it => it.trench == trench) else return false
   @effects.push(Effect { kind: :splice, at: mended.at })
   breaks = @breaks.filter(it => it.trench != trench)
-  @serve(@service.changed_to(@service.network, breaks.map(it => it.trench)), @exposures, breaks)
+  repaired = @service.changed_to(@service.network, breaks.map(it => it.trench))
 
   // Without these steps, the proof takes a long search.
-  prove every cut in @service.cuts { (old @service.cuts).has(cut) }
-  prove every id in old @service.switched {
-    @service.switched.has(id)
-      or not laws.is_broken(@service.network.connections[id].working, @service.cuts)
+  prove every cut in repaired.cuts { @service.cuts.has(cut) }
+  prove every id in @service.switched {
+    repaired.switched.has(id)
+      or not laws.is_broken(@service.network.connections[id].working, repaired.cuts)
   }
+
+  prove every id: Int { stays_lit(repaired, @service, id) }
+
+  if not @has_new_orders {
+    @serve(repaired, @exposures, breaks)
+    return false
+  }
+
+  planned = planner.replanned(repaired)
+  @serve(planned, exposures_in(planned.network), breaks)
+  @service.network != repaired.network
 }
 
 // ## Keeping the traffic on its routes
@@ -347,8 +370,10 @@ fn World.serve(
 ) {
   proved require are_shown(exposures, next.network) and next.cuts == breaks.map(it => it.trench)
   claim identical(@service, next)
+  claim @has_new_orders == (old @has_new_orders and not @breaks.is_empty())
 
   (@service, @exposures, @breaks) = (next, exposures, breaks)
+  if @breaks.is_empty() { @has_new_orders = false }
   steer_traffic(edit @streams, @service, @layout)
   @revision += 1
   @disturb()

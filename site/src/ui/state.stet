@@ -4,6 +4,7 @@ import extra/gestures
 import widgets/toasts
 import ../rules/atlas { Place, Trench }
 import ../rules/network { Network }
+import ../rules/planner
 import ../rules/routes { Cable, Connection, StrandCount }
 import ../sea/chart
 import ../sea/hand { Focus, Hand, Order, Tool }
@@ -18,9 +19,9 @@ const reach: F32 = 24
 
 // Each tab follows what the others save, or its next change would undo theirs.
 live saved =
-  storage.slot("network", Logbook(opening.network()), on.outside_change: show(saved_network()))
+  storage.slot("network", Logbook(opening.network()), on.outside_change: follow_other_tab())
 
-pub var world = World(saved_network())
+pub var world = World(mended(saved_network()))
 pub var lens = Lens(1280.0, 800.0)
 pub var hand = Hand()
 pub var goals_met = List<Goal>()
@@ -57,7 +58,7 @@ pub fn dismiss() {
 
 pub fn cut_or_mend(trench: Trench) {
   if @world.service.cuts.has(trench) {
-    @world.mend(trench)
+    mend(trench)
   } else {
     @world.cut(trench, chart.bed(trench).middle())
     note_goals()
@@ -65,10 +66,16 @@ pub fn cut_or_mend(trench: Trench) {
 }
 
 pub fn mend_all() {
-  for trench in copy @world.service.cuts { @world.mend(trench) }
+  for trench in copy @world.service.cuts { mend(trench) }
 }
 
-pub fn step(seconds: F32) { @world.step(seconds) }
+fn mend(trench: Trench) {
+  if @world.mend(trench) { note_change() }
+}
+
+pub fn step(seconds: F32) {
+  if @world.step(seconds) { note_change() }
+}
 
 pub fn fit(width: F64, height: F64) {
   if not @lens.fits(width, height) { @lens = Lens(width, height) }
@@ -135,6 +142,10 @@ fn carry_out(order: Order) {
     :link(from, to) => @world.link(from, to)
   }
 
+  note_change()
+}
+
+fn note_change() {
   save()
   note_goals()
 }
@@ -143,7 +154,23 @@ fn save() { @saved.set(Logbook(@world.service.network)) }
 
 fn saved_network() -> Network { @saved.value.rebuild() else opening.network() }
 
-// Goals are only looked at after the person has changed something, and not on every frame.
+// The breaks aren't saved, so opening the page counts as their repair.
+fn mended(take network: Network) -> Network {
+  planner.plan(edit network)
+  network
+}
+
+task save_mended_routes {
+  if saved_network() != @world.service.network { save() }
+}
+
+// A tab that has only opened, and saved this network as it will be once it's mended, is no reason
+// to clear the breaks here.
+fn follow_other_tab() {
+  if @saved.value != Logbook(mended(@world.service.network)) { show(saved_network()) }
+}
+
+// Goals are only looked at after something has changed, and not on every frame.
 fn note_goals() {
   for goal in Goal.all {
     if not @goals_met.has(goal) and goal.is_met(@world.service) { @goals_met.push(goal) }
@@ -168,8 +195,7 @@ pub action raise(cable_id: Int) {
     copy (@world.service.network.cables.get(cable_id) else return)
   @hand.focus = none
   @world.raise(cable_id)
-  save()
-  note_goals()
+  note_change()
   if await toasts.show_with_button("The cable is raised.", "Lay it again") {
     carry_out(:lay(from, to, trenches, count))
   }
@@ -181,8 +207,7 @@ pub action unlink(id: Int) {
   Connection { from, to, .. } = copy (@world.service.network.connections.get(id) else return)
   @hand.focus = none
   @world.unlink(id)
-  save()
-  note_goals()
+  note_change()
   if await toasts.show_with_button("The connection is removed.", "Link it again") {
     carry_out(:link(from, to))
   }
