@@ -61,7 +61,7 @@ pub type Focus = connection(Int) | cable(Int)
 const longest_stroke = 300
 
 // `focus` is what has been singled out for a closer look. `reach` is how near to a city counts as
-// on it.
+// on it. `sketch_before_drag` is what to go back to, if the drag turns out to be a pinch.
 pub type Hand {
   pub readonly tool: Tool = :anchor,
   pub readonly at: Vec2? = none,
@@ -70,6 +70,7 @@ pub type Hand {
   pub focus: Focus? = none,
   pub strands: StrandCount = 4,
   pub reach: F32 = 2.5,
+  sketch_before_drag: Sketch? = none,
 }
 
 pub fn Hand.new() -> Hand { Hand {} }
@@ -82,25 +83,30 @@ pub fn Hand.take_up(edit self, tool: Tool) {
 // Gives up whatever was begun.
 pub fn Hand.drop(edit self) { (@is_dragging, @sketch) = (false, none) }
 
+// Gives up the drag, but keeps a cable or a link that was waiting before it.
+pub fn Hand.abandon_drag(edit self) {
+  if not @is_dragging { return }
+  (@is_dragging, @sketch) = (false, @sketch_before_drag.take())
+  if @sketch is some(sketch) { @at = chart.position(sketch.tip()) }
+}
+
 // Where the anchor is, if it's down.
 pub fn Hand.anchor(self) -> Vec2? {
   if @tool == :anchor and @is_dragging { @at } else { none }
 }
 
-// A cable or a link can be dragged from city to city, or made by a tap on each.
+// A cable or a link can be dragged from city to city, or made by a tap on each. A press on open sea
+// leaves it alone, since that may be the start of a pan.
 pub fn Hand.press(edit self, at: Vec2) {
-  @at = at
   if @tool == :anchor {
-    @is_dragging = true
+    (@at, @is_dragging, @sketch_before_drag) = (at, true, none)
   } else if chart.city_near(at, @reach) is some(city) {
-    @is_dragging = true
+    (@at, @is_dragging, @sketch_before_drag) = (at, true, @sketch)
     if @sketch is none {
       @sketch = Sketch { from: city, stroke: [chart.position(city)] }
     }
 
     @aim(at)
-  } else {
-    @drop()
   }
 }
 
@@ -117,6 +123,7 @@ pub fn Hand.move(edit self, edit world: World, to: Vec2) {
 
 // A sketch that's let go on its first city waits for a second one.
 pub fn Hand.release(edit self) -> Order? {
+  if not @is_dragging { return none }
   @is_dragging = false
   sketch = try @sketch.take()
   if chart.city_near(try @at, @reach) == sketch.from {

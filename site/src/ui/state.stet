@@ -90,13 +90,15 @@ pub fn look(motion: gestures.Motion) { @lens.follow(motion) }
 pub fn press(event: PointerEvent) {
   @world.disturb()
   @pointers.press(event)
-  if @pointers.count() > 1 or event.button != 0 or event.shift {
-    @hand.drop()
+  if @pointers.count() > 1 or not is_plain(event) {
+    @hand.abandon_drag()
   } else {
     @hand.reach = reach * @lens.pixel()
     @hand.press(@lens.point_under(event.x, event.y))
   }
 }
+
+fn is_plain(event: PointerEvent) -> Bool { event.button == 0 and not event.shift }
 
 pub fn move(event: PointerEvent) {
   motion = @pointers.move(event)
@@ -110,13 +112,17 @@ pub fn move(event: PointerEvent) {
 }
 
 pub fn lift(event: PointerEvent) {
-  if @pointers.lift(event) { @hand.tap(@world, @lens.point_under(event.x, event.y)) }
+  if @pointers.lift(event) {
+    @hand.tap(@world, @lens.point_under(event.x, event.y))
+    if is_plain(event) and not @hand.is_dragging { @hand.drop() }
+  }
+
   if @hand.release() is some(order) { carry_out(order) }
 }
 
 pub fn cancel(event: PointerEvent) {
   @pointers.cancel(event)
-  @hand.drop()
+  @hand.abandon_drag()
 }
 
 // The same as a tap on the city.
