@@ -1,5 +1,5 @@
 // These tests read the page's words.
-import test_tabs { css, open_tab, wait }
+import test_tabs { BrowserTab, becomes_true, css, open_tab, wait }
 import ./sea/chart
 import ./sea/opening
 import ./viewing { cut, draw_through, open_ocean, states, tap }
@@ -192,4 +192,21 @@ test "a second cable can be steered into other trenches from the keyboard" {
   }
 
   expect states(tab)[7] == "Protected"
+}
+
+fn after_trawler() -> BrowserTab {
+  tab = open_ocean(is_drawn: false)
+  tab.click("Repair ships")
+  expect becomes_true(30s, () => states(tab).has("On backup"))
+  tab
+}
+
+test "a trawler's cut doesn't tick the first thing to try, and a person's does" {
+  set_time_limit(5m)
+  tab = after_trawler()
+  viewing.link(tab, :bermuda, :miami)
+  expect tab.texts(css(".goal small")) == ["0 of 6 done"]
+  tab.click("Mend now")
+  cut(tab, :kane)
+  expect tab.texts(css(".goal small")) == ["1 of 6 done"]
 }
