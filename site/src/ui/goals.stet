@@ -16,11 +16,20 @@ pub table wording(goal: Goal) -> Text {
   :thrift     => "Now do that with under {thrifty_kilometers.with_commas()} km of cable."
 }
 
-pub fn Goal.is_met(self, service: Service) -> Bool {
+// `before_cut` is how things stood before the person's own cut, if that's what has just happened.
+pub fn Goal.is_met(self, service: Service, before_cut: Service? = none) -> Bool {
+  claim if self is :swing | :crowd and result {
+    before_cut is some(before)
+      and any id, _ in service.network.connections { service.fate(id) != before.fate(id) }
+  }
+
   network = service.network
   match self {
-    :swing => not service.switched.is_empty()
-    :crowd => network.connections.any((id, _) => service.fate(id) is :crowded_out(_))
+    :swing => before_cut is some(before) and service.switched.any(id => not before.switched.has(id))
+    :crowd => before_cut is some(before)
+      and network.connections.any(
+        (id, _) => service.fate(id) is :crowded_out(_) and before.fate(id) is not :crowded_out(_)
+      )
     :protect => is_protected(network, :reykjavik)
     :bermuda => is_protected(network, :bermuda)
     :everywhere => atlas.cities.all(city => is_protected(network, city))

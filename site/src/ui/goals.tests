@@ -1,9 +1,24 @@
+import ../rules/atlas { Trench }
 import ../rules/planner
 import ../rules/routes { Course }
 import ../sea/opening
 
 test "no goal is met at the start" {
   expect Goal.all.all(goal => not goal.is_met(Service(opening.network(), [])))
+}
+
+fn goals_met_by(cut: Trench, earlier: List<Trench>) -> List<Goal> {
+  before = Service(opening.network(), earlier)
+  after = before.changed_to(before.network, earlier + [cut])
+  expect Goal.all.all(goal => not goal.is_met(after))
+  Goal.all.filter(goal => goal.is_met(after, before_cut: before))
+}
+
+test "a cut is credited only with what it brings about" {
+  expect goals_met_by(:imarssuak, []) == [:swing]
+  expect goals_met_by(:bight, [:imarssuak]) == []
+  expect goals_met_by(:vema, [:imarssuak]) == [:crowd]
+  expect goals_met_by(:bight, [:imarssuak, :vema]) == []
 }
 
 // Each city, with the course to the next. No trench is used twice.

@@ -6,6 +6,7 @@ import ../rules/atlas { Place, Trench }
 import ../rules/network { Network }
 import ../rules/planner
 import ../rules/routes { Cable, Connection, StrandCount }
+import ../rules/service { Service }
 import ../sea/chart
 import ../sea/hand { Focus, Hand, Order, Tool }
 import ../sea/lens { Lens }
@@ -60,8 +61,9 @@ pub fn cut_or_mend(trench: Trench) {
   if @world.service.cuts.has(trench) {
     mend(trench)
   } else {
+    before = copy @world.service
     @world.cut(trench, chart.bed(trench).middle())
-    note_goals()
+    note_goals(before_cut: before)
   }
 }
 
@@ -106,8 +108,9 @@ pub fn move(event: PointerEvent) {
     look(panning)
   } else if motion is not none or @pointers.count() == 0 {
     revision = @world.revision
+    before = if @hand.anchor() is none { none } else { some(copy @world.service) }
     @hand.move(edit @world, @lens.point_under(event.x, event.y))
-    if @world.revision != revision { note_goals() }
+    if @world.revision != revision { note_goals(before_cut: before) }
   }
 }
 
@@ -177,9 +180,9 @@ fn follow_other_tab() {
 }
 
 // Goals are only looked at after something has changed, and not on every frame.
-fn note_goals() {
+fn note_goals(before_cut: Service? = none) {
   for goal in Goal.all {
-    if not @goals_met.has(goal) and goal.is_met(@world.service) { @goals_met.push(goal) }
+    if not @goals_met.has(goal) and goal.is_met(@world.service, before_cut: before_cut) { @goals_met.push(goal) }
   }
 }
 
