@@ -1,7 +1,9 @@
 // These tests measure the words that lie over the chart, as the browser lays them out.
 import random
-import test_tabs { BrowserTab, css, wait }
+import test_tabs { BoundingBox, BrowserTab, css, wait }
 import ./rules/atlas { Place }
+import ./sea/chart
+import ./sea/lens { Lens }
 import ./viewing { open_ocean }
 
 with test_tabs
@@ -57,4 +59,25 @@ test "the warnings on random oceans can be read, in windows of any shape" {
     expect_readable(tab, width, height)
     expect tab.count(css(".weak")) >= (if min(width, height) >= 600 { 7 } else { 3 })
   }
+}
+
+fn expect_news_covers_no_city(tab: BrowserTab, width: Size, height: Size) {
+  tab.resize(width, height)
+  wait(200ms)
+  card = tab.bounding_box(css(".news section"))
+  covered = atlas.cities.filter(city => {
+    (x, y) = Lens(F64(width), F64(height)).on_page(chart.position(city))
+    lamp = BoundingBox { x: x - 8.0, y: y - 8.0, width: 16.0, height: 16.0 }
+    card.overlaps(lamp) or card.overlaps(tab.bounding_box(css(".city", text: city.title)))
+  })
+
+  expect covered == []
+  expect not tab.overflows_horizontally(css(".news section"))
+}
+
+test "the news of a cut in the Kane Fracture doesn't cover Qaqortoq" {
+  set_time_limit(5m)
+  tab = open_ocean(is_drawn: false)
+  viewing.cut(tab, :kane)
+  expect_news_covers_no_city(tab, 960, 600)
 }

@@ -236,3 +236,11 @@ test "no order, repair or harmless cut takes the credit for traffic that a trawl
     expect states(tab).has("On backup") and tab.texts(css(".goal small")) == ["0 of 6 done"]
   }
 }
+
+test "a line counts the connections in each state" {
+  set_time_limit(5m)
+  tab = open_ocean(is_drawn: false)
+  expect tab.texts(css(".census")) == ["6 protected and 1 exposed"]
+  cut(tab, :kane)
+  expect tab.texts(css(".census")) == ["5 at risk, 1 on backup and 1 exposed"]
+}
