@@ -1,9 +1,17 @@
 // These tests measure the words that lie over the chart, as the browser lays them out.
+import json
 import random
 import test_tabs { BoundingBox, BrowserTab, css, wait }
-import ./rules/atlas { Place }
+import ./rules/atlas { Place, Trench }
+import ./rules/network { Network }
+import ./rules/planner
+import ./rules/routes
+import ./rules/service { Service }
 import ./sea/chart
+import ./sea/crowds
 import ./sea/lens { Lens }
+import ./sea/logbook { Logbook }
+import ./ui/words
 import ./viewing { open_ocean }
 
 with test_tabs
@@ -80,4 +88,62 @@ test "the news of a cut in the Kane Fracture doesn't cover Qaqortoq" {
   tab = open_ocean(is_drawn: false)
   viewing.cut(tab, :kane)
   expect_news_covers_no_city(tab, 960, 600)
+}
+
+// A random ocean with 24 connections, and a cut that swings some and puts out too many to list.
+fn bad_news(edit rng: random.Rng) -> (Network, Trench) {
+  loop {
+    var network = crowds.of_cables(20, edit rng)
+    while network.connections.size < 24 {
+      (from, to) = (atlas.cities[rng.below(14)], atlas.cities[rng.below(14)])
+      if from != to and not network.links(from, to) { _ = network.link(from, to) }
+    }
+
+    planner.plan(edit network)
+    for trench in Trench.all.sorted_by(it => -it.title.size) {
+      news = words.report(Service(network, [trench])) else panic("there's a cut")
+      if not news.outcome.is_empty() and news.losses.size > 3 { return (network, trench) }
+    }
+  }
+}
+
+fn ocean_with_bad_news(seed: Int) -> BrowserTab {
+  var rng = random.new(seed)
+  (network, worst) = bad_news(edit rng)
+  victim = network.connections.values().first_where(it => routes.lies_in(it.working, worst))
+
+  tab = viewing.open_empty_ocean()
+  tab.store(:local, "network", json.encode(Logbook(network)))
+  wait(200ms)
+  tab.click(words.name_of(victim else panic("somebody works there")))
+  for label in ["Cut the {worst.title}", "All connections"] { tab.click(label) }
+  tab
+}
+
+const windows: List<(Size, Size)> = [(960, 600), (1024, 768), (1280, 720), (1440, 900), (390, 800)]
+
+test "the longest news of one cut covers no city or name" {
+  set_time_limit(10m)
+  tab = ocean_with_bad_news(each(0..3))
+  expect tab.count(css(".news p")) == 5
+  for (width, height) in windows { expect_news_covers_no_city(tab, width, height) }
+}
+
+test "every connection is counted, on a line that stays in sight as the rows scroll" {
+  set_time_limit(10m)
+  tab = ocean_with_bad_news(0)
+  (badges, line) = (viewing.states(tab), tab.texts(css(".census"))[0])
+  counts = line.replace(" and ", ", ").replace(" with ", " ").split_text(", ").list()
+  expect counts.size == Set.of(badges).size
+  for badge in badges {
+    expect counts.has("{badges.count(it => it == badge)} {badge.lower_ascii()}")
+  }
+
+  for (width, height) in windows {
+    tab.resize(width, height)
+    tab.focus(tab.texts(css(".roster .name"))[23])
+    wait(200ms)
+    (census, panel) = (tab.bounding_box(css(".census")), tab.bounding_box(css(".panel")))
+    expect panel.y <= census.y and census.y + census.height <= panel.y + panel.height
+  }
 }
