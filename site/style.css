@@ -43,7 +43,7 @@ canvas { position: fixed; inset: 0; width: 100%; height: 100%; touch-action: non
 .loss { color: var(--alarm); }
 
 /* The panel */
-.panel { position: fixed; top: 12px; left: 12px; display: flex; flex-direction: column; gap: 12px; box-sizing: border-box; width: 318px; max-height: calc(100% - 24px); padding: 16px; overflow-y: auto; }
+.panel { position: fixed; top: 12px; left: 12px; display: flex; flex-direction: column; gap: 12px; box-sizing: border-box; width: 318px; max-height: calc(100% - 24px); padding: 16px; overflow-y: auto; scroll-padding-top: 48px; }
 .panel > * { flex: none; }
 .panel p { margin: 0; }
 .panel > header { display: flex; align-items: start; justify-content: space-between; }
@@ -58,6 +58,8 @@ canvas { position: fixed; inset: 0; width: 100%; height: 100%; touch-action: non
 .cables summary { margin: 0; padding: 0; color: var(--muted-foreground); font-weight: 400; }
 .cables button { display: block; margin: 0; padding: 3px 0; text-align: left; }
 .cables small { color: var(--muted-foreground); }
+/* The whole panel scrolls in a small window, and this stays at its top. */
+.panel .census { position: sticky; top: -16px; z-index: 5; margin: -4px -8px -12px; padding: 4px 8px; background: rgb(5 12 24); font-size: 13px; font-weight: 600; }
 .panel .roster { flex: 0 1 auto; min-height: 110px; margin: 0 -8px; border: 0; background: none; --row-background: transparent; font-size: 13px; }
 .roster :is(td, th) { height: 30px; padding: 0 8px; }
 
@@ -91,10 +93,21 @@ button:hover > .name { text-decoration: underline; }
 .sample.free { background: #47556a; }
 .sample.hazard { width: 16px; height: 16px; margin: 0 20px; border: 2px solid var(--amber); border-radius: 50%; }
 
+/* The news has to fit in the corner that's west of Qaqortoq and north of St John's. */
+@media (width < 1400px) or (height < 860px) {
+  .news { width: min(290px, 47.6vw - 206px); }
+  .news section { position: relative; display: block; padding: 7px 8px 8px 10px; font-size: 12px; line-height: 15px; }
+  .news h2 { display: flex; align-items: center; min-height: 28px; margin: 0 88px 3px 0; font-size: 13px; line-height: 16px; }
+  .news p { display: inline; font-size: inherit; line-height: inherit; }
+  .news p::after { content: " "; }
+  .news button { position: absolute; top: 7px; right: 8px; margin: 0; padding-inline: 8px; font-size: 12px; }
+}
+
 /* Lens.new leaves room for the panel in both of its places. */
 @media (width < 860px) {
   .panel { inset: auto 0 0; width: auto; height: 36%; max-height: none; padding: 12px; border-radius: 12px 12px 0 0; }
   .panel h1, .panel h1 small { display: inline; font-size: 17px; }
+  .panel .census { top: -12px; }
   .panel :is(.roster, .inspector) { flex: none; }
   .news { top: 8px; left: 8px; width: min(290px, 100% - 16px); }
   .city { font-size: 10px; letter-spacing: 0; }

@@ -20,6 +20,7 @@ pub view Roster() {
   ]
   live table = data_table.table(@rows, row => "{row.id}", @columns, is_paged: false)
 
+  if not @rows.is_empty() { <p class="census">{words.census(state.service)}</p> }
   <data_table.Table
     table={@table}
     label="Connections"

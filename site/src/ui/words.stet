@@ -35,9 +35,9 @@ fn listed(names: [Text]) -> Text {
 
 pub table Status | label: Str  | tone: Literal {
   protected      | "Protected" | "success"
-  exposed        | "Exposed"   | "warning"
   at_risk        | "At risk"   | "warning"
   on_backup      | "On backup" | "primary"
+  exposed        | "Exposed"   | "warning"
   dark           | "Dark"      | "danger"
   unrouted       | "No route"  | "muted"
 }
@@ -66,6 +66,19 @@ pub fn status_of(service: Service, id: Int) -> Status {
     :crowded_out(_) | :cut_off => :dark
     :unrouted => :unrouted
   }
+}
+
+// How many connections are in each state that has any.
+pub fn census(service: Service) -> Text {
+  states = service.network.connections.keys().map(id => status_of(service, id))
+  listed(Status.all.filter(status => states.has(status)).map(status => {
+    count = states.count(it => it == status)
+    if status == :unrouted {
+      "{count} with no route"
+    } else {
+      "{count} {status.label.lower_ascii()}"
+    }
+  }))
 }
 
 pub fn sharing(network: Network) -> Text {

@@ -56,6 +56,11 @@ test marks_after {
   [:kane, :vema]    => "At risk, Dark, Exposed, No route"
 }
 
+test "the census leaves out the states that nobody is in" {
+  expect census(after_cuts([])) == "2 protected, 1 exposed and 1 with no route"
+  expect census(after_cuts([:faraday, :kane, :blake])) == "1 on backup, 2 dark and 1 with no route"
+}
+
 fn news_after(cuts: List<Trench>) -> List<Text> {
   news = report(after_cuts(cuts)) else return []
   [news.headline, news.outcome] + news.losses
