@@ -1,11 +1,11 @@
-// Why a connection has no backup, and which cut would break it.
+// Why a connection has no backup, and which cut would break one that isn't protected.
 import ./atlas { Trench }
 import ./laws
 import ./network { Network }
 import ./paths { Edge }
 import ./routes { Connection, trenches_of }
 import ./search { Search }
-import ./service { Service }
+import ./service { Service, stays_lit }
 
 pub type Cause =
   | bottleneck  // Every way between the two cities lies in this one trench.
@@ -60,4 +60,28 @@ pub proof fn the_cut_shown_breaks_it(service: Service, id: Int) {
   claim if shown is some(found) and service.cuts.has(found.trench) {
     service.carrier(id).is_empty() and service.fate(id) == :cut_off
   }
+}
+
+// The cut that would put out a running connection in spite of its backup. If several would, it's
+// the first along the route that carries it.
+pub fn fatal_cut(service: Service, id: Int) -> Trench? {
+  claim if result is some(trench) {
+    service.network.has_cable_in(trench)
+      and not service.cuts.has(trench)
+      and service.after_cut(trench).carrier(id).is_empty()
+  }
+
+  claim if result is none and service.network.connections.get(id) is some(connection) {
+    connection.backup.is_empty() or every trench: Trench {
+      if service.after_cut(trench) returns after { stays_lit(after, service, id) }
+    }
+  }
+
+  if (try service.network.connections.get(id)).backup.is_empty() { return none }
+  route = service.carrier(id)
+  proof service.network.has_cables_under(route)
+  prove not laws.is_broken(route, service.cuts)
+  found = try trenches_of(route).first_where(it => service.after_cut(it).carrier(id).is_empty())
+  prove laws.lies_in(route, found)
+  found
 }

@@ -56,7 +56,7 @@ pub proof fn Network.ignores_empty_trenches(self, fewer: [Trench], cuts: [Trench
   prove every trench in fewer { cuts.has(trench) }
 }
 
-proof fn Network.has_cables_under(self, route: [Leg]) {
+pub proof fn Network.has_cables_under(self, route: [Leg]) {
   require laws.is_laid(route, @cables)
 
   claim every trench: Trench { @has_cable_in(trench) or not laws.lies_in(route, trench) }

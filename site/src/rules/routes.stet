@@ -36,6 +36,8 @@ pub fn Connection.standing(self) -> Standing {
 pub fn kilometers(route: [Leg]) -> Int { route.sum(leg => leg.cable.kilometers()) }
 
 pub fn trenches_of(route: [Leg]) -> List<Trench> {
+  claim every trench: Trench { result.has(trench) == laws.lies_in(route, trench) }
+
   route.flat_map(leg => if leg.is_forward {
     leg.cable.trenches
   } else {

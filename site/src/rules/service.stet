@@ -98,6 +98,22 @@ pub fn Service.changed_to(self, take network: Network, take cuts: List<Trench>) 
   Service(network, cuts, first: unmoved)
 }
 
+pub fn Service.after_cut(self, trench: Trench) -> Service {
+  claim identical(result.network, @network) and result.cuts == @cuts + [trench]
+
+  // Traffic that's on its backup stays there, unless that's what is cut.
+  claim every id in @switched {
+    result.switched.has(id) or laws.lies_in(@network.connections[id].backup, trench)
+  }
+
+  // Nor is any other traffic put out, unless it runs through the trench.
+  claim every id: Int {
+    stays_lit(result, self, id) or laws.lies_in(@carrier(id), trench)
+  }
+
+  @changed_to(@network, @cuts + [trench])
+}
+
 // Traffic that's on its backup stays there, as long as it has the same routes and still needs to.
 pub spec fn nobody_is_displaced(after: Service, before: Service) -> Bool {
   every id in before.switched {

@@ -1,11 +1,13 @@
 // These tests give orders and make repairs while trenches are cut.
 import random
 import ../rules/atlas { Place, Trench }
+import ../rules/exposure
 import ../rules/model
 import ../rules/network { Network }
-import ../rules/routes { Course, kilometers }
+import ../rules/routes { Course, kilometers, trenches_of }
 import ./chart
 import ./line { Line }
+import ./opening
 import ./survey
 import ./world { World }
 
@@ -163,4 +165,33 @@ test "a whole ocean has nobody waiting, and routes only move if an order has bee
       has_ordered = false
     }
   }
+}
+
+test "the cut that's named is the first along the route that really puts the traffic out" (
+  seed: u16,
+) {
+  set_time_limit(2m)
+  var world = World(opening.network()), rng = random.new(seed)
+  laid = Trench.all.filter(trench => world.service.network.has_cable_in(trench))
+  cut(edit world, List.filled_by(1 + rng.below(3), _ => laid[rng.below(laid.size)]))
+  outcomes = Map.of(laid, trench => {
+    var trial = copy world
+    cut(edit trial, [trench])
+    (trench, trial.service)
+  })
+
+  for id, connection in world.service.network.connections {
+    if connection.backup.is_empty() { continue }
+    fatal = trenches_of(world.service.carrier(id)).filter(it => outcomes[it].carrier(id).is_empty())
+    expect exposure.fatal_cut(world.service, id) == fatal.first()
+  }
+}
+
+test "a cut isn't named if it would also free the strand that's needed" {
+  var world = World(opening.network())
+  ids = world.service.network.connections.keys()
+  cut(edit world, [:kane])
+  (to_fortaleza, to_azores) = (ids[2], ids[4])
+  expect exposure.fatal_cut(world.service, to_azores) == Trench.navidad
+  expect exposure.fatal_cut(world.service, to_fortaleza) == Trench.anegada
 }

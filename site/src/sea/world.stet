@@ -308,6 +308,11 @@ pub fn World.cut(edit self, trench: Trench, at: Vec2) {
     }
   }
 
+  // A connection whose details named this trench is put out.
+  claim every id: Int {
+    exposure.fatal_cut(before, id) != trench or @service.carrier(id).is_empty()
+  }
+
   // Traffic that's on its backup stays there, unless that's what is cut.
   claim every id in before.switched {
     @service.switched.has(id) or laws.lies_in(before.network.connections[id].backup, trench)
@@ -315,8 +320,7 @@ pub fn World.cut(edit self, trench: Trench, at: Vec2) {
 
   if not @service.network.has_cable_in(trench) or @service.cuts.has(trench) { return }
   @effects.push(Effect { kind: :snap, at })
-  damaged = @service.changed_to(@service.network, @service.cuts + [trench])
-  @serve(damaged, @exposures, @breaks + [Break(trench, at)])
+  @serve(@service.after_cut(trench), @exposures, @breaks + [Break(trench, at)])
   prove @service.cuts == before.cuts + [trench]
   prove every id, connection in before.network.connections {
     if before.is_covered(id) {

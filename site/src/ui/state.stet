@@ -182,7 +182,9 @@ fn follow_other_tab() {
 // Goals are only looked at after something has changed, and not on every frame.
 fn note_goals(before_cut: Service? = none) {
   for goal in Goal.all {
-    if not @goals_met.has(goal) and goal.is_met(@world.service, before_cut: before_cut) { @goals_met.push(goal) }
+    if not @goals_met.has(goal) and goal.is_met(@world.service, before_cut: before_cut) {
+      @goals_met.push(goal)
+    }
   }
 }
 
