@@ -2,6 +2,7 @@
 import shading { Vec2, vec2 }
 import test_tabs { BrowserTab, css, wait }
 import ./paint/wildlife
+import ./rules/atlas { Trench }
 import ./rules/routes { Leg }
 import ./sea/breaks { Break }
 import ./sea/chart
@@ -192,4 +193,30 @@ test "a connection with no route hangs over the water as a dashed arc" {
   wait(3s)
   develop(tab)
   expect on_arc.any(point => color_at(tab, point).b > 130)
+}
+
+// Traffic may cross the rim in a few places, so most of it is enough.
+fn is_ringed(tab: BrowserTab, trench: Trench) -> Bool {
+  middle = chart.bed(trench).middle()
+  rim = List.filled_by(12, k => color_at(tab, middle + shading.direction(F32(k) * 0.5236) * 1.6))
+  rim.count(color => color.r > 120 and color.r > color.b + 40) >= 8
+}
+
+test "the cut that a connection's details name is ringed while they're open" {
+  set_time_limit(12m)
+  tab = open_ocean()
+  tab.click("Repair ships")
+  viewing.cut(tab, :kane)
+  tab.click("Miami – Fortaleza")
+  wait(5s)
+  develop(tab)
+  expect is_ringed(tab, :anegada) and is_ringed(tab, :maury) and not is_ringed(tab, :navidad)
+
+  for label in ["Mend now", "All connections"] { tab.click(label) }
+  viewing.cut(tab, :canary)
+  tab.click("New York – Penzance")
+  wait(5s)
+  develop(tab)
+  route = routes.trenches_of(opening.network().connections.values()[0].working)
+  expect (route + [:anegada, :maury]).filter(trench => is_ringed(tab, trench)) == [:maury]
 }

@@ -244,3 +244,29 @@ test "a line counts the connections in each state" {
   cut(tab, :kane)
   expect tab.texts(css(".census")) == ["5 at risk, 1 on backup and 1 exposed"]
 }
+
+test "the details of a connection that's at risk or on backup name the cut that would put it out" {
+  set_time_limit(5m)
+  tab = open_ocean(is_drawn: false)
+  tab.click("Repair ships")
+  cut(tab, :kane)
+  tab.click("San Juan – Azores")
+  expect tab.texts(css(".inspector :is(.badge, p)"))
+    == ["On backup", "A cut in the Navidad Trough would put it out."]
+
+  for label in ["All connections", "Miami – Fortaleza"] { tab.click(label) }
+  expect tab.texts(css(".inspector :is(.badge, p)")) == [
+    "At risk",
+    "Until the ocean is mended, its backup is broken or another connection needs it.",
+    "A cut in the Anegada Passage would put it out.",
+  ]
+  tab.click("Cut the Anegada Passage")
+  expect tab.texts(css(".inspector .badge")) == ["Dark"]
+    and tab.count(css(".inspector .warning")) == 0
+
+  for label in ["Mend now", "All connections"] { tab.click(label) }
+  cut(tab, :canary)
+  tab.click("New York – Penzance")
+  expect tab.texts(css(".inspector .badge")) == ["At risk"]
+  expect tab.texts(css(".inspector p")).last() == "No one further cut would put it out."
+}

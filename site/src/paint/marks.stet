@@ -15,9 +15,8 @@ const amber = rgb(1.7, 0.62, 0.05)
 const steel = rgb(0.85, 0.95, 1.1)
 
 // From the sea floor up to the surface. `pixel` is the size of one of the page's pixels.
-pub fn all(world: World, hand: Hand, pixel: F32) -> List<Mark> {
-  var marks =
-    world.effects.flat_map(of_effect) + cities(world, pixel) + world.weak_trenches().map(hazard)
+pub fn all(world: World, hand: Hand, ringed: [Trench], pixel: F32) -> List<Mark> {
+  var marks = world.effects.flat_map(of_effect) + cities(world, pixel) + ringed.map(hazard)
   for broken in world.breaks {
     marks.push(Mark {
       shape: :wound,

@@ -3,6 +3,7 @@ import browser
 import gpu
 import graphics { Frame }
 import shading { transparent }
+import ../rules/atlas { Trench }
 import ../sea/hand { Focus, Hand }
 import ../sea/lens { Lens }
 import ../sea/world { World }
@@ -45,7 +46,14 @@ fn build(world: World, focus: Focus?) -> Built {
   }
 }
 
-pub fn Scene.draw(edit self, canvas: HTMLCanvasElement, world: World, hand: Hand, lens: Lens) {
+pub fn Scene.draw(
+  edit self,
+  canvas: HTMLCanvasElement,
+  world: World,
+  hand: Hand,
+  lens: Lens,
+  ringed: [Trench],
+) {
   if @built.revision != world.revision or @built.focus != hand.focus {
     @built = build(world, hand.focus)
   }
@@ -66,7 +74,7 @@ pub fn Scene.draw(edit self, canvas: HTMLCanvasElement, world: World, hand: Hand
     @built.traffic.draw(edit pass, flows, time, grain)
     shapes.draw(
       edit pass,
-      wildlife.whales(time) + marks.all(world, hand, lens.pixel()),
+      wildlife.whales(time) + marks.all(world, hand, ringed, lens.pixel()),
       time,
       grain,
     )

@@ -53,7 +53,7 @@ pub view Help() {
       <li><span class="sample working"></span>"A strand that carries traffic"</li>
       <li><span class="sample spare"></span>"A spare strand, in the colors of all who share it"</li>
       <li><span class="sample free"></span>"A free strand"</li>
-      <li><span class="sample hazard"></span>"The cut that would break an exposed connection"</li>
+      <li><span class="sample hazard"></span>"A cut that would put a connection out"</li>
     </ul>
     <p>
       "Tap a cable or a connection’s name to look inside it. Scroll, pinch or press + and − to "

@@ -29,11 +29,15 @@ view ConnectionDetails(id: Int, connection: Connection) {
   <h2><Name id={id}/><Badge id={id}/></h2>
   if words.loss(state.service, id) is some(loss) { <p class="loss">{loss}</p> }
   if state.exposures.get(id) is some(found) { <p class="warning">{words.why_exposed(found)}</p> }
-  if words.status_of(state.service, id) == :at_risk {
+
+  status = words.status_of(state.service, id)
+
+  if status == :at_risk {
     <p class="warning">
       "Until the ocean is mended, its backup is broken or another connection needs it."
     </p>
   }
+  if status is :at_risk | :on_backup { <p class="warning">{words.next_cut(state.fatal_cut)}</p> }
   if connection.working.is_empty() {
     <p>"No cables with a free strand join these cities. Lay one, and it will be routed."</p>
   }

@@ -6,7 +6,7 @@ import ./state
 import ./words
 
 pub view Labels() {
-  live arranged = placards.arrange(state.lens, state.weak_trenches)
+  live arranged = placards.arrange(state.lens, state.weak_trenches, state.ringed)
 
   <div class="labels">
     <svg class="tethers" aria-hidden="true">

@@ -26,19 +26,20 @@ fn Patch.meets(self, other: Patch) -> Bool {
 pub data Placard { key trench: Trench, middle: Vec2, tether: Vec2 }
 
 // Each goes beside its trench's ring, where it hides no name, ring or other placard. One that has
-// no room is left out until the chart is zoomed.
-pub fn arrange(lens: Lens, trenches: [Trench]) -> List<Placard> {
-  rings = trenches.map(trench => around(lens, chart.bed(trench).middle(), 4 / lens.pixel()))
+// no room is left out until the chart is zoomed. `ringed` may have trenches that get no placard.
+pub fn arrange(lens: Lens, trenches: [Trench], ringed: [Trench]) -> List<Placard> {
+  rings = ringed.map(trench => ring_of(lens, trench))
   lamps = atlas.cities.map(city => around(lens, chart.position(city), 12))
   var taken = rings + lamps + atlas.cities.map(city => name_of(lens, city))
   var placed = List<Placard>()
   size = if lens.is_narrow() { vec2(128, 42) } else { vec2(156, 50) }
-  for k, trench in trenches {
-    if not lens.is_clear(rings[k].middle) { continue }
-    patch = beside(rings[k], size).first_where(it => is_free(lens, it, taken)) else continue
+  for trench in trenches {
+    ring = ring_of(lens, trench)
+    if not lens.is_clear(ring.middle) { continue }
+    patch = beside(ring, size).first_where(it => is_free(lens, it, taken)) else continue
     taken.push(patch)
-    outward = (patch.middle - rings[k].middle).normalize_or_zero()
-    tether = rings[k].middle + outward * (rings[k].size.x * 0.4)
+    outward = (patch.middle - ring.middle).normalize_or_zero()
+    tether = ring.middle + outward * (ring.size.x * 0.4)
     placed.push(Placard { trench, middle: patch.middle, tether })
   }
 
@@ -58,6 +59,10 @@ fn beside(ring: Patch, size: Vec2) -> List<Patch> {
     reach = ((ring.size + size) / 2 + gap) / max(way.x.abs(), way.y.abs())
     Patch { middle: ring.middle + way * reach, size }
   }))
+}
+
+fn ring_of(lens: Lens, trench: Trench) -> Patch {
+  around(lens, chart.bed(trench).middle(), 4 / lens.pixel())
 }
 
 fn around(lens: Lens, point: Vec2, width: F32) -> Patch {
@@ -84,5 +89,6 @@ fn name_of(lens: Lens, city: Place) -> Patch {
 
 test "a lone weak trench always has room for its placard" {
   (width, height) = each((1440.0, 900.0), (960.0, 600.0), (800.0, 1100.0), (390.0, 800.0))
-  expect Trench.all.filter(trench => arrange(Lens(width, height), [trench]).is_empty()) == []
+  expect Trench.all.filter(trench => arrange(Lens(width, height), [trench], [trench]).is_empty())
+    == []
 }

@@ -3,6 +3,7 @@ import storage
 import extra/gestures
 import widgets/toasts
 import ../rules/atlas { Place, Trench }
+import ../rules/exposure
 import ../rules/network { Network }
 import ../rules/planner
 import ../rules/routes { Cable, Connection, StrandCount }
@@ -41,6 +42,15 @@ pub live strands = @hand.strands
 pub live first_city = @hand.sketch?.from
 pub live cable_tip = @hand.sketch?.tip()
 pub live ways_on = @hand.ways_on()
+
+// The cut that's named in the open details, which is ringed along with the weak trenches.
+pub live fatal_cut = if @focus is some(:connection(id)) {
+  exposure.fatal_cut(@service, id)
+} else {
+  none
+}
+
+pub live ringed = Trench.all.filter(trench => @weak_trenches.has(trench) or @fatal_cut == trench)
 
 pub fn take_up(chosen: Tool) { @hand.take_up(chosen) }
 

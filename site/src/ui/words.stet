@@ -110,6 +110,11 @@ pub fn why_exposed(found: Exposure) -> Text {
   }
 }
 
+pub fn next_cut(fatal: Trench?) -> Text {
+  trench = fatal else return "No one further cut would put it out."
+  "A cut in the {trench.title} would put it out."
+}
+
 // What the trenches that are cut now have done.
 pub data Report { headline: Text, outcome: Text, losses: List<Text> }
 
