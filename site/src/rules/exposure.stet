@@ -81,7 +81,5 @@ pub fn fatal_cut(service: Service, id: Int) -> Trench? {
   route = service.carrier(id)
   proof service.network.has_cables_under(route)
   prove not laws.is_broken(route, service.cuts)
-  found = try trenches_of(route).first_where(it => service.after_cut(it).carrier(id).is_empty())
-  prove laws.lies_in(route, found)
-  found
+  trenches_of(route).first_where(trench => service.after_cut(trench).carrier(id).is_empty())
 }

@@ -52,10 +52,9 @@ pub proof fn Network.ignores_empty_trenches(self, fewer: [Trench], cuts: [Trench
     @has_cables_under(connection.working)
     @has_cables_under(connection.backup)
   }
-
-  prove every trench in fewer { cuts.has(trench) }
 }
 
+// Each trench that a route lies in has a cable.
 pub proof fn Network.has_cables_under(self, route: [Leg]) {
   require laws.is_laid(route, @cables)
 

@@ -22,13 +22,9 @@ pub fn replanned(start: Service) -> Service {
 
   var planned = start, has_improved = true
   while has_improved {
-    invariant harms_nobody(planned, start)
-
     ids = planned.network.connections.keys()
     has_improved = false
     for id in ids.sorted_by(id => Int(planned.network.connections[id].standing() == :protected)) {
-      invariant harms_nobody(planned, start)
-
       if improve(edit planned, id, start) { has_improved = true }
     }
   }

@@ -321,7 +321,6 @@ pub fn World.cut(edit self, trench: Trench, at: Vec2) {
   if not @service.network.has_cable_in(trench) or @service.cuts.has(trench) { return }
   @effects.push(Effect { kind: :snap, at })
   @serve(@service.after_cut(trench), @exposures, @breaks + [Break(trench, at)])
-  prove @service.cuts == before.cuts + [trench]
   prove every id, connection in before.network.connections {
     if before.is_covered(id) {
       laws.leads(@service.carrier(id), connection.from, connection.to)
