@@ -58,6 +58,11 @@ canvas { position: fixed; inset: 0; width: 100%; height: 100%; touch-action: non
 .cables summary { margin: 0; padding: 0; color: var(--muted-foreground); font-weight: 400; }
 .cables button { display: block; margin: 0; padding: 3px 0; text-align: left; }
 .cables small { color: var(--muted-foreground); }
+.cables > div { display: flex; align-items: baseline; justify-content: space-between; gap: 8px; margin: 0; }
+.cables > div small { display: block; }
+.load { flex: none; color: var(--muted-foreground); text-align: right; }
+.load.full { color: var(--amber); }
+.load b { display: block; font-size: 11px; }
 /* The whole panel scrolls in a small window, and this stays at its top. */
 .panel .census { position: sticky; top: -16px; z-index: 5; margin: -4px -8px -12px; padding: 4px 8px; background: rgb(5 12 24); font-size: 13px; font-weight: 600; }
 .panel .roster { flex: 0 1 auto; min-height: 110px; margin: 0 -8px; border: 0; background: none; --row-background: transparent; font-size: 13px; }

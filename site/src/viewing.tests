@@ -85,10 +85,20 @@ pub fn tap(tab: BrowserTab, point: Vec2) {
   tab.pointer_up()
 }
 
-// An ocean with no cables, and no ships or trawlers.
-pub fn open_empty_ocean() -> BrowserTab {
+// The line above the list of cables.
+pub fn totals(tab: BrowserTab) -> Text { tab.texts(css(".cables summary"))[0] }
+
+// The opening network, with no ships or trawlers.
+pub fn open_calm_ocean() -> BrowserTab {
   tab = open_ocean(is_drawn: false)
-  for label in ["Repair ships", "Stray trawlers", "Clear the ocean"] { tab.click(label) }
+  for label in ["Repair ships", "Stray trawlers"] { tab.click(label) }
+  tab
+}
+
+// The same, with no cables.
+pub fn open_empty_ocean() -> BrowserTab {
+  tab = open_calm_ocean()
+  tab.click("Clear the ocean")
   tab.click(css("dialog .danger"))
   tab
 }

@@ -2,7 +2,7 @@
 // its rules hold whatever the planner proposes.
 import ./atlas { Place, Trench }
 import ./laws
-import ./routes { Cable, Connection, Course, Leg, StrandCount, runs_over }
+import ./routes { Cable, Connection, Course, Leg, StrandCount, holds, runs_over }
 
 pub type Network {
   pub readonly cables: Map<Int, Cable> = Map(),
@@ -25,6 +25,27 @@ spec fn is_routed_well(connection: Connection, cables: Map<Int, Cable>) -> Bool 
 pub fn Network.new() -> Network { Network {} }
 
 pub fn Network.kilometers(self) -> Int { @cables.values().sum(cable => cable.kilometers()) }
+
+pub fn Network.strand_kilometers(self) -> Int {
+  @cables.values().sum(cable => cable.kilometers() * cable.strands)
+}
+
+// The numbers of a cable's strands that are working or reserved.
+pub fn Network.strands_in_use(self, cable: Cable) -> List<Int> {
+  claim every strand: Int {
+    result.has(strand)
+      == (0 <= strand < cable.strands and any _, connection in @connections {
+        laws.holds(connection.working, cable.id, strand)
+          or laws.holds(connection.backup, cable.id, strand)
+      })
+  }
+
+  claim every k in 1..result.size { result[k - 1] < result[k] }
+
+  List.filled_by(cable.strands, strand => strand).filter(strand => @connections.any(
+    (_, it) => holds(it.working, cable.id, strand) or holds(it.backup, cable.id, strand)
+  ))
+}
 
 pub fn Network.has_cable_in(self, trench: Trench) -> Bool {
   @cables.any((_, cable) => cable.trenches.has(trench))

@@ -21,5 +21,6 @@ test "a cable's strands are counted once each, however many backups share them" 
   expect use_of(network, south.id, 3) == :working(second)
   expect sharers_with(network, first) == [second]
   expect tally(network, spare) == Tally { working: 0, reserved: 1, backups: 2 }
+  expect network.strands_in_use(spare) == [2] and network.strands_in_use(south) == [3]
   expect tally(network, north) == Tally { working: 1, reserved: 0, backups: 0 }
 }
