@@ -80,3 +80,11 @@ pub spec fn workers_on(all: [Connection], cable_id: Int, strand: Int) -> Int {
 pub spec fn backups_on(all: [Connection], cable_id: Int, strand: Int) -> Int {
   all.count(connection => holds(connection.backup, cable_id, strand))
 }
+
+// The routes follow the same cables in the same order, though maybe on other strands.
+pub spec fn go_the_same_way(a: [Leg], b: [Leg]) -> Bool {
+  a.size == b.size and every k in 0..a.size {
+    a[k].is_forward == b[k].is_forward
+      and a[k].cable == Cable { ..b[k].cable, strands: a[k].cable.strands }
+  }
+}

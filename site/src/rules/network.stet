@@ -42,9 +42,13 @@ pub fn Network.strands_in_use(self, cable: Cable) -> List<Int> {
 
   claim every k in 1..result.size { result[k - 1] < result[k] }
 
-  List.filled_by(cable.strands, strand => strand).filter(strand => @connections.any(
-    (_, it) => holds(it.working, cable.id, strand) or holds(it.backup, cable.id, strand)
-  ))
+  List
+    .filled_by(cable.strands, strand => strand)
+    .filter(
+      strand => @connections.any(
+        (_, it) => holds(it.working, cable.id, strand) or holds(it.backup, cable.id, strand)
+      )
+    )
 }
 
 pub fn Network.has_cable_in(self, trench: Trench) -> Bool {
@@ -164,6 +168,68 @@ spec fn Network.is_allowed(self, id: Int, proposal: Connection) -> Bool {
 
 fn Network.has_laid(self, route: [Leg]) -> Bool {
   route.all(leg => @cables.get(leg.cable.id) == leg.cable and 0 <= leg.strand < leg.cable.strands)
+}
+
+// Gives a cable more strands, or fewer. Returns false, and changes nothing, if those in use
+// wouldn't fit.
+pub fn Network.resize(edit self, cable_id: Int, strands: StrandCount) -> Bool {
+  claim result
+    == ((old @cables).get(cable_id) is some(cable)
+      and (old self).strands_in_use(cable).size <= strands)
+  claim if result {
+    @cables.get(cable_id) == Cable { ..(old @cables)[cable_id], strands }
+  } else {
+    identical(self, old self)
+  }
+
+  claim @cables.keys() == (old @cables).keys()
+  claim every other: Int {
+    other == cable_id or @cables.get(other) == (old @cables).get(other)
+  }
+
+  claim @only_renumbers(old self)
+
+  before = copy (@cables.get(cable_id) else return false)
+  in_use = @strands_in_use(before)
+  if in_use.size > strands { return false }
+  cable = Cable { ..before, strands }
+  for _, edit connection in @connections {
+    connection.working = refitted(connection.working, cable, in_use)
+    connection.backup = refitted(connection.backup, cable, in_use)
+  }
+
+  @cables[cable_id] = cable
+  true
+}
+
+// Every connection goes the ways that it did, and just the same backups share a strand.
+pub spec fn Network.only_renumbers(self, before: Network) -> Bool {
+  (every id, _ in @connections { before.connections.has(id) })
+    and every id, was in before.connections {
+      @connections.get(id) is some(now)
+        and (now.from, now.to) == (was.from, was.to)
+        and laws.go_the_same_way(now.working, was.working)
+        and laws.go_the_same_way(now.backup, was.backup)
+        and every other, theirs in before.connections {
+          laws.share_a_strand(now.backup, @connections[other].backup)
+            == laws.share_a_strand(was.backup, theirs.backup)
+        }
+    }
+}
+
+// The route, once `cable` has its new count of strands.
+fn refitted(route: [Leg], cable: Cable, in_use: [Int]) -> List<Leg> {
+  route.map(leg => if leg.cable.id == cable.id {
+    Leg { ..leg, cable, strand: renumbered(leg.strand, in_use, cable.strands) }
+  } else {
+    leg
+  })
+}
+
+// A strand moves down only as far as it must, to leave room for those above it.
+fn renumbered(strand: Int, in_use: [Int], strands: Int) -> Int {
+  rank = in_use.find(strand) else panic("a route's strands are in use")
+  min(strand, strands - in_use.size + rank)
 }
 
 // Takes a cable up from the sea floor. A connection that worked over it loses both its routes, and

@@ -65,3 +65,31 @@ test "raising a cable takes away the routes that used it" {
   network.raise(north.id)
   expect network.connections[id].standing() == :waiting
 }
+
+test "a cable is thinned whichever strands are in use, and those that shared one still do" {
+  (shared, own, strands) = (each(0..6), each(0..6), each(1..=6))
+  if shared == own { return }
+
+  var network = Network()
+  (north, south) = (cable_in(edit network, [:faraday]), cable_in(edit network, [:kane]))
+  id = network.lay(:new_york, :lisbon, [:vema], 6)
+  wide = copy network.cables[id]
+  ids = List.filled_by(3, _ => network.link(:new_york, :lisbon))
+  expect network.assign(ids[0], over(north, 0), over(wide, shared))
+  expect network.assign(ids[1], over(south, 0), over(wide, shared))
+  expect network.assign(ids[2], over(wide, own), over(north, 1))
+
+  before = copy network
+  expect network.resize(id, strands) == (strands >= 2)
+  if strands < 2 {
+    expect network == before
+    return
+  }
+
+  [first, second, third] = network.connections.values() else panic("there are three")
+  expect first.backup == second.backup and first.backup[0].cable == Cable { ..wide, strands }
+  (now_shared, now_own) = (first.backup[0].strand, third.working[0].strand)
+  expect now_shared != now_own and max(now_shared, now_own) < strands
+  expect (first.working, third.backup) == (over(north, 0), over(north, 1))
+  if max(shared, own) < strands { expect (now_shared, now_own) == (shared, own) }
+}

@@ -2,7 +2,7 @@
 import ./atlas { Trench }
 import ./laws
 import ./network { Network }
-import ./routes { Connection, Leg, is_broken, share_a_strand }
+import ./routes { Connection, Leg, StrandCount, is_broken, share_a_strand }
 
 // `switched` has the connections that are running on their backups, oldest first.
 pub type Service {
@@ -96,6 +96,19 @@ pub fn Service.changed_to(self, take network: Network, take cuts: List<Trench>) 
   // A connection that has been given new routes isn't on their strands yet, so it waits its turn.
   unmoved = @switched.filter(id => network.connections.get(id) == @network.connections.get(id))
   Service(network, cuts, first: unmoved)
+}
+
+// The service once a cable has this many strands, or none if those in use wouldn't fit. This can't
+// go through `changed_to`, which would take renumbered strands for new routes, and might give a
+// shared one to another connection.
+pub fn Service.resized(self, cable_id: Int, strands: StrandCount) -> Service? {
+  claim if result is some(after) {
+    after.cuts == @cuts and after.switched == @switched and after.network.only_renumbers(@network)
+  }
+
+  var network = copy @network
+  if not network.resize(cable_id, strands) { return none }
+  Service { network, cuts: @cuts, switched: @switched }
 }
 
 pub fn Service.after_cut(self, trench: Trench) -> Service {

@@ -110,6 +110,30 @@ test "with no order since the ocean was whole, cuts and repairs move no route" {
   expect lengths(world) == (2234, 0, 2234)
 }
 
+// The younger connection got to the strand first, so serving them afresh would swap them.
+test "a cable's new strands don't hand a shared one to the connection that was crowded out" {
+  var world = World(opening.network())
+  ids = world.service.network.connections.keys()
+  cut(edit world, [:vema, :imarssuak])
+  fates = ids.map(id => world.service.fate(id))
+  expect fates[0] == :crowded_out(ids[2]) and fates[2] == :on_backup
+
+  world.resize(2, each(2, 6))
+  expect ids.map(id => world.service.fate(id)) == fates
+  expect world.service.cuts == [:vema, :imarssuak]
+}
+
+test "changing a cable's strands is an order, so a dark connection goes round its break" {
+  var world = World(Network())
+  for course in [by_kelvin, by_muir] { world.lay(:new_york, :bermuda, course, 4) }
+  world.link(:new_york, :bermuda)
+  cut(edit world, [:kelvin])
+  world.resize(each(0, 1), each(2, 6))
+  expect lengths(world) == (3674, 0, 3674)
+  world.mend(:kelvin)
+  expect lengths(world) == (2234, 0, 2234)
+}
+
 // ## Random orders, cuts and repairs
 
 // These are near each other, so their cables often share trenches and give a choice of routes.
@@ -120,7 +144,7 @@ const junctions: List<Place> = [:biscay, :madeira, :kings, :porcupine, :meteor, 
 fn order_at_random(edit world: World, edit rng: random.Rng) -> Bool {
   network = copy world.service.network
   (from, to) = (cities[rng.below(4)], cities[rng.below(4)])
-  match rng.below(8) {
+  match rng.below(9) {
     0..=3 if from != to and network.cables.size < 9 => {
       stroke = Line([from, junctions[rng.below(junctions.size)], to].map(chart.position))
       world.lay(from, to, survey.course(from, to, stroke), 2)
@@ -128,6 +152,12 @@ fn order_at_random(edit world: World, edit rng: random.Rng) -> Bool {
     4..=5 if from != to and not network.links(from, to) => world.link(from, to)
     6 => world.raise(network.cables.keys().get(rng.below(9)) else return false)
     7 => world.unlink(network.connections.keys().get(rng.below(6)) else return false)
+    8 => {
+      cable = network.cables.values().get(rng.below(9)) else return false
+      strands = 2 + 2 * rng.below(3)
+      if network.strands_in_use(cable).size > strands { return false }
+      world.resize(cable.id, strands)
+    }
     else => return false
   }
 

@@ -45,7 +45,7 @@ pub type World {
   }
   // Only an order changes a cable. Until there's been one in a broken ocean, the same goes for a
   // route.
-  claim every pub method except [lay, link, raise, unlink, start_over] {
+  claim every pub method except [lay, link, raise, unlink, resize, start_over] {
     identical(@service.network.cables, old @service.network.cables)
       and (old @has_new_orders
         or (identical(@service.network, old @service.network) and not @has_new_orders))
@@ -233,6 +233,31 @@ pub fn World.unlink(edit self, id: Int) {
   @adopt(network)
 }
 
+// Sets a cable's count of strands, unless those in use wouldn't fit.
+pub fn World.resize(edit self, cable_id: Int, strands: StrandCount) {
+  spec before = old @service
+  claim if before.network.cables.get(cable_id) is some(cable)
+    and before.network.strands_in_use(cable).size <= strands {
+    @service.network.cables.get(cable_id) == Cable { ..cable, strands }
+  } else {
+    identical(self, old self)
+  }
+
+  claim @service.network.cables.keys() == before.network.cables.keys()
+  claim every other: Int {
+    other == cable_id or @service.network.cables.get(other) == before.network.cables.get(other)
+  }
+
+  claim @service.cuts == before.cuts
+  claim planner.nobody_loses_standing(@service.network, before.network)
+
+  // Traffic only leaves its backup for a working route that's whole.
+  claim every id in before.switched { @service.fate(id) is :on_backup | :working }
+
+  resized = @service.resized(cable_id, strands) else return
+  @settle(planner.replanned(resized), @breaks)
+}
+
 // Ids start again in a new network, so nothing that's kept by id can stay.
 pub fn World.start_over(edit self, network: Network) {
   (@newest_cable, @trawler) = (none, none)
@@ -269,6 +294,14 @@ fn World.adopt(edit self, network: Network) {
     network.connections.get(id) != @service.network.connections.get(id)
       or stays_lit(changed, @service, id)
   }
+
+  @settle(planned, breaks)
+}
+
+// Every order ends here, once it has been planned.
+fn World.settle(edit self, take planned: Service, take breaks: List<Break>) {
+  proved require planned.cuts == breaks.map(it => it.trench)
+  claim identical(@service, planned)
 
   @layout = Layout(planned.network)
   @serve(planned, exposures_in(planned.network), breaks)
