@@ -51,8 +51,8 @@ canvas { position: fixed; inset: 0; width: 100%; height: 100%; touch-action: non
 .panel h1 small { display: block; font-size: 16px; font-style: italic; color: #7fc4dd; }
 .panel > footer { display: flex; flex-wrap: wrap; gap: 8px 16px; padding-top: 12px; border-top: 1px solid var(--edge); font-size: 13px; }
 .toolbox { display: grid; gap: 8px; }
-.toolbox .segmented { display: flex; }
-.toolbox .segmented > * { flex: 1; }
+.panel .segmented { display: flex; box-sizing: border-box; width: 100%; }
+.panel .segmented > * { flex: 1; }
 .sharing, .hint { color: var(--muted-foreground); font-size: 13px; }
 .cables { margin: -12px 0 0; padding: 0; border: 0; font-size: 13px; }
 .cables summary { margin: 0; padding: 0; color: var(--muted-foreground); font-weight: 400; }

@@ -220,3 +220,18 @@ test "the cut that a connection's details name is ringed while they're open" {
   route = routes.trenches_of(opening.network().connections.values()[0].working)
   expect (route + [:anegada, :maury]).filter(trench => is_ringed(tab, trench)) == [:maury]
 }
+
+test "a cable is drawn at its new thickness" {
+  set_time_limit(12m)
+  tab = open_ocean()
+  var network = opening.network()
+  expect network.resize(12, 6)
+
+  // The outermost of six strands lies beyond the two that the cable had, and is gray.
+  path = Layout(network).trace([Leg { cable: network.cables[12], strand: 0, is_forward: true }])
+  edge = List.filled_by(8, k => path.at(path.length() * (0.55 + F32(k) * 0.01)))
+  expect edge.sum(point => color_at(tab, point).r) < 8 * 20
+  viewing.set_strands(tab, 12, 6)
+  develop(tab)
+  expect edge.sum(point => color_at(tab, point).r) > 8 * 35
+}

@@ -4,7 +4,7 @@ import test_tabs { BrowserTab, css, wait }
 import ./rules/atlas
 import ./sea/chart
 import ./sea/logbook { Logbook }
-import ./viewing { cut, draw_through, lay, link, open_ocean, states }
+import ./viewing { cut, details, draw_through, lay, link, open_ocean, states }
 
 with test_tabs
 
@@ -18,7 +18,7 @@ test "a cable is still there after a reload" {
   expect states(tab) == List<Text>.filled(7, "Protected")
 }
 
-type Change = lay | link | raise | lay_again | unlink | link_again | clear | start_over
+type Change = lay | link | resize | raise | lay_again | unlink | link_again | clear | start_over
 
 fn make(tab: BrowserTab, change: Change) {
   match change {
@@ -26,6 +26,7 @@ fn make(tab: BrowserTab, change: Change) {
       tab.press(if change == :lay { "c" } else { "l" })
       draw_through(tab, [:miami, :bermuda])
     }
+    :resize => viewing.set_strands(tab, 0, 6)
     :raise => {
       viewing.tap(tab, chart.bed(:faraday).middle())
       tab.click("Raise this cable")
@@ -74,15 +75,6 @@ test "a save that can't be used gives the opening network, and isn't erased by a
   tab.reload()
   wait(200ms)
   expect states(tab).size == 7 and tab.stored(:local, "network") == text
-}
-
-// The state of a connection, and then its routes.
-fn details(tab: BrowserTab, name: Str) -> List<Text> {
-  wait(200ms)
-  tab.click(name)
-  found = tab.texts(css(".inspector .badge, .inspector h3 small"))
-  tab.click("All connections")
-  found
 }
 
 fn on_detour() -> BrowserTab {

@@ -88,6 +88,28 @@ pub fn tap(tab: BrowserTab, point: Vec2) {
 // The line above the list of cables.
 pub fn totals(tab: BrowserTab) -> Text { tab.texts(css(".cables summary"))[0] }
 
+// Opens the details of the cable at this place in the list, by the keyboard.
+pub fn open_cable(tab: BrowserTab, place: Int) {
+  tab.press_in(css(".cables summary"), "enter")
+  for _ in 0..=place { tab.press("tab") }
+  tab.press("enter")
+}
+
+pub fn set_strands(tab: BrowserTab, place: Int, count: Int) {
+  open_cable(tab, place)
+  tab.press_in("{count} strands", "enter")
+  tab.press("escape")
+}
+
+// The state of a connection, and then its routes.
+pub fn details(tab: BrowserTab, name: Str) -> List<Text> {
+  wait(200ms)
+  tab.click(name)
+  found = tab.texts(css(".inspector .badge, .inspector h3 small"))
+  tab.click("All connections")
+  found
+}
+
 // The opening network, with no ships or trawlers.
 pub fn open_calm_ocean() -> BrowserTab {
   tab = open_ocean(is_drawn: false)

@@ -2,7 +2,7 @@
 import shading { Vec2 }
 import ../rules/atlas { Place, Trench }
 import ../rules/network { Network }
-import ../rules/routes { Course, StrandCount }
+import ../rules/routes { Cable, Course, StrandCount }
 import ./chart
 import ./line { Line }
 import ./survey
@@ -28,10 +28,11 @@ pub fn Sketch.tip(self) -> Place {
   here
 }
 
-// What a finished sketch asks for.
+// What a finished sketch asks for, or a button in a cable's details.
 pub type Order =
   | lay(from: Place, to: Place, course: Course, strands: StrandCount)
   | link(from: Place, to: Place)
+  | resize(cable: Cable, strands: StrandCount)
 
 // Beyond these, the chart can't be read.
 const most_cables = 30
@@ -44,6 +45,7 @@ pub fn Order.refusal(self, network: Network) -> Text? {
     :link(from, to) => network.connections.size < 24 and every _, other in network.connections {
       (other.from, other.to) != (from, to) and (other.to, other.from) != (from, to)
     }
+    :resize(cable, strands) => network.strands_in_use(cable).size <= strands
   }
 
   match self {
@@ -52,6 +54,8 @@ pub fn Order.refusal(self, network: Network) -> Text? {
     :link(from, to) if network.links(from, to) => "{from.title} and {to.title} are already linked."
     :link(..) if network.connections.size >= most_connections =>
       "There can be {most_connections} connections. Remove one first."
+    :resize(cable, strands) if network.strands_in_use(cable).size > strands =>
+      "{network.strands_in_use(cable).size} strands are in use, so the cable can’t be thinned to {strands}."
     else => none
   }
 }

@@ -6,6 +6,7 @@ import ../rules/strands
 import ../sea/hand { Focus }
 import ./roster { Badge, Name }
 import ./state
+import ./toolbox { Thickness }
 import ./words
 
 pub view Inspector(focus: Focus) {
@@ -66,6 +67,11 @@ view CableDetails(cable: Cable) {
   <p class="tally">
     "{total.working} working and {total.reserved} reserved, of {cable.strands} strands"
   </p>
+  <Thickness
+    label="Strands in this cable"
+    chosen={cable.strands}
+    on.choose={state.resize(cable, value)}
+  />
   <ol class="strands">
     for number in 0..cable.strands {
       <li>

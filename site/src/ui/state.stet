@@ -159,9 +159,14 @@ fn carry_out(order: Order) {
   match order {
     :lay(from, to, course, count) => @world.lay(from, to, course, count)
     :link(from, to) => @world.link(from, to)
+    :resize(cable, count) => @world.resize(cable.id, count)
   }
 
   note_change()
+}
+
+pub fn resize(cable: Cable, count: StrandCount) {
+  if count != cable.strands { carry_out(:resize(cable, count)) }
 }
 
 fn note_change() {

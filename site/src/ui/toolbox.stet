@@ -1,5 +1,6 @@
 // The choice of tool, with a line on how to use it.
 import icons { Icon }
+import ../rules/routes { StrandCount }
 import ../sea/hand { Tool }
 import ./state
 import ./words
@@ -39,7 +40,11 @@ pub view Toolbox() {
     </p>
     if state.tool == :cable {
       <WaysOn/>
-      <Thickness/>
+      <Thickness
+        label="Strands in a new cable"
+        chosen={state.strands}
+        on.choose={state.set_strands(value)}
+      />
     }
   </div>
 }
@@ -57,14 +62,10 @@ view WaysOn() {
   </div>
 }
 
-view Thickness() {
-  <div class="segmented" role="group" aria-label="Strands in a new cable">
+pub view Thickness(label: Str, chosen: StrandCount, on.choose: StrandCount) {
+  <div class="segmented" role="group" aria-label={label}>
     for count in 2..=6 by 2 {
-      <button
-        class="small"
-        aria-pressed={state.strands == count}
-        on.click={state.set_strands(count)}
-      >
+      <button class="small" aria-pressed={chosen == count} on.click={on.choose(count)}>
         "{count} strands"
       </button>
     }
