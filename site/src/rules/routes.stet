@@ -13,6 +13,12 @@ pub data Cable { id: Int, from: Place, to: Place, trenches: Course, strands: Str
 
 pub fn Cable.kilometers(self) -> Int { @trenches.sum(trench => trench.kilometers()) }
 
+// A remedy gives a cable this many more strands.
+pub const added_strands = 2
+
+// A cable that has no room for them gets a twin, which is a new cable along the same course.
+pub fn Cable.needs_twin(self) -> Bool { @strands + added_strands > most_strands }
+
 // One strand of one cable, which a route follows in one direction.
 pub data Leg { cable: Cable, strand: Int, is_forward: Bool }
 

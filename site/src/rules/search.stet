@@ -10,7 +10,7 @@ import ./strands
 const free_strand_price = 4
 
 // What a cable has to offer: its first free strand, and its reserved ones.
-data Stock {
+pub data Stock {
   cable: Cable,
   kilometers: Int,
   free: Int?,
@@ -19,7 +19,7 @@ data Stock {
 }
 
 // `called_by` has the trenches whose cut already sends traffic to this strand.
-data Reserve { strand: Int, called_by: List<Trench> }
+pub data Reserve { strand: Int, called_by: List<Trench> }
 
 // A working route that's still being extended. No route that finishes it is shorter than `bound`.
 data Draft { legs: List<Leg>, end: Place, bound: Int }
@@ -31,7 +31,7 @@ pub fn Search.new(network: Network, from: Place, to: Place) -> Search {
   Search { from, to, stocks: network.cables.values().map(cable => stock_of(network, cable)) }
 }
 
-fn stock_of(network: Network, cable: Cable) -> Stock {
+pub fn stock_of(network: Network, cable: Cable) -> Stock {
   var stock = Stock { cable, kilometers: cable.kilometers(), free: none, reserves: [] }
   for strand in 0..cable.strands {
     match strands.use_of(network, cable.id, strand) {
