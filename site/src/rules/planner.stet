@@ -17,10 +17,12 @@ pub fn plan(edit network: Network, cuts: [Trench] = []) {
 // A connection that moves frees strands for others, so this goes round until none can do better.
 // Those with no backup go first, so that a new cable isn't used up on making safe routes shorter.
 // Routes are for the ocean as it will be once it's mended, but no traffic is put out for them.
-pub fn replanned(start: Service) -> Service {
+// The connection that has `first_call` chooses its routes before any other.
+pub fn replanned(start: Service, first_call: Int? = none) -> Service {
   claim harms_nobody(result, start)
 
   var planned = start, has_improved = true
+  if first_call is some(id) { _ = improve(edit planned, id, start) }
   while has_improved {
     ids = planned.network.connections.keys()
     has_improved = false

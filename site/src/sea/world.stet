@@ -5,6 +5,7 @@ import ../rules/exposure { Exposure }
 import ../rules/laws
 import ../rules/network { Network }
 import ../rules/planner
+import ../rules/remedy { Remedy }
 import ../rules/routes { Cable, Course, StrandCount }
 import ../rules/service { Service, nobody_is_displaced, stays_lit }
 import ./breaks { Break }
@@ -29,9 +30,9 @@ pub type World {
   pub readonly newest_cable: Laying? = none,
   pub readonly trawler: Trawler? = none,
   pub readonly revision: Int = 0,
+  pub readonly has_new_orders: Bool = false,
   pub sends_repair_ships: Bool = true,
   pub has_trawlers: Bool = true,
-  has_new_orders: Bool = false,
   calm: F32 = 0,
   time: F64 = 0.0,
 }
@@ -45,7 +46,7 @@ pub type World {
   }
   // Only an order changes a cable. Until there's been one in a broken ocean, the same goes for a
   // route.
-  claim every pub method except [lay, link, raise, unlink, resize, start_over] {
+  claim every pub method except [lay, link, raise, unlink, resize, supply, start_over] {
     identical(@service.network.cables, old @service.network.cables)
       and (old @has_new_orders
         or (identical(@service.network, old @service.network) and not @has_new_orders))
@@ -256,6 +257,29 @@ pub fn World.resize(edit self, cable_id: Int, strands: StrandCount) {
 
   resized = @service.resized(cable_id, strands) else return
   @settle(planner.replanned(resized), @breaks)
+}
+
+// Carries out a whole remedy as one order, unless a trench is cut.
+pub fn World.supply(edit self, remedy: Remedy) {
+  spec before = old @service
+  claim if before.cuts.is_empty() {
+    @service.network.connections.get(remedy.id)?.standing() == remedy.promised
+      and remedy.is_all_that_changed(@service.network, before.network)
+  } else {
+    identical(self, old self)
+  }
+
+  claim planner.nobody_loses_standing(@service.network, before.network)
+
+  if not @service.cuts.is_empty() { return }
+  supplied = Service(remedy.applied_to(@service.network), [])
+  planned = planner.replanned(supplied, first_call: remedy.id)
+  if planned.network.connections[remedy.id].standing() != remedy.promised {
+    panic("the remedy wouldn't do what it promised")
+  }
+
+  for cable in remedy.cables { @chime_at([cable.from, cable.to]) }
+  @settle(planned, [])
 }
 
 // Ids start again in a new network, so nothing that's kept by id can stay.
