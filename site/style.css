@@ -79,6 +79,11 @@ canvas { position: fixed; inset: 0; width: 100%; height: 100%; touch-action: non
 .inspector h2 { margin: 0; display: flex; align-items: center; justify-content: space-between; width: 100%; font-size: 15px; }
 .inspector h3 { margin: 4px 0 0; text-wrap: wrap; font-size: 13px; }
 .inspector small { color: var(--muted-foreground); font-size: 12px; font-weight: 400; }
+.remedy { display: grid; gap: 6px; justify-items: start; box-sizing: border-box; width: 100%; padding: 6px 10px 10px; border-radius: 8px; background: rgb(60 196 232 / 0.09); }
+.remedy ul { display: grid; gap: 2px; width: 100%; margin: 0; padding: 0; }
+.remedy li { display: flex; justify-content: space-between; gap: 8px; margin: 0; }
+.remedy li small { display: block; }
+.remedy li b { flex: none; font-weight: 600; }
 .connections { display: grid; justify-items: start; }
 button:hover > .name { text-decoration: underline; }
 .strands { display: grid; width: 100%; margin: 0; padding: 0; }

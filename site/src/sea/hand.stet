@@ -2,7 +2,9 @@
 import shading { Vec2 }
 import ../rules/atlas { Place, Trench }
 import ../rules/network { Network }
+import ../rules/remedy { Remedy }
 import ../rules/routes { Cable, Course, StrandCount }
+import ../rules/service { Service }
 import ./chart
 import ./line { Line }
 import ./survey
@@ -58,6 +60,26 @@ pub fn Order.refusal(self, network: Network) -> Text? {
       "{network.strands_in_use(cable).size} strands are in use, so the cable can’t be thinned to {strands}."
     else => none
   }
+}
+
+// The reasons why a remedy can't be carried out now.
+pub fn hindrances(remedy: Remedy, service: Service) -> List<Text> {
+  claim result.is_empty()
+    == (service.cuts.is_empty() and service.network.cables.size + remedy.twins() <= 30)
+
+  var reasons = List<Text>()
+  if not service.cuts.is_empty() {
+    reasons.push("Strands can’t be added for it while a trench is cut. Mend the ocean first.")
+  }
+
+  cables = service.network.cables.size + remedy.twins()
+  if cables > most_cables {
+    reasons.push(
+      "That would make {cables} cables, and the ocean has room for {most_cables}. Raise {cables - most_cables} first."
+    )
+  }
+
+  reasons
 }
 
 pub type Focus = connection(Int) | cable(Int)

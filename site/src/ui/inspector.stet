@@ -1,10 +1,11 @@
 // The details of the connection or the cable that's been singled out.
 import icons { Icon }
 import ../rules/atlas { Trench }
+import ../rules/remedy { Remedy }
 import ../rules/routes { Cable, Connection, Leg }
 import ../rules/strands
 import ../sea/hand { Focus }
-import ./roster { Badge, Name }
+import ./roster { Badge, CableName, Name }
 import ./state
 import ./toolbox { Thickness }
 import ./words
@@ -12,7 +13,8 @@ import ./words
 pub view Inspector(focus: Focus) {
   network = state.service.network
 
-  <section class="inspector" aria-label="Details">
+  // The section takes the focus when a remedy's button goes.
+  <section class="inspector" aria-label="Details" tabindex="-1">
     <button class="ghost small back" autofocus on.click={state.single_out(none)}>
       <Icon name={icons.arrow_left}/>
       "All connections"
@@ -42,6 +44,7 @@ view ConnectionDetails(id: Int, connection: Connection) {
   if connection.working.is_empty() {
     <p>"No cables with a free strand join these cities. Lay one, and it will be routed."</p>
   }
+  if state.open_remedy is some(remedy) { <RemedyDetails remedy={remedy}/> }
   <RouteDetails title="Working" route={connection.working}/>
   <RouteDetails title="Backup" route={connection.backup}/>
 
@@ -52,6 +55,26 @@ view ConnectionDetails(id: Int, connection: Connection) {
     <Connections ids={sharers}/>
   }
   <button class="small" on.click={state.unlink(id)}>"Remove this connection"</button>
+}
+
+view RemedyDetails(remedy: Remedy) {
+  <section class="remedy" aria-label="Remedy">
+    <h3>"Remedy " <small>"{remedy.kilometers().with_commas()} km of cable"</small></h3>
+    <p>{words.promise(remedy)}</p>
+    <ul>
+      for cable in remedy.cables key cable.id {
+        <li><span><CableName cable={cable}/></span>" "<b>{words.addition(cable)}</b></li>
+      }
+    </ul>
+    for reason in state.hindrances { <p class="warning">{reason}</p> }
+    <button
+      class="primary small"
+      disabled={not state.hindrances.is_empty()}
+      on.click={state.supply_remedy()}
+    >
+      "Add the strands"
+    </button>
+  </section>
 }
 
 view RouteDetails(title: Str, route: List<Leg>) {

@@ -6,6 +6,7 @@ import ../rules/atlas { Place, Trench }
 import ../rules/exposure
 import ../rules/network { Network }
 import ../rules/planner
+import ../rules/remedy { remedy_for, remedy_once_mended }
 import ../rules/routes { Cable, Connection, StrandCount }
 import ../rules/service { Service }
 import ../sea/chart
@@ -36,6 +37,8 @@ pub live weak_trenches = @world.weak_trenches()
 pub live sends_repair_ships = @world.sends_repair_ships
 pub live has_trawlers = @world.has_trawlers
 pub live exposures = @world.exposures
+live network = @service.network
+live has_new_orders = @world.has_new_orders
 pub live focus = @hand.focus
 pub live tool = @hand.tool
 pub live strands = @hand.strands
@@ -51,6 +54,15 @@ pub live fatal_cut = if @focus is some(:connection(id)) {
 }
 
 pub live ringed = Trench.all.filter(trench => @weak_trenches.has(trench) or @fatal_cut == trench)
+
+// The remedy that's named in the open details. A cut doesn't change it.
+pub live open_remedy = match @focus {
+  some(:connection(id)) if @has_new_orders => remedy_once_mended(@network, id)
+  some(:connection(id)) => remedy_for(@network, id)
+  else => none
+}
+
+pub live hindrances = @open_remedy.map(it => hand.hindrances(it, @service)) else []
 
 pub fn take_up(chosen: Tool) { @hand.take_up(chosen) }
 
@@ -167,6 +179,13 @@ fn carry_out(order: Order) {
 
 pub fn resize(cable: Cable, count: StrandCount) {
   if count != cable.strands { carry_out(:resize(cable, count)) }
+}
+
+pub fn supply_remedy() {
+  found = copy (@open_remedy else return)
+  if not @hindrances.is_empty() { return }
+  @world.supply(found)
+  note_change()
 }
 
 fn note_change() {

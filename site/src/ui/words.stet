@@ -3,7 +3,8 @@ import ../rules/atlas { Place, Trench }
 import ../rules/exposure { Exposure }
 import ../rules/laws
 import ../rules/network { Network }
-import ../rules/routes { Connection, Leg }
+import ../rules/remedy { Remedy }
+import ../rules/routes { Cable, Connection, Leg, added_strands }
 import ../rules/service { Service }
 import ../rules/strands
 
@@ -108,6 +109,22 @@ pub fn why_exposed(found: Exposure) -> Text {
     :entangled => "A cut in the {found.trench.title} would break it. Any two ways between these cities meet in some trench."
     :repair => "A cut in the {found.trench.title} would break it. Its backup waits for a repair."
   }
+}
+
+pub fn promise(remedy: Remedy) -> Text {
+  cables = if remedy.cables.size == 1 { "this cable" } else { "each of these cables" }
+  outcome = if remedy.promised == :protected {
+    "protect it"
+  } else {
+    "give it a route, but it would be exposed"
+  }
+
+  "Two more strands for {cables} would {outcome}."
+}
+
+// What a remedy does to one of its cables.
+pub fn addition(cable: Cable) -> Text {
+  if cable.needs_twin() { "gets a twin" } else { "from {cable.strands} to {cable.strands + added_strands}" }
 }
 
 pub fn next_cut(fatal: Trench?) -> Text {

@@ -1,0 +1,173 @@
+// These tests read a connection's remedy in its details, and press its button.
+import test_tabs { BrowserTab, css, wait }
+import ./rules/atlas { Place, Trench }
+import ./viewing { details, link, open_calm_ocean, set_strands, states, totals }
+
+with test_tabs
+
+const button = "Add the strands"
+
+fn link_all(tab: BrowserTab, pairs: [(Place, Place)]) {
+  for (from, to) in pairs { link(tab, from, to) }
+}
+
+// The open remedy's length, and then its cables.
+fn named(tab: BrowserTab) -> List<Text> { tab.texts(css(".remedy :is(h3 small, li)")) }
+
+fn remedy_of(tab: BrowserTab, name: Str) -> List<Text> {
+  tab.click(name)
+  found = named(tab)
+  tab.click("All connections")
+  found
+}
+
+// Returns the state that the connection is then in.
+fn press_button_of(tab: BrowserTab, name: Str) -> Text {
+  for label in [name, button] { tab.press_in(label, "enter") }
+  expect named(tab) == [] and tab.is_focused(css(".inspector"))
+  state = tab.texts(css(".inspector .badge"))[0]
+  tab.press("escape")
+  state
+}
+
+const to_st_johns = "New York – St John’s by the Hudson Canyon from 4 to 6"
+const just_st_johns: List<Text> = ["2,294 km of cable", to_st_johns]
+
+test "a remedy names only the full cable that's needed, and waits for a cut to be mended" {
+  set_time_limit(5m)
+  tab = open_calm_ocean()
+  expect remedy_of(tab, "Reykjavík – Penzance") == [] and remedy_of(tab, "Dakar – Penzance") == []
+  link(tab, :azores, :lisbon)
+  expect states(tab)[7] == "Exposed" and remedy_of(tab, "Azores – Lisbon") == just_st_johns
+
+  viewing.cut(tab, :kane)
+  tab.click("Azores – Lisbon")
+  expect named(tab) == just_st_johns and tab.is_disabled(button)
+  expect tab.texts(css(".remedy p")) == [
+    "Two more strands for this cable would protect it.",
+    "Strands can’t be added for it while a trench is cut. Mend the ocean first.",
+  ]
+
+  tab.click("Mend now")
+  expect named(tab) == just_st_johns and tab.count(css(".remedy .warning")) == 0
+  tab.click(button)
+  expect tab.texts(css(".inspector .badge")) == ["Protected"]
+  tab.reload()
+  wait(200ms)
+  expect states(tab)[7] == "Protected" and totals(tab).ends_with(" 164,370 strand-km")
+  viewing.open_cable(tab, 0)
+  expect tab.has_text(css(".tally"), "of 6 strands")
+}
+
+test "the button serves its own connection first, and a change by hand serves the oldest" {
+  set_time_limit(5m)
+  tab = open_calm_ocean()
+  link_all(tab, [(:azores, :lisbon), (:dakar, :lisbon)])
+  expect states(tab)[7..] == ["Exposed", "Exposed"]
+  for name in ["Azores – Lisbon", "Dakar – Lisbon"] { expect remedy_of(tab, name) == just_st_johns }
+  if each(true, false) {
+    expect press_button_of(tab, "Dakar – Lisbon") == "Protected"
+  } else {
+    set_strands(tab, 0, 6)
+    expect states(tab)[7..] == ["Protected", "Exposed"]
+  }
+}
+
+test "a remedy may need several cables, for a backup or for both routes" {
+  set_time_limit(5m)
+  tab = open_calm_ocean()
+  link_all(tab, [
+    (:miami, :lisbon), (:st_johns, :dakar), (:new_york, :azores), (:san_juan, :penzance),
+    (:fortaleza, :new_york),
+  ])
+  expect remedy_of(tab, "St John’s – Dakar")
+    == ["7,127 km of cable", to_st_johns, "San Juan – Fortaleza by the Anegada Passage from 4 to 6"]
+
+  expect states(tab)[10] == "No route"
+  expect remedy_of(tab, "San Juan – Penzance") == [
+    "13,947 km of cable",
+    to_st_johns,
+    "Azores – Lisbon by the Gloria Fault from 4 to 6",
+    "Penzance – Lisbon by the Whittard Canyon from 4 to 6",
+    "San Juan – Azores by the Puerto Rico Trench from 4 to 6",
+    "Reykjavík – Penzance by the Maury Channel from 2 to 4",
+  ]
+  expect press_button_of(tab, "San Juan – Penzance") == "Protected"
+  expect totals(tab).ends_with(" 187,676 strand-km")
+}
+
+test "a connection that can't be protected is offered a route, if any cables would give it one" {
+  set_time_limit(5m)
+  tab = open_calm_ocean()
+  link_all(tab, [(:reykjavik, :st_johns), (:reykjavik, :lisbon), (:reykjavik, :azores)])
+  expect states(tab)[7..] == ["Exposed", "Exposed", "No route"]
+  for name in ["Reykjavík – St John’s", "Reykjavík – Lisbon"] { expect remedy_of(tab, name) == [] }
+
+  tab.click("Reykjavík – Azores")
+  expect named(tab) == just_st_johns
+  expect tab.texts(css(".remedy p"))
+    == ["Two more strands for this cable would give it a route, but it would be exposed."]
+
+  tab.click(button)
+  expect tab.texts(css(".inspector .badge")) == ["Exposed"] and named(tab) == []
+  expect tab.has_text(css(".inspector .warning"), "lies in the Maury Channel")
+  expect tab.texts(css(".inspector h3 small"))[0].starts_with("11,732 km")
+
+  tab.click("All connections")
+  link(tab, :bermuda, :miami)
+  expect states(tab)[10] == "No route" and remedy_of(tab, "Bermuda – Miami") == []
+}
+
+const with_twin: List<Text> = [
+  "3,996 km of cable",
+  "New York – St John’s by the Hudson Canyon gets a twin",
+  "Penzance – Lisbon by the Whittard Canyon from 4 to 6",
+]
+
+fn short_of_a_twin() -> BrowserTab {
+  tab = open_calm_ocean()
+  set_strands(tab, 0, 6)
+  link_all(tab, [(:azores, :lisbon), (:new_york, :st_johns), (:azores, :st_johns)])
+  expect states(tab)[9] == "No route"
+  tab
+}
+
+test "a cable of six strands gets a twin" {
+  set_time_limit(5m)
+  tab = short_of_a_twin()
+  expect remedy_of(tab, "Azores – St John’s") == with_twin
+  expect press_button_of(tab, "Azores – St John’s") == "Protected"
+  expect totals(tab) == "14 cables, 45,721 km in all, 172,362 strand-km"
+}
+
+test "the button can't be pressed if its twin would be a 31st cable" {
+  set_time_limit(10m)
+  tab = short_of_a_twin()
+  for _ in 0..17 {
+    viewing.lay(tab, :bermuda, [:sargasso, :barracuda, :demerara])
+  }
+
+  expect totals(tab).starts_with("30 cables")
+  tab.click("Azores – St John’s")
+  expect named(tab) == with_twin and tab.is_disabled(button)
+  expect tab.texts(css(".remedy .warning"))
+    == ["That would make 31 cables, and the ocean has room for 30. Raise 1 first."]
+
+  tab.click("All connections")
+  viewing.open_cable(tab, 13)
+  tab.click("Raise this cable")
+  expect press_button_of(tab, "Azores – St John’s") == "Protected"
+  expect totals(tab).starts_with("30 cables")
+}
+
+test "a remedy keeps up with the orders that are given while it's open, even in a broken ocean" {
+  set_time_limit(5m)
+  tab = short_of_a_twin()
+  if each(false, true) { viewing.cut(tab, :kane) }
+  tab.click("Azores – St John’s")
+  expect named(tab) == with_twin
+  viewing.lay(tab, :penzance, [:whittard, :nazare])
+  expect named(tab) == ["2,294 km of cable", with_twin[1]]
+  viewing.lay(tab, :new_york, [:hudson, :laurentian])
+  expect named(tab) == [] and tab.count(css(".inspector h3 small")) == 2
+}
