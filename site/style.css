@@ -43,7 +43,7 @@ canvas { position: fixed; inset: 0; width: 100%; height: 100%; touch-action: non
 .loss { color: var(--alarm); }
 
 /* The panel */
-.panel { position: fixed; top: 12px; left: 12px; display: flex; flex-direction: column; gap: 12px; box-sizing: border-box; width: 318px; max-height: calc(100% - 24px); padding: 16px; overflow-y: auto; scroll-padding-top: 48px; }
+.panel { position: fixed; top: 12px; left: 12px; display: flex; flex-direction: column; gap: 12px; box-sizing: border-box; width: 318px; max-height: calc(100% - 24px); padding: 16px; overflow-y: auto; scroll-padding-block: 48px 12px; }
 .panel > * { flex: none; }
 .panel p { margin: 0; }
 .panel > header { display: flex; align-items: start; justify-content: space-between; }
@@ -79,10 +79,10 @@ canvas { position: fixed; inset: 0; width: 100%; height: 100%; touch-action: non
 .inspector h2 { margin: 0; display: flex; align-items: center; justify-content: space-between; width: 100%; font-size: 15px; }
 .inspector h3 { margin: 4px 0 0; text-wrap: wrap; font-size: 13px; }
 .inspector small { color: var(--muted-foreground); font-size: 12px; font-weight: 400; }
-.remedy { display: grid; gap: 6px; justify-items: start; box-sizing: border-box; width: 100%; padding: 6px 10px 10px; border-radius: 8px; background: rgb(60 196 232 / 0.09); }
-.remedy ul { display: grid; gap: 2px; width: 100%; margin: 0; padding: 0; }
+.remedy { display: grid; gap: 4px; box-sizing: border-box; width: 100%; padding: 8px 10px; border-radius: 8px; background: rgb(60 196 232 / 0.09); }
+.remedy header { display: flex; align-items: baseline; justify-content: space-between; gap: 8px; }
+.remedy ul { display: grid; margin: 0; padding: 0; }
 .remedy li { display: flex; justify-content: space-between; gap: 8px; margin: 0; }
-.remedy li small { display: block; }
 .remedy li b { flex: none; font-weight: 600; }
 .connections { display: grid; justify-items: start; }
 button:hover > .name { text-decoration: underline; }
@@ -94,14 +94,23 @@ button:hover > .name { text-decoration: underline; }
 .trenches button:is(:hover, [aria-pressed="true"]) { border-color: var(--alarm); color: var(--alarm); }
 
 /* The help dialog */
+.help h2 { outline: none; }
 .help p { color: var(--foreground); }
+.help .pages > * { margin: 0 0 14px; }
 .legend { display: grid; gap: 6px; padding: 0; }
 .legend li { display: flex; align-items: center; gap: 12px; margin: 0; }
 .sample { flex: none; width: 56px; height: 3px; }
 .sample.working { background: #22dcff; box-shadow: 0 0 8px #22dcff; }
 .sample.spare { background: repeating-linear-gradient(90deg, #9af02e 0 8px, #0000 0 12px, #ff5fcf 0 20px, #0000 0 24px); }
 .sample.free { background: #47556a; }
+.sample.picked { height: 8px; border-block: 2px dashed #e6f2ff; }
 .sample.hazard { width: 16px; height: 16px; margin: 0 20px; border: 2px solid var(--amber); border-radius: 50%; }
+
+@media (width >= 860px) {
+  .help { width: 820px; max-width: calc(100% - 32px); }
+  .help .pages { columns: 2; column-gap: 32px; }
+  .help .pages > * { break-inside: avoid; }
+}
 
 /* The news has to fit in the corner that's west of Qaqortoq and north of St John's. */
 @media (width < 1400px) or (height < 860px) {

@@ -41,7 +41,7 @@ task play {
     last_frame = now
     graphics.resize_to_display(canvas)
     state.fit(F64(canvas.client_width), F64(canvas.client_height))
-    scene.draw(canvas, state.world, state.hand, state.lens, state.ringed)
+    scene.draw(canvas, state.world, state.hand, state.lens, state.ringed, state.picked)
   }
 }
 

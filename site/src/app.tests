@@ -3,6 +3,7 @@ import shading { Vec2, vec2 }
 import test_tabs { BrowserTab, css, wait }
 import ./paint/wildlife
 import ./rules/atlas { Trench }
+import ./rules/network { Network }
 import ./rules/routes { Leg }
 import ./sea/breaks { Break }
 import ./sea/chart
@@ -234,4 +235,32 @@ test "a cable is drawn at its new thickness" {
   viewing.set_strands(tab, 12, 6)
   develop(tab)
   expect edge.sum(point => color_at(tab, point).r) > 8 * 35
+}
+
+// The outline is dashed, so some of these points fall in its gaps.
+fn is_picked_out(tab: BrowserTab, network: Network, cable_id: Int) -> Bool {
+  path = Layout(network).lines[cable_id]
+  offset = (layout.width_of(network.cables[cable_id]) / 2 + 0.7) * 0.85
+  edge = List.filled_by(10, k => {
+    along = path.length() * 0.75 + F32(k) * 0.2
+    color_at(tab, path.at(along) + path.heading(along).perpendicular() * offset)
+  })
+
+  edge.count(color => min(color.r, color.g) > 170) >= 3
+}
+
+test "the cables of a remedy are picked out while it's open, and no others" {
+  set_time_limit(12m)
+  tab = open_ocean()
+  tab.click("Stray trawlers")
+  viewing.link(tab, :azores, :lisbon)
+  wait(5s)
+  tab.click("Azores – Lisbon")
+  develop(tab)
+  network = opening.network()
+  expect is_picked_out(tab, network, 0) and not is_picked_out(tab, network, 1)
+
+  tab.click("All connections")
+  develop(tab)
+  expect not is_picked_out(tab, network, 0)
 }

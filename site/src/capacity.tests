@@ -15,7 +15,7 @@ fn rows(tab: BrowserTab, selector: Str = ".cables > div") -> List<Text> {
 test "the list gives each cable's strands in use, marks the full ones, and adds up the strand-km" {
   set_time_limit(5m)
   tab = open_calm_ocean()
-  expect totals(tab) == "13 cables, 43,427 km in all, 159,782 strand-km"
+  expect totals(tab) == "13 cables, 43,427 km, 159,782 strand-km"
   expect rows(tab, selector: ".cables > div:has(.full) button")
     == ["New York – St John’s by the Hudson Canyon", "St John’s – Penzance by the Orphan Deep"]
 

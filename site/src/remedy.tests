@@ -30,8 +30,8 @@ fn press_button_of(tab: BrowserTab, name: Str) -> Text {
   state
 }
 
-const to_st_johns = "New York – St John’s by the Hudson Canyon from 4 to 6"
-const just_st_johns: List<Text> = ["2,294 km of cable", to_st_johns]
+const to_st_johns = "New York – St John’s from 4 to 6"
+const just_st_johns: List<Text> = ["2,294 km", to_st_johns]
 
 test "a remedy names only the full cable that's needed, and waits for a cut to be mended" {
   set_time_limit(5m)
@@ -44,8 +44,8 @@ test "a remedy names only the full cable that's needed, and waits for a cut to b
   tab.click("Azores – Lisbon")
   expect named(tab) == just_st_johns and tab.is_disabled(button)
   expect tab.texts(css(".remedy p")) == [
-    "Two more strands for this cable would protect it.",
     "Strands can’t be added for it while a trench is cut. Mend the ocean first.",
+    "Two more strands for this cable would protect it.",
   ]
 
   tab.click("Mend now")
@@ -73,24 +73,29 @@ test "the button serves its own connection first, and a change by hand serves th
   }
 }
 
-test "a remedy may need several cables, for a backup or for both routes" {
-  set_time_limit(5m)
+fn crowded() -> BrowserTab {
   tab = open_calm_ocean()
   link_all(tab, [
     (:miami, :lisbon), (:st_johns, :dakar), (:new_york, :azores), (:san_juan, :penzance),
     (:fortaleza, :new_york),
   ])
+  tab
+}
+
+test "a remedy may need several cables, for a backup or for both routes" {
+  set_time_limit(5m)
+  tab = crowded()
   expect remedy_of(tab, "St John’s – Dakar")
-    == ["7,127 km of cable", to_st_johns, "San Juan – Fortaleza by the Anegada Passage from 4 to 6"]
+    == ["7,127 km", to_st_johns, "San Juan – Fortaleza from 4 to 6"]
 
   expect states(tab)[10] == "No route"
   expect remedy_of(tab, "San Juan – Penzance") == [
-    "13,947 km of cable",
+    "13,947 km",
     to_st_johns,
-    "Azores – Lisbon by the Gloria Fault from 4 to 6",
-    "Penzance – Lisbon by the Whittard Canyon from 4 to 6",
-    "San Juan – Azores by the Puerto Rico Trench from 4 to 6",
-    "Reykjavík – Penzance by the Maury Channel from 2 to 4",
+    "Azores – Lisbon from 4 to 6",
+    "Penzance – Lisbon from 4 to 6",
+    "San Juan – Azores from 4 to 6",
+    "Reykjavík – Penzance from 2 to 4",
   ]
   expect press_button_of(tab, "San Juan – Penzance") == "Protected"
   expect totals(tab).ends_with(" 187,676 strand-km")
@@ -119,9 +124,9 @@ test "a connection that can't be protected is offered a route, if any cables wou
 }
 
 const with_twin: List<Text> = [
-  "3,996 km of cable",
-  "New York – St John’s by the Hudson Canyon gets a twin",
-  "Penzance – Lisbon by the Whittard Canyon from 4 to 6",
+  "3,996 km",
+  "New York – St John’s gets a twin",
+  "Penzance – Lisbon from 4 to 6",
 ]
 
 fn short_of_a_twin() -> BrowserTab {
@@ -137,7 +142,7 @@ test "a cable of six strands gets a twin" {
   tab = short_of_a_twin()
   expect remedy_of(tab, "Azores – St John’s") == with_twin
   expect press_button_of(tab, "Azores – St John’s") == "Protected"
-  expect totals(tab) == "14 cables, 45,721 km in all, 172,362 strand-km"
+  expect totals(tab) == "14 cables, 45,721 km, 172,362 strand-km"
 }
 
 test "the button can't be pressed if its twin would be a 31st cable" {
@@ -167,7 +172,59 @@ test "a remedy keeps up with the orders that are given while it's open, even in 
   tab.click("Azores – St John’s")
   expect named(tab) == with_twin
   viewing.lay(tab, :penzance, [:whittard, :nazare])
-  expect named(tab) == ["2,294 km of cable", with_twin[1]]
+  expect named(tab) == ["2,294 km", with_twin[1]]
   viewing.lay(tab, :new_york, [:hudson, :laurentian])
   expect named(tab) == [] and tab.count(css(".inspector h3 small")) == 2
+}
+
+// The element is all in sight, within the panel.
+fn expect_in_sight(tab: BrowserTab, selector: Str) {
+  (box, panel) = (tab.bounding_box(css(selector)), tab.bounding_box(css(".panel")))
+  expect panel.x <= box.x and box.x + box.width <= panel.x + panel.width
+  expect panel.y <= box.y and box.y + box.height <= panel.y + panel.height
+  expect not tab.overflows_horizontally(css(selector))
+}
+
+test "a remedy, a cable's strands and the list fit in a small window and on a phone" {
+  set_time_limit(5m)
+  tab = crowded()
+  sizes: List<(Size, Size)> = [(960, 600), (390, 800), (320, 640)]
+  for (width, height) in sizes {
+    tab.resize(width, height)
+    tab.press_in("San Juan – Penzance", "enter")
+    tab.press("tab")
+    expect tab.is_focused(button)
+    expect_in_sight(tab, if width == 960 { ".remedy" } else { ".remedy header" })
+    expect not tab.overflows_horizontally(css(".inspector"))
+
+    tab.press("escape")
+    viewing.open_cable(tab, 0)
+    tab.press("tab")
+    expect tab.is_focused("2 strands")
+    expect_in_sight(tab, ".inspector .segmented")
+
+    tab.press("escape")
+    tab.press_in(css(".cables summary"), "enter")
+    tab.press("tab")
+    expect_in_sight(tab, ".cables > div:first-of-type")
+    tab.press_in(css(".cables summary"), "enter")
+  }
+}
+
+test "the help explains strands and remedies, and opens at its top" {
+  set_time_limit(5m)
+  tab = open_calm_ocean()
+  sizes: List<(Size, Size)> = [(960, 600), (390, 800)]
+  for (width, height) in sizes {
+    tab.resize(width, height)
+    tab.press("?")
+    for words in ["strand-kilometres", "2, 4 or 6 strands", "a remedy", "a twin", "first call"] {
+      expect tab.has_text(css(".help"), words)
+    }
+
+    wait(1s)
+    expect tab.bounding_box(css(".help h2")).y > 0.0
+    expect not tab.overflows_horizontally(css(".help"))
+    tab.click("Back to the ocean")
+  }
 }

@@ -4,7 +4,7 @@ import gpu
 import graphics { RenderPass }
 import shading { Rgb, abs, fract, rgb, smoothstep }
 import ../rules/atlas { Trench }
-import ../rules/routes { Leg }
+import ../rules/routes { Cable, Leg }
 import ../sea/chart
 import ../sea/hand { Focus, Hand, Sketch }
 import ../sea/layout
@@ -45,6 +45,17 @@ pub fn halo(world: World, focus: Focus?) -> List<Piece<Ink>> {
         + highlight(world, connection.backup, Ink { color: color * 0.9, dashes: 0.8 }, 0.26)
     }
   }
+}
+
+// A bright, dashed outline round each cable that a remedy names.
+pub fn picked_out(world: World, cables: [Cable]) -> List<Piece<Ink>> {
+  cables.flat_map(
+    cable => stroke(
+      world.layout.lines[cable.id],
+      Ink { color: chalk, dashes: 0.6, is_hollow: true },
+      layout.width_of(cable) / 2 + 0.7,
+    )
+  )
 }
 
 fn highlight(world: World, route: [Leg], ink: Ink, half_width: F32) -> List<Piece<Ink>> {

@@ -4,6 +4,7 @@ import gpu
 import graphics { Frame }
 import shading { transparent }
 import ../rules/atlas { Trench }
+import ../rules/routes { Cable }
 import ../sea/hand { Focus, Hand }
 import ../sea/lens { Lens }
 import ../sea/world { World }
@@ -19,7 +20,8 @@ import ./wildlife
 
 pub type Scene { seabed: Seabed, trench_beds: gpu.Buffer<Piece<Ink>>, built: Built }
 
-// What only has to be built again when the service or the focus changes.
+// What only has to be built again when the service or the focus changes. The cables of a remedy
+// change only with those.
 data Built {
   revision: Int,
   focus: Focus?,
@@ -32,17 +34,17 @@ pub fn Scene.new(world: World) -> Scene {
   Scene {
     seabed: Seabed(),
     trench_beds: gpu.Buffer.of(guides.trench_beds),
-    built: build(world, none),
+    built: build(world, none, []),
   }
 }
 
-fn build(world: World, focus: Focus?) -> Built {
+fn build(world: World, focus: Focus?, picked: [Cable]) -> Built {
   Built {
     revision: world.revision,
     focus,
     cables: Cables(world),
     traffic: Traffic(world),
-    halo: gpu.Buffer.of(guides.halo(world, focus)),
+    halo: gpu.Buffer.of(guides.halo(world, focus) + guides.picked_out(world, picked)),
   }
 }
 
@@ -53,9 +55,10 @@ pub fn Scene.draw(
   hand: Hand,
   lens: Lens,
   ringed: [Trench],
+  picked: [Cable],
 ) {
   if @built.revision != world.revision or @built.focus != hand.focus {
-    @built = build(world, hand.focus)
+    @built = build(world, hand.focus, picked)
   }
 
   var frame = Frame.new(canvas)

@@ -38,9 +38,12 @@ fn offers_on(network: Network, cable: Cable) -> List<Offer> {
 
   // One kilometer outweighs any number of twins, so they only break a tie.
   price = stock.kilometers * (network.cables.size + 1) + Int(cable.needs_twin())
-  shared = stock.reserves.map(
-    it => Offer { ..free, is_shared: true, barred_by: cable.trenches + it.called_by }
-  )
+  shared = stock.reserves.map(it => Offer {
+    ..free,
+    is_shared: true,
+    barred_by: cable.trenches + it.called_by,
+  })
+
   [Offer { ..free, price }] + shared
 }
 

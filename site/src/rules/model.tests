@@ -79,7 +79,8 @@ pub fn has_lit_pair(network: Network, id: Int, cuts: [Trench], busy: [Leg]) -> B
   })
 }
 
-// The network once each of these cables has two more strands, or a twin if that would make over six.
+// The network once each of these cables has two more strands, or a twin if that would make over
+// six.
 pub fn with_more_strands(take network: Network, cables: [Cable]) -> Network {
   for cable in cables {
     if cable.strands > 4 {
@@ -96,7 +97,8 @@ pub fn with_more_strands(take network: Network, cables: [Cable]) -> Network {
 pub fn cost(cables: [Cable]) -> (Int, Int) { (length(cables), cables.count(it => it.strands > 4)) }
 
 // The cost of the least set of cables whose strands would let the connection be protected, or just
-// routed. This tries every set of those that are full, since the rest have a strand to give already.
+// routed. This tries every set of those that are full, since the rest have a strand to give
+// already.
 pub fn least_cost(network: Network, id: Int, needs_backup: Bool) -> (Int, Int)? {
   others = network.connections.keys().filter(it => it != id).map(it => network.connections[it])
   var sets: List<List<Cable>> = [[]]
@@ -105,7 +107,11 @@ pub fn least_cost(network: Network, id: Int, needs_backup: Bool) -> (Int, Int)? 
   }
 
   if not would_do(network, id, sets[sets.size - 1], needs_backup) { return none }
-  cost(try sets.sorted_by(set => cost(set)).first_where(set => would_do(network, id, set, needs_backup)))
+  cost(
+    try sets
+      .sorted_by(set => cost(set))
+      .first_where(set => would_do(network, id, set, needs_backup))
+  )
 }
 
 pub fn would_do(network: Network, id: Int, cables: [Cable], needs_backup: Bool) -> Bool {

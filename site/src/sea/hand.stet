@@ -56,8 +56,7 @@ pub fn Order.refusal(self, network: Network) -> Text? {
     :link(from, to) if network.links(from, to) => "{from.title} and {to.title} are already linked."
     :link(..) if network.connections.size >= most_connections =>
       "There can be {most_connections} connections. Remove one first."
-    :resize(cable, strands) if network.strands_in_use(cable).size > strands =>
-      "{network.strands_in_use(cable).size} strands are in use, so the cable can’t be thinned to {strands}."
+    :resize(cable, strands) if network.strands_in_use(cable).size > strands => "{network.strands_in_use(cable).size} strands are in use, so the cable can’t be thinned to {strands}."
     else => none
   }
 }

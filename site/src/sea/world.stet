@@ -238,7 +238,7 @@ pub fn World.unlink(edit self, id: Int) {
 pub fn World.resize(edit self, cable_id: Int, strands: StrandCount) {
   spec before = old @service
   claim if before.network.cables.get(cable_id) is some(cable)
-    and before.network.strands_in_use(cable).size <= strands {
+      and before.network.strands_in_use(cable).size <= strands {
     @service.network.cables.get(cable_id) == Cable { ..cable, strands }
   } else {
     identical(self, old self)

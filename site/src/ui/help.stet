@@ -43,23 +43,38 @@ pub view HelpButton() {
 pub view Help() {
   if not @is_open { return }
   <dialog.Dialog class="help" aria-label="How it works" on.close={@is_open = false}>
-    <h2>"How it works"</h2>
-    <p>
-      "Each connection works on one strand of every cable along its way, and keeps a backup that "
-      "lies in none of the same trenches. Backups share a spare strand whenever no single cut could "
-      "call on both. So a protected connection survives any one cut, but two cuts are a gamble."
-    </p>
-    <ul class="legend">
-      <li><span class="sample working"></span>"A strand that carries traffic"</li>
-      <li><span class="sample spare"></span>"A spare strand, in the colors of all who share it"</li>
-      <li><span class="sample free"></span>"A free strand"</li>
-      <li><span class="sample hazard"></span>"A cut that would put a connection out"</li>
-    </ul>
-    <p>
-      "Tap a cable or a connection’s name to look inside it. Scroll, pinch or press + and − to "
-      "zoom, and move with two fingers, Shift and a drag, or the arrow keys."
-    </p>
-    <shortcuts.Sheet commands={commands}/>
+    // The focus would otherwise go to the button, and scroll a small window to the end.
+    <h2 tabindex="-1" autofocus>"How it works"</h2>
+    <div class="pages">
+      <p>
+        "Each connection works on one strand of every cable along its way, and keeps a backup that "
+        "lies in none of the same trenches. Backups share a spare strand whenever no single cut could "
+        "call on both. So a protected connection survives any one cut, but two cuts are a gamble."
+      </p>
+      <ul class="legend">
+        <li><span class="sample working"></span>"A strand that carries traffic"</li>
+        <li><span class="sample spare"></span>"A spare strand, in the colors of all who share it"</li>
+        <li><span class="sample free"></span>"A free strand"</li>
+        <li><span class="sample hazard"></span>"A cut that would put a connection out"</li>
+        <li><span class="sample picked"></span>"A cable that a remedy names"</li>
+      </ul>
+      <p>
+        "The list of cables says how many of each one’s strands are in use, and marks those that are "
+        "full. What you spend is strand-kilometres: each cable’s length times its strands. A cable’s "
+        "details set it to 2, 4 or 6 strands, as long as those in use fit."
+      </p>
+      <p>
+        "If a connection has no backup or no route, its details name a remedy: the least length of "
+        "cable that needs two more strands. A cable of six gets a twin along the same course instead. "
+        "One button adds them all, and that connection has first call on them. It can’t be pressed "
+        "while a trench is cut, or if the twins would make more than 30 cables."
+      </p>
+      <p>
+        "Tap a cable or a connection’s name to look inside it. Scroll, pinch or press + and − to "
+        "zoom, and move with two fingers, Shift and a drag, or the arrow keys."
+      </p>
+      <shortcuts.Sheet commands={commands}/>
+    </div>
     <button class="primary" on.click={@is_open = false}>"Back to the ocean"</button>
   </dialog.Dialog>
 }

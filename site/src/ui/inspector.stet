@@ -5,7 +5,7 @@ import ../rules/remedy { Remedy }
 import ../rules/routes { Cable, Connection, Leg }
 import ../rules/strands
 import ../sea/hand { Focus }
-import ./roster { Badge, CableName, Name }
+import ./roster { Badge, Name }
 import ./state
 import ./toolbox { Thickness }
 import ./words
@@ -57,23 +57,31 @@ view ConnectionDetails(id: Int, connection: Connection) {
   <button class="small" on.click={state.unlink(id)}>"Remove this connection"</button>
 }
 
+// The button comes first, so that a long list doesn't push it out of a small window.
 view RemedyDetails(remedy: Remedy) {
   <section class="remedy" aria-label="Remedy">
-    <h3>"Remedy " <small>"{remedy.kilometers().with_commas()} km of cable"</small></h3>
-    <p>{words.promise(remedy)}</p>
+    <header>
+      <h3>"Remedy " <small>"{remedy.kilometers().with_commas()} km"</small></h3>
+      <button
+        class="primary small"
+        aria-describedby="promise"
+        disabled={not state.hindrances.is_empty()}
+        on.click={state.supply_remedy()}
+      >
+        "Add the strands"
+      </button>
+    </header>
+    for reason in state.hindrances { <p class="warning">{reason}</p> }
+    <p id="promise">{words.promise(remedy)}</p>
     <ul>
       for cable in remedy.cables key cable.id {
-        <li><span><CableName cable={cable}/></span>" "<b>{words.addition(cable)}</b></li>
+        <li>
+          <span>{words.short_name(state.service.network, cable)}</span>
+          " "
+          <b>{words.addition(cable)}</b>
+        </li>
       }
     </ul>
-    for reason in state.hindrances { <p class="warning">{reason}</p> }
-    <button
-      class="primary small"
-      disabled={not state.hindrances.is_empty()}
-      on.click={state.supply_remedy()}
-    >
-      "Add the strands"
-    </button>
   </section>
 }
 

@@ -1,7 +1,6 @@
 // The table of connections, and the list of cables.
 import fields
 import extra/data_table
-import ../rules/routes { Cable }
 import ./state
 import ./words
 
@@ -41,14 +40,15 @@ pub view CableList() {
 
   <details class="cables">
     <summary>
-      "{network.cables.size.with_noun("cable", "cables")}, {network.kilometers().with_commas()} km in all, "
+      "{network.cables.size.with_noun("cable", "cables")}, {network.kilometers().with_commas()} km, "
       "{network.strand_kilometers().with_commas()} strand-km"
     </summary>
     for id, cable in network.cables {
       in_use = network.strands_in_use(cable).size
       <div>
         <button class="plain" aria-describedby="load-{id}" on.click={state.single_out(:cable(id))}>
-          <CableName cable={cable}/>
+          "{cable.from.title} – {cable.to.title} "
+          <small>"by the {cable.trenches[0].title}"</small>
         </button>
         <span id="load-{id}" class="load" class.full={in_use == cable.strands}>
           "{in_use} of {cable.strands}"
@@ -57,12 +57,6 @@ pub view CableList() {
       </div>
     }
   </details>
-}
-
-// Two cables may join the same cities, so this gives the first trench too.
-pub view CableName(cable: Cable) {
-  "{cable.from.title} – {cable.to.title} "
-  <small>"by the {cable.trenches[0].title}"</small>
 }
 
 pub view Link(id: Int) {

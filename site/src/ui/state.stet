@@ -62,6 +62,7 @@ pub live open_remedy = match @focus {
   else => none
 }
 
+pub live picked = @open_remedy?.cables else []
 pub live hindrances = @open_remedy.map(it => hand.hindrances(it, @service)) else []
 
 pub fn take_up(chosen: Tool) { @hand.take_up(chosen) }

@@ -122,9 +122,21 @@ pub fn promise(remedy: Remedy) -> Text {
   "Two more strands for {cables} would {outcome}."
 }
 
+// A cable's cities, and its first trench too if another cable joins them.
+pub fn short_name(network: Network, cable: Cable) -> Text {
+  ends = [cable.from, cable.to]
+  is_alone = network.cables.count((_, it) => ends.has(it.from) and ends.has(it.to)) == 1
+  "{cable.from.title} – {cable.to.title}"
+    + (if is_alone { "" } else { " by the {cable.trenches[0].title}" })
+}
+
 // What a remedy does to one of its cables.
 pub fn addition(cable: Cable) -> Text {
-  if cable.needs_twin() { "gets a twin" } else { "from {cable.strands} to {cable.strands + added_strands}" }
+  if cable.needs_twin() {
+    "gets a twin"
+  } else {
+    "from {cable.strands} to {cable.strands + added_strands}"
+  }
 }
 
 pub fn next_cut(fatal: Trench?) -> Text {

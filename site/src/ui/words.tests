@@ -100,3 +100,14 @@ test "a weak trench names its one exposed connection, or counts several" {
 
 expect way_from(:reykjavik, :denmark) == "Denmark Strait, southwest"
 expect way_from(:gibbs, :reykjanes) == "Reykjanes Rift, north"
+
+test "a cable is told apart from another that joins the same cities, either way round" {
+  var network = Network()
+  ids = [
+    network.lay(:miami, :dakar, [:blake], 2),
+    network.lay(:dakar, :miami, [:cayar], 2),
+    network.lay(:miami, :lisbon, [:blake], 2),
+  ]
+  expect ids.map(id => short_name(network, network.cables[id]))
+    == ["Miami – Dakar by the Blake Canyon", "Dakar – Miami by the Cayar Canyon", "Miami – Lisbon"]
+}
