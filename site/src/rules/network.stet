@@ -2,6 +2,7 @@
 // its rules hold whatever the planner proposes.
 import ./atlas { Place, Trench }
 import ./laws
+import ./refit { Refit, are_in_order }
 import ./routes { Cable, Connection, Course, Leg, StrandCount, holds, runs_over }
 
 pub type Network {
@@ -40,7 +41,7 @@ pub fn Network.strands_in_use(self, cable: Cable) -> List<Int> {
       })
   }
 
-  claim every k in 1..result.size { result[k - 1] < result[k] }
+  claim are_in_order(result)
 
   List
     .filled_by(cable.strands, strand => strand)
@@ -190,46 +191,57 @@ pub fn Network.resize(edit self, cable_id: Int, strands: StrandCount) -> Bool {
   claim @only_renumbers(old self)
 
   before = copy (@cables.get(cable_id) else return false)
-  in_use = @strands_in_use(before)
-  if in_use.size > strands { return false }
-  cable = Cable { ..before, strands }
-  for _, edit connection in @connections {
-    connection.working = refitted(connection.working, cable, in_use)
-    connection.backup = refitted(connection.backup, cable, in_use)
+  refit = Refit.of(before, strands, @strands_in_use(before)) else return false
+  spec was = @connections
+  prove every _, connection in was {
+    refit.covers(connection.working) and refit.covers(connection.backup)
   }
 
-  @cables[cable_id] = cable
+  for _, edit connection in @connections { connection = refit.moved(connection) }
+  @cables[cable_id] = Cable { ..before, strands }
+
+  prove every id, now in @connections { was.has(id) and refit.turns(was[id], now) }
+  prove every id, now in @connections {
+    is_routed_well(now, @cables)
+      and laws.go_the_same_way(now.working, was[id].working)
+      and laws.go_the_same_way(now.backup, was[id].backup)
+  } by {
+    refit.keeps_it_sound(was[id], now)
+    refit.keeps_it_laid(was[id].working, now.working, old @cables, @cables)
+    refit.keeps_it_laid(was[id].backup, now.backup, old @cables, @cables)
+  }
+
+  prove every i, a in @connections {
+    every j, b in @connections {
+      laws.can_coexist(a, b) == laws.can_coexist(was[i], was[j])
+        and contend(self, i, j) == contend(old self, i, j)
+    }
+  } by {
+    refit.keeps_their_sharing(was[i], a, was[j], b)
+  }
+
   true
 }
 
 // Every connection goes the ways that it did, and just the same backups share a strand.
 pub spec fn Network.only_renumbers(self, before: Network) -> Bool {
   (every id, _ in @connections { before.connections.has(id) })
-    and every id, was in before.connections {
+    and (every id, was in before.connections {
       @connections.get(id) is some(now)
         and (now.from, now.to) == (was.from, was.to)
         and laws.go_the_same_way(now.working, was.working)
         and laws.go_the_same_way(now.backup, was.backup)
-        and every other, theirs in before.connections {
-          laws.share_a_strand(now.backup, @connections[other].backup)
-            == laws.share_a_strand(was.backup, theirs.backup)
-        }
+    })
+    and every a: Int {
+      every b: Int { contend(self, a, b) == contend(before, a, b) }
     }
 }
 
-// The route, once `cable` has its new count of strands.
-fn refitted(route: [Leg], cable: Cable, in_use: [Int]) -> List<Leg> {
-  route.map(leg => if leg.cable.id == cable.id {
-    Leg { ..leg, cable, strand: renumbered(leg.strand, in_use, cable.strands) }
-  } else {
-    leg
-  })
-}
-
-// A strand moves down only as far as it must, to leave room for those above it.
-fn renumbered(strand: Int, in_use: [Int], strands: Int) -> Int {
-  rank = in_use.find(strand) else panic("a route's strands are in use")
-  min(strand, strands - in_use.size + rank)
+// The two connections' backups share a strand.
+pub spec fn contend(network: Network, a: Int, b: Int) -> Bool {
+  network.connections.get(a) is some(first)
+    and network.connections.get(b) is some(second)
+    and laws.share_a_strand(first.backup, second.backup)
 }
 
 // Takes a cable up from the sea floor. A connection that worked over it loses both its routes, and

@@ -42,13 +42,15 @@ pub spec fn harms_nobody(after: Service, before: Service) -> Bool {
     and every id: Int { stays_lit(after, before, id) }
 }
 
-// Whoever had a route still has one, and whoever had a backup still has one.
+// No connection has come or gone, and whoever had a route or a backup still has one.
 pub spec fn nobody_loses_standing(after: Network, before: Network) -> Bool {
-  every id, was in before.connections {
-    after.connections.get(id) is some(now)
-      and (was.working.is_empty() or not now.working.is_empty())
-      and (was.backup.is_empty() or not now.backup.is_empty())
-  }
+  (every id, _ in after.connections { before.connections.has(id) })
+    and every id, was in before.connections {
+      after.connections.get(id) is some(now)
+        and (now.from, now.to) == (was.from, was.to)
+        and (was.working.is_empty() or not now.working.is_empty())
+        and (was.backup.is_empty() or not now.backup.is_empty())
+    }
 }
 
 // No connection has come or gone, and none is worse off.

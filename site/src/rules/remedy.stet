@@ -72,9 +72,15 @@ pub spec fn Remedy.is_all_that_changed(self, after: Network, before: Network) ->
       == (if is_thickened { Cable { ..cable, strands: cable.strands + 2 } } else { cable })
   })
     and after.cables.size == before.cables.size + @cables.count(cable => cable.strands > 4)
+    and (every cable in @cables {
+      cable.strands <= 4
+        or any id, twin in after.cables { not before.cables.has(id) and is_twin(twin, cable) }
+    })
     and every id, twin in after.cables {
-      before.cables.has(id) or any cable in @cables {
-        cable.strands > 4 and twin == Cable { ..cable, id, strands: 2 }
-      }
+      before.cables.has(id) or any cable in @cables { cable.strands > 4 and is_twin(twin, cable) }
     }
+}
+
+spec fn is_twin(twin: Cable, cable: Cable) -> Bool {
+  twin == Cable { ..cable, id: twin.id, strands: 2 }
 }

@@ -1,7 +1,8 @@
 // Where the traffic goes while some trenches are cut.
 import ./atlas { Trench }
 import ./laws
-import ./network { Network }
+import ./network { Network, contend }
+import ./refit
 import ./routes { Connection, Leg, StrandCount, is_broken, share_a_strand }
 
 // `switched` has the connections that are running on their backups, oldest first.
@@ -24,12 +25,6 @@ spec fn are_fairly_switched(network: Network, cuts: [Trench], switched: [Int]) -
       and laws.calls_on_backup(network.connections[id], cuts)
       and every other in switched { other == id or not contend(network, id, other) }
   }
-}
-
-spec fn contend(network: Network, a: Int, b: Int) -> Bool {
-  network.connections.get(a) is some(first)
-    and network.connections.get(b) is some(second)
-    and laws.share_a_strand(first.backup, second.backup)
 }
 
 spec fn are_apart(network: Network, ids: [Int]) -> Bool {
@@ -108,6 +103,24 @@ pub fn Service.resized(self, cable_id: Int, strands: StrandCount) -> Service? {
 
   var network = copy @network
   if not network.resize(cable_id, strands) { return none }
+  prove every id, was in @network.connections {
+    network.connections.get(id) is some(now)
+      and laws.is_broken(now.working, @cuts) == laws.is_broken(was.working, @cuts)
+      and laws.calls_on_backup(now, @cuts) == laws.calls_on_backup(was, @cuts)
+  } by {
+    refit.same_way_same_trenches(network.connections[id].working, was.working)
+    refit.same_way_same_trenches(network.connections[id].backup, was.backup)
+  }
+
+  prove every id, now in network.connections {
+    is_blocked(now, network, @switched) == (any other in @switched { contend(network, id, other) })
+  }
+
+  prove every id, was in @network.connections {
+    is_blocked(was, @network, @switched)
+      == (any other in @switched { contend(@network, id, other) })
+  }
+
   Service { network, cuts: @cuts, switched: @switched }
 }
 

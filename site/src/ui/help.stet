@@ -53,7 +53,9 @@ pub view Help() {
       </p>
       <ul class="legend">
         <li><span class="sample working"></span>"A strand that carries traffic"</li>
-        <li><span class="sample spare"></span>"A spare strand, in the colors of all who share it"</li>
+        <li>
+          <span class="sample spare"></span>"A spare strand, in the colors of all who share it"
+        </li>
         <li><span class="sample free"></span>"A free strand"</li>
         <li><span class="sample hazard"></span>"A cut that would put a connection out"</li>
         <li><span class="sample picked"></span>"A cable that a remedy names"</li>
