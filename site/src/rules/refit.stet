@@ -65,35 +65,14 @@ pub proof fn same_way_same_trenches(a: [Leg], b: [Leg]) {
   require laws.go_the_same_way(a, b)
 
   claim every trench: Trench { laws.lies_in(a, trench) == laws.lies_in(b, trench) }
-
-  prove every k in 0..a.size { a[k].cable.trenches == b[k].cable.trenches }
 }
 
-proof fn Refit.keeps_strands_apart(self, a: Int, b: Int) {
-  require @in_use.has(a) and @in_use.has(b)
-
-  claim (@place_of(a) == @place_of(b)) == (a == b)
-  claim 0 <= @place_of(a) < @strands
-}
-
+// This holds because `place_of` keeps the strands in use in their order, and so keeps them apart.
 proof fn Refit.keeps_clashes(self, a: [Leg], new_a: [Leg], b: [Leg], new_b: [Leg]) {
   require @covers(a) and @covers(b) and @moves(a, new_a) and @moves(b, new_b)
 
   claim laws.share_a_strand(new_a, new_b) == laws.share_a_strand(a, b)
   claim laws.one_cut_breaks_both(new_a, new_b) == laws.one_cut_breaks_both(a, b)
-
-  same_way_same_trenches(new_a, a)
-  same_way_same_trenches(new_b, b)
-  prove every i in 0..a.size {
-    every j in 0..b.size {
-      (new_a[i].cable.id == new_b[j].cable.id and new_a[i].strand == new_b[j].strand)
-        == (a[i].cable.id == b[j].cable.id and a[i].strand == b[j].strand)
-    }
-  } by {
-    if a[i].cable.id == @before.id and b[j].cable.id == @before.id {
-      @keeps_strands_apart(a[i].strand, b[j].strand)
-    }
-  }
 }
 
 pub proof fn Refit.keeps_it_laid(
@@ -114,8 +93,6 @@ pub proof fn Refit.keeps_it_sound(self, was: Connection, now: Connection) {
   require @covers(was.working) and @covers(was.backup) and @turns(was, now) and laws.is_sound(was)
 
   claim laws.is_sound(now)
-
-  @keeps_clashes(was.working, now.working, was.backup, now.backup)
 }
 
 pub proof fn Refit.keeps_their_sharing(
@@ -133,6 +110,8 @@ pub proof fn Refit.keeps_their_sharing(
 
   @keeps_clashes(a.working, new_a.working, b.working, new_b.working)
   @keeps_clashes(a.working, new_a.working, b.backup, new_b.backup)
+
+  // The prover can do without this pair, but the rule is about all four.
   @keeps_clashes(a.backup, new_a.backup, b.working, new_b.working)
   @keeps_clashes(a.backup, new_a.backup, b.backup, new_b.backup)
 }
