@@ -1,6 +1,12 @@
 // These tests read a connection's remedy in its details, and press its button.
+import json
+import random
 import test_tabs { BrowserTab, css, wait }
-import ./rules/atlas { Place, Trench }
+import ./rules/atlas { Place }
+import ./rules/remedy { remedy_for }
+import ./sea/crowds
+import ./sea/logbook { Logbook }
+import ./ui/words
 import ./viewing { details, link, open_calm_ocean, set_strands, states, totals }
 
 with test_tabs
@@ -218,8 +224,8 @@ test "the help explains strands and remedies, and opens at its top" {
   for (width, height) in sizes {
     tab.resize(width, height)
     tab.press("?")
-    for words in ["strand-kilometres", "2, 4 or 6 strands", "a remedy", "a twin", "first call"] {
-      expect tab.has_text(css(".help"), words)
+    for phrase in ["strand-kilometres", "2, 4 or 6 strands", "a remedy", "a twin", "first call"] {
+      expect tab.has_text(css(".help"), phrase)
     }
 
     wait(1s)
@@ -227,4 +233,23 @@ test "the help explains strands and remedies, and opens at its top" {
     expect not tab.overflows_horizontally(css(".help"))
     tab.click("Back to the ocean")
   }
+}
+
+test "a remedy is named and carried out with 30 cables and 24 connections" {
+  set_time_limit(5m)
+  var rng = random.new(1)
+  network = crowds.at_the_limits(edit rng)
+  remedies = network.connections.keys().filter_map(id => remedy_for(network, id))
+  largest =
+    remedies.filter(it => it.twins() == 0).max_by(it => it.cables.size) else panic("there's one")
+  expect largest.promised == :protected and largest.cables.size > 1
+
+  tab = open_calm_ocean()
+  tab.store(:local, "network", json.encode(Logbook(network)))
+  wait(200ms)
+  name = words.name_of(network.connections[largest.id])
+  expect remedy_of(tab, name)[0] == "{largest.kilometers().with_commas()} km"
+  expect press_button_of(tab, name) == "Protected"
+  spent = network.strand_kilometers() + 2 * largest.kilometers()
+  expect totals(tab).ends_with(" {spent.with_commas()} strand-km")
 }

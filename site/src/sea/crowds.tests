@@ -2,6 +2,7 @@
 import random
 import ../rules/atlas { Place }
 import ../rules/network { Network }
+import ../rules/planner
 import ./chart
 import ./line { Line }
 import ./survey
@@ -18,5 +19,17 @@ pub fn of_cables(count: Int, edit rng: random.Rng) -> Network {
     _ = network.lay(ends[0], ends[1], course, rng.below(3) * 2 + 2)
   }
 
+  network
+}
+
+// As many cables and connections as there can be, with their routes planned.
+pub fn at_the_limits(edit rng: random.Rng) -> Network {
+  var network = of_cables(30, edit rng)
+  while network.connections.size < 24 {
+    (from, to) = (atlas.cities[rng.below(14)], atlas.cities[rng.below(14)])
+    if from != to and not network.links(from, to) { _ = network.link(from, to) }
+  }
+
+  planner.plan(edit network)
   network
 }
