@@ -3,7 +3,7 @@
 import ./atlas { Place, Trench }
 import ./laws
 import ./refit { Refit, are_in_order }
-import ./routes { Cable, Connection, Course, Leg, StrandCount, holds, runs_over }
+import ./routes { Cable, Connection, Course, Leg, StrandCount, holds, runs_over, share_a_trench }
 
 pub type Network {
   pub readonly cables: Map<Int, Cable> = Map(),
@@ -242,6 +242,29 @@ pub spec fn contend(network: Network, a: Int, b: Int) -> Bool {
   network.connections.get(a) is some(first)
     and network.connections.get(b) is some(second)
     and laws.share_a_strand(first.backup, second.backup)
+}
+
+// Gives a cable another course. Every route stays on its strands, but a backup that's no longer
+// safe is given up.
+pub fn Network.move_cable(edit self, cable_id: Int, course: Course) {
+  require @cables.has(cable_id)
+
+  moved = Cable { ..@cables[cable_id], trenches: course }
+  @cables[cable_id] = moved
+  for _, edit connection in @connections {
+    connection = connection.following(moved)
+    if share_a_trench(connection.working, connection.backup) { connection.backup = [] }
+  }
+
+  // One cut may now call on two backups that share a strand. Just one of the two works on this
+  // cable, and that one gives way. This comes second, since the other may have lost its own above.
+  rivals = copy @connections
+  for id, edit connection in @connections {
+    if runs_over(connection.working, cable_id)
+        and rivals.any((other_id, other) => other_id != id and connection.clashes_with(other)) {
+      connection.backup = []
+    }
+  }
 }
 
 // Takes a cable up from the sea floor. A connection that worked over it loses both its routes, and

@@ -93,3 +93,71 @@ test "a cable is thinned whichever strands are in use, and those that shared one
   expect (first.working, third.backup) == (over(north, 0), over(north, 1))
   if max(shared, own) < strands { expect (now_shared, now_own) == (shared, own) }
 }
+
+// Each connection's working route and backup, as the ids of cables and the numbers of strands.
+fn strands_held(network: Network) -> List<List<List<(Int, Int)>>> {
+  network.connections.values()
+    .map(it => [it.working, it.backup].map(route => route.map(leg => (leg.cable.id, leg.strand))))
+}
+
+// Two connections work on cables 0 and 1, in the Faraday and the Kane. Their backups share the
+// second strand of cable 2, in the Vema.
+fn sharing_a_spare() -> Network {
+  var network = Network()
+  (north, south) = (cable_in(edit network, [:faraday]), cable_in(edit network, [:kane]))
+  spare = cable_in(edit network, [:vema])
+  for cable in [north, south] {
+    expect network.assign(network.link(:new_york, :lisbon), over(cable, 1), over(spare, 1))
+  }
+
+  network
+}
+
+fn standings(network: Network) -> List<routes.Standing> {
+  network.connections.values().map(it => it.standing())
+}
+
+test "a moved cable keeps its place and its connections, working or reserved" {
+  (before, id) = (sharing_a_spare(), each(0..3))
+  var network = copy before
+  network.move_cable(id, [:tyro, :hayes])
+  expect network.cables.values() == before.cables.values()
+    .map(it => if it.id == id { Cable { ..it, trenches: [:tyro, :hayes] } } else { it })
+  expect strands_held(network) == strands_held(before)
+  for _, it in network.connections {
+    expect (it.working + it.backup).all(leg => leg.cable == network.cables[leg.cable.id])
+  }
+}
+
+test "a backup is given up if a move puts it in a trench with its working route" {
+  var network = sharing_a_spare()
+  if each(true, false) { network.move_cable(0, [:vema]) } else { network.move_cable(2, [:faraday]) }
+  expect standings(network) == [:exposed, :protected]
+  expect strands_held(network) == [[[(0, 1)], []], [[(1, 1)], [(2, 1)]]]
+}
+
+test "if one cut would call on a shared strand twice, the one on the moved cable gives way" {
+  var network = sharing_a_spare()
+  id = each(0, 1)
+  network.move_cable(id, [:faraday, :kane])
+  expect standings(network)[id] == :exposed and standings(network)[1 - id] == :protected
+}
+
+test "nobody gives way to a backup that has to be given up anyway" {
+  var network = Network()
+  ids = [
+    network.lay(:new_york, :lisbon, [:faraday], 2),
+    network.lay(:new_york, :azores, [:vema], 2),
+    network.lay(:azores, :lisbon, [:tyro], 2),
+    network.lay(:lisbon, :azores, [:kane], 2),
+  ]
+  [moved, shared, onward, direct] = ids.map(id => copy network.cables[id]) else panic("there are 4")
+  back = Leg { cable: moved, strand: 1, is_forward: false }
+  (first, second) = (network.link(:new_york, :lisbon), network.link(:lisbon, :azores))
+  expect network.assign(first, over(moved, 0), over(shared, 0) + over(onward, 0))
+  expect network.assign(second, over(direct, 0), [back] + over(shared, 0))
+
+  // Both now work in the Kane, but the second one's backup lies there too.
+  network.move_cable(moved.id, [:kane])
+  expect standings(network) == [:protected, :exposed]
+}
