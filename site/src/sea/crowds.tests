@@ -1,6 +1,6 @@
 // Networks for tests of the chart, with cables as a person could draw them.
 import random
-import ../rules/atlas { Place }
+import ../rules/atlas { Place, Trench }
 import ../rules/network { Network }
 import ../rules/planner
 import ./chart
@@ -8,14 +8,18 @@ import ./line { Line }
 import ./survey
 
 // Each cable is drawn by way of some junction, so they turn every corner and crowd the trenches.
-pub fn of_cables(count: Int, edit rng: random.Rng) -> Network {
+pub fn course_between(from: Place, to: Place, edit rng: random.Rng) -> List<Trench> {
   junctions = Place.all.filter(place => not place.is_city())
+  stroke = Line([from, junctions[rng.below(junctions.size)], to].map(chart.position))
+  survey.course(from, to, stroke)
+}
+
+pub fn of_cables(count: Int, edit rng: random.Rng) -> Network {
   var network = Network()
   while network.cables.size < count {
     ends = List.filled_by(2, _ => atlas.cities[rng.below(atlas.cities.size)])
     if ends[0] == ends[1] { continue }
-    stroke = Line([ends[0], junctions[rng.below(junctions.size)], ends[1]].map(chart.position))
-    course = survey.course(ends[0], ends[1], stroke)
+    course = course_between(ends[0], ends[1], edit rng)
     _ = network.lay(ends[0], ends[1], course, rng.below(3) * 2 + 2)
   }
 

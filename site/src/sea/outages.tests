@@ -6,6 +6,7 @@ import ../rules/model
 import ../rules/network { Network }
 import ../rules/routes { Course, kilometers, trenches_of }
 import ./chart
+import ./crowds
 import ./line { Line }
 import ./opening
 import ./survey
@@ -144,7 +145,7 @@ const junctions: List<Place> = [:biscay, :madeira, :kings, :porcupine, :meteor, 
 fn order_at_random(edit world: World, edit rng: random.Rng) -> Bool {
   network = copy world.service.network
   (from, to) = (cities[rng.below(4)], cities[rng.below(4)])
-  match rng.below(9) {
+  match rng.below(11) {
     0..=3 if from != to and network.cables.size < 9 => {
       stroke = Line([from, junctions[rng.below(junctions.size)], to].map(chart.position))
       world.lay(from, to, survey.course(from, to, stroke), 2)
@@ -157,6 +158,10 @@ fn order_at_random(edit world: World, edit rng: random.Rng) -> Bool {
       strands = 2 + 2 * rng.below(3)
       if network.strands_in_use(cable).size > strands { return false }
       world.resize(cable.id, strands)
+    }
+    9..=10 => {
+      cable = network.cables.values().get(rng.below(9)) else return false
+      return world.move_cable(cable.id, crowds.course_between(cable.from, cable.to, edit rng))
     }
     else => return false
   }

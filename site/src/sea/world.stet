@@ -46,7 +46,7 @@ pub type World {
   }
   // Only an order changes a cable. Until there's been one in a broken ocean, the same goes for a
   // route.
-  claim every pub method except [lay, link, raise, unlink, resize, supply, start_over] {
+  claim every pub method except [lay, link, raise, unlink, resize, move_cable, supply, start_over] {
     identical(@service.network.cables, old @service.network.cables)
       and (old @has_new_orders
         or (identical(@service.network, old @service.network) and not @has_new_orders))
@@ -257,6 +257,19 @@ pub fn World.resize(edit self, cable_id: Int, strands: StrandCount) {
 
   resized = @service.resized(cable_id, strands) else return
   @settle(planner.replanned(resized), @breaks)
+}
+
+// Gives a cable another course. Returns false, and changes nothing, if a trench is cut or that's
+// the course that it has.
+pub fn World.move_cable(edit self, cable_id: Int, course: Course) -> Bool {
+  cable = copy (@service.network.cables.get(cable_id) else return false)
+  if not @service.cuts.is_empty() or course == cable.trenches { return false }
+
+  var network = copy @service.network
+  network.move_cable(cable_id, course)
+  @chime_at([cable.from, cable.to])
+  @adopt(network)
+  true
 }
 
 // Carries out a whole remedy as one order, unless a trench is cut.

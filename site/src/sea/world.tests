@@ -196,7 +196,7 @@ test "no trawler comes if they're turned off, or to an empty ocean" {
 fn play_at_random(edit world: World, edit rng: random.Rng) {
   network = copy world.service.network
   (from, to) = (atlas.cities[rng.below(14)], atlas.cities[rng.below(14)])
-  match rng.below(12) {
+  match rng.below(14) {
     0..=3 => if from != to and network.cables.size < 30 {
       world.lay(from, to, survey.course(from, to), rng.below(3) * 2 + 2)
     }
@@ -204,6 +204,9 @@ fn play_at_random(edit world: World, edit rng: random.Rng) {
     7 => if network.cables.keys().get(rng.below(40)) is some(id) { world.raise(id) }
     8 => if network.connections.keys().get(rng.below(40)) is some(id) { world.unlink(id) }
     9 => world.drag_anchor(chart.position(from), chart.position(to))
+    10..=11 => if network.cables.values().get(rng.below(20)) is some(cable) {
+      _ = world.move_cable(cable.id, crowds.course_between(cable.from, cable.to, edit rng))
+    }
     else => run_for(edit world, 4)
   }
 }
