@@ -9,6 +9,17 @@ pub type StrandCount = Int where 1 <= it <= most_strands
 // would pass as its own backup.
 pub type Course = List<Trench> where it.size > 0
 
+// Whether the trenches lead from one place to the other, with no gap.
+pub fn joins(course: [Trench], from: Place, to: Place) -> Bool {
+  var here = from
+  for trench in course {
+    if trench.from != here and trench.to != here { return false }
+    here = trench.across_from(here)
+  }
+
+  here == to
+}
+
 pub data Cable { id: Int, from: Place, to: Place, trenches: Course, strands: StrandCount }
 
 pub fn Cable.kilometers(self) -> Int { @trenches.sum(trench => trench.kilometers()) }

@@ -35,19 +35,23 @@ pub type Order =
   | lay(from: Place, to: Place, course: Course, strands: StrandCount)
   | link(from: Place, to: Place)
   | resize(cable: Cable, strands: StrandCount)
+  | move_cable(cable: Cable, course: Course)
 
 // Beyond these, the chart can't be read.
 const most_cables = 30
 const most_connections = 24
 
+pub const why_no_moves = "Cables can’t be moved while a trench is cut. Mend the ocean first."
+
 // Why the order can't be carried out, if it can't.
-pub fn Order.refusal(self, network: Network) -> Text? {
+pub fn Order.refusal(self, network: Network, cuts: [Trench] = []) -> Text? {
   claim (result is none) == match self {
     :lay(..) => network.cables.size < 30
     :link(from, to) => network.connections.size < 24 and every _, other in network.connections {
       (other.from, other.to) != (from, to) and (other.to, other.from) != (from, to)
     }
     :resize(cable, strands) => network.strands_in_use(cable).size <= strands
+    :move_cable(cable, course) => cuts.is_empty() and routes.joins(course, cable.from, cable.to)
   }
 
   match self {
@@ -57,6 +61,9 @@ pub fn Order.refusal(self, network: Network) -> Text? {
     :link(..) if network.connections.size >= most_connections =>
       "There can be {most_connections} connections. Remove one first."
     :resize(cable, strands) if network.strands_in_use(cable).size > strands => "{network.strands_in_use(cable).size} strands are in use, so the cable can’t be thinned to {strands}."
+    :move_cable(..) if not cuts.is_empty() => why_no_moves
+    :move_cable(cable, course) if not routes.joins(course, cable.from, cable.to) =>
+      "That course doesn’t join {cable.from.title} and {cable.to.title}, so the cable hasn’t moved."
     else => none
   }
 }
@@ -85,6 +92,9 @@ pub type Focus = connection(Int) | cable(Int)
 
 const longest_stroke = 300
 
+// A cable whose new course is being drawn, and the tool to go back to afterward.
+pub data Move { cable: Cable, tool_before: Tool }
+
 // `focus` is what has been singled out for a closer look. `reach` is how near to a city counts as
 // on it. `sketch_before_drag` is what to go back to, if the drag turns out to be a pinch.
 pub type Hand {
@@ -92,6 +102,7 @@ pub type Hand {
   pub readonly at: Vec2? = none,
   pub readonly is_dragging: Bool = false,
   pub readonly sketch: Sketch? = none,
+  pub readonly moving: Move? = none,
   pub focus: Focus? = none,
   pub strands: StrandCount = 4,
   pub reach: F32 = 2.5,
@@ -101,12 +112,21 @@ pub type Hand {
 pub fn Hand.new() -> Hand { Hand {} }
 
 pub fn Hand.take_up(edit self, tool: Tool) {
-  @tool = tool
   @drop()
+  @tool = tool
+}
+
+// The next course that's drawn is for this cable, and not for a new one.
+pub fn Hand.begin_move(edit self, cable: Cable) {
+  @drop()
+  (@moving, @tool) = (Move { cable, tool_before: @tool }, :cable)
 }
 
 // Gives up whatever was begun.
-pub fn Hand.drop(edit self) { (@is_dragging, @sketch) = (false, none) }
+pub fn Hand.drop(edit self) {
+  (@is_dragging, @sketch) = (false, none)
+  if @moving.take() is some(move) { @tool = move.tool_before }
+}
 
 // Gives up the drag, but keeps a cable or a link that was waiting before it.
 pub fn Hand.abandon_drag(edit self) {
@@ -156,9 +176,22 @@ pub fn Hand.release(edit self) -> Order? {
     return none
   }
 
-  to = try sketch.to
-  if @tool == :link { return :link(sketch.from, to) }
-  :lay(sketch.from, to, sketch.course, @strands)
+  @finish(sketch, sketch.to)
+}
+
+// What a sketch asks for, once it has ended at a city or at sea. A move ends with it either way.
+fn Hand.finish(edit self, sketch: Sketch, to: Place?) -> Order? {
+  if @moving is some(move) {
+    cable = copy move.cable
+    @drop()
+    return :move_cable(
+      cable,
+      if sketch.from == cable.to { sketch.course.reversed() } else { sketch.course },
+    )
+  }
+
+  if @tool == :link { return :link(sketch.from, try to) }
+  :lay(sketch.from, try to, sketch.course, @strands)
 }
 
 // The trenches that a waiting cable can take next, without coming back to where it has been.
@@ -180,10 +213,7 @@ pub fn Hand.steer(edit self, trench: Trench) -> Order? {
   picked = before.picked + [trench]
   stroke = chart.line_along(before.from, picked).points
   sketch = Sketch { from: before.from, stroke, course: picked, picked }
-  if sketch.tip().is_city() {
-    return :lay(sketch.from, sketch.tip(), sketch.course, @strands)
-  }
-
+  if sketch.tip().is_city() { return @finish(sketch, sketch.tip()) }
   @sketch = sketch
   none
 }

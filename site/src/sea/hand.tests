@@ -109,3 +109,70 @@ test "each course of up to six trenches can be traced by the pointer, or steered
     expect hand.sketch is none
   }
 }
+
+// ## Moving a cable
+
+const to_bermuda = Cable {
+  id: 0,
+  from: :new_york,
+  to: :bermuda,
+  trenches: [:baltimore, :hatteras],
+  strands: 2,
+}
+
+fn moving_with(tool: Tool) -> Hand {
+  var hand = holding(tool)
+  hand.begin_move(to_bermuda)
+  hand
+}
+
+test "a move is drawn from either city, by a stroke or by keys, and then the tool comes back" {
+  (tool, is_backward) = (each(Tool.all), each(false, true))
+  var hand = moving_with(tool), places: List<Place> = [:new_york, :sohm, :bermuda]
+  var course: List<Trench> = [:hudson, :kelvin]
+  if is_backward { (places, course) = (places.reversed(), course.reversed()) }
+
+  expect drag_through(edit hand, places) == :move_cable(to_bermuda, [:hudson, :kelvin])
+  expect hand.moving is none and hand.tool == tool
+
+  hand.begin_move(to_bermuda)
+  expect drag_through(edit hand, places[..1]) is none and hand.steer(course[0]) is none
+  expect hand.steer(course[1]) == :move_cable(to_bermuda, [:hudson, :kelvin])
+  expect hand.moving is none and hand.sketch is none and hand.tool == tool
+}
+
+test "a second move takes the place of the first, and another tool takes the place of both" {
+  var hand = moving_with(:anchor)
+  expect drag_through(edit hand, [:new_york]) is none
+  hand.begin_move(Cable { ..to_bermuda, id: 1 })
+  expect hand.sketch is none and hand.moving?.cable.id == 1 and hand.moving?.tool_before == :anchor
+  hand.take_up(:link)
+  expect hand.moving is none and hand.tool == :link
+}
+
+test "a move is refused unless it's drawn between the cable's two cities, in a whole ocean" {
+  from = each(atlas.cities)
+  for to in Place.all.filter(it => it != from) {
+    var hand = moving_with(:anchor)
+    order = drag_through(edit hand, [from, to]) else panic("a stroke always ends a move")
+    is_joined = [from, to].has(:new_york) and [from, to].has(:bermuda)
+    expect (order.refusal(Network()) is none) == is_joined
+    expect order.refusal(Network(), cuts: [:kane]) == why_no_moves
+  }
+}
+
+test "however the pointer wanders, a move orders nothing else, and ends with its order" (
+  seed: u16,
+) {
+  var hand = moving_with(:anchor), world = World(Network()), rng = random.new(seed)
+  for _ in 0..20 {
+    hand.press(any_point(edit rng))
+    for _ in 0..rng.below(6) { hand.move(edit world, any_point(edit rng)) }
+    if rng.below(4) == 0 { hand.abandon_drag() }
+    order = hand.release()
+    expect (order is none) == (hand.moving is not none)
+    if order is none { continue }
+    expect order is some(:move_cable(..))
+    hand.begin_move(to_bermuda)
+  }
+}

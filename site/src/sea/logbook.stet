@@ -52,7 +52,7 @@ pub fn Logbook.rebuild(self) -> Network? {
   var built = Network()
   for cable in @cables {
     LoggedCable { from, to, trenches, strands } = cable
-    if not are_two_cities(from, to) or not cable.is_unbroken() { return none }
+    if not are_two_cities(from, to) or not routes.joins(trenches, from, to) { return none }
     if Order.lay(from, to, trenches, strands).refusal(built) is not none { return none }
     _ = built.lay(from, to, trenches, strands)
   }
@@ -74,16 +74,6 @@ pub fn Logbook.rebuild(self) -> Network? {
 }
 
 fn are_two_cities(a: Place, b: Place) -> Bool { a != b and a.is_city() and b.is_city() }
-
-fn LoggedCable.is_unbroken(self) -> Bool {
-  var here = @from
-  for trench in @trenches {
-    if trench.from != here and trench.to != here { return false }
-    here = trench.across_from(here)
-  }
-
-  here == @to
-}
 
 fn read_route(logged: [LoggedLeg], cables: [Cable]) -> List<Leg>? {
   var route = List<Leg>()

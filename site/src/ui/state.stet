@@ -164,7 +164,7 @@ pub fn steer(trench: Trench) {
 // ## Changing the network
 
 fn carry_out(order: Order) {
-  if order.refusal(@world.service.network) is some(reason) {
+  if order.refusal(@world.service.network, cuts: @world.service.cuts) is some(reason) {
     toasts.show(reason, kind: :warning)
     return
   }
@@ -173,6 +173,7 @@ fn carry_out(order: Order) {
     :lay(from, to, course, count) => @world.lay(from, to, course, count)
     :link(from, to) => @world.link(from, to)
     :resize(cable, count) => @world.resize(cable.id, count)
+    :move_cable(cable, course) => if not @world.move_cable(cable.id, course) { return }
   }
 
   note_change()
