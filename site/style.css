@@ -51,6 +51,8 @@ canvas { position: fixed; inset: 0; width: 100%; height: 100%; touch-action: non
 .panel h1 small { display: block; font-size: 16px; font-style: italic; color: #7fc4dd; }
 .panel > footer { display: flex; flex-wrap: wrap; gap: 8px 16px; padding-top: 12px; border-top: 1px solid var(--edge); font-size: 13px; }
 .toolbox { display: grid; gap: 8px; }
+.moving { display: grid; gap: 6px; padding: 8px 10px; border-radius: 8px; background: rgb(60 196 232 / 0.09); outline: none; }
+.moving h2 { margin: 0; text-wrap: wrap; font-size: 13px; }
 .panel .segmented { display: flex; box-sizing: border-box; width: 100%; }
 .panel .segmented > * { flex: 1; }
 .sharing, .hint { color: var(--muted-foreground); font-size: 13px; }
@@ -84,6 +86,7 @@ canvas { position: fixed; inset: 0; width: 100%; height: 100%; touch-action: non
 .remedy ul { display: grid; margin: 0; padding: 0; }
 .remedy li { display: flex; justify-content: space-between; gap: 8px; margin: 0; }
 .remedy li b { flex: none; font-weight: 600; }
+.orders { display: flex; flex-wrap: wrap; gap: 8px; }
 .connections { display: grid; justify-items: start; }
 button:hover > .name { text-decoration: underline; }
 .strands { display: grid; width: 100%; margin: 0; padding: 0; }

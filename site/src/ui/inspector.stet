@@ -124,7 +124,16 @@ view CableDetails(cable: Cable) {
   </ol>
   <h3>"Lies in " <small>"{cable.kilometers().with_commas()} km of trenches"</small></h3>
   <Trenches trenches={cable.trenches}/>
-  <button class="small" on.click={state.raise(cable.id)}>"Raise this cable"</button>
+
+  is_whole = state.service.cuts.is_empty()
+
+  if not is_whole { <p class="warning">{hand.why_no_moves}</p> }
+  <div class="orders">
+    <button class="small" disabled={not is_whole} on.click={toolbox.begin_move(cable)}>
+      "Move this cable"
+    </button>
+    <button class="small" on.click={state.raise(cable.id)}>"Raise this cable"</button>
+  </div>
 }
 
 view Connections(ids: List<Int>) {

@@ -42,6 +42,7 @@ live has_new_orders = @world.has_new_orders
 pub live focus = @hand.focus
 pub live tool = @hand.tool
 pub live strands = @hand.strands
+pub live moving = @hand.moving?.cable
 pub live first_city = @hand.sketch?.from
 pub live cable_tip = @hand.sketch?.tip()
 pub live ways_on = @hand.ways_on()
@@ -75,8 +76,10 @@ pub fn allow_trawlers(is_on: Bool) { @world.has_trawlers = is_on }
 
 pub fn single_out(chosen: Focus?) { @hand.focus = chosen }
 
+pub fn begin_move(cable: Cable) { @hand.begin_move(cable) }
+
 pub fn dismiss() {
-  if @hand.sketch is none { @hand.focus = none }
+  if @hand.sketch is none and @hand.moving is none { @hand.focus = none }
   @hand.drop()
 }
 
@@ -241,6 +244,7 @@ pub action raise(cable_id: Int) {
   Cable { from, to, trenches, strands: count, .. } =
     copy (@world.service.network.cables.get(cable_id) else return)
   @hand.focus = none
+  if @moving?.id == cable_id { @hand.drop() }
   @world.raise(cable_id)
   note_change()
   if await toasts.show_with_button("The cable is raised.", "Lay it again") {

@@ -1,6 +1,6 @@
 // The choice of tool, with a line on how to use it.
 import icons { Icon }
-import ../rules/routes { StrandCount }
+import ../rules/routes { Cable, StrandCount }
 import ../sea/hand { Tool }
 import ./state
 import ./words
@@ -31,22 +31,49 @@ pub view Toolbox() {
         </button>
       }
     </div>
-    <p class="hint">
-      if state.first_city is some(city) {
-        "From {city.title} to which city?"
-      } else {
-        {hint_for(state.tool)}
+    if state.moving is some(cable) {
+      <Moving cable={cable}/>
+    } else {
+      <p class="hint">
+        if state.first_city is some(city) {
+          "From {city.title} to which city?"
+        } else {
+          {hint_for(state.tool)}
+        }
+      </p>
+      if state.tool == :cable {
+        <WaysOn/>
+        <Thickness
+          label="Strands in a new cable"
+          chosen={state.strands}
+          on.choose={state.set_strands(value)}
+        />
       }
-    </p>
-    if state.tool == :cable {
-      <WaysOn/>
-      <Thickness
-        label="Strands in a new cable"
-        chosen={state.strands}
-        on.choose={state.set_strands(value)}
-      />
     }
   </div>
+}
+
+// The focus brings the keyboard to the cable's cities, and a small panel back to its top.
+pub fn begin_move(cable: Cable) {
+  state.begin_move(cable)
+  Window.focus("moving")
+}
+
+view Moving(cable: Cable) {
+  <section id="moving" class="moving" aria-labelledby="moving-title" tabindex="-1">
+    <h2 id="moving-title">"Moving {words.short_name(state.service.network, cable)}"</h2>
+    if state.first_city is some(city) {
+      <p class="hint">"Draw on from {city.title}."</p>
+      <WaysOn/>
+    } else {
+      <p class="hint">"Draw its new course from either city to the other."</p>
+      <div class="trenches">
+        for city in [cable.from, cable.to] {
+          <button class="plain" on.click={state.choose(city)}>"Start at {city.title}"</button>
+        }
+      </div>
+    }
+  </section>
 }
 
 // This is the keyboard's way to draw. The group takes the focus when a pressed button goes.

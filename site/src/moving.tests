@@ -1,0 +1,190 @@
+// These tests move a cable from its details, and read what the page then says.
+import test_tabs { BrowserTab, becomes_true, css, wait }
+import ./rules/atlas { Place, Trench }
+import ./ui/words
+import ./viewing { details, draw_through, open_cable, open_calm_ocean, states, totals }
+
+with test_tabs
+
+const button = "Move this cable"
+const opening_totals = "13 cables, 43,427 km, 159,782 strand-km"
+
+// These are the places of cables in the opening list.
+const st_johns_penzance = 1
+const azores_lisbon = 3
+const san_juan_azores = 7
+const reykjavik_penzance = 11
+const reykjavik_st_johns = 12
+
+const by_denmark: List<Place> = [:reykjavik, :irminger, :gibbs, :flemish, :st_johns]
+
+fn begin(tab: BrowserTab, place: Int) {
+  open_cable(tab, place)
+  tab.press_in(button, "enter")
+}
+
+// Moves a cable by a stroke, and closes its details.
+fn move(tab: BrowserTab, place: Int, through: [Place]) {
+  begin(tab, place)
+  draw_through(tab, through)
+  tab.click("All connections")
+}
+
+// Presses Tab until the control has the focus, and then Enter.
+fn tab_to(tab: BrowserTab, label: Str) {
+  for _ in 0..6 {
+    if not tab.is_focused(label) { tab.press("tab") }
+  }
+
+  expect tab.is_focused(label)
+  tab.press("enter")
+}
+
+fn steer(tab: BrowserTab, from: Place, course: [Trench]) {
+  tab_to(tab, "Start at {from.title}")
+  var here = from
+  for trench in course {
+    tab_to(tab, words.way_from(here, trench))
+    here = trench.across_from(here)
+  }
+}
+
+// What matches in a cable's details.
+fn read(tab: BrowserTab, place: Int, selector: Str) -> List<Text> {
+  open_cable(tab, place)
+  found = tab.texts(css(".inspector {selector}"))
+  tab.press("escape")
+  found
+}
+
+fn length_of(tab: BrowserTab, place: Int) -> Text {
+  read(tab, place, "h3 small")[0].replace(" of trenches", "")
+}
+
+fn row(tab: BrowserTab, place: Int) -> Text {
+  tab.press_in(css(".cables summary"), "enter")
+  found = tab.texts(css(".cables button"))[place] + ", " + tab.texts(css(".load"))[place]
+  tab.press_in(css(".cables summary"), "enter")
+  found
+}
+
+fn notice(tab: BrowserTab) -> List<Text> { tab.texts(css(".moving h2")) }
+
+test "moving one of Reykjavík's cables out of the Maury Channel protects its connection" {
+  set_time_limit(5m)
+  tab = open_calm_ocean()
+  begin(tab, reykjavik_st_johns)
+  expect notice(tab) == ["Moving Reykjavík – St John’s"]
+  expect tab.texts(css(".inspector h3 small")) == ["4,551 km of trenches"]
+  draw_through(tab, by_denmark)
+  expect notice(tab) == []
+  expect tab.texts(css(".inspector .trenches button"))
+    == ["Denmark Strait", "Reykjanes Rift", "Mid-Ocean Canyon", "Flemish Pass"]
+
+  tab.press("escape")
+  expect length_of(tab, reykjavik_st_johns) == "3,643 km"
+  expect row(tab, 12) == "Reykjavík – St John’s by the Denmark Strait, 1 of 2"
+  expect states(tab) == List<Text>.filled(7, "Protected")
+  expect totals(tab) == "13 cables, 42,519 km, 157,966 strand-km"
+
+  viewing.cut(tab, :maury)
+  [state, _, backup] = details(tab, "Reykjavík – Penzance") else panic("it has two routes")
+  expect state == "On backup" and backup.starts_with("14,240 km")
+}
+
+test "a cable that's moved from its far end by the keyboard keeps its name and its connections" {
+  set_time_limit(5m)
+  tab = open_calm_ocean()
+  viewing.link(tab, :azores, :lisbon)
+  tenants = read(tab, san_juan_azores, ".strands li")
+  begin(tab, san_juan_azores)
+  steer(tab, :azores, [:pico, :hayes, :tyro, :kane, :puerto_rico])
+  tab.press("escape")
+
+  for is_reloaded in [false, true] {
+    if is_reloaded {
+      tab.reload()
+      wait(200ms)
+      for label in ["Repair ships", "Stray trawlers"] { tab.click(label) }
+    }
+
+    expect read(tab, san_juan_azores, "h2") == ["San Juan – Azores cable"]
+    expect length_of(tab, san_juan_azores) == "5,999 km"
+    expect read(tab, san_juan_azores, ".strands li") == tenants
+    [state, _, backup] = details(tab, "Dakar – Penzance") else panic("it has two routes")
+    expect state == "Protected" and backup.starts_with("25,008 km")
+    expect states(tab)[7] == "Exposed"
+    expect totals(tab) == "13 cables, 43,601 km, 160,478 strand-km"
+
+    viewing.cut(tab, :atlantis)
+    expect tab.count(css(".news h2")) == 0
+    viewing.cut(tab, :tyro)
+    [after_cut, _, carrier] = details(tab, "San Juan – Azores") else panic("it has two routes")
+    expect after_cut == "On backup" and carrier.starts_with("8,680 km")
+  }
+}
+
+test "the warning for an exposed connection follows its cable" {
+  set_time_limit(5m)
+  tab = open_calm_ocean()
+  move(tab, reykjavik_penzance, [:reykjavik, :irminger, :rockall, :porcupine, :penzance])
+  expect details(tab, "Reykjavík – Penzance") == ["Exposed", "3,252 km, direct"]
+  expect tab.texts(css(".weak")) == ["Reykjavík – Penzance exposed at the Bight Fracture"]
+}
+
+test "a course to another city is refused, and after Escape the same stroke lays a new cable" {
+  set_time_limit(5m)
+  tab = open_calm_ocean()
+  stroke: List<Place> = [:azores, :madeira, :las_palmas]
+  move(tab, azores_lisbon, stroke)
+  expect tab.has_text(
+    css(".toast"),
+    "That course doesn’t join Azores and Lisbon, so the cable hasn’t moved.",
+  )
+  expect totals(tab) == opening_totals
+
+  begin(tab, azores_lisbon)
+  tab.press("escape")
+  expect notice(tab) == [] and tab.is_visible(button)
+  tab.click("Cable")
+  draw_through(tab, stroke)
+  tab.press("escape")
+  expect totals(tab).starts_with("14 cables")
+  expect read(tab, 13, ".trenches button") == ["Gloria Fault", "Agadir Canyon"]
+  expect read(tab, azores_lisbon, ".trenches button") == ["Gloria Fault", "Setúbal Canyon"]
+}
+
+test "no move is begun or finished while a trench is cut" {
+  set_time_limit(5m)
+  tab = open_calm_ocean()
+  why = "Cables can’t be moved while a trench is cut. Mend the ocean first."
+  for is_cut in [true, false] {
+    if is_cut { viewing.cut(tab, :kane) } else { tab.click("Mend now") }
+    for place in 0..13 {
+      open_cable(tab, place)
+      expect tab.is_disabled(button) == is_cut and tab.is_visible(why) == is_cut
+      tab.press("escape")
+    }
+  }
+
+  tab.click("Stray trawlers")
+  begin(tab, reykjavik_st_johns)
+  expect becomes_true(30s, () => tab.count(css(".news h2")) == 1)
+  draw_through(tab, by_denmark)
+  expect tab.has_text(css(".toast"), why) and notice(tab) == []
+  expect tab.texts(css(".inspector h3 small")) == ["4,551 km of trenches"]
+}
+
+test "a full cable is moved when there are 30" {
+  set_time_limit(10m)
+  tab = open_calm_ocean()
+  for _ in 0..17 {
+    viewing.lay(tab, :bermuda, [:sargasso, :barracuda, :demerara])
+  }
+
+  move(tab, st_johns_penzance, [:st_johns, :flemish, :gibbs, :porcupine, :penzance])
+  expect totals(tab).starts_with("30 cables") and length_of(tab, st_johns_penzance) == "3,959 km"
+  expect row(tab, st_johns_penzance) == "St John’s – Penzance by the Flemish Pass, 4 of 4 Full"
+  [state, working, _] = details(tab, "New York – Penzance") else panic("it has two routes")
+  expect state == "Protected" and working.starts_with("6,253 km")
+}
