@@ -264,3 +264,27 @@ test "the cables of a remedy are picked out while it's open, and no others" {
   develop(tab)
   expect not is_picked_out(tab, network, 0)
 }
+
+test "a cable stays where it is until it's moved, and then its traffic and its ring follow" {
+  set_time_limit(12m)
+  tab = open_ocean()
+  tab.click("Stray trawlers")
+  var network = opening.network()
+  network.move_cable(11, [:denmark, :bight, :rockall, :goban])
+  strand = Layout(network).trace([Leg { cable: network.cables[11], strand: 0, is_forward: true }])
+  in_trench = List.filled_by(8, k => strand.at(5 + F32(k) * 0.3))
+  viewing.open_cable(tab, 11)
+  tab.click("Move this cable")
+  develop(tab)
+
+  // So far the trench has only the dim dashes that show where a cable could go.
+  expect in_trench.all(point => color_at(tab, point).r < 100)
+  expect is_ringed(tab, :maury) and not is_ringed(tab, :bight)
+
+  viewing.draw_through(tab, [:reykjavik, :irminger, :rockall, :porcupine, :penzance])
+  tab.press("escape")
+  wait(5s)
+  develop(tab)
+  expect in_trench.any(point => color_at(tab, point).r > 150)
+  expect is_ringed(tab, :bight) and not is_ringed(tab, :maury)
+}

@@ -1,6 +1,8 @@
 // These tests move a cable from its details, and read what the page then says.
 import test_tabs { BrowserTab, becomes_true, css, wait }
 import ./rules/atlas { Place, Trench }
+import ./sea/chart
+import ./sea/lens { Lens }
 import ./ui/words
 import ./viewing { details, draw_through, open_cable, open_calm_ocean, states, totals }
 
@@ -74,7 +76,7 @@ test "moving one of Reykjavík's cables out of the Maury Channel protects its co
   set_time_limit(5m)
   tab = open_calm_ocean()
   begin(tab, reykjavik_st_johns)
-  expect notice(tab) == ["Moving Reykjavík – St John’s"]
+  expect notice(tab) == ["Moving the Reykjavík – St John’s cable"]
   expect tab.texts(css(".inspector h3 small")) == ["4,551 km of trenches"]
   draw_through(tab, by_denmark)
   expect notice(tab) == []
@@ -187,4 +189,115 @@ test "a full cable is moved when there are 30" {
   expect row(tab, st_johns_penzance) == "St John’s – Penzance by the Flemish Pass, 4 of 4 Full"
   [state, working, _] = details(tab, "New York – Penzance") else panic("it has two routes")
   expect state == "Protected" and working.starts_with("6,253 km")
+}
+
+test "a move that makes a backup unsafe leaves its connection running, and shown as exposed" {
+  set_time_limit(5m)
+  tab = viewing.open_empty_ocean()
+  viewing.lay(tab, :new_york, [:baltimore, :hatteras])
+  viewing.lay(tab, :new_york, [:hudson, :sohm, :muir])
+  viewing.link(tab, :new_york, :bermuda)
+  expect states(tab) == ["Protected"]
+  move(tab, 0, [:new_york, :sohm, :bermuda])
+  for _ in 0..2 {
+    expect details(tab, "New York – Bermuda") == ["Exposed", "2,234 km, direct"]
+    expect tab.texts(css(".weak")) == ["New York – Bermuda exposed at the Hudson Canyon"]
+    tab.reload()
+    wait(200ms)
+  }
+}
+
+test "drawing the course that a cable has does nothing, from either end" {
+  set_time_limit(5m)
+  tab = open_calm_ocean()
+  saved = tab.stored(:local, "network")
+  move(tab, azores_lisbon, [:azores, :madeira, :lisbon])
+  move(tab, azores_lisbon, [:lisbon, :madeira, :azores])
+  wait(200ms)
+  expect tab.count(css(".toast")) == 0 and notice(tab) == [] and totals(tab) == opening_totals
+  expect tab.stored(:local, "network") == saved
+}
+
+type Ending = escape | anchor | cable_tool | tap_at_sea | stroke_to_sea | start_over | raise
+
+test "whatever cancels a half-drawn cable cancels a move, and so does raising its cable" {
+  set_time_limit(10m)
+  tab = open_calm_ocean()
+  has_started = each(false, true)
+  for ending in Ending.all {
+    tab.click("Link")
+    begin(tab, azores_lisbon)
+    if has_started { steer(tab, :azores, [:terceira]) }
+    expect notice(tab) == ["Moving the Azores – Lisbon cable"]
+    match ending {
+      :escape => tab.press("escape")
+      :anchor => tab.press("a")
+      :cable_tool => tab.click("Cable")
+      :tap_at_sea => viewing.tap(tab, chart.bed(:tyro).middle())
+      :stroke_to_sea => draw_through(tab, [:azores, :kings, :biscay])
+      :start_over => for target in [
+        css("footer button", text: "Start over"),
+        css("dialog .danger"),
+      ] {
+        tab.click(target)
+      }
+      :raise => tab.click("Raise this cable")
+    }
+
+    tool = match ending {
+      :anchor => "Anchor"
+      :cable_tool => "Cable"
+      else => "Link"
+    }
+
+    expect notice(tab) == [] and tab.attribute(tool, "aria-pressed") == "true"
+    expect ending != :stroke_to_sea or tab.has_text(css(".toast"), "doesn’t join Azores and Lisbon")
+    tab.press("escape")
+    expect ending == :raise or totals(tab) == opening_totals
+  }
+}
+
+test "a move outlasts other orders, and a cut that's mended before it's finished" {
+  set_time_limit(5m)
+  tab = open_calm_ocean()
+  begin(tab, reykjavik_st_johns)
+  for label in ["6 strands", "Cut the Bight Fracture", "Mend now", "All connections"] {
+    tab.click(label)
+  }
+
+  open_cable(tab, azores_lisbon)
+  tab.click("Raise this cable")
+  tab.click("Lay it again")
+  expect notice(tab) == ["Moving the Reykjavík – St John’s cable"]
+  draw_through(tab, by_denmark)
+  expect totals(tab) == "13 cables, 42,519 km, 172,538 strand-km"
+}
+
+test "on a phone, the panel shows the move, and a finger draws it" {
+  set_time_limit(5m)
+  tab = open_calm_ocean()
+  sizes: List<(Size, Size)> = [(390, 800), (320, 640)]
+  (width, height) = each(sizes)
+  tab.resize(width, height)
+  wait(200ms)
+  open_cable(tab, reykjavik_st_johns)
+  tab.tap(button)
+  viewing.expect_in_sight(tab, ".moving")
+
+  points = by_denmark.map(place => Lens(F64(width), F64(height)).on_page(chart.position(place)))
+  tab.finger_down(css("canvas"), points[0].0, points[0].1)
+  for (x, y) in points[1..] { tab.finger_move(css("canvas"), x, y) }
+  tab.finger_up()
+  expect tab.texts(css(".inspector h3 small")) == ["3,643 km of trenches"]
+  expect not tab.overflows_horizontally(css(".inspector"))
+}
+
+test "the help mentions moving a cable, and still fits a small window" {
+  set_time_limit(5m)
+  tab = open_calm_ocean()
+  tab.press("?")
+  wait(1s)
+  expect tab.has_text(css(".help"), "“Move this cable”")
+  back = tab.bounding_box("Back to the ocean")
+  expect back.y + back.height < 584.0
 }

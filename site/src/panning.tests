@@ -95,6 +95,24 @@ test "whatever is half made outlasts every way of moving the chart, wherever tha
   }
 }
 
+test "a move outlasts every way of moving the chart, before its course is begun and after" {
+  set_time_limit(10m)
+  tab = viewing.open_calm_ocean()
+  viewing.open_cable(tab, 10)
+  for label in ["Move this cable", "Start at Dakar"] {
+    tab.press_in(label, "enter")
+    before = progress(tab)
+    for gesture in Gesture.all {
+      recenter(tab)
+      home = tab.bounding_box("Miami")
+      from = if gesture.can_begin_on_city() { at_city(:dakar) } else { start }
+      move_chart(tab, gesture, from, at_city(:lisbon))
+      expect tab.bounding_box("Miami") != home and progress(tab) == before
+      expect tab.is_visible("Moving the Dakar – Lisbon cable")
+    }
+  }
+}
+
 test "Escape, another tool or a plain tap on open sea cancels what's half made" {
   set_time_limit(5m)
   tab = open_ocean(is_drawn: false)

@@ -7,7 +7,7 @@ import ./rules/remedy { remedy_for }
 import ./sea/crowds
 import ./sea/logbook { Logbook }
 import ./ui/words
-import ./viewing { details, link, open_calm_ocean, set_strands, states, totals }
+import ./viewing { details, expect_in_sight, link, open_calm_ocean, set_strands, states, totals }
 
 with test_tabs
 
@@ -181,14 +181,6 @@ test "a remedy keeps up with the orders that are given while it's open, even in 
   expect named(tab) == ["2,294 km", with_twin[1]]
   viewing.lay(tab, :new_york, [:hudson, :laurentian])
   expect named(tab) == [] and tab.count(css(".inspector h3 small")) == 2
-}
-
-// The element is all in sight, within the panel.
-fn expect_in_sight(tab: BrowserTab, selector: Str) {
-  (box, panel) = (tab.bounding_box(css(selector)), tab.bounding_box(css(".panel")))
-  expect panel.x <= box.x and box.x + box.width <= panel.x + panel.width
-  expect panel.y <= box.y and box.y + box.height <= panel.y + panel.height
-  expect not tab.overflows_horizontally(css(selector))
 }
 
 test "a remedy, a cable's strands and the list fit in a small window and on a phone" {

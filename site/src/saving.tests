@@ -18,7 +18,17 @@ test "a cable is still there after a reload" {
   expect states(tab) == List<Text>.filled(7, "Protected")
 }
 
-type Change = lay | link | resize | raise | lay_again | unlink | link_again | clear | start_over
+type Change =
+  | lay
+  | link
+  | resize
+  | move
+  | raise
+  | lay_again
+  | unlink
+  | link_again
+  | clear
+  | start_over
 
 fn make(tab: BrowserTab, change: Change) {
   match change {
@@ -27,6 +37,12 @@ fn make(tab: BrowserTab, change: Change) {
       draw_through(tab, [:miami, :bermuda])
     }
     :resize => viewing.set_strands(tab, 0, 6)
+    :move => {
+      viewing.open_cable(tab, 12)
+      tab.click("Move this cable")
+      draw_through(tab, [:reykjavik, :irminger, :gibbs, :flemish, :st_johns])
+      tab.press("escape")
+    }
     :raise => {
       viewing.tap(tab, chart.bed(:faraday).middle())
       tab.click("Raise this cable")
@@ -52,6 +68,9 @@ fn shown(tab: BrowserTab) -> List<Text> {
 test "every kind of change reaches a tab that's open, and one that's loaded afterward" {
   set_time_limit(10m)
   (tab, other) = (open_ocean(is_drawn: false), open_ocean(is_drawn: false))
+
+  // Tabs don't share their breaks, and these changes take long enough for a trawler to make one.
+  tab.click("Stray trawlers")
   for change in Change.all {
     before = shown(tab)
     make(tab, change)

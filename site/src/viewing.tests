@@ -85,6 +85,14 @@ pub fn tap(tab: BrowserTab, point: Vec2) {
   tab.pointer_up()
 }
 
+// The element is all in sight, within the panel.
+pub fn expect_in_sight(tab: BrowserTab, selector: Str) {
+  (box, panel) = (tab.bounding_box(css(selector)), tab.bounding_box(css(".panel")))
+  expect panel.x <= box.x and box.x + box.width <= panel.x + panel.width
+  expect panel.y <= box.y and box.y + box.height <= panel.y + panel.height
+  expect not tab.overflows_horizontally(css(selector))
+}
+
 // The line above the list of cables.
 pub fn totals(tab: BrowserTab) -> Text { tab.texts(css(".cables summary"))[0] }
 

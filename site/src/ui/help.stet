@@ -61,6 +61,11 @@ pub view Help() {
         <li><span class="sample picked"></span>"A cable that a remedy names"</li>
       </ul>
       <p>
+        "To take a cable by other trenches, press “Move this cable” in its details while no trench is "
+        "cut, and draw its new course. It keeps its connections, but any backup that the move makes "
+        "unsafe is given up and planned again."
+      </p>
+      <p>
         "The list of cables says how many of each one’s strands are in use, and marks those that are "
         "full. What you spend is strand-kilometres: each cable’s length times its strands. A cable’s "
         "details set it to 2, 4 or 6 strands, as long as those in use fit."

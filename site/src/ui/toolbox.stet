@@ -61,7 +61,7 @@ pub fn begin_move(cable: Cable) {
 
 view Moving(cable: Cable) {
   <section id="moving" class="moving" aria-labelledby="moving-title" tabindex="-1">
-    <h2 id="moving-title">"Moving {words.short_name(state.service.network, cable)}"</h2>
+    <h2 id="moving-title">"Moving the {cable.from.title} – {cable.to.title} cable"</h2>
     if state.first_city is some(city) {
       <p class="hint">"Draw on from {city.title}."</p>
       <WaysOn/>
