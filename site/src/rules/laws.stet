@@ -88,3 +88,27 @@ pub spec fn go_the_same_way(a: [Leg], b: [Leg]) -> Bool {
       and a[k].cable == Cable { ..b[k].cable, strands: a[k].cable.strands }
   }
 }
+
+// The routes are on the same strands of the same cables, wherever those lie.
+pub spec fn hold_the_same_strands(a: [Leg], b: [Leg]) -> Bool {
+  a.size == b.size and every k in 0..a.size {
+    (a[k].cable.id, a[k].strand, a[k].is_forward) == (b[k].cable.id, b[k].strand, b[k].is_forward)
+  }
+}
+
+// One cut would break both routes, if this cable lay along its new course.
+pub spec fn would_meet(a: [Leg], b: [Leg], moved: Cable) -> Bool {
+  any trench: Trench {
+    would_lie_in(a, trench, moved) and would_lie_in(b, trench, moved)
+  }
+}
+
+pub spec fn would_lie_in(route: [Leg], trench: Trench, moved: Cable) -> Bool {
+  any leg in route {
+    if leg.cable.id == moved.id {
+      moved.trenches.has(trench)
+    } else {
+      leg.cable.trenches.has(trench)
+    }
+  }
+}

@@ -3,7 +3,8 @@
 import ./atlas { Place, Trench }
 import ./laws
 import ./refit { Refit, are_in_order }
-import ./routes { Cable, Connection, Course, Leg, StrandCount, holds, runs_over, share_a_trench }
+import ./relay
+import ./routes { Cable, Connection, Course, Leg, StrandCount, holds, runs_over }
 
 pub type Network {
   pub readonly cables: Map<Int, Cable> = Map(),
@@ -248,23 +249,94 @@ pub spec fn contend(network: Network, a: Int, b: Int) -> Bool {
 // safe is given up.
 pub fn Network.move_cable(edit self, cable_id: Int, course: Course) {
   require @cables.has(cable_id)
+  spec laid = Cable { ..(old @cables)[cable_id], trenches: course }
+  claim @cables.keys() == (old @cables).keys()
+  claim every id: Int {
+    @cables.get(id) == (if id == cable_id { some(laid) } else { (old @cables).get(id) })
+  }
+
+  claim every id, _ in @connections { (old @connections).has(id) }
+  claim every id, was in old @connections {
+    @connections.get(id) is some(now)
+      and (now.from, now.to) == (was.from, was.to)
+      and laws.hold_the_same_strands(now.working, was.working)
+      and if (old self).is_made_unsafe(id, laid) {
+        now.backup.is_empty()
+      } else {
+        laws.hold_the_same_strands(now.backup, was.backup)
+      }
+  }
+
+  // A connection that doesn't use the cable is just as it was.
+  claim every id, was in old @connections {
+    laws.runs_over(was.working, cable_id)
+      or laws.runs_over(was.backup, cable_id)
+      or @connections.get(id) == was
+  }
 
   moved = Cable { ..@cables[cable_id], trenches: course }
+  spec before = @connections
+  for _, edit connection in @connections { connection = relay.following(connection, moved) }
   @cables[cable_id] = moved
-  for _, edit connection in @connections {
-    connection = connection.following(moved)
-    if share_a_trench(connection.working, connection.backup) { connection.backup = [] }
+  followed = copy @connections
+
+  prove every id, now in followed { before.has(id) and relay.turns(before[id], now, laid) }
+  prove every id, now in followed {
+    relay.is_kept(before[id].working, now.working, cable_id, @cables)
+      and relay.is_kept(before[id].backup, now.backup, cable_id, @cables)
+  } by {
+    relay.keeps_a_route(before[id].working, now.working, laid, old @cables, @cables)
+    relay.keeps_a_route(before[id].backup, now.backup, laid, old @cables, @cables)
   }
 
-  // One cut may now call on two backups that share a strand. Just one of the two works on this
-  // cable, and that one gives way. This comes second, since the other may have lost its own above.
-  rivals = copy @connections
-  for id, edit connection in @connections {
-    if runs_over(connection.working, cable_id)
-        and rivals.any((other_id, other) => other_id != id and connection.clashes_with(other)) {
-      connection.backup = []
-    }
+  prove every id, now in followed { relay.is_sound_unless_it_meets(before[id], now, laid) } by {
+    relay.keeps_a_connection(before[id], now, laid)
   }
+
+  prove every i, a in followed {
+    every j, b in followed {
+      i == j or relay.are_as_before(before[i], a, before[j], b, laid)
+    }
+  } by {
+    relay.keeps_a_pair(before[i], a, before[j], b, laid)
+  }
+
+  prove every id, _ in followed {
+    relay.must_give_up(followed, id, cable_id) == (old self).is_made_unsafe(id, laid)
+  }
+
+  for id, edit connection in @connections {
+    if relay.gives_up_backup(followed, id, cable_id) { connection.backup = [] }
+  }
+
+  prove every id, now in @connections {
+    followed.has(id)
+      and now
+        == (if relay.must_give_up(followed, id, cable_id) {
+          Connection { ..followed[id], backup: [] }
+        } else {
+          followed[id]
+        })
+  }
+
+  prove every _, now in @connections { is_routed_well(now, @cables) }
+  prove every i, a in @connections {
+    every j, b in @connections { i == j or laws.can_coexist(a, b) }
+  }
+}
+
+// After the move, one cut would break both of the connection's routes. Or else it works on the
+// moved cable, and one cut would send it to a strand along with another whose backup is still
+// sound.
+pub spec fn Network.is_made_unsafe(self, id: Int, moved: Cable) -> Bool {
+  @connections.get(id) is some(ours)
+    and (laws.would_meet(ours.working, ours.backup, moved)
+      or (laws.runs_over(ours.working, moved.id) and any other_id, theirs in @connections {
+        other_id != id
+          and laws.share_a_strand(ours.backup, theirs.backup)
+          and laws.would_meet(ours.working, theirs.working, moved)
+          and not laws.would_meet(theirs.working, theirs.backup, moved)
+      }))
 }
 
 // Takes a cable up from the sea floor. A connection that worked over it loses both its routes, and

@@ -50,19 +50,6 @@ pub fn Connection.standing(self) -> Standing {
   if @working.is_empty() { :waiting } else if @backup.is_empty() { :exposed } else { :protected }
 }
 
-// The same routes on the same strands, once one of their cables has been moved.
-pub fn Connection.following(self, moved: Cable) -> Connection {
-  Connection {
-    ..self,
-    working: @working.map(leg => leg.following(moved)),
-    backup: @backup.map(leg => leg.following(moved)),
-  }
-}
-
-fn Leg.following(self, moved: Cable) -> Leg {
-  if @cable.id == moved.id { Leg { ..self, cable: moved } } else { self }
-}
-
 pub fn kilometers(route: [Leg]) -> Int { route.sum(leg => leg.cable.kilometers()) }
 
 pub fn trenches_of(route: [Leg]) -> List<Trench> {

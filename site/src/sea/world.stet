@@ -262,6 +262,39 @@ pub fn World.resize(edit self, cable_id: Int, strands: StrandCount) {
 // Gives a cable another course. Returns false, and changes nothing, if a trench is cut or that's
 // the course that it has.
 pub fn World.move_cable(edit self, cable_id: Int, course: Course) -> Bool {
+  spec before = old @service
+  claim result
+    == (before.cuts.is_empty()
+      and before.network.cables.get(cable_id) is some(was)
+      and was.trenches != course)
+  claim if result {
+    @service.network.cables.get(cable_id)
+      == Cable { ..before.network.cables[cable_id], trenches: course }
+  } else {
+    identical(self, old self)
+  }
+
+  claim @service.network.cables.keys() == before.network.cables.keys()
+  claim every other: Int {
+    other == cable_id or @service.network.cables.get(other) == before.network.cables.get(other)
+  }
+
+  claim every id: Int { stays_lit(@service, before, id) }
+
+  // Only a backup that the move made unsafe is lost, and never by a connection that's off the
+  // cable.
+  claim every id, was in before.network.connections {
+    was.backup.is_empty()
+      or @service.network.connections.get(id)?.standing() == :protected
+      or (result and before.network.is_made_unsafe(id, @service.network.cables[cable_id]))
+  }
+
+  claim every id, was in before.network.connections {
+    laws.runs_over(was.working, cable_id)
+      or laws.runs_over(was.backup, cable_id)
+      or planner.keeps(@service.network, id, was, before.cuts)
+  }
+
   cable = copy (@service.network.cables.get(cable_id) else return false)
   if not @service.cuts.is_empty() or course == cable.trenches { return false }
 
