@@ -57,7 +57,8 @@ pub spec fn turns(was: Connection, now: Connection, moved: Cable) -> Bool {
 }
 
 spec fn keeps_its_cities(was: [Leg], now: [Leg]) -> Bool {
-  now.size == was.size and every k in 0..was.size { (now[k].from(), now[k].to()) == (was[k].from(), was[k].to()) }
+  now.size == was.size
+    and every k in 0..was.size { (now[k].from(), now[k].to()) == (was[k].from(), was[k].to()) }
 }
 
 pub spec fn is_kept(was: [Leg], now: [Leg], cable_id: Int, cables: Map<Int, Cable>) -> Bool {
@@ -133,9 +134,4 @@ pub proof fn keeps_a_pair(
   require turns(a, new_a, moved) and turns(b, new_b, moved)
 
   claim if laws.can_coexist(a, b) { are_as_before(a, new_a, b, new_b, moved) }
-
-  keeps_clashes(a.working, new_a.working, b.working, new_b.working, moved)
-  keeps_clashes(a.working, new_a.working, b.backup, new_b.backup, moved)
-  keeps_clashes(a.backup, new_a.backup, b.working, new_b.working, moved)
-  keeps_clashes(a.backup, new_a.backup, b.backup, new_b.backup, moved)
 }
