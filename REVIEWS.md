@@ -37,3 +37,51 @@ README.md allows each of these. All were seen on the page, starting from the ope
 - Two tabs, with a change during the other's move, while it's frozen, and while it's away before Back. Full storage, which gives a notice.
 
 A real GPU and a real touch screen weren't tried.
+
+## 2027-01-09, second review, of commit fec0c1b
+
+This one looked at the keyboard, touch, small windows and remedies, on the built page in Chromium. It found three bugs, all in the page and none in the rules. The bug above is still open.
+
+### Bug 1: on a zoomed chart, Tab slides every name off its city
+
+**Input.** Open the page in a window of 1280 by 800. Press `l` for the Link tool, `+` once, and Tab once.
+
+**The right answer.** Each name stays beside its city. The names are the keyboard's way to choose a city, and the help offers `+` for zooming.
+
+**What it did.** All the names jumped 435 pixels west, and the chart stayed where it was. "Azores", "Las Palmas" and "Dakar" lay in open sea, "Lisbon" lay on the islands of the Azores, and the lamps of Bermuda, St John's and San Juan had no name beside them. Tabbing on to Cayenne put the names 314 pixels north of their cities. After three presses of `+`, they were up to 1,618 pixels out.
+
+Tabbing past all 14 cities to the panel leaves the names 435 pixels out. Escape and the Anchor tool don't put them back, and zooming out does.
+
+### Bug 2: trenches that were chosen one at a time are dropped when a city is chosen
+
+**Input.** On the opening network, take the Cable tool. Choose Penzance, and press "Goban Canyon". The panel still asks "From Penzance to which city?", so choose Lisbon.
+
+**The right answer.** A cable that begins in the Goban Canyon, such as Goban, King's, Theta and Nazaré, or else a refusal. The trench was chosen by name, and README.md says that a cable that's waiting for its next trench or city is cancelled only by Escape, another tool or a tap on open sea.
+
+**What it did.** With no message, it laid a cable by Whittard and Nazaré. That's the very course of the Penzance–Lisbon cable that's there already, so one cut breaks both. It's the same by mouse, keyboard and touch. The same steps after "Move this cable" on Penzance–Lisbon end the move with nothing changed and nothing said.
+
+In the test runner, Azores, Pico and then Lisbon gave Gloria and Setúbal, and Cayenne, Amazon and then San Juan gave Demerara and Anegada. Other choices are kept: Reykjavík, Denmark and then Penzance does go by Denmark.
+
+### Bug 3: on a small phone, the news of one cut hides cities
+
+**Input.** In a touch window of 375 by 553, open San Juan–Azores and cut the Kane Fracture.
+
+**The right answer.** README.md says "The news of one cut covers no city or name while the chart is unmoved". The only phone that it's measured on is 390 by 800.
+
+**What it did.** The news, at just two lines under its headline, hid Reykjavík and Qaqortoq, both lamps and names. With the phone on its side, it lay over the name of St John's at 667 by 375, and of New York at 750 by 342. It covered no name in 12 other windows, from 360 by 640 to 1920 by 950.
+
+### For the owner to decide
+
+1. **The trawlers, which are on after every load, spoil a move from the keyboard.** Left alone for ten minutes in the test runner, the ocean was broken for 47% of the time, and whole for 16 seconds at a stretch. On the page, the move of the ticket's case 2, at one choice every 3 seconds, was refused at its last trench, and all five trenches had to be chosen again. The ticket asks for that refusal. Should trawlers stay away while a move is being drawn?
+2. **A click on a city's name cancels what's half made.** With the Link tool, click Bermuda's lamp, and then the middle of the words "New York". That counts as open sea, so the link is dropped.
+3. **A drag between two cities can link a third.** With the Link tool, tap Bermuda, and then drag from the Azores to Lisbon. That links Bermuda–Lisbon.
+4. **The list forgets its order.** Sort it by State, open a connection, and press "All connections". It's unsorted again.
+
+### What else was tried, and held
+
+- Remedies at full size, against a separate search, in 158 random whole oceans of 16 to 30 cables and 12 or 24 connections. For all 2,767 connections that had no backup, the page agreed on whether there's a remedy, and on its length and its promise. The reason that it gave was right for all 1,530 that were exposed.
+- 321 of those remedies were carried out. Each kept its promise, added just the strand-km that it should, and cost nobody a route or a backup.
+- Chromium's emulated touch: a tap that slips up to 8 pixels across a cable opens it and doesn't cut it, a pinch over a cable cuts nothing, and a move outlasts turning the phone in mid-stroke.
+- A double click on "Add the strands", and on each of 24 rows in three windows. Scrolling the help by keys.
+
+A real GPU, a real touch screen and other browsers weren't tried.
