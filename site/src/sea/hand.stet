@@ -15,13 +15,14 @@ pub type Tool = anchor | cable | link
 // A cable or a link that has been begun. `to` is the city that it would end at if it were let go
 // now, and `course` has the trenches that a cable would lie in. `picked` has those that were chosen
 // one at a time, in place of a stroke.
-pub data Sketch {
-  from: Place,
+pub type Sketch {
+  pub readonly from: Place,
   stroke: List<Vec2>,
-  to: Place? = none,
-  course: List<Trench> = [],
+  pub readonly to: Place? = none,
+  pub readonly course: List<Trench> = [],
   picked: List<Trench> = [],
 }
+  claim @course.starts_with(@picked)
 
 // Where the picked trenches have got to.
 pub fn Sketch.tip(self) -> Place {
@@ -36,6 +37,16 @@ pub type Order =
   | link(from: Place, to: Place)
   | resize(cable: Cable, strands: StrandCount)
   | move_cable(cable: Cable, course: Course)
+
+// If the order is for a cable, its course leaves `start` by these trenches, in this order.
+spec fn begins_in(order: Order, start: Place, trenches: [Trench]) -> Bool {
+  match order {
+    :lay(from, _, course, _) => from == start and course.starts_with(trenches)
+    :move_cable(cable, course) if start == cable.to => course.reversed().starts_with(trenches)
+    :move_cable(_, course) => course.starts_with(trenches)
+    else => true
+  }
+}
 
 // Beyond these, the chart can't be read.
 const most_cables = 30
@@ -143,6 +154,10 @@ pub fn Hand.anchor(self) -> Vec2? {
 // A cable or a link can be dragged from city to city, or made by a tap on each. A press on open sea
 // leaves it alone, since that may be the start of a pan.
 pub fn Hand.press(edit self, at: Vec2) {
+  claim if old @sketch is some(before) and chart.city_near(at, @reach) != before.from {
+    @sketch is some(after) and after.from == before.from and after.picked == before.picked
+  }
+
   if @tool == :anchor {
     (@at, @is_dragging, @sketch_before_drag) = (at, true, none)
   } else if chart.city_near(at, @reach) is some(city) {
@@ -156,6 +171,8 @@ pub fn Hand.press(edit self, at: Vec2) {
 }
 
 pub fn Hand.move(edit self, edit world: World, to: Vec2) {
+  claim @sketch?.from == (old @sketch)?.from and @sketch?.picked == (old @sketch)?.picked
+
   if @anchor() is some(from) { world.drag_anchor(from, to) }
   if @is_dragging and edit @sketch is some(sketch) {
     is_new = sketch.stroke.last() is some(last) and (last - to).length() > 1.5
@@ -168,6 +185,10 @@ pub fn Hand.move(edit self, edit world: World, to: Vec2) {
 
 // A sketch that's let go on its first city waits for a second one.
 pub fn Hand.release(edit self) -> Order? {
+  claim if result is some(order) {
+    old @sketch is some(before) and begins_in(order, before.from, before.picked)
+  }
+
   if not @is_dragging { return none }
   @is_dragging = false
   sketch = try @sketch.take()
@@ -208,6 +229,13 @@ pub fn Hand.ways_on(self) -> List<Trench> {
 
 // Takes a waiting cable along one more trench, and orders it once it has reached a city.
 pub fn Hand.steer(edit self, trench: Trench) -> Order? {
+  claim if old @sketch is some(was) and (old self).ways_on().has(trench) {
+    match result {
+      some(order) => begins_in(order, was.from, was.picked + [trench])
+      none => @sketch is some(now) and now.from == was.from and now.picked == was.picked + [trench]
+    }
+  }
+
   if not @ways_on().has(trench) { return none }
   before = try @sketch.take()
   picked = before.picked + [trench]

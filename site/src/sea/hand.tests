@@ -110,6 +110,91 @@ test "each course of up to six trenches can be traced by the pointer, or steered
   }
 }
 
+// ## Choosing trenches, and then a city
+
+// A search of every way on from the last of `passed` to `to`, for the shortest that's under
+// `limit`.
+fn shortest_rest(passed: [Place], to: Place, limit: Int = 99_999) -> List<Trench>? {
+  here = passed[passed.size - 1]
+  if here == to { return [] }
+  if here.is_city() { return none }
+  var best: List<Trench>? = none, most = limit
+  for trench in Trench.all.filter(it => it.from == here or it.to == here) {
+    next = trench.across_from(here)
+    if passed.has(next) or trench.kilometers() >= most { continue }
+    way = [trench]
+      + (shortest_rest(passed + [next], to, limit: most - trench.kilometers()) else continue)
+    most = way.sum(it => it.kilometers())
+    best = way
+  }
+
+  best
+}
+
+// Chooses a city, and up to 12 trenches that stay out at sea. Returns the places that they pass.
+fn set_out(edit hand: Hand, from: Place, edit rng: random.Rng) -> List<Place> {
+  expect drag_through(edit hand, [from]) is none
+  var passed: List<Place> = [from]
+  for _ in 0..=rng.below(12) {
+    here = passed[passed.size - 1]
+    ways = hand.ways_on().filter(it => not it.across_from(here).is_city())
+    if ways.is_empty() { break }
+    trench = ways[rng.below(ways.size)]
+    expect hand.steer(trench) is none
+    passed.push(trench.across_from(here))
+  }
+
+  passed
+}
+
+test "after any trenches, any city is reached by the shortest way that's left, or is refused" (
+  seed: u16,
+) {
+  set_time_limit(2m)
+  var rng = random.new(seed), world = World(Network()), cities = copy atlas.cities
+  rng.shuffle(edit cities)
+  for to in cities[1..] {
+    (from, is_move, is_backward) = (cities[0], rng.below(2) == 0, rng.below(2) == 0)
+    ends = if is_backward { (to, from) } else { (from, to) }
+    cable = Cable { id: 0, from: ends.0, to: ends.1, trenches: [:kane], strands: 4 }
+    var hand = holding(:cable)
+    if is_move { hand.begin_move(cable) }
+    passed = set_out(edit hand, from, edit rng)
+    picked = copy (hand.sketch?.picked else panic("it's waiting"))
+
+    // The pointer may wander on its way to the city, and while it's pressed there.
+    for _ in 0..rng.below(3) { hand.move(edit world, any_point(edit rng)) }
+    slips = List.filled_by(rng.below(3), _ => Place.all[rng.below(Place.all.size)])
+    order = drag_through(edit hand, [to] + slips + [to]) else panic("a city ends it")
+    expect hand.sketch is none and hand.moving is none
+    if shortest_rest(passed, to) is some(rest) {
+      course = picked + rest
+      expect order
+        == (if is_move {
+          Order.move_cable(cable, if is_backward { course.reversed() } else { course })
+        } else {
+          Order.lay(from, to, course, 4)
+        })
+    } else {
+      expect order.refusal(Network()) is some(reason) and reason.contains(to.title)
+    }
+  }
+}
+
+test "a tap or a stroke from the first city starts the course afresh, whatever was chosen" (
+  seed: u16,
+) {
+  var rng = random.new(seed), hand = holding(:cable)
+  _ = set_out(edit hand, :new_york, edit rng)
+  expect drag_through(edit hand, [:new_york, :sohm, :bermuda])
+    == :lay(:new_york, :bermuda, [:hudson, :kelvin], 4)
+
+  _ = set_out(edit hand, :new_york, edit rng)
+  expect drag_through(edit hand, [:new_york]) is none
+  expect drag_through(edit hand, [:bermuda])
+    == :lay(:new_york, :bermuda, [:baltimore, :hatteras], 4)
+}
+
 // ## Moving a cable
 
 const to_bermuda = Cable {
