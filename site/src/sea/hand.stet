@@ -14,7 +14,7 @@ pub type Tool = anchor | cable | link
 
 // A cable or a link that has been begun. `to` is the city that it would end at if it were let go
 // now, and `course` has the trenches that a cable would lie in. `picked` has those that were chosen
-// one at a time, in place of a stroke.
+// one at a time, in place of a stroke, and they begin the course.
 pub type Sketch {
   pub readonly from: Place,
   stroke: List<Vec2>,
@@ -24,6 +24,8 @@ pub type Sketch {
 }
   claim @course.starts_with(@picked)
 
+fn Sketch.new(city: Place) -> Sketch { Sketch { from: city, stroke: [chart.position(city)] } }
+
 // Where the picked trenches have got to.
 pub fn Sketch.tip(self) -> Place {
   var here = @from
@@ -31,12 +33,14 @@ pub fn Sketch.tip(self) -> Place {
   here
 }
 
-// What a finished sketch asks for, or a button in a cable's details.
+// What a finished sketch asks for, or a button in a cable's details. A dead end is a city that the
+// picked trenches can't go on to, and is always refused.
 pub type Order =
   | lay(from: Place, to: Place, course: Course, strands: StrandCount)
   | link(from: Place, to: Place)
   | resize(cable: Cable, strands: StrandCount)
   | move_cable(cable: Cable, course: Course)
+  | dead_end(to: Place)
 
 // If the order is for a cable, its course leaves `start` by these trenches, in this order.
 spec fn begins_in(order: Order, start: Place, trenches: [Trench]) -> Bool {
@@ -63,6 +67,7 @@ pub fn Order.refusal(self, network: Network, cuts: [Trench] = []) -> Text? {
     }
     :resize(cable, strands) => network.strands_in_use(cable).size <= strands
     :move_cable(cable, course) => cuts.is_empty() and routes.joins(course, cable.from, cable.to)
+    :dead_end(_) => false
   }
 
   match self {
@@ -75,6 +80,7 @@ pub fn Order.refusal(self, network: Network, cuts: [Trench] = []) -> Text? {
     :move_cable(..) if not cuts.is_empty() => why_no_moves
     :move_cable(cable, course) if not routes.joins(course, cable.from, cable.to) =>
       "That course doesn’t join {cable.from.title} and {cable.to.title}, so the cable hasn’t moved."
+    :dead_end(to) => "From those trenches, every way to {to.title} passes another city, or a junction that the course has passed."
     else => none
   }
 }
@@ -152,7 +158,7 @@ pub fn Hand.anchor(self) -> Vec2? {
 }
 
 // A cable or a link can be dragged from city to city, or made by a tap on each. A press on open sea
-// leaves it alone, since that may be the start of a pan.
+// leaves it alone, since that may be the start of a pan. One on its first city starts it afresh.
 pub fn Hand.press(edit self, at: Vec2) {
   claim if old @sketch is some(before) and chart.city_near(at, @reach) != before.from {
     @sketch is some(after) and after.from == before.from and after.picked == before.picked
@@ -162,10 +168,7 @@ pub fn Hand.press(edit self, at: Vec2) {
     (@at, @is_dragging, @sketch_before_drag) = (at, true, none)
   } else if chart.city_near(at, @reach) is some(city) {
     (@at, @is_dragging, @sketch_before_drag) = (at, true, @sketch)
-    if @sketch is none {
-      @sketch = Sketch { from: city, stroke: [chart.position(city)] }
-    }
-
+    if @sketch is none or @sketch?.from == city { @sketch = Sketch(city) }
     @aim(at)
   }
 }
@@ -193,7 +196,7 @@ pub fn Hand.release(edit self) -> Order? {
   @is_dragging = false
   sketch = try @sketch.take()
   if chart.city_near(try @at, @reach) == sketch.from {
-    @sketch = Sketch { from: sketch.from, stroke: sketch.stroke[..1] }
+    @sketch = Sketch(sketch.from)
     return none
   }
 
@@ -202,6 +205,11 @@ pub fn Hand.release(edit self) -> Order? {
 
 // What a sketch asks for, once it has ended at a city or at sea. A move ends with it either way.
 fn Hand.finish(edit self, sketch: Sketch, to: Place?) -> Order? {
+  if @tool == :cable and to is some(city) and not routes.joins(sketch.course, sketch.from, city) {
+    @drop()
+    return :dead_end(city)
+  }
+
   if @moving is some(move) {
     cable = copy move.cable
     @drop()
@@ -220,11 +228,9 @@ pub fn Hand.ways_on(self) -> List<Trench> {
   if @tool != :cable or @is_dragging { return [] }
   sketch = @sketch else return []
   tip = sketch.tip()
-  Trench.all.filter(trench => {
-    next = trench.across_from(tip)
-    (trench.from == tip or trench.to == tip)
-      and not sketch.picked.any(it => it.from == next or it.to == next)
-  })
+  Trench.all.filter(
+    it => (it.from == tip or it.to == tip) and not survey.passes(sketch.picked, it.across_from(tip))
+  )
 }
 
 // Takes a waiting cable along one more trench, and orders it once it has reached a city.
@@ -239,8 +245,7 @@ pub fn Hand.steer(edit self, trench: Trench) -> Order? {
   if not @ways_on().has(trench) { return none }
   before = try @sketch.take()
   picked = before.picked + [trench]
-  stroke = chart.line_along(before.from, picked).points
-  sketch = Sketch { from: before.from, stroke, course: picked, picked }
+  sketch = Sketch { from: before.from, stroke: [], course: picked, picked }
   if sketch.tip().is_city() { return @finish(sketch, sketch.tip()) }
   @sketch = sketch
   none
@@ -257,11 +262,13 @@ fn Hand.aim(edit self, at: Vec2) {
   edit sketch = @sketch else return
   city = chart.city_near(at, reach)
   sketch.to = if city == sketch.from { none } else { city }
-  if not is_cable or city == sketch.from {
-    sketch.course = []
-    return
+  end = sketch.to else survey.junction_near(at)
+  sketch.course = if not is_cable or city == sketch.from {
+    sketch.picked
+  } else if sketch.picked.is_empty() {
+    stroke = if sketch.stroke.size > 1 { Line(sketch.stroke + [at]) } else { none }
+    survey.course(sketch.from, end, stroke)
+  } else {
+    sketch.picked + (survey.onward(sketch.picked, sketch.tip(), end) else [])
   }
-
-  stroke = if sketch.stroke.size > 1 { Line(sketch.stroke + [at]) } else { none }
-  sketch.course = survey.course(sketch.from, sketch.to else survey.junction_near(at), stroke)
 }

@@ -8,11 +8,21 @@ import ./line { Line }
 // The trenches between two places that stay closest to the stroke, or the shortest way if there's
 // no stroke. A cable lands only at its ends, so it never passes through a third city.
 pub fn course(from: Place, to: Place, stroke: Line? = none) -> List<Trench> {
-  open = Trench.all.filter(
-    trench => [trench.from, trench.to].all(end => end == from or end == to or not end.is_city())
-  )
+  onward([], from, to, stroke: stroke) else panic("the junctions are all joined")
+}
+
+// The same for the rest of a course, which has reached `from` by the trenches `behind`. It can't
+// come back to a place that those have passed, so there may be no way.
+pub fn onward(behind: [Trench], from: Place, to: Place, stroke: Line? = none) -> List<Trench>? {
+  open = Trench.all.filter(trench => [trench.from, trench.to].all(
+    end => end == from or ((end == to or not end.is_city()) and not passes(behind, end))
+  ))
   edges = open.map(it => Edge { from: it.from, to: it.to, cost: cost(it, stroke), via: it })
-  (paths.cheapest(edges, from, to) else panic("the junctions are all joined")).map(step => step.via)
+  (try paths.cheapest(edges, from, to)).map(step => step.via)
+}
+
+pub fn passes(trenches: [Trench], place: Place) -> Bool {
+  trenches.any(it => it.from == place or it.to == place)
 }
 
 // A trench is dear if it strays from the stroke, or if it cuts off a loop that the stroke makes.

@@ -177,6 +177,7 @@ fn carry_out(order: Order) {
     :link(from, to) => @world.link(from, to)
     :resize(cable, count) => @world.resize(cable.id, count)
     :move_cable(cable, course) => if not @world.move_cable(cable.id, course) { return }
+    :dead_end(_) => panic("it's always refused")
   }
 
   note_change()
