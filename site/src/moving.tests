@@ -301,3 +301,48 @@ test "the help mentions moving a cable, and still fits a small window" {
   back = tab.bounding_box("Back to the ocean")
   expect back.y + back.height < 584.0
 }
+
+// ## Tracing a cable
+
+// In a window of 1280 by 800, these pixels are on a cable in Baltimore, Abaco and Providence.
+const on_the_cable: List<(Int, Int)> = [
+  (478, 292), (484, 335), (490, 377), (500, 419), (503, 434), (494, 446), (483, 451), (469, 445),
+  (440, 445), (413, 445),
+]
+
+fn draw_through_pixels(tab: BrowserTab, pixels: [(Int, Int)]) {
+  for k, (x, y) in pixels {
+    tab.point_at(css("canvas"), F64(x), F64(y))
+    if k == 0 { tab.pointer_down() }
+  }
+
+  tab.pointer_up()
+}
+
+test "a stroke that stays on a cable round two sides of a triangle isn't given the third" {
+  set_time_limit(5m)
+  tab = viewing.open_empty_ocean()
+  viewing.lay(tab, :new_york, [:baltimore, :abaco, :providence])
+  viewing.lay(tab, :new_york, [:hudson, :kelvin])
+  viewing.lay(tab, :bermuda, [:hatteras, :blake])
+  viewing.link(tab, :new_york, :miami)
+  tab.resize(1280, 800)
+  wait(200ms)
+  for pixels in [on_the_cable, on_the_cable.reversed()] {
+    begin(tab, 0)
+    draw_through_pixels(tab, pixels)
+    expect notice(tab) == [] and tab.count(css(".toast")) == 0
+    tab.press("escape")
+    expect length_of(tab, 0) == "2,806 km" and states(tab) == ["Protected"]
+  }
+
+  tab.click("Cable")
+  draw_through_pixels(tab, on_the_cable)
+  expect read(tab, 3, ".trenches button")
+    == ["Baltimore Canyon", "Abaco Canyon", "Providence Channel"]
+
+  begin(tab, 0)
+  draw_through_pixels(tab, [(478, 292), (493, 386), (413, 445)])
+  tab.press("escape")
+  expect length_of(tab, 0) == "1,992 km"
+}
