@@ -1,4 +1,6 @@
 import random
+import ./crowds
+import ./layout
 
 fn drag_through(edit hand: Hand, places: [Place]) -> Order? {
   var world = World(Network())
@@ -259,5 +261,77 @@ test "however the pointer wanders, a move orders nothing else, and ends with its
     if order is none { continue }
     expect order is some(:move_cable(..))
     hand.begin_move(to_bermuda)
+  }
+}
+
+// ## Tracing a cable
+
+// Up to 30 cables, of which the last few join the same two cities by short courses of any shape.
+fn ocean_of_rivals(edit rng: random.Rng) -> (World, List<Cable>) {
+  var network = crowds.of_cables(rng.below(25), edit rng), rivals = List<Cable>()
+  from = atlas.cities[rng.below(atlas.cities.size)]
+  var courses = every_course([from], 5)
+  rng.shuffle(edit courses)
+  to = atlas.cities.first_where(it => routes.joins(courses[0], from, it)) else panic("it lands")
+  for course in courses.filter(it => routes.joins(it, from, to)) {
+    if rivals.size == 6 { break }
+    id = network.lay(from, to, course, rng.below(3) * 2 + 2)
+    rivals.push(network.cables[id])
+  }
+
+  (World(network), rivals)
+}
+
+// A stroke from one end of a cable to the other, which keeps to a side or wanders from edge to
+// edge, and may often double back.
+fn stroke_on(world: World, cable: Cable, edit rng: random.Rng) -> List<Vec2> {
+  path = world.layout.lines[cable.id]
+  (shakiness, doubt) = (F32(rng.below(3)) * 0.4, F32(rng.below(2)) * 0.45)
+  var points = List<Vec2>(), along: F32 = 0, side = F32(rng.float()) * 2 - 1
+  while along < path.length() {
+    side = (side + (F32(rng.float()) * 2 - 1) * shakiness).clamp(-1, 1)
+    offset = side * layout.width_of(cable) / 2 * layout.taper(path, along)
+    points.push(path.at(along) + path.heading(along).perpendicular() * offset)
+    along = max(along + (F32(rng.float()) - doubt) * 1.5, min(along, 3))
+  }
+
+  points + [path.at(path.length())]
+}
+
+fn draw(edit hand: Hand, edit world: World, stroke: [Vec2]) -> Order? {
+  hand.press(stroke[0])
+  for point in stroke[1..] { hand.move(edit world, point) }
+  hand.release()
+}
+
+test "a stroke that stays on a cable gives its course, to a move or to a new cable" (seed: u16) {
+  set_time_limit(5m)
+  var rng = random.new(seed), hand = holding(:cable)
+  (ocean, rivals) = ocean_of_rivals(edit rng)
+  var world = ocean
+  (cable, other) = (rivals[rng.below(rivals.size)], rivals[rng.below(rivals.size)])
+  var stroke = stroke_on(world, cable, edit rng)
+  var laid = Order.lay(cable.from, cable.to, cable.trenches, 4)
+  if rng.below(2) == 0 {
+    (stroke, laid) = (stroke.reversed(), :lay(cable.to, cable.from, cable.trenches.reversed(), 4))
+  }
+
+  expect draw(edit hand, edit world, stroke) == laid
+  for moved in [cable, other] {
+    hand.begin_move(moved)
+    expect draw(edit hand, edit world, stroke) == :move_cable(moved, cable.trenches)
+  }
+}
+
+test "a stroke along other trenches still moves a cable there" (seed: u16) {
+  set_time_limit(5m)
+  var rng = random.new(seed), hand = holding(:cable)
+  (ocean, rivals) = ocean_of_rivals(edit rng)
+  var world = ocean
+  cable = rivals[0]
+  for course in every_course([cable.from], 4).filter(it => routes.joins(it, cable.from, cable.to)) {
+    hand.begin_move(cable)
+    stroke = chart.line_along(cable.from, course).spaced(course.size * 4)
+    expect draw(edit hand, edit world, stroke) == :move_cable(cable, course)
   }
 }
