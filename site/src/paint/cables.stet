@@ -32,7 +32,7 @@ pub fn Cables.new(world: World) -> Cables {
   for id, cable in world.service.network.cables {
     path = world.layout.lines[id]
     sheath = Sheath { cable_id: i32(id), first: i32(all.size), strands: i32(cable.strands) }
-    half_width = layout.width_of(cable) / 2 + strand_width
+    half_width = layout.half_drawn(cable)
     gaps =
       world.breaks.filter(it => cable.trenches.has(it.trench)).map(it => path.approach(it.at).along)
     whole = ribbon.pieces(path, sheath, along => half_width * layout.taper(path, along))

@@ -8,19 +8,22 @@ import ../rules/service { Service }
 import ./chart
 import ./line { Line }
 import ./survey
+import ./tracing { Tracing }
 import ./world { World }
 
 pub type Tool = anchor | cable | link
 
 // A cable or a link that has been begun. `to` is the city that it would end at if it were let go
 // now, and `course` has the trenches that a cable would lie in. `picked` has those that were chosen
-// one at a time, in place of a stroke, and they begin the course.
+// one at a time, in place of a stroke, and they begin the course. Only a stroke that begins at the
+// first city has a `tracing`.
 pub type Sketch {
   pub readonly from: Place,
   stroke: List<Vec2>,
   pub readonly to: Place? = none,
   pub readonly course: List<Trench> = [],
   picked: List<Trench> = [],
+  tracing: Tracing? = none,
 }
   claim @course.starts_with(@picked)
 
@@ -159,7 +162,7 @@ pub fn Hand.anchor(self) -> Vec2? {
 
 // A cable or a link can be dragged from city to city, or made by a tap on each. A press on open sea
 // leaves it alone, since that may be the start of a pan. One on its first city starts it afresh.
-pub fn Hand.press(edit self, at: Vec2) {
+pub fn Hand.press(edit self, world: World, at: Vec2) {
   claim if old @sketch is some(before) and chart.city_near(at, @reach) != before.from {
     @sketch is some(after) and after.from == before.from and after.picked == before.picked
   }
@@ -168,7 +171,10 @@ pub fn Hand.press(edit self, at: Vec2) {
     (@at, @is_dragging, @sketch_before_drag) = (at, true, none)
   } else if chart.city_near(at, @reach) is some(city) {
     (@at, @is_dragging, @sketch_before_drag) = (at, true, @sketch)
-    if @sketch is none or @sketch?.from == city { @sketch = Sketch(city) }
+    if @sketch is none or @sketch?.from == city {
+      @sketch = Sketch { ..Sketch(city), tracing: Tracing(world, city) }
+    }
+
     @aim(at)
   }
 }
@@ -180,6 +186,7 @@ pub fn Hand.move(edit self, edit world: World, to: Vec2) {
   if @is_dragging and edit @sketch is some(sketch) {
     is_new = sketch.stroke.last() is some(last) and (last - to).length() > 1.5
     if is_new and sketch.stroke.size < longest_stroke { sketch.stroke.push(to) }
+    if edit sketch.tracing is some(tracing) and @at is some(from) { tracing.follow(from, to) }
   }
 
   @at = to
@@ -258,7 +265,7 @@ pub fn Hand.tap(edit self, world: World, at: Vec2) {
 }
 
 fn Hand.aim(edit self, at: Vec2) {
-  (reach, is_cable) = (@reach, @tool == :cable)
+  (reach, is_cable, moved) = (@reach, @tool == :cable, copy @moving?.cable)
   edit sketch = @sketch else return
   city = chart.city_near(at, reach)
   sketch.to = if city == sketch.from { none } else { city }
@@ -267,7 +274,7 @@ fn Hand.aim(edit self, at: Vec2) {
     sketch.picked
   } else if sketch.picked.is_empty() {
     stroke = if sketch.stroke.size > 1 { Line(sketch.stroke + [at]) } else { none }
-    survey.course(sketch.from, end, stroke)
+    sketch.tracing?.course_to(end, moved) else survey.course(sketch.from, end, stroke)
   } else {
     sketch.picked + (survey.onward(sketch.picked, sketch.tip(), end) else [])
   }

@@ -4,7 +4,7 @@ import ./layout
 
 fn drag_through(edit hand: Hand, places: [Place]) -> Order? {
   var world = World(Network())
-  hand.press(chart.position(places[0]))
+  hand.press(world, chart.position(places[0]))
   for place in places[1..] { hand.move(edit world, chart.position(place)) }
   hand.release()
 }
@@ -61,7 +61,7 @@ fn any_point(edit rng: random.Rng) -> Vec2 {
 test "however the pointer wanders, a cable runs unbroken between two different cities" (seed: u16) {
   var hand = holding(:cable), world = World(Network()), rng = random.new(seed)
   for _ in 0..20 {
-    hand.press(any_point(edit rng))
+    hand.press(world, any_point(edit rng))
     for _ in 0..rng.below(6) { hand.move(edit world, any_point(edit rng)) }
     some(:lay(from, to, course, _)) = hand.release() else continue
     expect from != to and from.is_city() and to.is_city()
@@ -98,7 +98,7 @@ test "each course of up to six trenches can be traced by the pointer, or steered
     path = chart.line_along(from, course)
     to = chart.city_near(path.at(path.length()), 0.1) else panic("it ends at a city")
     var hand = holding(:cable)
-    hand.press(path.at(0))
+    hand.press(world, path.at(0))
     for point in path.spaced(course.size * 4) { hand.move(edit world, point) }
     expect hand.release() == :lay(from, to, course, 4)
 
@@ -253,7 +253,7 @@ test "however the pointer wanders, a move orders nothing else, and ends with its
 ) {
   var hand = moving_with(:anchor), world = World(Network()), rng = random.new(seed)
   for _ in 0..20 {
-    hand.press(any_point(edit rng))
+    hand.press(world, any_point(edit rng))
     for _ in 0..rng.below(6) { hand.move(edit world, any_point(edit rng)) }
     if rng.below(4) == 0 { hand.abandon_drag() }
     order = hand.release()
@@ -299,7 +299,7 @@ fn stroke_on(world: World, cable: Cable, edit rng: random.Rng) -> List<Vec2> {
 }
 
 fn draw(edit hand: Hand, edit world: World, stroke: [Vec2]) -> Order? {
-  hand.press(stroke[0])
+  hand.press(world, stroke[0])
   for point in stroke[1..] { hand.move(edit world, point) }
   hand.release()
 }

@@ -35,6 +35,9 @@ pub fn Layout.new(network: Network) -> Layout {
 // The width of a cable with its sheath.
 pub fn width_of(cable: Cable) -> F32 { F32(cable.strands + 1) * strand_width }
 
+// How far a cable is drawn to each side of its line, with its shadow.
+pub fn half_drawn(cable: Cable) -> F32 { width_of(cable) / 2 + strand_width }
+
 // A cable narrows where it comes ashore.
 pub fn taper(path: Line, along: F32) -> F32 {
   0.3 + 0.7 * smoothstep(0, 3, min(along, path.length() - along))

@@ -122,7 +122,7 @@ pub fn press(event: PointerEvent) {
     @hand.abandon_drag()
   } else {
     @hand.reach = reach * @lens.pixel()
-    @hand.press(@lens.point_under(event.x, event.y))
+    @hand.press(@world, @lens.point_under(event.x, event.y))
   }
 }
 
@@ -156,7 +156,7 @@ pub fn cancel(event: PointerEvent) {
 
 // The same as a tap on the city.
 pub fn choose(city: Place) {
-  @hand.press(chart.position(city))
+  @hand.press(@world, chart.position(city))
   if @hand.release() is some(order) { carry_out(order) }
 }
 
