@@ -20,7 +20,8 @@ canvas { position: fixed; inset: 0; width: 100%; height: 100%; touch-action: non
 .name::before { content: ""; display: inline-block; width: 8px; height: 8px; margin-right: 8px; border-radius: 50%; background: var(--hue); box-shadow: 0 0 7px var(--hue); }
 
 /* Over the chart. ui/placards.stet knows these sizes and offsets. */
-.labels { position: fixed; inset: 0; overflow: hidden; pointer-events: none; user-select: none; }
+/* If the overflow were only hidden, the browser would scroll the names to reach the focused one. */
+.labels { position: fixed; inset: 0; overflow: clip; pointer-events: none; user-select: none; }
 .labels > * { position: absolute; white-space: nowrap; text-shadow: 0 0 4px #000, 0 1px 2px #000, 0 0 8px #000; }
 .city { color: #f4e9d4; font-size: 13px; font-weight: 500; letter-spacing: 0.03em; }
 .city button { all: unset; }

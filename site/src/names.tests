@@ -32,9 +32,11 @@ test "Tab brings Reykjavík into the window, and leaves its name beside its lamp
 // The point of the page that an element is pinned to, by the lens that also draws the chart.
 fn pin_of(tab: BrowserTab, target: Str) -> (F64, F64) {
   style = tab.attribute(target, "style") else panic("it's pinned")
-  [x, y] = style.replace("px;", "").words().list().filter_map(it => it.utf8_lossy().to_float())
-    else panic("it has a left and a top")
-  (x, y)
+  (pixels(style, "left"), pixels(style, "top"))
+}
+
+fn pixels(style: Str, property: Str) -> F64 {
+  style.cut_text("{property}: ").1?.cut('p').0.to_float() else panic("it has that property")
 }
 
 // Two cities are enough to tell where the chart is.

@@ -12,6 +12,9 @@ const narrow_width = 860.0
 const panel_width = 330.0
 const panel_share_of_height = 0.36
 
+// How far inside the edge a city is brought, in the page's pixels.
+const margin: F32 = 12
+
 // `size` is the window's, in the page's pixels.
 pub type Lens { size: Vec2, placement: Placement, home: Placement }
 
@@ -42,11 +45,26 @@ pub fn Lens.fits(self, width: F64, height: F64) -> Bool { @size == vec2(F32(widt
 
 pub fn Lens.is_narrow(self) -> Bool { F64(@size.x) < narrow_width }
 
-// Whether a point of the page is in the window, and clear of the panel.
-pub fn Lens.is_clear(self, point: Vec2) -> Bool {
+// The top left and bottom right corners of the part of the window that's clear of the panel.
+fn Lens.clearing(self) -> (Vec2, Vec2) {
   left = if @is_narrow() { F32(0) } else { F32(panel_width) }
   bottom = if @is_narrow() { @size.y * F32(1.0 - panel_share_of_height) } else { @size.y }
-  left <= point.x <= @size.x and 0 <= point.y <= bottom
+  (vec2(left, 0), vec2(@size.x, bottom))
+}
+
+// Whether a point of the page is in the window, and clear of the panel.
+pub fn Lens.is_clear(self, point: Vec2) -> Bool {
+  (low, high) = @clearing()
+  low.x <= point.x <= high.x and low.y <= point.y <= high.y
+}
+
+// If the box with these corners isn't all clear, pans until it is, with a little to spare.
+pub fn Lens.bring_into_view(edit self, top_left: Vec2, bottom_right: Vec2) {
+  if @is_clear(top_left) and @is_clear(bottom_right) { return }
+  (low, high) = @clearing()
+  shift = (low + margin - top_left).max(Vec2.zero()) + (high - margin - bottom_right).min(Vec2.zero())
+  @placement.x += F64(shift.x)
+  @placement.y += F64(shift.y)
 }
 
 pub fn Lens.camera(self) -> Camera2d {

@@ -1,5 +1,7 @@
 // The words that lie over the chart.
-import ../rules/atlas
+import browser
+import shading { vec2 }
+import ../rules/atlas { Place }
 import ../sea/chart
 import ./placards
 import ./state
@@ -15,15 +17,7 @@ pub view Labels() {
         <line x1={F64(tether.x)} y1={F64(tether.y)} x2={F64(middle.x)} y2={F64(middle.y)}/>
       }
     </svg>
-    for city in atlas.cities {
-      (x, y) = state.lens.on_page(chart.position(city))
-      <span class="city {placards.side_of(city).name}" style.left="{x}px" style.top="{y}px">
-        // The pointer goes through to the chart, so these are for the keyboard.
-        <button class="plain" disabled={state.tool == :anchor} on.click={state.choose(city)}>
-          {city.title}
-        </button>
-      </span>
-    }
+    for city in atlas.cities { <CityName city={city}/> }
     for placard in @arranged {
       middle = placard.middle
       <span class="weak" style.left="{middle.x}px" style.top="{middle.y}px">
@@ -33,6 +27,35 @@ pub view Labels() {
       </span>
     }
   </div>
+}
+
+// The pointer goes through to the chart, so the button is for the keyboard.
+view CityName(city: Place) {
+  var label: HTMLElement? = none
+
+  fn show() {
+    if @label is some(label) {
+      state.show_city(city, vec2(F32(label.offset_width), F32(label.offset_height)))
+    }
+  }
+
+  (x, y) = state.lens.on_page(chart.position(city))
+
+  <span
+    class="city {placards.side_of(city).name}"
+    style.left="{x}px"
+    style.top="{y}px"
+    on.mount={@label = element}
+  >
+    <button
+      class="plain"
+      disabled={state.tool == :anchor}
+      on.click={state.choose(city)}
+      on.focus={show()}
+    >
+      {city.title}
+    </button>
+  </span>
 }
 
 const most_losses = 3

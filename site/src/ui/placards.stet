@@ -74,6 +74,19 @@ fn around(lens: Lens, point: Vec2, width: F32) -> Patch {
 fn name_of(lens: Lens, city: Place) -> Patch {
   letters = F32(city.title.char_count() + 1)
   size = if lens.is_narrow() { vec2(letters * 6.5, 16) } else { vec2(letters * 8.5, 20) }
+  name_of_size(lens, city, size)
+}
+
+// The top left and bottom right corners of a city's lamp and name together.
+pub fn corners_of(lens: Lens, city: Place, name_size: Vec2) -> (Vec2, Vec2) {
+  (lamp, name) = (around(lens, chart.position(city), 16), name_of_size(lens, city, name_size))
+  (
+    (lamp.middle - lamp.size / 2).min(name.middle - name.size / 2),
+    (lamp.middle + lamp.size / 2).max(name.middle + name.size / 2),
+  )
+}
+
+fn name_of_size(lens: Lens, city: Place, size: Vec2) -> Patch {
   offset = match (side_of(city), lens.is_narrow()) {
     (:north, _) => vec2(0, -10 - size.y / 2)
     (:east, false) => vec2(14 + size.x / 2, 0)

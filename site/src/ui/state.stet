@@ -1,4 +1,5 @@
 // All that the page knows, and the ways in which it changes.
+import shading { Vec2 }
 import storage
 import extra/gestures
 import widgets/toasts
@@ -16,6 +17,7 @@ import ../sea/logbook { Logbook }
 import ../sea/opening
 import ../sea/world { World }
 import ./goals { Goal }
+import ./placards
 
 // How near to a city the pointer has to be, in the page's pixels.
 const reach: F32 = 24
@@ -110,6 +112,11 @@ pub fn fit(width: F64, height: F64) {
 }
 
 pub fn look(motion: gestures.Motion) { @lens.follow(motion) }
+
+pub fn show_city(city: Place, name_size: Vec2) {
+  (top_left, bottom_right) = placards.corners_of(@lens, city, name_size)
+  @lens.bring_into_view(top_left, bottom_right)
+}
 
 // ## The pointer
 
