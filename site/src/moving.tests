@@ -42,10 +42,13 @@ fn tab_to(tab: BrowserTab, label: Str) {
   tab.press("enter")
 }
 
-fn steer(tab: BrowserTab, from: Place, course: [Trench]) {
+// `pause` is the time that each choice takes.
+fn steer(tab: BrowserTab, from: Place, course: [Trench], pause: Duration = 0s) {
+  wait(pause)
   tab_to(tab, "Start at {from.title}")
   var here = from
   for trench in course {
+    wait(pause)
     tab_to(tab, words.way_from(here, trench))
     here = trench.across_from(here)
   }
@@ -300,6 +303,22 @@ test "the help mentions moving a cable, and still fits a small window" {
   expect tab.has_text(css(".help"), "“Move this cable”")
   back = tab.bounding_box("Back to the ocean")
   expect back.y + back.height < 584.0
+}
+
+// ## Trawlers
+
+fn has_news(tab: BrowserTab) -> Bool { tab.count(css(".news h2")) == 1 }
+
+test "no trawler spoils a slow move, and they carry on after it" {
+  set_time_limit(5m)
+  tab = viewing.open_ocean(is_drawn: false)
+  begin(tab, san_juan_azores)
+  steer(tab, :azores, [:pico, :hayes, :tyro, :kane, :puerto_rico], pause: 3s)
+  expect not has_news(tab)
+  tab.press("escape")
+  expect length_of(tab, san_juan_azores) == "5,999 km"
+  expect totals(tab).starts_with("13 cables, 43,601 km")
+  expect becomes_true(1m, () => has_news(tab))
 }
 
 // ## Tracing a cable
