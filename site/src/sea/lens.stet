@@ -62,7 +62,8 @@ pub fn Lens.is_clear(self, point: Vec2) -> Bool {
 pub fn Lens.bring_into_view(edit self, top_left: Vec2, bottom_right: Vec2) {
   if @is_clear(top_left) and @is_clear(bottom_right) { return }
   (low, high) = @clearing()
-  shift = (low + margin - top_left).max(Vec2.zero()) + (high - margin - bottom_right).min(Vec2.zero())
+  shift =
+    (low + margin - top_left).max(Vec2.zero()) + (high - margin - bottom_right).min(Vec2.zero())
   @placement.x += F64(shift.x)
   @placement.y += F64(shift.y)
 }

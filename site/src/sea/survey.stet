@@ -14,9 +14,11 @@ pub fn course(from: Place, to: Place, stroke: Line? = none) -> List<Trench> {
 // The same for the rest of a course, which has reached `from` by the trenches `behind`. It can't
 // come back to a place that those have passed, so there may be no way.
 pub fn onward(behind: [Trench], from: Place, to: Place, stroke: Line? = none) -> List<Trench>? {
-  open = Trench.all.filter(trench => [trench.from, trench.to].all(
-    end => end == from or ((end == to or not end.is_city()) and not passes(behind, end))
-  ))
+  open = Trench.all.filter(
+    trench => [trench.from, trench.to].all(
+      end => end == from or ((end == to or not end.is_city()) and not passes(behind, end))
+    )
+  )
   edges = open.map(it => Edge { from: it.from, to: it.to, cost: cost(it, stroke), via: it })
   (try paths.cheapest(edges, from, to)).map(step => step.via)
 }

@@ -22,9 +22,11 @@ pub type Tracing { traces: List<Trace> = [] }
 pub fn Tracing.new(world: World, from: Place) -> Tracing {
   cables = world.service.network.cables.values().filter(it => it.from == from or it.to == from)
   Tracing {
-    traces: cables.map(
-      cable => Trace { cable, path: world.layout.lines[cable.id], stray: -layout.width_of(cable) }
-    ),
+    traces: cables.map(cable => Trace {
+      cable,
+      path: world.layout.lines[cable.id],
+      stray: -layout.width_of(cable),
+    }),
   }
 }
 
@@ -46,7 +48,7 @@ pub fn Tracing.follow(edit self, from: Vec2, to: Vec2) {
 // Of several, it's the closest, unless the stroke never left the one that's being moved.
 pub fn Tracing.course_to(self, to: Place, moving: Cable?) -> List<Trench>? {
   arriving = @traces.filter(it => it.cable.from == to or it.cable.to == to)
-  unmoved = arriving.first_where(it => it.cable.id == moving?.id and it.stray <= 0)
-  cable = (unmoved else try arriving.min_by(it => it.stray)).cable
+  closest = try arriving.min_by(it => (it.cable.id != moving?.id or it.stray > 0, it.stray))
+  cable = closest.cable
   if cable.to == to { cable.trenches } else { cable.trenches.reversed() }
 }
