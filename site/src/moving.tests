@@ -321,6 +321,21 @@ test "no trawler spoils a slow move, and they carry on after it" {
   expect becomes_true(1m, () => has_news(tab))
 }
 
+// A trawler sets out after 10 calm seconds, and its anchor reaches the trench after 5 more.
+test "wherever a trawler has got to when a move begins, it cuts nothing until the move ends" {
+  set_time_limit(10m)
+  tab = viewing.open_ocean(is_drawn: false)
+  for calm in [5s, 10.5s, 12s, 14.5s] {
+    expect becomes_true(1m, () => has_news(tab))
+    wait(5s)
+    tab.click("Mend now")
+    wait(calm)
+    begin(tab, san_juan_azores)
+    expect not becomes_true(1m, () => has_news(tab))
+    for _ in 0..2 { tab.press("escape") }
+  }
+}
+
 // ## Tracing a cable
 
 // In a window of 1280 by 800, these pixels are on a cable in Baltimore, Abaco and Providence.

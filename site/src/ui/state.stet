@@ -104,6 +104,11 @@ fn mend(trench: Trench) {
 }
 
 pub fn step(seconds: F32) {
+  // While a cable is being moved, only a person cuts a trench.
+  claim if old @hand.moving is not none {
+    every trench in @world.service.cuts { (old @world.service.cuts).has(trench) }
+  }
+
   if @world.step(seconds) { note_change() }
 }
 
