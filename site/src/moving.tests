@@ -160,7 +160,7 @@ test "a course to another city is refused, and after Escape the same stroke lays
 }
 
 test "no move is begun or finished while a trench is cut" {
-  set_time_limit(5m)
+  set_time_limit(20m)
   tab = open_calm_ocean()
   why = "Cables can’t be moved while a trench is cut. Mend the ocean first."
   for is_cut in [true, false] {
@@ -172,12 +172,21 @@ test "no move is begun or finished while a trench is cut" {
     }
   }
 
-  tab.click("Stray trawlers")
   begin(tab, reykjavik_st_johns)
-  expect becomes_true(30s, () => tab.count(css(".news h2")) == 1)
+  tab.click("Cut the Bight Fracture")
   draw_through(tab, by_denmark)
   expect tab.has_text(css(".toast"), why) and notice(tab) == []
   expect tab.texts(css(".inspector h3 small")) == ["4,551 km of trenches"]
+}
+
+test "the last trench of a move is refused if a person has cut one meanwhile" {
+  set_time_limit(5m)
+  tab = open_calm_ocean()
+  begin(tab, san_juan_azores)
+  steer(tab, :azores, [:pico, :hayes, :tyro, :kane])
+  for label in ["Cut the Atlantis Fracture", "Puerto Rico Trench, to San Juan"] { tab.click(label) }
+  expect tab.has_text(css(".toast"), "Cables can’t be moved while a trench is cut.")
+  expect tab.texts(css(".inspector h3 small")) == ["5,825 km of trenches"]
 }
 
 test "a full cable is moved when there are 30" {

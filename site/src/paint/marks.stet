@@ -28,7 +28,10 @@ pub fn all(world: World, hand: Hand, ringed: [Trench], pixel: F32) -> List<Mark>
   }
 
   marks.extend(world.breaks.map(repair_ship))
-  if world.trawler is some(boat) { marks.extend(trawler(boat, world.service.cuts)) }
+  if world.trawler is some(boat) {
+    marks.extend(trawler(boat, boat.has_anchor_out(world.service.cuts, hand.moving is not none)))
+  }
+
   if hand.sketch is some(sketch) {
     marks.push(beacon(sketch.from, world.clock()))
     if sketch.to is some(city) { marks.push(beacon(city, world.clock())) }
@@ -95,7 +98,7 @@ fn repair_ship(broken: Break) -> Mark {
   }
 }
 
-fn trawler(boat: Trawler, cuts: [Trench]) -> List<Mark> {
+fn trawler(boat: Trawler, has_anchor_out: Bool) -> List<Mark> {
   (heading, opacity) = (boat.run.heading(boat.sailed), boat.opacity())
   [
     Mark {
@@ -104,11 +107,7 @@ fn trawler(boat: Trawler, cuts: [Trench]) -> List<Mark> {
       radius: 1.3,
       color: steel,
       heading: heading.perpendicular(),
-      opacity: if boat.has_anchor_out(cuts) {
-        opacity * smoothstep(2.6, 4, boat.sailed)
-      } else {
-        0
-      },
+      opacity: if has_anchor_out { opacity * smoothstep(2.6, 4, boat.sailed) } else { 0 },
     },
     Mark {
       shape: :ship,

@@ -48,8 +48,11 @@ pub fn Trawler.set_out(service: Service, luck: F32) -> Trawler? {
   Trawler { trench, run: run_across(trench) }
 }
 
-// It hauls its anchor in while another trench is cut, so that it never makes one break into two.
-pub fn Trawler.has_anchor_out(self, cuts: [Trench]) -> Bool { cuts.all(cut => cut == @trench) }
+// It hauls its anchor in while it's held off, and while another trench is cut, so that it never
+// makes one break into two.
+pub fn Trawler.has_anchor_out(self, cuts: [Trench], is_held_off: Bool) -> Bool {
+  not is_held_off and cuts.all(cut => cut == @trench)
+}
 
 // Returns the stretch of the sea floor that the anchor scraped, if it's down.
 pub fn Trawler.step(edit self, seconds: F32) -> (Vec2, Vec2)? {

@@ -134,9 +134,13 @@ pub fn World.weak_trenches(self) -> List<Trench> {
 // The time for shaders, which starts again each hour so that it stays exact as an F32.
 pub fn World.clock(self) -> F32 { F32(@time - (@time / 3600.0).floor() * 3600.0) }
 
-// Returns whether a repair moved any route.
-pub fn World.step(edit self, seconds: F32) -> ignorable Bool {
+// Returns whether a repair moved any route. While the trawlers are held off, none sets out, and one
+// that's at sea cuts nothing.
+pub fn World.step(edit self, seconds: F32, holds_off_trawlers: Bool = false) -> ignorable Bool {
   claim result == (@service.network != old @service.network)
+  claim if holds_off_trawlers {
+    every trench in @service.cuts { (old @service.cuts).has(trench) }
+  }
 
   @time += seconds
   for _, edit flow in @streams { flow.step(seconds) }
@@ -147,20 +151,20 @@ pub fn World.step(edit self, seconds: F32) -> ignorable Bool {
   }
 
   has_moved = @breaks.first_where(it => it.spliced() == 1)?.trench is some(trench) and @mend(trench)
-  @trawl(seconds)
+  @trawl(seconds, holds_off_trawlers)
   has_moved
 }
 
 // Keeps the trawlers away for a while, so that they don't spoil what a person is doing.
 pub fn World.disturb(edit self) { @calm = 0 }
 
-fn World.trawl(edit self, seconds: F32) {
+fn World.trawl(edit self, seconds: F32, is_held_off: Bool) {
   if not @has_trawlers or @trawler?.has_gone() == true { @trawler = none }
   if edit @trawler is some(boat) {
-    if boat.step(seconds) is some((from, to)) and boat.has_anchor_out(@service.cuts) {
+    if boat.step(seconds) is some((from, to)) and boat.has_anchor_out(@service.cuts, is_held_off) {
       @drag_anchor(from, to)
     }
-  } else if @has_trawlers and @breaks.is_empty() {
+  } else if @has_trawlers and @breaks.is_empty() and not is_held_off {
     @calm += seconds
     if @calm < trawlers.calm_seconds { return }
     @trawler = Trawler.set_out(@service, shading.random(@revision))

@@ -104,12 +104,17 @@ fn mend(trench: Trench) {
 }
 
 pub fn step(seconds: F32) {
+  if pass_time(seconds) { note_change() }
+}
+
+// Returns whether a repair moved any route.
+fn pass_time(seconds: F32) -> Bool {
   // While a cable is being moved, only a person cuts a trench.
   claim if old @hand.moving is not none {
     every trench in @world.service.cuts { (old @world.service.cuts).has(trench) }
   }
 
-  if @world.step(seconds) { note_change() }
+  @world.step(seconds, holds_off_trawlers: @hand.moving is not none)
 }
 
 pub fn fit(width: F64, height: F64) {
