@@ -90,6 +90,33 @@ test "the news of a cut in the Kane Fracture doesn't cover Qaqortoq" {
   expect_news_covers_no_city(tab, 960, 600)
 }
 
+const small_phones: List<(Size, Size)> = [(375, 553), (667, 375), (750, 342)]
+
+fn expect_button_covers_no_words(tab: BrowserTab) {
+  button = tab.bounding_box("Mend now")
+  for words in tab.bounding_boxes(css(".news :is(h2, p)")) { expect not button.overlaps(words) }
+}
+
+test "on a small phone, the news of a cut covers no city, and its button covers no words" {
+  set_time_limit(10m)
+  tab = viewing.open_calm_ocean(is_touch: true)
+  for (width, height) in small_phones {
+    for (trench, outcome) in [
+      (Trench.kane, "Nothing went dark."),
+      (:maury, "1 connection went dark."),
+    ] {
+      tab.resize(960, 600)
+      wait(200ms)
+      viewing.cut(tab, trench)
+      expect_news_covers_no_city(tab, width, height)
+      expect_button_covers_no_words(tab)
+      expect tab.texts(css(".news :is(h2, p)")) == ["The {trench.title} is cut", outcome]
+      tab.tap("Mend now")
+      expect tab.count(css(".news h2")) == 0
+    }
+  }
+}
+
 // A random ocean with 24 connections, and a cut that swings some and puts out too many to list.
 fn bad_news(edit rng: random.Rng) -> (Network, Trench) {
   loop {

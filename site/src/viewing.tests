@@ -11,8 +11,9 @@ const height = 600
 
 // The GPU is drawn in software, so after the first frame nothing is drawn until a test calls
 // `develop`. A test that only reads the page's words can do without even that frame.
-pub fn open_ocean(is_drawn: Bool = true) -> BrowserTab {
+pub fn open_ocean(is_drawn: Bool = true, is_touch: Bool = false) -> BrowserTab {
   tab = open_blank_tab()
+  if is_touch { tab.add_touch_screen() }
   tab.add_gpu()
   tab.resize(width, height)
   tab.set_frame_rate(10)
@@ -119,8 +120,8 @@ pub fn details(tab: BrowserTab, name: Str) -> List<Text> {
 }
 
 // The opening network, with no ships or trawlers.
-pub fn open_calm_ocean() -> BrowserTab {
-  tab = open_ocean(is_drawn: false)
+pub fn open_calm_ocean(is_touch: Bool = false) -> BrowserTab {
+  tab = open_ocean(is_drawn: false, is_touch: is_touch)
   for label in ["Repair ships", "Stray trawlers"] { tab.click(label) }
   tab
 }
