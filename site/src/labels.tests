@@ -73,10 +73,11 @@ fn expect_news_covers_no_city(tab: BrowserTab, width: Size, height: Size) {
   tab.resize(width, height)
   wait(200ms)
   card = tab.bounding_box(css(".news section"))
+  names = tab.bounding_boxes(css(".city"))
   covered = atlas.cities.filter(city => {
     (x, y) = Lens(F64(width), F64(height)).on_page(chart.position(city))
     lamp = BoundingBox { x: x - 8.0, y: y - 8.0, width: 16.0, height: 16.0 }
-    card.overlaps(lamp) or card.overlaps(tab.bounding_box(css(".city", text: city.title)))
+    card.overlaps(lamp) or card.overlaps(names[Int(city)])
   })
 
   expect covered == []
@@ -134,12 +135,12 @@ fn bad_news(edit rng: random.Rng) -> (Network, Trench) {
   }
 }
 
-fn ocean_with_bad_news(seed: Int) -> BrowserTab {
+fn ocean_with_bad_news(seed: Int, is_touch: Bool = false) -> BrowserTab {
   var rng = random.new(seed)
   (network, worst) = bad_news(edit rng)
   victim = network.connections.values().first_where(it => routes.lies_in(it.working, worst))
 
-  tab = viewing.open_empty_ocean()
+  tab = viewing.open_empty_ocean(is_touch: is_touch)
   tab.store(:local, "network", json.encode(Logbook(network)))
   wait(200ms)
   tab.click(words.name_of(victim else panic("somebody works there")))
@@ -154,6 +155,26 @@ test "the longest news of one cut covers no city or name" {
   tab = ocean_with_bad_news(each(0..3))
   expect tab.count(css(".news p")) == 5
   for (width, height) in windows { expect_news_covers_no_city(tab, width, height) }
+}
+
+// A window that README.md promises room for the news in. Most are near the smallest.
+fn any_window(edit rng: random.Rng) -> (Size, Size) {
+  (across, down) = (rng.below(30).pow(2), rng.below(25).pow(2))
+  if rng.below(2) == 0 { return (667 + across, 342 + down) }
+  width = 360 + rng.below(18).pow(2)
+  (width, (width * 553).ceil_div(375) + down)
+}
+
+test "by touch, the longest news of one cut covers nothing, in any window that's large enough" {
+  set_time_limit(20m)
+  seed = each(0..3)
+  var rng = random.new(seed)
+  tab = ocean_with_bad_news(seed, is_touch: true)
+  for (width, height) in small_phones + windows + List.filled_by(20, _ => any_window(edit rng)) {
+    expect_news_covers_no_city(tab, width, height)
+    expect_button_covers_no_words(tab)
+    expect tab.has_text(css(".news"), "dark")
+  }
 }
 
 test "every connection is counted, on a line that stays in sight as the rows scroll" {

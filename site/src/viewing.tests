@@ -127,8 +127,8 @@ pub fn open_calm_ocean(is_touch: Bool = false) -> BrowserTab {
 }
 
 // The same, with no cables.
-pub fn open_empty_ocean() -> BrowserTab {
-  tab = open_calm_ocean()
+pub fn open_empty_ocean(is_touch: Bool = false) -> BrowserTab {
+  tab = open_calm_ocean(is_touch: is_touch)
   tab.click("Clear the ocean")
   tab.click(css("dialog .danger"))
   tab
