@@ -39,6 +39,7 @@ canvas { position: fixed; inset: 0; width: 100%; height: 100%; touch-action: non
 .news section { display: grid; gap: 4px; justify-items: start; padding: 10px 14px 12px; border-left: 3px solid #3ee0a0; }
 .news section.grave { border-left-color: var(--alarm); }
 .news h2 { margin: 0; font-size: 15px; }
+.news section > div { display: grid; gap: 4px; }
 .news p { margin: 0; font-size: 13px; }
 .news button { margin-top: 4px; pointer-events: auto; }
 .loss { color: var(--alarm); }
@@ -119,11 +120,12 @@ button:hover > .name { text-decoration: underline; }
 /* The news has to fit in the corner that's west of Qaqortoq and north of St John's. */
 @media (width < 1400px) or (height < 860px) {
   .news { width: min(290px, 47.6vw - 206px); }
-  .news section { position: relative; display: block; padding: 7px 8px 8px 10px; font-size: 12px; line-height: 15px; }
-  .news h2 { display: flex; align-items: center; min-height: 28px; margin: 0 88px 3px 0; font-size: 13px; line-height: 16px; }
+  .news section { grid-template: "headline button" "story story" / 1fr auto; gap: 3px 8px; align-items: center; padding: 7px 8px 8px 10px; font-size: 12px; line-height: 15px; }
+  .news h2 { grid-area: headline; font-size: 13px; line-height: 16px; }
+  .news section > div { grid-area: story; display: block; }
   .news p { display: inline; font-size: inherit; line-height: inherit; }
   .news p::after { content: " "; }
-  .news button { position: absolute; top: 7px; right: 8px; margin: 0; padding-inline: 8px; font-size: 12px; }
+  .news button { grid-area: button; margin: 0; padding-inline: 8px; font-size: 12px; }
 }
 
 /* Lens.new leaves room for the panel in both of its places. */
@@ -138,4 +140,13 @@ button:hover > .name { text-decoration: underline; }
   .city.west { translate: -70% 4px; }
   .city.south { translate: -50% 4px; }
   .weak { font-size: 9px; }
+  .news:is(.strip, .box) { left: 4px; }
 }
+
+/* Where the full news would hide a city. ui/placards.stet chooses the shape, and knows its size. */
+.news.strip { top: 4px; width: min(344px, 100% - 8px); }
+.news.strip section { grid-template-areas: "headline button" "story button"; gap: 0 4px; padding: 1px 1px 1px 8px; }
+.news.box { top: 4px; width: 184px; }
+.news.box section { grid-template-areas: "headline headline" "story button"; gap: 0 4px; padding: 3px 3px 3px 8px; }
+.news:is(.strip, .box) h2 { font-size: 12px; line-height: 15px; }
+.news:is(.strip, .box) section { border-radius: 8px; }

@@ -157,6 +157,8 @@ test "the longest news of one cut covers no city or name" {
   for (width, height) in windows { expect_news_covers_no_city(tab, width, height) }
 }
 
+const smallest_windows: List<(Size, Size)> = [(360, 531), (667, 342)]
+
 // A window that README.md promises room for the news in. Most are near the smallest.
 fn any_window(edit rng: random.Rng) -> (Size, Size) {
   (across, down) = (rng.below(30).pow(2), rng.below(25).pow(2))
@@ -170,7 +172,8 @@ test "by touch, the longest news of one cut covers nothing, in any window that's
   seed = each(0..3)
   var rng = random.new(seed)
   tab = ocean_with_bad_news(seed, is_touch: true)
-  for (width, height) in small_phones + windows + List.filled_by(20, _ => any_window(edit rng)) {
+  drawn = List.filled_by(20, _ => any_window(edit rng))
+  for (width, height) in smallest_windows + small_phones + windows + drawn {
     expect_news_covers_no_city(tab, width, height)
     expect_button_covers_no_words(tab)
     expect tab.has_text(css(".news"), "dark")

@@ -16,7 +16,7 @@ const panel_share_of_height = 0.36
 const margin: F32 = 12
 
 // `size` is the window's, in the page's pixels.
-pub type Lens { size: Vec2, placement: Placement, home: Placement }
+pub type Lens { pub readonly size: Vec2, placement: Placement, home: Placement }
 
 // Shows all the cities, in the part of the window that the panel leaves clear.
 pub fn Lens.new(width: F64, height: F64) -> Lens {
@@ -40,6 +40,8 @@ pub fn Lens.new(width: F64, height: F64) -> Lens {
 
   Lens { size: vec2(F32(width), F32(height)), placement: home, home }
 }
+
+pub fn Lens.unmoved(self) -> Lens { Lens { ..self, placement: @home } }
 
 pub fn Lens.fits(self, width: F64, height: F64) -> Bool { @size == vec2(F32(width), F32(height)) }
 

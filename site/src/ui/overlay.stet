@@ -3,9 +3,9 @@ import browser
 import shading { vec2 }
 import ../rules/atlas { Place }
 import ../sea/chart
-import ./placards
+import ./placards { NewsShape }
 import ./state
-import ./words
+import ./words { Report }
 
 pub view Labels() {
   live arranged = placards.arrange(state.lens, state.weak_trenches, state.ringed)
@@ -60,18 +60,36 @@ view CityName(city: Place) {
 
 const most_losses = 3
 
+// The first few losses, and a count of the rest.
+fn abridged(losses: [Text]) -> List<Text> {
+  if losses.size <= most_losses { return losses }
+  losses[..most_losses] + ["And {losses.size - most_losses} more."]
+}
+
+// The news of several cuts is always in full, since it tells who took a shared strand.
+fn shape_of(report: Report) -> NewsShape {
+  if state.service.cuts.size > 1 { return :full }
+  letters = ([report.outcome] + abridged(report.losses)).join(" ").char_count()
+  placards.news_shape(state.lens, letters)
+}
+
 pub view News() {
-  <div class="news" role="status">
-    if words.report(state.service) is some(report) {
-      <section class.grave={not report.losses.is_empty()}>
+  live report = words.report(state.service)
+  live shape = @report.map(shape_of) else :full
+
+  <div class="news {@shape.name}" role="status">
+    if @report is some(report) {
+      is_grave = not report.losses.is_empty()
+      <section class.grave={is_grave}>
         <h2>{report.headline}</h2>
-        if not report.outcome.is_empty() { <p>{report.outcome}</p> }
-        for k, loss in report.losses key k {
-          if k < most_losses { <p class="loss">{loss}</p> }
-        }
-        if report.losses.size > most_losses {
-          <p class="loss">"And {report.losses.size - most_losses} more."</p>
-        }
+        <div>
+          if @shape == :full {
+            if not report.outcome.is_empty() { <p>{report.outcome}</p> }
+            for k, loss in abridged(report.losses) key k { <p class="loss">{loss}</p> }
+          } else {
+            <p class.loss={is_grave}>{report.in_brief()}</p>
+          }
+        </div>
         <button class="small" on.click={state.mend_all()}>"Mend now"</button>
       </section>
     }

@@ -1,5 +1,5 @@
-// Where the words go that name each weak trench. Sizes are in the page's pixels, and style.css
-// agrees with them.
+// Where the words go that lie over the chart. Sizes are in the page's pixels, and style.css agrees
+// with them.
 import shading { Vec2, direction, vec2 }
 import ../rules/atlas { Place, Trench }
 import ../sea/chart
@@ -100,8 +100,48 @@ fn name_of_size(lens: Lens, city: Place, size: Vec2) -> Patch {
   Patch { middle: around(lens, chart.position(city), 0).middle + offset, size }
 }
 
+// The news is given in full, or else briefly, in a strip along the top or a box in the corner.
+pub type NewsShape = full | strip | box
+
+// The first shape that hides no city or name while the chart is unmoved. `letters` is how many the
+// full news has below its headline.
+pub fn news_shape(lens: Lens, letters: Int) -> NewsShape {
+  NewsShape.all.first_where(shape => has_room(lens.unmoved(), shape, letters)) else :strip
+}
+
+fn has_room(lens: Lens, shape: NewsShape, letters: Int) -> Bool {
+  inset: F32 = if shape != :full { 4 } else if lens.is_narrow() { 8 } else { 12 }
+  top_left = vec2(if lens.is_narrow() { inset } else { 342 }, inset)
+  size = match shape {
+    :full => size_of_full_news(lens, letters)
+    :strip => vec2(344, 40)
+    :box => vec2(184, 74)
+  }
+
+  lamps = atlas.cities.map(city => around(lens, chart.position(city), 16))
+  names = atlas.cities.map(city => name_of(lens, city))
+  is_free(lens, Patch { middle: top_left + size / 2, size }, lamps + names)
+}
+
+// The height allows for a broad font, and for a headline that wraps beside its button.
+fn size_of_full_news(lens: Lens, letters: Int) -> Vec2 {
+  width = min(290, if lens.is_narrow() { lens.size.x - 16 } else { lens.size.x * 0.476 - 206 })
+  lines = (F32(letters) * 6.5 / (width - 22)).ceil()
+  vec2(width, lines * 15 + (if width < 240 { 84 } else { 56 }))
+}
+
 test "a lone weak trench always has room for its placard" {
   (width, height) = each((1440.0, 900.0), (960.0, 600.0), (800.0, 1100.0), (390.0, 800.0))
   expect Trench.all.filter(trench => arrange(Lens(width, height), [trench], [trench]).is_empty())
     == []
+}
+
+test "the news has room in a window of 667 by 342 or more, or one as upright as 375 by 553" {
+  for width in 360..2000 by 3 {
+    least = if width >= 667 { 342 } else { (width * 553).ceil_div(375) }
+    for height in least..1300 by 7 {
+      lens = Lens(F64(width), F64(height))
+      expect has_room(lens, :strip, 0) or has_room(lens, :box, 0)
+    }
+  }
 }

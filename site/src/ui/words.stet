@@ -168,6 +168,12 @@ pub fn report(service: Service) -> Report? {
   Report { headline, outcome, losses }
 }
 
+// All that's said below the headline, where there's no room for more.
+pub fn Report.in_brief(self) -> Text {
+  if @losses.is_empty() { return "Nothing went dark." }
+  "{@losses.size.with_noun("connection", "connections")} went dark."
+}
+
 // Why a connection has gone dark, if it has.
 pub fn loss(service: Service, id: Int) -> Text? {
   claim (result is not none) == (status_of(service, id) == :dark)
