@@ -199,6 +199,12 @@ pub fn Hand.release(edit self) -> Order? {
     old @sketch is some(before) and begins_in(order, before.from, before.picked)
   }
 
+  claim if @sketch is some(after)
+      and @at is some(at)
+      and chart.city_near(at, @reach) != after.from {
+    old @sketch is some(before) and after.from == before.from and after.picked == before.picked
+  }
+
   if not @is_dragging { return none }
   @is_dragging = false
   sketch = try @sketch.take()
