@@ -1,10 +1,10 @@
 // These tests move a cable from its details, and read what the page then says.
 import test_tabs { BrowserTab, becomes_true, css, wait }
-import ./rules/atlas { Place, Trench }
-import ./sea/chart
-import ./sea/lens { Lens }
-import ./ui/words
-import ./viewing { details, draw_through, open_cable, open_calm_ocean, states, totals }
+import ../rules/atlas { Place, Trench }
+import ../sea/chart
+import ../sea/lens { Lens }
+import ../ui/words
+import ./driver { details, draw_through, open_cable, open_calm_ocean, states, totals }
 
 with test_tabs
 
@@ -92,7 +92,7 @@ test "moving one of Reykjavík's cables out of the Maury Channel protects its co
   expect states(tab) == List<Text>.filled(7, "Protected")
   expect totals(tab) == "13 cables, 42,519 km, 157,966 strand-km"
 
-  viewing.cut(tab, :maury)
+  driver.cut(tab, :maury)
   [state, _, backup] = details(tab, "Reykjavík – Penzance") else panic("it has two routes")
   expect state == "On backup" and backup.starts_with("14,240 km")
 }
@@ -100,7 +100,7 @@ test "moving one of Reykjavík's cables out of the Maury Channel protects its co
 test "a cable that's moved from its far end by the keyboard keeps its name and its connections" {
   set_time_limit(5m)
   tab = open_calm_ocean()
-  viewing.link(tab, :azores, :lisbon)
+  driver.link(tab, :azores, :lisbon)
   tenants = read(tab, san_juan_azores, ".strands li")
   begin(tab, san_juan_azores)
   steer(tab, :azores, [:pico, :hayes, :tyro, :kane, :puerto_rico])
@@ -121,9 +121,9 @@ test "a cable that's moved from its far end by the keyboard keeps its name and i
     expect states(tab)[7] == "Exposed"
     expect totals(tab) == "13 cables, 43,601 km, 160,478 strand-km"
 
-    viewing.cut(tab, :atlantis)
+    driver.cut(tab, :atlantis)
     expect tab.count(css(".news h2")) == 0
-    viewing.cut(tab, :tyro)
+    driver.cut(tab, :tyro)
     [after_cut, _, carrier] = details(tab, "San Juan – Azores") else panic("it has two routes")
     expect after_cut == "On backup" and carrier.starts_with("8,680 km")
   }
@@ -164,7 +164,7 @@ test "no move is begun or finished while a trench is cut" {
   tab = open_calm_ocean()
   why = "Cables can’t be moved while a trench is cut. Mend the ocean first."
   for is_cut in [true, false] {
-    if is_cut { viewing.cut(tab, :kane) } else { tab.click("Mend now") }
+    if is_cut { driver.cut(tab, :kane) } else { tab.click("Mend now") }
     for place in 0..13 {
       open_cable(tab, place)
       expect tab.is_disabled(button) == is_cut and tab.is_visible(why) == is_cut
@@ -193,7 +193,7 @@ test "a full cable is moved when there are 30" {
   set_time_limit(10m)
   tab = open_calm_ocean()
   for _ in 0..17 {
-    viewing.lay(tab, :bermuda, [:sargasso, :barracuda, :demerara])
+    driver.lay(tab, :bermuda, [:sargasso, :barracuda, :demerara])
   }
 
   move(tab, st_johns_penzance, [:st_johns, :flemish, :gibbs, :porcupine, :penzance])
@@ -205,10 +205,10 @@ test "a full cable is moved when there are 30" {
 
 test "a move that makes a backup unsafe leaves its connection running, and shown as exposed" {
   set_time_limit(5m)
-  tab = viewing.open_empty_ocean()
-  viewing.lay(tab, :new_york, [:baltimore, :hatteras])
-  viewing.lay(tab, :new_york, [:hudson, :sohm, :muir])
-  viewing.link(tab, :new_york, :bermuda)
+  tab = driver.open_empty_ocean()
+  driver.lay(tab, :new_york, [:baltimore, :hatteras])
+  driver.lay(tab, :new_york, [:hudson, :sohm, :muir])
+  driver.link(tab, :new_york, :bermuda)
   expect states(tab) == ["Protected"]
   move(tab, 0, [:new_york, :sohm, :bermuda])
   for _ in 0..2 {
@@ -245,7 +245,7 @@ test "whatever cancels a half-drawn cable cancels a move, and so does raising it
       :escape => tab.press("escape")
       :anchor => tab.press("a")
       :cable_tool => tab.click("Cable")
-      :tap_at_sea => viewing.tap(tab, chart.bed(:tyro).middle())
+      :tap_at_sea => driver.tap(tab, chart.bed(:tyro).middle())
       :stroke_to_sea => draw_through(tab, [:azores, :kings, :biscay])
       :start_over => for target in [
         css("footer button", text: "Start over"),
@@ -294,7 +294,7 @@ test "on a phone, the panel shows the move, and a finger draws it" {
   wait(200ms)
   open_cable(tab, reykjavik_st_johns)
   tab.tap(button)
-  viewing.expect_in_sight(tab, ".moving")
+  driver.expect_in_sight(tab, ".moving")
 
   points = by_denmark.map(place => Lens(F64(width), F64(height)).on_page(chart.position(place)))
   tab.finger_down(css("canvas"), points[0].0, points[0].1)
@@ -320,7 +320,7 @@ fn has_news(tab: BrowserTab) -> Bool { tab.count(css(".news h2")) == 1 }
 
 test "no trawler spoils a slow move, and they carry on after it" {
   set_time_limit(5m)
-  tab = viewing.open_ocean(is_drawn: false)
+  tab = driver.open_ocean(is_drawn: false)
   begin(tab, san_juan_azores)
   steer(tab, :azores, [:pico, :hayes, :tyro, :kane, :puerto_rico], pause: 3s)
   expect not has_news(tab)
@@ -333,7 +333,7 @@ test "no trawler spoils a slow move, and they carry on after it" {
 // A trawler sets out after 10 calm seconds, and its anchor reaches the trench after 5 more.
 test "wherever a trawler has got to when a move begins, it cuts nothing until the move ends" {
   set_time_limit(10m)
-  tab = viewing.open_ocean(is_drawn: false)
+  tab = driver.open_ocean(is_drawn: false)
   for calm in [5s, 10.5s, 12s, 14.5s] {
     expect becomes_true(1m, () => has_news(tab))
     wait(5s)
@@ -364,11 +364,11 @@ fn draw_through_pixels(tab: BrowserTab, pixels: [(Int, Int)]) {
 
 test "a stroke that stays on a cable round two sides of a triangle isn't given the third" {
   set_time_limit(5m)
-  tab = viewing.open_empty_ocean()
-  viewing.lay(tab, :new_york, [:baltimore, :abaco, :providence])
-  viewing.lay(tab, :new_york, [:hudson, :kelvin])
-  viewing.lay(tab, :bermuda, [:hatteras, :blake])
-  viewing.link(tab, :new_york, :miami)
+  tab = driver.open_empty_ocean()
+  driver.lay(tab, :new_york, [:baltimore, :abaco, :providence])
+  driver.lay(tab, :new_york, [:hudson, :kelvin])
+  driver.lay(tab, :bermuda, [:hatteras, :blake])
+  driver.link(tab, :new_york, :miami)
   tab.resize(1280, 800)
   wait(200ms)
   for pixels in [on_the_cable, on_the_cable.reversed()] {

@@ -1,8 +1,9 @@
-// These tests read the page's words.
-import test_tabs { BrowserTab, becomes_true, css, open_tab, wait }
-import ./sea/chart
-import ./sea/opening
-import ./viewing { cut, draw_through, open_ocean, states, tap }
+// These tests use each tool, key and button, and read what the panel then says.
+import test_tabs { css, open_tab, wait }
+import ../sea/chart
+import ../sea/opening
+import ./driver { cut, draw_through, open_ocean, states, tap }
+import ./news { ocean_with_bad_news, windows }
 
 with test_tabs
 
@@ -194,55 +195,31 @@ test "a second cable can be steered into other trenches from the keyboard" {
   expect states(tab)[7] == "Protected"
 }
 
-fn after_trawler() -> BrowserTab {
-  tab = open_ocean(is_drawn: false)
-  tab.click("Repair ships")
-  expect becomes_true(30s, () => states(tab).has("On backup"))
-  tab
-}
-
-test "a trawler's cut doesn't tick the first thing to try, and a person's does" {
-  set_time_limit(5m)
-  tab = after_trawler()
-  viewing.link(tab, :bermuda, :miami)
-  expect tab.texts(css(".goal small")) == ["0 of 6 done"]
-  tab.click("Mend now")
-  cut(tab, :kane)
-  expect tab.texts(css(".goal small")) == ["1 of 6 done"]
-}
-
-test "no order, repair or harmless cut takes the credit for traffic that a trawler swung" {
-  set_time_limit(5m)
-  tab = after_trawler()
-  for step in 0..7 {
-    match step {
-      0 => viewing.lay(tab, :bermuda, [:hatteras, :blake])
-      1 => viewing.link(tab, :bermuda, :miami)
-      2 => cut(tab, :bight)
-      3 => {
-        tap(tab, chart.bed(:mid_ocean).middle())
-        for label in ["Cut the Bight Fracture", "Cut the Flemish Pass", "All connections"] {
-          tab.click(label)
-        }
-      }
-      4 => {
-        tap(tab, chart.bed(:mid_ocean).middle())
-        tab.click("Raise this cable")
-      }
-      5 => for label in ["Bermuda – Miami", "Remove this connection"] { tab.click(label) }
-      else => tab.click("Link it again")
-    }
-
-    expect states(tab).has("On backup") and tab.texts(css(".goal small")) == ["0 of 6 done"]
-  }
-}
-
 test "a line counts the connections in each state" {
   set_time_limit(5m)
   tab = open_ocean(is_drawn: false)
   expect tab.texts(css(".census")) == ["6 protected and 1 exposed"]
   cut(tab, :kane)
   expect tab.texts(css(".census")) == ["5 at risk, 1 on backup and 1 exposed"]
+}
+
+test "every connection is counted, on a line that stays in sight as the rows scroll" {
+  set_time_limit(10m)
+  tab = ocean_with_bad_news(0)
+  (badges, line) = (states(tab), tab.texts(css(".census"))[0])
+  counts = line.replace(" and ", ", ").replace(" with ", " ").split_text(", ").list()
+  expect counts.size == Set.of(badges).size
+  for badge in badges {
+    expect counts.has("{badges.count(it => it == badge)} {badge.lower_ascii()}")
+  }
+
+  for (width, height) in windows {
+    tab.resize(width, height)
+    tab.focus(tab.texts(css(".roster .name"))[23])
+    wait(200ms)
+    (census, panel) = (tab.bounding_box(css(".census")), tab.bounding_box(css(".panel")))
+    expect panel.y <= census.y and census.y + census.height <= panel.y + panel.height
+  }
 }
 
 test "the details of a connection that's at risk or on backup name the cut that would put it out" {

@@ -1,10 +1,10 @@
-// Helpers for tests that look at the picture.
-import shading { Vec2, vec2 }
+// Drives the page as a person would, and reads it back, for the tests in this folder.
+import shading { Vec2 }
 import test_tabs { BrowserTab, css, open_blank_tab, wait }
-import ./rules/atlas { Place, Trench }
-import ./sea/chart
-import ./sea/lens { Lens }
-import ./ui/words
+import ../rules/atlas { Place, Trench }
+import ../sea/chart
+import ../sea/lens { Lens }
+import ../ui/words
 
 const width = 960
 const height = 600
@@ -35,21 +35,6 @@ pub fn develop(tab: BrowserTab) {
 }
 
 pub fn on_page(point: Vec2) -> (F64, F64) { Lens(F64(width), F64(height)).on_page(point) }
-
-pub data Color { r: Int, g: Int, b: Int }
-
-pub fn color_at(tab: BrowserTab, point: Vec2) -> Color {
-  (x, y) = on_page(point)
-  seen = tab.color_at(css("canvas"), x, y)
-  Color { r: Int(seen.r), g: Int(seen.g), b: Int(seen.b) }
-}
-
-pub fn Color.brightness(self) -> Int { @r + @g + @b }
-
-// The colors at five by five points of a square, which is `radius` degrees from middle to side.
-pub fn colors_around(tab: BrowserTab, middle: Vec2, radius: F32) -> List<Color> {
-  List.filled_by(25, k => color_at(tab, middle + (vec2(F32(k % 5), F32(k / 5)) - 2) * radius / 2))
-}
 
 pub fn point_at(tab: BrowserTab, point: Vec2) {
   (x, y) = on_page(point)

@@ -1,8 +1,8 @@
 // These tests move the chart while a cable or a link is half made.
 import test_tabs { BrowserTab, css, wait }
-import ./rules/atlas { Place }
-import ./sea/chart
-import ./viewing { open_ocean }
+import ../rules/atlas { Place }
+import ../sea/chart
+import ./driver { open_ocean }
 
 with test_tabs
 
@@ -66,7 +66,7 @@ fn progress(tab: BrowserTab) -> List<Text> {
   tab.texts(css(".toolbox .hint, .toolbox .trenches button, .roster .name, .cables summary"))
 }
 
-fn at_city(city: Place) -> (F64, F64) { viewing.on_page(chart.position(city)) }
+fn at_city(city: Place) -> (F64, F64) { driver.on_page(chart.position(city)) }
 
 // A change of size puts the chart back where it began.
 fn recenter(tab: BrowserTab) {
@@ -97,8 +97,8 @@ test "whatever is half made outlasts every way of moving the chart, wherever tha
 
 test "a move outlasts every way of moving the chart, before its course is begun and after" {
   set_time_limit(10m)
-  tab = viewing.open_calm_ocean()
-  viewing.open_cable(tab, 10)
+  tab = driver.open_calm_ocean()
+  driver.open_cable(tab, 10)
   for label in ["Move this cable", "Start at Dakar"] {
     tab.press_in(label, "enter")
     before = progress(tab)

@@ -1,4 +1,4 @@
-// These tests move cables to other courses.
+// These tests move cables to other courses in a World, with no page.
 import random
 import ../rules/atlas { Trench }
 import ../rules/model

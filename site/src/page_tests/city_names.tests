@@ -1,8 +1,8 @@
 // These tests move the focus over a zoomed chart, and measure where the names are.
 import test_tabs { BoundingBox, BrowserTab, css, wait }
-import ./rules/atlas { Place }
-import ./sea/chart
-import ./viewing { open_calm_ocean }
+import ../rules/atlas { Place }
+import ../sea/chart
+import ./driver { open_calm_ocean }
 
 with test_tabs
 
@@ -23,7 +23,7 @@ test "Tab brings Reykjavík into the window, and leaves its name beside its lamp
   expect tab.is_focused("Reykjavík")
 
   // The lamp is the only thing here that's so bright.
-  viewing.develop(tab)
+  driver.develop(tab)
   name = tab.bounding_box(css(".city", text: "Reykjavík"))
   expect name.y >= 0.0
   expect tab.color_at(css("canvas"), name.x - 14.0, name.y + name.height / 2.0).r > 200

@@ -1,6 +1,6 @@
 // These tests read what the page says of the strands in use, and change a cable's strands.
 import test_tabs { BrowserTab, css, wait }
-import ./viewing { details, open_cable, open_calm_ocean, set_strands, totals }
+import ./driver { details, open_cable, open_calm_ocean, set_strands, totals }
 
 with test_tabs
 
@@ -62,7 +62,7 @@ test "a cable is thinned under traffic that's on its backup, on the third and fo
     for label in [name, "Remove this connection"] { tab.click(label) }
   }
 
-  viewing.cut(tab, :gambia)
+  driver.cut(tab, :gambia)
   before = details(tab, "Fortaleza – Lisbon")
   expect before[0] == "On backup" and before[2].starts_with("16,505 km")
   open_cable(tab, 0)
@@ -86,13 +86,13 @@ test "a cable is thinned under traffic that's on its backup, on the third and fo
 
 test "choosing the count that a cable already has isn't an order" {
   set_time_limit(5m)
-  tab = viewing.open_empty_ocean()
-  viewing.lay(tab, :new_york, [:hudson, :kelvin])
-  viewing.lay(tab, :new_york, [:hudson, :sohm, :muir])
-  viewing.link(tab, :new_york, :bermuda)
+  tab = driver.open_empty_ocean()
+  driver.lay(tab, :new_york, [:hudson, :kelvin])
+  driver.lay(tab, :new_york, [:hudson, :sohm, :muir])
+  driver.link(tab, :new_york, :bermuda)
   for label in ["New York – Bermuda", "Cut the Kelvin Gap", "All connections"] { tab.click(label) }
   set_strands(tab, 1, 4)
-  expect viewing.states(tab) == ["Dark"]
+  expect driver.states(tab) == ["Dark"]
   set_strands(tab, 1, 2)
-  expect viewing.states(tab) == ["Exposed"]
+  expect driver.states(tab) == ["Exposed"]
 }

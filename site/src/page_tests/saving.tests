@@ -1,10 +1,10 @@
 // These tests look for ways to lose what a person has built.
 import json
 import test_tabs { BrowserTab, css, wait }
-import ./rules/atlas
-import ./sea/chart
-import ./sea/logbook { Logbook }
-import ./viewing { cut, details, draw_through, lay, link, open_ocean, states }
+import ../rules/atlas
+import ../sea/chart
+import ../sea/logbook { Logbook }
+import ./driver { cut, details, draw_through, lay, link, open_ocean, states }
 
 with test_tabs
 
@@ -36,15 +36,15 @@ fn make(tab: BrowserTab, change: Change) {
       tab.press(if change == :lay { "c" } else { "l" })
       draw_through(tab, [:miami, :bermuda])
     }
-    :resize => viewing.set_strands(tab, 0, 6)
+    :resize => driver.set_strands(tab, 0, 6)
     :move => {
-      viewing.open_cable(tab, 12)
+      driver.open_cable(tab, 12)
       tab.click("Move this cable")
       draw_through(tab, [:reykjavik, :irminger, :gibbs, :flemish, :st_johns])
       tab.press("escape")
     }
     :raise => {
-      viewing.tap(tab, chart.bed(:faraday).middle())
+      driver.tap(tab, chart.bed(:faraday).middle())
       tab.click("Raise this cable")
     }
     :lay_again => tab.click("Lay it again")
@@ -97,7 +97,7 @@ test "a save that can't be used gives the opening network, and isn't erased by a
 }
 
 fn on_detour() -> BrowserTab {
-  tab = viewing.open_empty_ocean()
+  tab = driver.open_empty_ocean()
   lay(tab, :new_york, [:hudson, :kelvin])
   link(tab, :new_york, :bermuda)
   cut(tab, :kelvin)
@@ -118,7 +118,7 @@ test "a connection is back from its detour after a repair, and after a reload" {
 
 test "a backup that waits for a repair is there after a reload" {
   set_time_limit(5m)
-  tab = viewing.open_empty_ocean()
+  tab = driver.open_empty_ocean()
   lay(tab, :lisbon, [:setubal, :gloria])
   lay(tab, :lisbon, [:setubal, :madeira, :hayes, :pico])
   lay(tab, :lisbon, [:nazare, :whittard])
@@ -143,7 +143,7 @@ test "every kind of repair saves the routes that it gives" {
   match each(Repair.all) {
     :key => tab.press("m")
     :details => {
-      viewing.tap(tab, chart.bed(:kelvin).middle())
+      driver.tap(tab, chart.bed(:kelvin).middle())
       tab.click("Cut the Kelvin Gap")
     }
     :ship => {

@@ -1,18 +1,33 @@
 // These tests look for each kind of thing in the picture.
 import shading { Vec2, vec2 }
 import test_tabs { BrowserTab, css, wait }
-import ./paint/wildlife
-import ./rules/atlas { Trench }
-import ./rules/network { Network }
-import ./rules/routes { Leg }
-import ./sea/breaks { Break }
-import ./sea/chart
-import ./sea/layout { Layout }
-import ./sea/opening
-import ./sea/world { World }
-import ./viewing { Color, color_at, colors_around, develop, open_ocean, pull, pull_across }
+import ../paint/wildlife
+import ../rules/atlas { Trench }
+import ../rules/network { Network }
+import ../rules/routes { Leg }
+import ../sea/breaks { Break }
+import ../sea/chart
+import ../sea/layout { Layout }
+import ../sea/opening
+import ../sea/world { World }
+import ./driver { develop, open_ocean, pull, pull_across }
 
 with test_tabs
+
+data Color { r: Int, g: Int, b: Int }
+
+fn color_at(tab: BrowserTab, point: Vec2) -> Color {
+  (x, y) = driver.on_page(point)
+  seen = tab.color_at(css("canvas"), x, y)
+  Color { r: Int(seen.r), g: Int(seen.g), b: Int(seen.b) }
+}
+
+fn Color.brightness(self) -> Int { @r + @g + @b }
+
+// The colors at five by five points of a square, which is `radius` degrees from middle to side.
+fn colors_around(tab: BrowserTab, middle: Vec2, radius: F32) -> List<Color> {
+  List.filled_by(25, k => color_at(tab, middle + (vec2(F32(k % 5), F32(k / 5)) - 2) * radius / 2))
+}
 
 // A point on a strand of one of the opening cables, which is this share of the way along.
 fn on_strand(cable_id: Int, strand: Int, share: F32 = 0.5) -> Vec2 {
@@ -154,7 +169,7 @@ test "a trawler comes to a calm ocean, and cuts the trench that it crosses" {
 test "a cleared ocean is drawn empty, and can be started over" {
   set_time_limit(12m)
   tab = open_ocean()
-  viewing.cut(tab, :vema)
+  driver.cut(tab, :vema)
   tab.click("Clear the ocean")
   tab.click(css("dialog .danger"))
   wait(4s)
@@ -166,14 +181,14 @@ test "a cleared ocean is drawn empty, and can be started over" {
   tab.click(css("dialog .danger"))
   wait(5s)
   develop(tab)
-  expect viewing.states(tab).size == 7 and shines_aqua(tab, 1, 0)
+  expect driver.states(tab).size == 7 and shines_aqua(tab, 1, 0)
 }
 
 test "the network and its picture come back after the GPU is lost" {
   set_time_limit(12m)
   tab = open_ocean(is_drawn: false)
   tab.click("Repair ships")
-  viewing.cut(tab, :imarssuak)
+  driver.cut(tab, :imarssuak)
   wait(5s)
   tab.lose_gpu(missing_for: 1s)
   wait(1900ms)
@@ -190,7 +205,7 @@ test "a connection with no route hangs over the water as a dashed arc" {
   on_arc = List.filled_by(6, k => arc.at(arc.length() * 0.42 + F32(k) * 0.25))
   expect on_arc.all(point => color_at(tab, point).b < 110)
   tab.click("Link")
-  viewing.draw_through(tab, [:cayenne, :las_palmas])
+  driver.draw_through(tab, [:cayenne, :las_palmas])
   wait(3s)
   develop(tab)
   expect on_arc.any(point => color_at(tab, point).b > 130)
@@ -207,14 +222,14 @@ test "the cut that a connection's details name is ringed while they're open" {
   set_time_limit(12m)
   tab = open_ocean()
   tab.click("Repair ships")
-  viewing.cut(tab, :kane)
+  driver.cut(tab, :kane)
   tab.click("Miami – Fortaleza")
   wait(5s)
   develop(tab)
   expect is_ringed(tab, :anegada) and is_ringed(tab, :maury) and not is_ringed(tab, :navidad)
 
   for label in ["Mend now", "All connections"] { tab.click(label) }
-  viewing.cut(tab, :canary)
+  driver.cut(tab, :canary)
   tab.click("New York – Penzance")
   wait(5s)
   develop(tab)
@@ -232,7 +247,7 @@ test "a cable is drawn at its new thickness" {
   path = Layout(network).trace([Leg { cable: network.cables[12], strand: 0, is_forward: true }])
   edge = List.filled_by(8, k => path.at(path.length() * (0.55 + F32(k) * 0.01)))
   expect edge.sum(point => color_at(tab, point).r) < 8 * 20
-  viewing.set_strands(tab, 12, 6)
+  driver.set_strands(tab, 12, 6)
   develop(tab)
   expect edge.sum(point => color_at(tab, point).r) > 8 * 35
 }
@@ -253,7 +268,7 @@ test "the cables of a remedy are picked out while it's open, and no others" {
   set_time_limit(12m)
   tab = open_ocean()
   tab.click("Stray trawlers")
-  viewing.link(tab, :azores, :lisbon)
+  driver.link(tab, :azores, :lisbon)
   wait(5s)
   tab.click("Azores – Lisbon")
   develop(tab)
@@ -273,7 +288,7 @@ test "a cable stays where it is until it's moved, and then its traffic and its r
   network.move_cable(11, [:denmark, :bight, :rockall, :goban])
   strand = Layout(network).trace([Leg { cable: network.cables[11], strand: 0, is_forward: true }])
   in_trench = List.filled_by(8, k => strand.at(5 + F32(k) * 0.3))
-  viewing.open_cable(tab, 11)
+  driver.open_cable(tab, 11)
   tab.click("Move this cable")
   develop(tab)
 
@@ -281,7 +296,7 @@ test "a cable stays where it is until it's moved, and then its traffic and its r
   expect in_trench.all(point => color_at(tab, point).r < 100)
   expect is_ringed(tab, :maury) and not is_ringed(tab, :bight)
 
-  viewing.draw_through(tab, [:reykjavik, :irminger, :rockall, :porcupine, :penzance])
+  driver.draw_through(tab, [:reykjavik, :irminger, :rockall, :porcupine, :penzance])
   tab.press("escape")
   wait(5s)
   develop(tab)

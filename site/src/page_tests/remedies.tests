@@ -2,12 +2,12 @@
 import json
 import random
 import test_tabs { BrowserTab, css, wait }
-import ./rules/atlas { Place }
-import ./rules/remedy { remedy_for }
-import ./sea/crowds
-import ./sea/logbook { Logbook }
-import ./ui/words
-import ./viewing { details, expect_in_sight, link, open_calm_ocean, set_strands, states, totals }
+import ../rules/atlas { Place }
+import ../rules/remedy { remedy_for }
+import ../sea/crowds
+import ../sea/logbook { Logbook }
+import ../ui/words
+import ./driver { details, expect_in_sight, link, open_calm_ocean, set_strands, states, totals }
 
 with test_tabs
 
@@ -46,7 +46,7 @@ test "a remedy names only the full cable that's needed, and waits for a cut to b
   link(tab, :azores, :lisbon)
   expect states(tab)[7] == "Exposed" and remedy_of(tab, "Azores – Lisbon") == just_st_johns
 
-  viewing.cut(tab, :kane)
+  driver.cut(tab, :kane)
   tab.click("Azores – Lisbon")
   expect named(tab) == just_st_johns and tab.is_disabled(button)
   expect tab.texts(css(".remedy p")) == [
@@ -61,7 +61,7 @@ test "a remedy names only the full cable that's needed, and waits for a cut to b
   tab.reload()
   wait(200ms)
   expect states(tab)[7] == "Protected" and totals(tab).ends_with(" 164,370 strand-km")
-  viewing.open_cable(tab, 0)
+  driver.open_cable(tab, 0)
   expect tab.has_text(css(".tally"), "of 6 strands")
 }
 
@@ -155,7 +155,7 @@ test "the button can't be pressed if its twin would be a 31st cable" {
   set_time_limit(10m)
   tab = short_of_a_twin()
   for _ in 0..17 {
-    viewing.lay(tab, :bermuda, [:sargasso, :barracuda, :demerara])
+    driver.lay(tab, :bermuda, [:sargasso, :barracuda, :demerara])
   }
 
   expect totals(tab).starts_with("30 cables")
@@ -165,7 +165,7 @@ test "the button can't be pressed if its twin would be a 31st cable" {
     == ["That would make 31 cables, and the ocean has room for 30. Raise 1 first."]
 
   tab.click("All connections")
-  viewing.open_cable(tab, 13)
+  driver.open_cable(tab, 13)
   tab.click("Raise this cable")
   expect press_button_of(tab, "Azores – St John’s") == "Protected"
   expect totals(tab).starts_with("30 cables")
@@ -174,12 +174,12 @@ test "the button can't be pressed if its twin would be a 31st cable" {
 test "a remedy keeps up with the orders that are given while it's open, even in a broken ocean" {
   set_time_limit(5m)
   tab = short_of_a_twin()
-  if each(false, true) { viewing.cut(tab, :kane) }
+  if each(false, true) { driver.cut(tab, :kane) }
   tab.click("Azores – St John’s")
   expect named(tab) == with_twin
-  viewing.lay(tab, :penzance, [:whittard, :nazare])
+  driver.lay(tab, :penzance, [:whittard, :nazare])
   expect named(tab) == ["2,294 km", with_twin[1]]
-  viewing.lay(tab, :new_york, [:hudson, :laurentian])
+  driver.lay(tab, :new_york, [:hudson, :laurentian])
   expect named(tab) == [] and tab.count(css(".inspector h3 small")) == 2
 }
 
@@ -196,7 +196,7 @@ test "a remedy, a cable's strands and the list fit in a small window and on a ph
     expect not tab.overflows_horizontally(css(".inspector"))
 
     tab.press("escape")
-    viewing.open_cable(tab, 0)
+    driver.open_cable(tab, 0)
     tab.press("tab")
     expect tab.is_focused("2 strands")
     expect_in_sight(tab, ".inspector .segmented")

@@ -1,73 +1,20 @@
-// These tests measure the words that lie over the chart, as the browser lays them out.
+// These tests read the news of a cut, and measure where it lies.
 import json
 import random
 import test_tabs { BoundingBox, BrowserTab, css, wait }
-import ./rules/atlas { Place, Trench }
-import ./rules/network { Network }
-import ./rules/planner
-import ./rules/routes
-import ./rules/service { Service }
-import ./sea/chart
-import ./sea/crowds
-import ./sea/lens { Lens }
-import ./sea/logbook { Logbook }
-import ./ui/words
-import ./viewing { open_ocean }
+import ../rules/atlas { Trench }
+import ../rules/network { Network }
+import ../rules/planner
+import ../rules/routes
+import ../rules/service { Service }
+import ../sea/chart
+import ../sea/crowds
+import ../sea/lens { Lens }
+import ../sea/logbook { Logbook }
+import ../ui/words
+import ./driver { open_ocean }
 
 with test_tabs
-
-// Each pair of cities has one cable and one connection, in an ocean that's otherwise empty.
-fn exposed_ocean(pairs: [(Place, Place)]) -> BrowserTab {
-  tab = open_ocean(is_drawn: false)
-  tab.click("Clear the ocean")
-  tab.click(css("dialog .danger"))
-  for key in ["c", "l"] {
-    tab.press(key)
-    for (from, to) in pairs { viewing.draw_through(tab, [from, to]) }
-  }
-
-  tab
-}
-
-// No warning leaves the window, or meets the panel, a city's name or another warning.
-fn expect_readable(tab: BrowserTab, width: Size, height: Size) {
-  tab.resize(width, height)
-  wait(200ms)
-  var taken = atlas.cities.map(city => tab.bounding_box(css(".city", text: city.title)))
-  taken.push(tab.bounding_box(css(".panel")))
-  for text in tab.texts(css(".weak")) {
-    box = tab.bounding_box(css(".weak", text: text))
-    expect 0.0 <= box.x <= F64(width) - box.width and 0.0 <= box.y <= F64(height) - box.height
-    expect not tab.overflows_horizontally(css(".weak", text: text))
-    for other in taken {
-      expect box.x + box.width <= other.x
-        or other.x + other.width <= box.x
-        or box.y + box.height <= other.y
-        or other.y + other.height <= box.y
-    }
-
-    taken.push(box)
-  }
-}
-
-test "the warnings for both of Penzance's trenches can be read" {
-  set_time_limit(5m)
-  tab = exposed_ocean([(:penzance, :lisbon), (:penzance, :reykjavik)])
-  expect_readable(tab, 960, 600)
-  expect tab.texts(css(".weak b")) == ["Goban Canyon", "Whittard Canyon"]
-}
-
-test "the warnings on random oceans can be read, in windows of any shape" {
-  set_time_limit(10m)
-  var rng = random.new(each(0..3)), cities = copy atlas.cities
-  rng.shuffle(edit cities)
-  tab = exposed_ocean(List.filled_by(7, k => (cities[k * 2], cities[k * 2 + 1])))
-  sizes: List<(Size, Size)> = [(1440, 900), (960, 600), (800, 1100), (390, 800), (844, 390)]
-  for (width, height) in sizes {
-    expect_readable(tab, width, height)
-    expect tab.count(css(".weak")) >= (if min(width, height) >= 600 { 7 } else { 3 })
-  }
-}
 
 fn expect_news_covers_no_city(tab: BrowserTab, width: Size, height: Size) {
   tab.resize(width, height)
@@ -87,7 +34,7 @@ fn expect_news_covers_no_city(tab: BrowserTab, width: Size, height: Size) {
 test "the news of a cut in the Kane Fracture doesn't cover Qaqortoq" {
   set_time_limit(5m)
   tab = open_ocean(is_drawn: false)
-  viewing.cut(tab, :kane)
+  driver.cut(tab, :kane)
   expect_news_covers_no_city(tab, 960, 600)
 }
 
@@ -100,7 +47,7 @@ fn expect_button_covers_no_words(tab: BrowserTab) {
 
 test "on a small phone, the news of a cut covers no city, and its button covers no words" {
   set_time_limit(10m)
-  tab = viewing.open_calm_ocean(is_touch: true)
+  tab = driver.open_calm_ocean(is_touch: true)
   for (width, height) in small_phones {
     for (trench, outcome) in [
       (Trench.kane, "Nothing went dark."),
@@ -108,7 +55,7 @@ test "on a small phone, the news of a cut covers no city, and its button covers 
     ] {
       tab.resize(960, 600)
       wait(200ms)
-      viewing.cut(tab, trench)
+      driver.cut(tab, trench)
       expect_news_covers_no_city(tab, width, height)
       expect_button_covers_no_words(tab)
       expect tab.texts(css(".news :is(h2, p)")) == ["The {trench.title} is cut", outcome]
@@ -135,12 +82,12 @@ fn bad_news(edit rng: random.Rng) -> (Network, Trench) {
   }
 }
 
-fn ocean_with_bad_news(seed: Int, is_touch: Bool = false) -> BrowserTab {
+pub fn ocean_with_bad_news(seed: Int, is_touch: Bool = false) -> BrowserTab {
   var rng = random.new(seed)
   (network, worst) = bad_news(edit rng)
   victim = network.connections.values().first_where(it => routes.lies_in(it.working, worst))
 
-  tab = viewing.open_empty_ocean(is_touch: is_touch)
+  tab = driver.open_empty_ocean(is_touch: is_touch)
   tab.store(:local, "network", json.encode(Logbook(network)))
   wait(200ms)
   tab.click(words.name_of(victim else panic("somebody works there")))
@@ -148,7 +95,9 @@ fn ocean_with_bad_news(seed: Int, is_touch: Bool = false) -> BrowserTab {
   tab
 }
 
-const windows: List<(Size, Size)> = [(960, 600), (1024, 768), (1280, 720), (1440, 900), (390, 800)]
+pub const windows: List<(Size, Size)> = [
+  (960, 600), (1024, 768), (1280, 720), (1440, 900), (390, 800),
+]
 
 test "the longest news of one cut covers no city or name" {
   set_time_limit(10m)
@@ -177,24 +126,5 @@ test "by touch, the longest news of one cut covers nothing, in any window that's
     expect_news_covers_no_city(tab, width, height)
     expect_button_covers_no_words(tab)
     expect tab.has_text(css(".news"), "dark")
-  }
-}
-
-test "every connection is counted, on a line that stays in sight as the rows scroll" {
-  set_time_limit(10m)
-  tab = ocean_with_bad_news(0)
-  (badges, line) = (viewing.states(tab), tab.texts(css(".census"))[0])
-  counts = line.replace(" and ", ", ").replace(" with ", " ").split_text(", ").list()
-  expect counts.size == Set.of(badges).size
-  for badge in badges {
-    expect counts.has("{badges.count(it => it == badge)} {badge.lower_ascii()}")
-  }
-
-  for (width, height) in windows {
-    tab.resize(width, height)
-    tab.focus(tab.texts(css(".roster .name"))[23])
-    wait(200ms)
-    (census, panel) = (tab.bounding_box(css(".census")), tab.bounding_box(css(".panel")))
-    expect panel.y <= census.y and census.y + census.height <= panel.y + panel.height
   }
 }

@@ -1,18 +1,18 @@
 // These tests choose a cable's first trenches by name, and then a city.
 import test_tabs { BrowserTab, css }
-import ./rules/atlas { Place, Trench }
-import ./sea/chart
-import ./ui/words
-import ./viewing { open_cable, open_calm_ocean, states, totals }
+import ../rules/atlas { Place, Trench }
+import ../sea/chart
+import ../ui/words
+import ./driver { open_cable, open_calm_ocean, states, totals }
 
 with test_tabs
 
 type Means = mouse | finger | keyboard
 
 fn choose(tab: BrowserTab, city: Place, means: Means) {
-  (x, y) = viewing.on_page(chart.position(city))
+  (x, y) = driver.on_page(chart.position(city))
   match means {
-    :mouse => viewing.tap(tab, chart.position(city))
+    :mouse => driver.tap(tab, chart.position(city))
     :finger => {
       tab.finger_down(css("canvas"), x, y)
       tab.finger_up()
