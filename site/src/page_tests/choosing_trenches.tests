@@ -2,8 +2,7 @@
 import test_tabs { BrowserTab, css }
 import ../rules/atlas { Place, Trench }
 import ../sea/chart
-import ../ui/words
-import ./driver { open_cable, open_calm_ocean, states, totals }
+import ./driver { course_of, open_cable, open_calm_ocean, states, totals }
 
 with test_tabs
 
@@ -23,22 +22,8 @@ fn choose(tab: BrowserTab, city: Place, means: Means) {
 
 fn go_by(tab: BrowserTab, from: Place, trenches: [Trench], to: Place, means: Means) {
   choose(tab, from, means)
-  var here = from
-  for trench in trenches {
-    tab.click(words.way_from(here, trench))
-    here = trench.across_from(here)
-  }
-
+  for label in driver.buttons_along(from, trenches) { tab.click(label) }
   choose(tab, to, means)
-}
-
-// The length of the cable at this place in the list, and then the first word of each trench.
-fn course_of(tab: BrowserTab, place: Int) -> Text {
-  open_cable(tab, place)
-  length = tab.texts(css(".inspector h3 small"))[0].replace(" of trenches", "")
-  trenches = tab.texts(css(".inspector .trenches button")).map(title => copy title.cut(' ').0)
-  tab.press("escape")
-  "{length}: {trenches.join(", ")}"
 }
 
 test "a cable begins in the trenches that were chosen, and goes on by the shortest way" {

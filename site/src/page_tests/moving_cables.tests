@@ -3,8 +3,10 @@ import test_tabs { BrowserTab, becomes_true, css, wait }
 import ../rules/atlas { Place, Trench }
 import ../sea/chart
 import ../sea/lens { Lens }
-import ../ui/words
-import ./driver { details, draw_through, open_cable, open_calm_ocean, states, totals }
+import ./driver {
+  course_of, details, draw_through, in_cable_details, in_cable_list, open_cable, open_calm_ocean,
+  states, totals,
+}
 
 with test_tabs
 
@@ -44,33 +46,10 @@ fn tab_to(tab: BrowserTab, label: Str) {
 
 // `pause` is the time that each choice takes.
 fn steer(tab: BrowserTab, from: Place, course: [Trench], pause: Duration = 0s) {
-  wait(pause)
-  tab_to(tab, "Start at {from.title}")
-  var here = from
-  for trench in course {
+  for label in ["Start at {from.title}"] + driver.buttons_along(from, course) {
     wait(pause)
-    tab_to(tab, words.way_from(here, trench))
-    here = trench.across_from(here)
+    tab_to(tab, label)
   }
-}
-
-// What matches in a cable's details.
-fn read(tab: BrowserTab, place: Int, selector: Str) -> List<Text> {
-  open_cable(tab, place)
-  found = tab.texts(css(".inspector {selector}"))
-  tab.press("escape")
-  found
-}
-
-fn length_of(tab: BrowserTab, place: Int) -> Text {
-  read(tab, place, "h3 small")[0].replace(" of trenches", "")
-}
-
-fn row(tab: BrowserTab, place: Int) -> Text {
-  tab.press_in(css(".cables summary"), "enter")
-  found = tab.texts(css(".cables button"))[place] + ", " + tab.texts(css(".load"))[place]
-  tab.press_in(css(".cables summary"), "enter")
-  found
 }
 
 fn notice(tab: BrowserTab) -> List<Text> { tab.texts(css(".moving h2")) }
@@ -87,8 +66,9 @@ test "moving one of Reykjavík's cables out of the Maury Channel protects its co
     == ["Denmark Strait", "Reykjanes Rift", "Mid-Ocean Canyon", "Flemish Pass"]
 
   tab.press("escape")
-  expect length_of(tab, reykjavik_st_johns) == "3,643 km"
-  expect row(tab, 12) == "Reykjavík – St John’s by the Denmark Strait, 1 of 2"
+  expect course_of(tab, reykjavik_st_johns) == "3,643 km: Denmark, Reykjanes, Mid-Ocean, Flemish"
+  expect in_cable_list(tab, "button")[12] == "Reykjavík – St John’s by the Denmark Strait"
+  expect in_cable_list(tab, ".load")[12] == "1 of 2"
   expect states(tab) == List<Text>.filled(7, "Protected")
   expect totals(tab) == "13 cables, 42,519 km, 157,966 strand-km"
 
@@ -101,7 +81,7 @@ test "a cable that's moved from its far end by the keyboard keeps its name and i
   set_time_limit(5m)
   tab = open_calm_ocean()
   driver.link(tab, :azores, :lisbon)
-  tenants = read(tab, san_juan_azores, ".strands li")
+  tenants = in_cable_details(tab, san_juan_azores, ".strands li")
   begin(tab, san_juan_azores)
   steer(tab, :azores, [:pico, :hayes, :tyro, :kane, :puerto_rico])
   tab.press("escape")
@@ -113,9 +93,9 @@ test "a cable that's moved from its far end by the keyboard keeps its name and i
       for label in ["Repair ships", "Stray trawlers"] { tab.click(label) }
     }
 
-    expect read(tab, san_juan_azores, "h2") == ["San Juan – Azores cable"]
-    expect length_of(tab, san_juan_azores) == "5,999 km"
-    expect read(tab, san_juan_azores, ".strands li") == tenants
+    expect in_cable_details(tab, san_juan_azores, "h2") == ["San Juan – Azores cable"]
+    expect course_of(tab, san_juan_azores) == "5,999 km: Puerto, Kane, Tyro, Hayes, Pico"
+    expect in_cable_details(tab, san_juan_azores, ".strands li") == tenants
     [state, _, backup] = details(tab, "Dakar – Penzance") else panic("it has two routes")
     expect state == "Protected" and backup.starts_with("25,008 km")
     expect states(tab)[7] == "Exposed"
@@ -155,8 +135,9 @@ test "a course to another city is refused, and after Escape the same stroke lays
   draw_through(tab, stroke)
   tab.press("escape")
   expect totals(tab).starts_with("14 cables")
-  expect read(tab, 13, ".trenches button") == ["Gloria Fault", "Agadir Canyon"]
-  expect read(tab, azores_lisbon, ".trenches button") == ["Gloria Fault", "Setúbal Canyon"]
+  expect in_cable_details(tab, 13, ".trenches button") == ["Gloria Fault", "Agadir Canyon"]
+  expect in_cable_details(tab, azores_lisbon, ".trenches button")
+    == ["Gloria Fault", "Setúbal Canyon"]
 }
 
 test "no move is begun or finished while a trench is cut" {
@@ -197,8 +178,11 @@ test "a full cable is moved when there are 30" {
   }
 
   move(tab, st_johns_penzance, [:st_johns, :flemish, :gibbs, :porcupine, :penzance])
-  expect totals(tab).starts_with("30 cables") and length_of(tab, st_johns_penzance) == "3,959 km"
-  expect row(tab, st_johns_penzance) == "St John’s – Penzance by the Flemish Pass, 4 of 4 Full"
+  expect totals(tab).starts_with("30 cables")
+  expect course_of(tab, st_johns_penzance) == "3,959 km: Flemish, Mid-Ocean, Charlie-Gibbs, Goban"
+  expect in_cable_list(tab, "button")[st_johns_penzance]
+    == "St John’s – Penzance by the Flemish Pass"
+  expect in_cable_list(tab, ".load")[st_johns_penzance] == "4 of 4 Full"
   [state, working, _] = details(tab, "New York – Penzance") else panic("it has two routes")
   expect state == "Protected" and working.starts_with("6,253 km")
 }
@@ -325,7 +309,7 @@ test "no trawler spoils a slow move, and they carry on after it" {
   steer(tab, :azores, [:pico, :hayes, :tyro, :kane, :puerto_rico], pause: 3s)
   expect not has_news(tab)
   tab.press("escape")
-  expect length_of(tab, san_juan_azores) == "5,999 km"
+  expect course_of(tab, san_juan_azores) == "5,999 km: Puerto, Kane, Tyro, Hayes, Pico"
   expect totals(tab).starts_with("13 cables, 43,601 km")
   expect becomes_true(1m, () => has_news(tab))
 }
@@ -376,16 +360,17 @@ test "a stroke that stays on a cable round two sides of a triangle isn't given t
     draw_through_pixels(tab, pixels)
     expect notice(tab) == [] and tab.count(css(".toast")) == 0
     tab.press("escape")
-    expect length_of(tab, 0) == "2,806 km" and states(tab) == ["Protected"]
+    expect course_of(tab, 0) == "2,806 km: Baltimore, Abaco, Providence"
+    expect states(tab) == ["Protected"]
   }
 
   tab.click("Cable")
   draw_through_pixels(tab, on_the_cable)
-  expect read(tab, 3, ".trenches button")
+  expect in_cable_details(tab, 3, ".trenches button")
     == ["Baltimore Canyon", "Abaco Canyon", "Providence Channel"]
 
   begin(tab, 0)
   draw_through_pixels(tab, [(478, 292), (493, 386), (413, 445)])
   tab.press("escape")
-  expect length_of(tab, 0) == "1,992 km"
+  expect course_of(tab, 0) == "1,992 km: Baltimore, Blake"
 }

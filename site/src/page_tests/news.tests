@@ -1,5 +1,4 @@
 // These tests read the news of a cut, and measure where it lies.
-import json
 import random
 import test_tabs { BoundingBox, BrowserTab, css, wait }
 import ../rules/atlas { Trench }
@@ -10,7 +9,6 @@ import ../rules/service { Service }
 import ../sea/chart
 import ../sea/crowds
 import ../sea/lens { Lens }
-import ../sea/logbook { Logbook }
 import ../ui/words
 import ./driver { open_ocean }
 
@@ -88,8 +86,7 @@ pub fn ocean_with_bad_news(seed: Int, is_touch: Bool = false) -> BrowserTab {
   victim = network.connections.values().first_where(it => routes.lies_in(it.working, worst))
 
   tab = driver.open_empty_ocean(is_touch: is_touch)
-  tab.store(:local, "network", json.encode(Logbook(network)))
-  wait(200ms)
+  driver.put_in_place(tab, network)
   tab.click(words.name_of(victim else panic("somebody works there")))
   for label in ["Cut the {worst.title}", "All connections"] { tab.click(label) }
   tab

@@ -1,11 +1,9 @@
 // These tests read a connection's remedy in its details, and press its button.
-import json
 import random
 import test_tabs { BrowserTab, css, wait }
 import ../rules/atlas { Place }
 import ../rules/remedy { remedy_for }
 import ../sea/crowds
-import ../sea/logbook { Logbook }
 import ../ui/words
 import ./driver { details, expect_in_sight, link, open_calm_ocean, set_strands, states, totals }
 
@@ -237,8 +235,7 @@ test "a remedy is named and carried out with 30 cables and 24 connections" {
   expect largest.promised == :protected and largest.cables.size > 1
 
   tab = open_calm_ocean()
-  tab.store(:local, "network", json.encode(Logbook(network)))
-  wait(200ms)
+  driver.put_in_place(tab, network)
   name = words.name_of(network.connections[largest.id])
   expect remedy_of(tab, name)[0] == "{largest.kilometers().with_commas()} km"
   expect press_button_of(tab, name) == "Protected"

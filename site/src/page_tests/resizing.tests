@@ -1,30 +1,22 @@
 // These tests read what the page says of the strands in use, and change a cable's strands.
 import test_tabs { BrowserTab, css, wait }
-import ./driver { details, open_cable, open_calm_ocean, set_strands, totals }
+import ./driver { details, in_cable_list, open_cable, open_calm_ocean, set_strands, totals }
 
 with test_tabs
-
-// Each row of the list of cables.
-fn rows(tab: BrowserTab, selector: Str = ".cables > div") -> List<Text> {
-  tab.press_in(css(".cables summary"), "enter")
-  found = tab.texts(css(selector))
-  tab.press_in(css(".cables summary"), "enter")
-  found
-}
 
 test "the list gives each cable's strands in use, marks the full ones, and adds up the strand-km" {
   set_time_limit(5m)
   tab = open_calm_ocean()
   expect totals(tab) == "13 cables, 43,427 km, 159,782 strand-km"
-  expect rows(tab, selector: ".cables > div:has(.full) button")
+  expect in_cable_list(tab, "> div:has(.full) button")
     == ["New York – St John’s by the Hudson Canyon", "St John’s – Penzance by the Orphan Deep"]
 
-  loads = rows(tab, selector: ".load")
+  loads = in_cable_list(tab, ".load")
   expect loads[..3] == ["4 of 4 Full", "4 of 4 Full", "1 of 4"]
   expect loads[4] == "3 of 4" and loads[12] == "0 of 2"
 }
 
-fn every_route(tab: BrowserTab) -> List<List<Text>> {
+fn all_details(tab: BrowserTab) -> List<List<Text>> {
   tab.texts(css(".roster .name")).map(name => details(tab, name))
 }
 
@@ -43,13 +35,13 @@ test "a cable isn't thinned if the strands in use wouldn't fit" {
 test "a thinned cable keeps its place and its routes, also after a reload" {
   set_time_limit(5m)
   tab = open_calm_ocean()
-  (routes, names) = (every_route(tab), rows(tab, selector: ".cables button"))
+  (routes, names) = (all_details(tab), in_cable_list(tab, "button"))
   expect names[2].starts_with("New York – Azores")
   set_strands(tab, 2, 2)
   for _ in 0..2 {
-    expect rows(tab, selector: ".load")[2] == "1 of 2"
+    expect in_cable_list(tab, ".load")[2] == "1 of 2"
       and totals(tab).ends_with(" 150,008 strand-km")
-    expect every_route(tab) == routes and rows(tab, selector: ".cables button") == names
+    expect all_details(tab) == routes and in_cable_list(tab, "button") == names
     tab.reload()
     wait(200ms)
   }
@@ -72,7 +64,7 @@ test "a cable is thinned under traffic that's on its backup, on the third and fo
   tab.click("2 strands")
   expect tab.texts(css(".strands li")) == tenants
   tab.click("All connections")
-  expect rows(tab, selector: ".load")[0] == "2 of 2 Full"
+  expect in_cable_list(tab, ".load")[0] == "2 of 2 Full"
   expect tab.texts(css(".news h2")) == ["The Gambia Deep is cut"]
   expect details(tab, "Fortaleza – Lisbon") == before
 
@@ -81,7 +73,7 @@ test "a cable is thinned under traffic that's on its backup, on the third and fo
   tab.reload()
   wait(200ms)
   expect tab.texts(css(".census")) == ["4 protected and 1 exposed"]
-  expect rows(tab, selector: ".load")[0] == "2 of 2 Full"
+  expect in_cable_list(tab, ".load")[0] == "2 of 2 Full"
 }
 
 test "choosing the count that a cable already has isn't an order" {

@@ -2,15 +2,13 @@
 import random
 import test_tabs { BrowserTab, css, wait }
 import ../rules/atlas { Place }
-import ./driver { open_ocean }
+import ./driver
 
 with test_tabs
 
 // Each pair of cities has one cable and one connection, in an ocean that's otherwise empty.
 fn exposed_ocean(pairs: [(Place, Place)]) -> BrowserTab {
-  tab = open_ocean(is_drawn: false)
-  tab.click("Clear the ocean")
-  tab.click(css("dialog .danger"))
+  tab = driver.open_empty_ocean()
   for key in ["c", "l"] {
     tab.press(key)
     for (from, to) in pairs { driver.draw_through(tab, [from, to]) }
