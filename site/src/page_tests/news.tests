@@ -3,7 +3,6 @@ import random
 import test_tabs { BoundingBox, BrowserTab, css, wait }
 import ../rules/atlas { Trench }
 import ../rules/network { Network }
-import ../rules/planner
 import ../rules/routes
 import ../rules/service { Service }
 import ../sea/chart
@@ -66,13 +65,7 @@ test "on a small phone, the news of a cut covers no city, and its button covers 
 // A random ocean with 24 connections, and a cut that swings some and puts out too many to list.
 fn bad_news(edit rng: random.Rng) -> (Network, Trench) {
   loop {
-    var network = crowds.of_cables(20, edit rng)
-    while network.connections.size < 24 {
-      (from, to) = (atlas.cities[rng.below(14)], atlas.cities[rng.below(14)])
-      if from != to and not network.links(from, to) { _ = network.link(from, to) }
-    }
-
-    planner.plan(edit network)
+    network = crowds.at_the_limits(edit rng, cables: 20)
     for trench in Trench.all.sorted_by(it => -it.title.size) {
       news = words.report(Service(network, [trench])) else panic("there's a cut")
       if not news.outcome.is_empty() and news.losses.size > 3 { return (network, trench) }

@@ -1,18 +1,12 @@
-// Lays a cable from New York to Lisbon. The rules don't care whether its trenches join up.
-fn cable_in(edit network: Network, trenches: Course) -> Cable {
-  id = network.lay(:new_york, :lisbon, trenches, 2)
-  network.cables[id]
-}
-
-fn over(cable: Cable, strand: Int) -> List<Leg> { [Leg { cable, strand, is_forward: true }] }
+import ./samples { cable_in, over, sharing_a_spare }
 
 test "two backups share a strand if their working routes lie in different trenches" {
   var network = Network()
   north = cable_in(edit network, [:faraday])
   south = cable_in(edit network, [:kane])
   spare = cable_in(edit network, [:vema])
-  expect network.assign(network.link(:new_york, :lisbon), over(north, 0), over(spare, 0))
-  expect network.assign(network.link(:new_york, :lisbon), over(south, 0), over(spare, 0))
+  expect network.assign(network.link(:miami, :dakar), over(north, 0), over(spare, 0))
+  expect network.assign(network.link(:miami, :dakar), over(south, 0), over(spare, 0))
 }
 
 test "they can't share if two different cables lie in the same trench" {
@@ -20,7 +14,7 @@ test "they can't share if two different cables lie in the same trench" {
   north = cable_in(edit network, [:hudson, :faraday])
   south = cable_in(edit network, [:hudson, :kane])
   spare = cable_in(edit network, [:vema])
-  (first, second) = (network.link(:new_york, :lisbon), network.link(:new_york, :lisbon))
+  (first, second) = (network.link(:miami, :dakar), network.link(:miami, :dakar))
   expect network.assign(first, over(north, 0), over(spare, 0))
   expect not network.assign(second, over(south, 0), over(spare, 0))
   expect network.assign(second, over(south, 0), over(spare, 1))
@@ -30,14 +24,14 @@ test "a backup can't lie in a trench with its own working route" {
   var network = Network()
   north = cable_in(edit network, [:hudson, :faraday])
   south = cable_in(edit network, [:hudson, :kane])
-  expect not network.assign(network.link(:new_york, :lisbon), over(north, 0), over(south, 0))
+  expect not network.assign(network.link(:miami, :dakar), over(north, 0), over(south, 0))
 }
 
 test "a route can't use a strand that's taken, or one that the cable doesn't have" {
   var network = Network()
   north = cable_in(edit network, [:faraday])
   spare = cable_in(edit network, [:vema])
-  (first, second) = (network.link(:new_york, :lisbon), network.link(:new_york, :lisbon))
+  (first, second) = (network.link(:miami, :dakar), network.link(:miami, :dakar))
   expect network.assign(first, over(north, 0), over(spare, 0))
   for taken in [over(north, 0), over(spare, 0), over(north, 2), over(north, -1)] {
     expect not network.assign(second, taken, [])
@@ -49,15 +43,15 @@ test "a route can't use a strand that's taken, or one that the cable doesn't hav
 test "a route has to join the connection's cities" {
   var network = Network()
   north = cable_in(edit network, [:faraday])
-  expect not network.assign(network.link(:new_york, :dakar), over(north, 0), [])
-  expect not network.assign(network.link(:lisbon, :new_york), over(north, 0), [])
+  expect not network.assign(network.link(:miami, :lisbon), over(north, 0), [])
+  expect not network.assign(network.link(:dakar, :miami), over(north, 0), [])
 }
 
 test "raising a cable takes away the routes that used it" {
   var network = Network()
   north = cable_in(edit network, [:faraday])
   spare = cable_in(edit network, [:vema])
-  id = network.link(:new_york, :lisbon)
+  id = network.link(:miami, :dakar)
   expect network.assign(id, over(north, 0), over(spare, 0))
   expect network.connections[id].standing() == :protected
   network.raise(spare.id)
@@ -72,15 +66,14 @@ test "a cable is thinned whichever strands are in use, and those that shared one
 
   var network = Network()
   (north, south) = (cable_in(edit network, [:faraday]), cable_in(edit network, [:kane]))
-  id = network.lay(:new_york, :lisbon, [:vema], 6)
-  wide = copy network.cables[id]
-  ids = List.filled_by(3, _ => network.link(:new_york, :lisbon))
+  wide = cable_in(edit network, [:vema], strands: 6)
+  ids = List.filled_by(3, _ => network.link(:miami, :dakar))
   expect network.assign(ids[0], over(north, 0), over(wide, shared))
   expect network.assign(ids[1], over(south, 0), over(wide, shared))
   expect network.assign(ids[2], over(wide, own), over(north, 1))
 
   before = copy network
-  expect network.resize(id, strands) == (strands >= 2)
+  expect network.resize(wide.id, strands) == (strands >= 2)
   if strands < 2 {
     expect network == before
     return
@@ -100,25 +93,12 @@ fn strands_held(network: Network) -> List<List<List<(Int, Int)>>> {
     .map(it => [it.working, it.backup].map(route => route.map(leg => (leg.cable.id, leg.strand))))
 }
 
-// Two connections work on cables 0 and 1, in the Faraday and the Kane. Their backups share the
-// second strand of cable 2, in the Vema.
-fn sharing_a_spare() -> Network {
-  var network = Network()
-  (north, south) = (cable_in(edit network, [:faraday]), cable_in(edit network, [:kane]))
-  spare = cable_in(edit network, [:vema])
-  for cable in [north, south] {
-    expect network.assign(network.link(:new_york, :lisbon), over(cable, 1), over(spare, 1))
-  }
-
-  network
-}
-
 fn standings(network: Network) -> List<routes.Standing> {
   network.connections.values().map(it => it.standing())
 }
 
 test "a moved cable keeps its place and its connections, working or reserved" {
-  (before, id) = (sharing_a_spare(), each(0..3))
+  (before, id) = (sharing_a_spare().0, each(0..3))
   var network = copy before
   network.move_cable(id, [:tyro, :hayes])
   expect network.cables.values() == before.cables.values()
@@ -130,14 +110,14 @@ test "a moved cable keeps its place and its connections, working or reserved" {
 }
 
 test "a backup is given up if a move puts it in a trench with its working route" {
-  var network = sharing_a_spare()
+  var network = sharing_a_spare().0
   if each(true, false) { network.move_cable(0, [:vema]) } else { network.move_cable(2, [:faraday]) }
   expect standings(network) == [:exposed, :protected]
   expect strands_held(network) == [[[(0, 1)], []], [[(1, 1)], [(2, 1)]]]
 }
 
 test "if one cut would call on a shared strand twice, the one on the moved cable gives way" {
-  var network = sharing_a_spare()
+  var network = sharing_a_spare().0
   id = each(0, 1)
   network.move_cable(id, [:faraday, :kane])
   expect standings(network)[id] == :exposed and standings(network)[1 - id] == :protected
@@ -146,14 +126,14 @@ test "if one cut would call on a shared strand twice, the one on the moved cable
 test "nobody gives way to a backup that has to be given up anyway" {
   var network = Network()
   ids = [
-    network.lay(:new_york, :lisbon, [:faraday], 2),
-    network.lay(:new_york, :azores, [:vema], 2),
-    network.lay(:azores, :lisbon, [:tyro], 2),
-    network.lay(:lisbon, :azores, [:kane], 2),
+    network.lay(:miami, :dakar, [:faraday], 2),
+    network.lay(:miami, :azores, [:vema], 2),
+    network.lay(:azores, :dakar, [:tyro], 2),
+    network.lay(:dakar, :azores, [:kane], 2),
   ]
   [moved, shared, onward, direct] = ids.map(id => copy network.cables[id]) else panic("there are 4")
   back = Leg { cable: moved, strand: 1, is_forward: false }
-  (first, second) = (network.link(:new_york, :lisbon), network.link(:lisbon, :azores))
+  (first, second) = (network.link(:miami, :dakar), network.link(:dakar, :azores))
   expect network.assign(first, over(moved, 0), over(shared, 0) + over(onward, 0))
   expect network.assign(second, over(direct, 0), [back] + over(shared, 0))
 

@@ -1,21 +1,7 @@
-// Two connections work in the Faraday and the Kane, and share one spare strand in the Vema.
-fn sharing_pair() -> (Network, Int, Int) {
-  var network = Network()
-  spare = leg_in(edit network, :vema)
-  (north, south) = (network.link(:miami, :dakar), network.link(:miami, :dakar))
-  north_leg = leg_in(edit network, :faraday)
-  south_leg = leg_in(edit network, :kane)
-  expect network.assign(north, [north_leg], [spare]) and network.assign(south, [south_leg], [spare])
-  (network, north, south)
-}
-
-fn leg_in(edit network: Network, trench: Trench) -> Leg {
-  id = network.lay(:miami, :dakar, [trench], 1)
-  Leg { cable: network.cables[id], strand: 0, is_forward: true }
-}
+import ./samples { sharing_a_spare }
 
 test "one cut moves only the connection that it breaks" {
-  (network, north, south) = sharing_pair()
+  (network, north, south) = sharing_a_spare()
   service = Service(network, [:kane])
   expect service.fate(north) == :working and service.fate(south) == :on_backup
   expect Service(network, []).is_covered(north) and not service.is_covered(north)
@@ -23,7 +9,7 @@ test "one cut moves only the connection that it breaks" {
 }
 
 test "a second cut finds the shared strand taken, until the first is mended" {
-  (network, north, south) = sharing_pair()
+  (network, north, south) = sharing_a_spare()
   one_cut = Service(network, [:kane])
   two_cuts = Service(network, [:kane, :faraday], first: one_cut.switched)
   expect two_cuts.fate(south) == :on_backup and two_cuts.fate(north) == :crowded_out(south)
@@ -34,7 +20,7 @@ test "a second cut finds the shared strand taken, until the first is mended" {
 }
 
 test "a connection is cut off if both its routes are" {
-  (network, north, south) = sharing_pair()
+  (network, north, south) = sharing_a_spare()
   service = Service(network, [:kane, :vema])
   expect service.fate(south) == :cut_off and service.fate(north) == :working
 }

@@ -1,20 +1,14 @@
-import ./atlas { Trench }
-import ./routes { Leg }
-
-fn cable_in(edit network: Network, trench: Trench) -> Cable {
-  id = network.lay(:miami, :dakar, [trench], 4)
-  network.cables[id]
-}
+import ./samples { cable_in, over }
 
 test "a cable's strands are counted once each, however many backups share them" {
   var network = Network()
-  north = cable_in(edit network, :faraday)
-  south = cable_in(edit network, :kane)
-  spare = cable_in(edit network, :vema)
+  north = cable_in(edit network, [:faraday], strands: 4)
+  south = cable_in(edit network, [:kane], strands: 4)
+  spare = cable_in(edit network, [:vema], strands: 4)
   (first, second) = (network.link(:miami, :dakar), network.link(:miami, :dakar))
-  reserve = [Leg { cable: spare, strand: 2, is_forward: true }]
-  expect network.assign(first, [Leg { cable: north, strand: 0, is_forward: true }], reserve)
-  expect network.assign(second, [Leg { cable: south, strand: 3, is_forward: true }], reserve)
+  reserve = over(spare, 2)
+  expect network.assign(first, over(north, 0), reserve)
+  expect network.assign(second, over(south, 3), reserve)
 
   expect use_of(network, spare.id, 2) == :reserved([first, second])
   expect use_of(network, spare.id, 0) == :free

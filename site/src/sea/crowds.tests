@@ -26,12 +26,20 @@ pub fn of_cables(count: Int, edit rng: random.Rng) -> Network {
   network
 }
 
-// As many cables and connections as there can be, with their routes planned.
-pub fn at_the_limits(edit rng: random.Rng) -> Network {
-  var network = of_cables(30, edit rng)
-  while network.connections.size < 24 {
+// Two cities that aren't linked yet.
+pub fn unlinked_cities(network: Network, edit rng: random.Rng) -> (Place, Place) {
+  loop {
     (from, to) = (atlas.cities[rng.below(14)], atlas.cities[rng.below(14)])
-    if from != to and not network.links(from, to) { _ = network.link(from, to) }
+    if from != to and not network.links(from, to) { return (from, to) }
+  }
+}
+
+// As many connections as there can be, with their routes planned, over as many cables or fewer.
+pub fn at_the_limits(edit rng: random.Rng, cables: Int = 30) -> Network {
+  var network = of_cables(cables, edit rng)
+  while network.connections.size < 24 {
+    (from, to) = unlinked_cities(network, edit rng)
+    _ = network.link(from, to)
   }
 
   planner.plan(edit network)

@@ -1,5 +1,5 @@
 import random
-import ../rules/routes { Leg }
+import ../rules/samples { route_in }
 import ./crowds
 import ./opening
 import ./survey
@@ -93,18 +93,11 @@ test "traffic that's on a shared strand keeps it, even against an older connecti
   expect world.service.fate(to_penzance) == :crowded_out(to_fortaleza)
 }
 
-// A route from Miami to Dakar, over a new cable of one strand.
-fn route_in(edit network: Network, course: Course) -> List<Leg> {
-  id = network.lay(:miami, :dakar, course, 1)
-  [Leg { cable: network.cables[id], strand: 0, is_forward: true }]
-}
-
 test "traffic that's on a shared strand keeps it against a connection that's given a new backup" {
   var network = Network()
-  raised = route_in(edit network, [:faraday])
-  _ = route_in(edit network, [:faraday])
-  (south, west) = (route_in(edit network, [:kane]), route_in(edit network, [:blake]))
-  (short, long) = (route_in(edit network, [:vema]), route_in(edit network, [:tyro, :romanche]))
+  courses: List<Course> = [[:faraday], [:faraday], [:kane], [:blake], [:vema], [:tyro, :romanche]]
+  laid = courses.map(course => route_in(edit network, course, strands: 1))
+  [raised, _, south, west, short, long] = laid else panic("six")
   [mover, holder, idler] = List.filled_by(3, _ => network.link(:miami, :dakar)) else panic("three")
   expect network.assign(mover, raised, long) and network.assign(idler, west, long)
   expect network.assign(holder, south, short)

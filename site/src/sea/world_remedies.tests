@@ -41,10 +41,11 @@ test "a remedy isn't carried out while a trench is cut" {
   expect world.service.network == before
 }
 
+// Each link is an order of its own, so the connections are planned after each.
 fn link_at_random(edit world: World, count: Int, edit rng: random.Rng) {
   while world.service.network.connections.size < count {
-    (from, to) = (atlas.cities[rng.below(14)], atlas.cities[rng.below(14)])
-    if from != to and not world.service.network.links(from, to) { world.link(from, to) }
+    (from, to) = crowds.unlinked_cities(world.service.network, edit rng)
+    world.link(from, to)
   }
 }
 

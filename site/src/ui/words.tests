@@ -1,10 +1,5 @@
 import ../rules/routes { Course }
-
-// A route from Miami to Dakar, over the first strand of a new cable.
-fn route_in(edit network: Network, course: Course) -> List<Leg> {
-  id = network.lay(:miami, :dakar, course, 2)
-  [Leg { cable: network.cables[id], strand: 0, is_forward: true }]
-}
+import ../rules/samples { route_in }
 
 fn connect(edit network: Network, working: Course, backup: List<Leg>) -> Int {
   id = network.link(:miami, :dakar)
