@@ -71,3 +71,19 @@ test "a city that the chosen trenches can't go on to is refused, and the first c
   choose(tab, :lisbon, means)
   expect course_of(tab, 13) == "1,702 km: Whittard, Nazaré"
 }
+
+test "a move whose chosen trenches can't go on to its city ends, and the tool comes back" {
+  set_time_limit(5m)
+  tab = open_calm_ocean()
+  tab.click("Link")
+  open_cable(tab, 11)
+  tab.click("Move this cable")
+  go_by(tab, :penzance, [:goban, :rockall, :bight, :reykjanes], :reykjavik, :mouse)
+  expect tab.has_text(
+    css(".toast"),
+    "From those trenches, every way to Reykjavík passes another city, or a junction that the course has passed.",
+  )
+  expect tab.count(css(".moving")) == 0 and tab.attribute("Link", "aria-pressed") == "true"
+  tab.press("escape")
+  expect course_of(tab, 11) == "2,412 km: Maury, Rockall, Goban"
+}

@@ -124,6 +124,13 @@ pub fn link(tab: BrowserTab, from: Place, to: Place) {
   tab.click("Anchor")
 }
 
+// Lays two cables from New York to Bermuda that share no trench, and links those cities.
+pub fn protect_bermuda(tab: BrowserTab) {
+  lay(tab, :new_york, [:baltimore, :hatteras])
+  lay(tab, :new_york, [:hudson, :kelvin])
+  link(tab, :new_york, :bermuda)
+}
+
 // Opens the details of the cable at this place in the list, by the keyboard.
 pub fn open_cable(tab: BrowserTab, place: Int) {
   tab.press_in(css(".cables summary"), "enter")

@@ -13,6 +13,33 @@ import ./driver { open_ocean }
 
 with test_tabs
 
+test "the news tells of each connection that goes dark, where one warning had counted them" {
+  set_time_limit(5m)
+  tab = driver.open_calm_ocean()
+  driver.link(tab, :reykjavik, :st_johns)
+  expect tab.texts(css(".census")) == ["6 protected and 2 exposed"]
+  expect tab.texts(css(".weak")) == ["2 connections exposed at the Maury Channel"]
+
+  driver.cut(tab, :maury)
+  expect tab.texts(css(".news p")) == [
+    "Reykjavík – Penzance is dark: it had no backup.",
+    "Reykjavík – St John’s is dark: it had no backup.",
+  ]
+}
+
+test "the news of several cuts isn't shortened, even on a small phone" {
+  set_time_limit(5m)
+  tab = driver.open_calm_ocean()
+  for trench in [Trench.imarssuak, :vema] { driver.cut(tab, trench) }
+  tab.resize(375, 553)
+  wait(200ms)
+  expect tab.texts(css(".news :is(h2, p)")) == [
+    "2 trenches are cut",
+    "2 connections swung onto spare strands.",
+    "Miami – Fortaleza is dark: New York – Penzance got to their shared strand first.",
+  ]
+}
+
 fn expect_news_covers_no_city(tab: BrowserTab, width: Size, height: Size) {
   tab.resize(width, height)
   wait(200ms)

@@ -116,6 +116,22 @@ test "a tap on a cable shows its strands, and it can be raised and laid again" {
   expect tab.texts(css(".inspector h2")) == ["New York – Azores cable"]
 }
 
+test "a cable that's laid again goes last in the list, and its backups don't come back to it" {
+  set_time_limit(5m)
+  tab = driver.open_calm_ocean()
+  driver.open_cable(tab, 2)
+  tab.click("Raise this cable")
+  expect driver.totals(tab) == "12 cables, 38,540 km, 140,234 strand-km"
+
+  tab.click("Lay it again")
+  names = driver.in_cable_list(tab, "button")
+  expect names[2].starts_with("Reykjavík – St John’s") and names.size == 13
+  expect names[12].starts_with("New York – Azores")
+  expect driver.in_cable_list(tab, ".load")[12] == "0 of 4"
+  expect tab.texts(css(".census, .sharing"))
+    == ["6 protected and 1 exposed", "By sharing, 19 spare strands do the work of 33."]
+}
+
 test "keys choose a tool, cancel a sketch, mend the breaks and open the help" {
   set_time_limit(5m)
   tab = open_ocean(is_drawn: false)

@@ -165,3 +165,31 @@ test "opening a second tab leaves the first one's break and its detour alone" {
   expect details(tab, "New York – Bermuda") == ["Exposed", "3,674 km, direct"]
   expect tab.texts(css(".news h2")) == ["The Kelvin Gap is cut"]
 }
+
+test "a change in another tab ends this one's move, closes its details and clears its breaks" {
+  set_time_limit(5m)
+  (tab, other) = (driver.open_calm_ocean(), driver.open_calm_ocean())
+  driver.open_cable(tab, 12)
+  for label in ["Move this cable", "Cut the Bight Fracture"] { tab.click(label) }
+  begun = css(".moving, .inspector, .news section")
+  expect tab.count(begun) == 3
+
+  driver.set_strands(other, 0, 6)
+  wait(200ms)
+  expect tab.count(begun) == 0 and tab.attribute("Anchor", "aria-pressed") == "true"
+  expect driver.totals(tab) == "13 cables, 43,427 km, 164,370 strand-km"
+}
+
+// People's browsers hold text like this, so it has to go on opening.
+const saved_text = `{"cables":[{"from":"new_york","to":"bermuda","trenches":["baltimore","hatteras"],"strands":4},{"from":"new_york","to":"bermuda","trenches":["hudson","kelvin"],"strands":4}],"connections":[{"from":"new_york","to":"bermuda","working":[{"cable":0,"strand":0,"is_forward":true}],"backup":[{"cable":1,"strand":0,"is_forward":true}]}]}`
+
+test "a network is saved as just this text, and a page opens on it" {
+  set_time_limit(5m)
+  tab = driver.open_empty_ocean()
+  driver.protect_bermuda(tab)
+  expect tab.stored(:local, "network") == saved_text
+
+  other = open_ocean(is_drawn: false)
+  expect other.texts(css(".census, .sharing, .cables summary"))
+    == ["1 protected", "1 spare strand, none shared.", "2 cables, 3,984 km, 15,936 strand-km"]
+}

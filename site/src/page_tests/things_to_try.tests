@@ -1,5 +1,5 @@
 // These tests watch what ticks the things to try.
-import test_tabs { BrowserTab, becomes_true, css }
+import test_tabs { BrowserTab, becomes_true, css, wait }
 import ../sea/chart
 import ./driver { cut, open_ocean, states, tap }
 
@@ -46,4 +46,20 @@ test "no order, repair or harmless cut takes the credit for traffic that a trawl
 
     expect states(tab).has("On backup") and tab.texts(css(".goal small")) == ["0 of 6 done"]
   }
+}
+
+test "the things to try are ticked in any order, and after a reload only at the next change" {
+  set_time_limit(5m)
+  tab = driver.open_calm_ocean()
+  driver.protect_bermuda(tab)
+  expect driver.details(tab, "New York – Bermuda")
+    == ["Protected", "1,750 km, direct", "2,234 km, direct"]
+  expect tab.texts(css(".goal small")) == ["1 of 6 done"]
+  expect tab.has_text(css(".goal p"), "Drag the anchor")
+
+  tab.reload()
+  wait(200ms)
+  expect tab.texts(css(".goal small")) == ["0 of 6 done"]
+  driver.set_strands(tab, 12, 4)
+  expect tab.texts(css(".goal small")) == ["1 of 6 done"]
 }
