@@ -1,10 +1,8 @@
 // What the person is doing on the chart, in the chart's own units.
 import shading { Vec2 }
 import ../rules/atlas { Place, Trench }
-import ../rules/network { Network }
-import ../rules/remedy { Remedy }
-import ../rules/routes { Cable, Course, StrandCount }
-import ../rules/service { Service }
+import ../rules/orders { Order }
+import ../rules/routes { Cable, StrandCount }
 import ./chart
 import ./line { Line }
 import ./survey
@@ -36,14 +34,8 @@ pub fn Sketch.tip(self) -> Place {
   here
 }
 
-// What a finished sketch asks for, or a button in a cable's details. A dead end is a city that the
-// picked trenches can't go on to, and is always refused.
-pub type Order =
-  | lay(from: Place, to: Place, course: Course, strands: StrandCount)
-  | link(from: Place, to: Place)
-  | resize(cable: Cable, strands: StrandCount)
-  | move_cable(cable: Cable, course: Course)
-  | dead_end(to: Place)
+// A city that the picked trenches can't go on to, so that there's nothing to order.
+pub data DeadEnd { city: Place }
 
 // If the order is for a cable, its course leaves `start` by these trenches, in this order.
 spec fn begins_in(order: Order, start: Place, trenches: [Trench]) -> Bool {
@@ -53,59 +45,6 @@ spec fn begins_in(order: Order, start: Place, trenches: [Trench]) -> Bool {
     :move_cable(_, course) => course.starts_with(trenches)
     else => true
   }
-}
-
-// Beyond these, the chart can't be read.
-const most_cables = 30
-const most_connections = 24
-
-pub const why_no_moves = "Cables can’t be moved while a trench is cut. Mend the ocean first."
-
-// Why the order can't be carried out, if it can't.
-pub fn Order.refusal(self, network: Network, cuts: [Trench] = []) -> Text? {
-  claim (result is none) == match self {
-    :lay(..) => network.cables.size < 30
-    :link(from, to) => network.connections.size < 24 and every _, other in network.connections {
-      (other.from, other.to) != (from, to) and (other.to, other.from) != (from, to)
-    }
-    :resize(cable, strands) => network.strands_in_use(cable).size <= strands
-    :move_cable(cable, course) => cuts.is_empty() and routes.joins(course, cable.from, cable.to)
-    :dead_end(_) => false
-  }
-
-  match self {
-    :lay(..) if network.cables.size >= most_cables =>
-      "The ocean has room for {most_cables} cables. Raise one first."
-    :link(from, to) if network.links(from, to) => "{from.title} and {to.title} are already linked."
-    :link(..) if network.connections.size >= most_connections =>
-      "There can be {most_connections} connections. Remove one first."
-    :resize(cable, strands) if network.strands_in_use(cable).size > strands => "{network.strands_in_use(cable).size} strands are in use, so the cable can’t be thinned to {strands}."
-    :move_cable(..) if not cuts.is_empty() => why_no_moves
-    :move_cable(cable, course) if not routes.joins(course, cable.from, cable.to) =>
-      "That course doesn’t join {cable.from.title} and {cable.to.title}, so the cable hasn’t moved."
-    :dead_end(to) => "From those trenches, every way to {to.title} passes another city, or a junction that the course has passed."
-    else => none
-  }
-}
-
-// The reasons why a remedy can't be carried out now.
-pub fn hindrances(remedy: Remedy, service: Service) -> List<Text> {
-  claim result.is_empty()
-    == (service.cuts.is_empty() and service.network.cables.size + remedy.twins() <= 30)
-
-  var reasons = List<Text>()
-  if not service.cuts.is_empty() {
-    reasons.push("Strands can’t be added for it while a trench is cut. Mend the ocean first.")
-  }
-
-  cables = service.network.cables.size + remedy.twins()
-  if cables > most_cables {
-    reasons.push(
-      "That would make {cables} cables, and the ocean has room for {most_cables}. Raise {cables - most_cables} first."
-    )
-  }
-
-  reasons
 }
 
 pub type Focus = connection(Int) | cable(Int)
@@ -195,7 +134,7 @@ pub fn Hand.move(edit self, edit world: World, to: Vec2) {
 
 // A sketch that's let go on its first city waits for a second one.
 pub fn Hand.release(edit self) -> Order? {
-  claim if result is some(order) {
+  claim if succeeds and result is some(order) {
     old @sketch is some(before) and begins_in(order, before.from, before.picked)
   }
 
@@ -220,7 +159,7 @@ pub fn Hand.release(edit self) -> Order? {
 fn Hand.finish(edit self, sketch: Sketch, to: Place?) -> Order? {
   if @tool == :cable and to is some(city) and not routes.joins(sketch.course, sketch.from, city) {
     @drop()
-    return :dead_end(city)
+    fail DeadEnd { city }
   }
 
   if @moving is some(move) {
@@ -248,7 +187,7 @@ pub fn Hand.ways_on(self) -> List<Trench> {
 
 // Takes a waiting cable along one more trench, and orders it once it has reached a city.
 pub fn Hand.steer(edit self, trench: Trench) -> Order? {
-  claim if old @sketch is some(was) and (old self).ways_on().has(trench) {
+  claim if succeeds and old @sketch is some(was) and (old self).ways_on().has(trench) {
     match result {
       some(order) => begins_in(order, was.from, was.picked + [trench])
       none => @sketch is some(now) and now.from == was.from and now.picked == was.picked + [trench]

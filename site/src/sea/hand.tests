@@ -1,4 +1,5 @@
 import random
+import ../rules/network { Network }
 import ./crowds
 import ./layout
 
@@ -32,23 +33,6 @@ test "nothing is ordered from open water, to open water, or from a city to itsel
   expect drag_through(edit hand, [:bermuda, :sohm]) is none and hand.sketch is none
   expect drag_through(edit hand, [:bermuda, :sohm, :bermuda]) is none
   expect drag_through(edit hand, [:dakar]) == :link(:bermuda, :dakar)
-}
-
-test "a 31st cable, a 25th connection and a second link between two cities are refused" {
-  var network = Network()
-  (cable, link) = (Order.lay(:miami, :dakar, [:vema], 2), Order.link(:miami, :dakar))
-  for _ in 0..30 {
-    expect cable.refusal(network) is none
-    _ = network.lay(:miami, :dakar, [:vema], 2)
-  }
-
-  for _ in 0..24 {
-    expect link.refusal(network) is none
-    _ = network.link(:lisbon, :azores)
-  }
-
-  expect cable.refusal(network) is not none and link.refusal(network) is not none
-  expect Order.link(:azores, :lisbon).refusal(network) == "Azores and Lisbon are already linked."
 }
 
 // Half the points are on or near a city, and the rest are anywhere, even far off the chart.
@@ -167,19 +151,20 @@ test "after any trenches, any city is reached by the shortest way that's left, o
     // The pointer may wander on its way to the city, and while it's pressed there.
     for _ in 0..rng.below(3) { hand.move(edit world, any_point(edit rng)) }
     slips = List.filled_by(rng.below(3), _ => Place.all[rng.below(Place.all.size)])
-    order = drag_through(edit hand, [to] + slips + [to]) else panic("a city ends it")
-    expect hand.sketch is none and hand.moving is none
+    stroke = [to] + slips + [to]
     if shortest_rest(passed, to) is some(rest) {
       course = picked + rest
-      expect order
+      expect drag_through(edit hand, stroke)
         == (if is_move {
           Order.move_cable(cable, if is_backward { course.reversed() } else { course })
         } else {
           Order.lay(from, to, course, 4)
         })
     } else {
-      expect order.refusal(Network()) is some(reason) and reason.contains(to.title)
+      expect drag_through(edit hand, stroke) fails DeadEnd { city: to }
     }
+
+    expect hand.sketch is none and hand.moving is none
   }
 }
 
@@ -244,7 +229,7 @@ test "a move is refused unless it's drawn between the cable's two cities, in a w
     order = drag_through(edit hand, [from, to]) else panic("a stroke always ends a move")
     is_joined = [from, to].has(:new_york) and [from, to].has(:bermuda)
     expect (order.refusal(Network()) is none) == is_joined
-    expect order.refusal(Network(), cuts: [:kane]) == why_no_moves
+    expect order.refusal(Network(), cuts: [:kane]) == :move_while_cut
   }
 }
 

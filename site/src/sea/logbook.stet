@@ -3,8 +3,8 @@
 import json { Json }
 import ../rules/atlas { Place }
 import ../rules/network { Network }
+import ../rules/orders { Order }
 import ../rules/routes { Cable, Course, Leg, StrandCount }
-import ./hand { Order }
 
 pub data Logbook { cables: List<LoggedCable>, connections: List<LoggedConnection> }
 pub data LoggedCable { from: Place, to: Place, trenches: Course, strands: StrandCount }

@@ -71,7 +71,7 @@ view RemedyDetails(remedy: Remedy) {
         "Add the strands"
       </button>
     </header>
-    for reason in state.hindrances { <p class="warning">{reason}</p> }
+    for k, reason in state.hindrances key k { <p class="warning">{words.why_refused(reason)}</p> }
     <p id="promise">{words.promise(remedy)}</p>
     <ul>
       for cable in remedy.cables key cable.id {
@@ -127,7 +127,9 @@ view CableDetails(cable: Cable) {
 
   is_whole = state.service.cuts.is_empty()
 
-  if not is_whole { <p class="warning">{hand.why_no_moves}</p> }
+  if not is_whole {
+    <p class="warning">{words.why_refused(:move_while_cut)}</p>
+  }
   <div class="orders">
     <button class="small" disabled={not is_whole} on.click={toolbox.begin_move(cable)}>
       "Move this cable"

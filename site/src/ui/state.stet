@@ -6,18 +6,20 @@ import widgets/toasts
 import ../rules/atlas { Place, Trench }
 import ../rules/exposure
 import ../rules/network { Network }
+import ../rules/orders { Order }
 import ../rules/planner
 import ../rules/remedy { remedy_for, remedy_once_mended }
 import ../rules/routes { Cable, Connection, StrandCount }
 import ../rules/service { Service }
 import ../sea/chart
-import ../sea/hand { Focus, Hand, Order, Tool }
+import ../sea/hand { Focus, Hand, Tool }
 import ../sea/lens { Lens }
 import ../sea/logbook { Logbook }
 import ../sea/opening
 import ../sea/world { World }
 import ./goals { Goal }
 import ./placards
+import ./words
 
 // How near to a city the pointer has to be, in the page's pixels.
 const reach: F32 = 24
@@ -66,7 +68,7 @@ pub live open_remedy = match @focus {
 }
 
 pub live picked = @open_remedy?.cables else []
-pub live hindrances = @open_remedy.map(it => hand.hindrances(it, @service)) else []
+pub live hindrances = @open_remedy.map(it => orders.hindrances(it, @network, @service.cuts)) else []
 
 pub fn take_up(chosen: Tool) { @hand.take_up(chosen) }
 
@@ -163,7 +165,7 @@ pub fn lift(event: PointerEvent) {
     if is_plain(event) and not @hand.is_dragging { @hand.drop() }
   }
 
-  if @hand.release() is some(order) { carry_out(order) }
+  let_go()
 }
 
 pub fn cancel(event: PointerEvent) {
@@ -174,19 +176,26 @@ pub fn cancel(event: PointerEvent) {
 // The same as a tap on the city.
 pub fn choose(city: Place) {
   @hand.press(@world, chart.position(city))
-  if @hand.release() is some(order) { carry_out(order) }
+  let_go()
+}
+
+fn let_go() {
+  order = @hand.release() catch dead_end { return warn(words.no_way_to(dead_end.city)) }
+  if order is some(given) { carry_out(given) }
 }
 
 pub fn steer(trench: Trench) {
-  if @hand.steer(trench) is some(order) { carry_out(order) }
+  order = @hand.steer(trench) catch dead_end { return warn(words.no_way_to(dead_end.city)) }
+  if order is some(given) { carry_out(given) }
 }
+
+fn warn(sentence: Text) { toasts.show(sentence, kind: :warning) }
 
 // ## Changing the network
 
 fn carry_out(order: Order) {
   if order.refusal(@world.service.network, cuts: @world.service.cuts) is some(reason) {
-    toasts.show(reason, kind: :warning)
-    return
+    return warn(words.why_refused(reason))
   }
 
   match order {
@@ -194,7 +203,6 @@ fn carry_out(order: Order) {
     :link(from, to) => @world.link(from, to)
     :resize(cable, count) => @world.resize(cable.id, count)
     :move_cable(cable, course) => if not @world.move_cable(cable.id, course) { return }
-    :dead_end(_) => panic("it's always refused")
   }
 
   note_change()

@@ -3,6 +3,7 @@ import ../rules/atlas { Place, Trench }
 import ../rules/exposure { Exposure }
 import ../rules/laws
 import ../rules/network { Network }
+import ../rules/orders { Refusal, most_cables, most_connections }
 import ../rules/remedy { Remedy }
 import ../rules/routes { Cable, Connection, Leg, added_strands }
 import ../rules/service { Service }
@@ -109,6 +110,26 @@ pub fn why_exposed(found: Exposure) -> Text {
     :entangled => "A cut in the {found.trench.title} would break it. Any two ways between these cities meet in some trench."
     :repair => "A cut in the {found.trench.title} would break it. Its backup waits for a repair."
   }
+}
+
+pub fn why_refused(refusal: Refusal) -> Text {
+  match refusal {
+    :too_many_cables => "The ocean has room for {most_cables} cables. Raise one first."
+    :too_many_connections => "There can be {most_connections} connections. Remove one first."
+    :already_linked(from, to) => "{from.title} and {to.title} are already linked."
+    :too_few_strands(in_use, strands) =>
+      "{in_use} strands are in use, so the cable can’t be thinned to {strands}."
+    :move_while_cut => "Cables can’t be moved while a trench is cut. Mend the ocean first."
+    :move_to_elsewhere(from, to) =>
+      "That course doesn’t join {from.title} and {to.title}, so the cable hasn’t moved."
+    :remedy_while_cut =>
+      "Strands can’t be added for it while a trench is cut. Mend the ocean first."
+    :too_many_twins(cables) => "That would make {cables} cables, and the ocean has room for {most_cables}. Raise {cables - most_cables} first."
+  }
+}
+
+pub fn no_way_to(city: Place) -> Text {
+  "From those trenches, every way to {city.title} passes another city, or a junction that the course has passed."
 }
 
 pub fn promise(remedy: Remedy) -> Text {

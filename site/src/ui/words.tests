@@ -106,3 +106,13 @@ test "a cable is told apart from another that joins the same cities, either way 
   expect ids.map(id => short_name(network, network.cables[id]))
     == ["Miami – Dakar by the Blake Canyon", "Dakar – Miami by the Cayar Canyon", "Miami – Lisbon"]
 }
+
+test why_refused {
+  :too_many_cables                  => "The ocean has room for 30 cables. Raise one first."
+  :too_many_connections             => "There can be 24 connections. Remove one first."
+  :already_linked(:azores, :lisbon) => "Azores and Lisbon are already linked."
+}
+
+test "a dead end is told by its city" {
+  for city in atlas.cities { expect no_way_to(city).contains(city.title) }
+}
