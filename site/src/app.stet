@@ -52,7 +52,7 @@ view Page() {
       aria-label="A chart of the North Atlantic, with cables in the trenches of its floor and traffic glittering along them."
       on.mount={@screen = element}
       on.pointerdown={state.press(event)}
-      on.pointermove={state.move(event)}
+      on.pointermove={state.slide(event)}
       on.pointerup={state.lift(event)}
       on.pointercancel={state.cancel(event)}
       on.wheel.prevent={state.look(gestures.wheel(event, always_zooms: true))}

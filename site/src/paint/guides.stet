@@ -6,9 +6,10 @@ import shading { Rgb, abs, fract, rgb, smoothstep }
 import ../rules/atlas { Trench }
 import ../rules/routes { Cable, Leg }
 import ../sea/chart
-import ../sea/hand { Focus, Hand, Sketch }
+import ../sea/hand { Focus, Hand }
 import ../sea/layout
 import ../sea/line { Line }
+import ../sea/sketch { Sketch }
 import ../sea/world { World }
 import ./ribbon { Piece }
 

@@ -4,37 +4,13 @@ import ../rules/atlas { Place, Trench }
 import ../rules/orders { Order }
 import ../rules/routes { Cable, StrandCount }
 import ./chart
-import ./line { Line }
-import ./survey
+import ./sketch { Sketch }
 import ./tracing { Tracing }
 import ./world { World }
 
 pub type Tool = anchor | cable | link
 
-// A cable or a link that has been begun. `to` is the city that it would end at if it were let go
-// now, and `course` has the trenches that a cable would lie in. `picked` has those that were chosen
-// one at a time, in place of a stroke, and they begin the course. Only a stroke that begins at the
-// first city has a `tracing`.
-pub type Sketch {
-  pub readonly from: Place,
-  stroke: List<Vec2>,
-  pub readonly to: Place? = none,
-  pub readonly course: List<Trench> = [],
-  picked: List<Trench> = [],
-  tracing: Tracing? = none,
-}
-  claim @course.starts_with(@picked)
-
-fn Sketch.new(city: Place) -> Sketch { Sketch { from: city, stroke: [chart.position(city)] } }
-
-// Where the picked trenches have got to.
-pub fn Sketch.tip(self) -> Place {
-  var here = @from
-  for trench in @picked { here = trench.across_from(here) }
-  here
-}
-
-// A city that the picked trenches can't go on to, so that there's nothing to order.
+// A city that the chosen trenches can't go on to, so that there's nothing to order.
 pub data DeadEnd { city: Place }
 
 // If the order is for a cable, its course leaves `start` by these trenches, in this order.
@@ -48,8 +24,6 @@ spec fn begins_in(order: Order, start: Place, trenches: [Trench]) -> Bool {
 }
 
 pub type Focus = connection(Int) | cable(Int)
-
-const longest_stroke = 300
 
 // A cable whose new course is being drawn, and the tool to go back to afterward.
 pub data Move { cable: Cable, tool_before: Tool }
@@ -103,7 +77,7 @@ pub fn Hand.anchor(self) -> Vec2? {
 // leaves it alone, since that may be the start of a pan. One on its first city starts it afresh.
 pub fn Hand.press(edit self, world: World, at: Vec2) {
   claim if old @sketch is some(before) and chart.city_near(at, @reach) != before.from {
-    @sketch is some(after) and after.from == before.from and after.picked == before.picked
+    @sketch is some(after) and after.from == before.from and after.chosen() == before.chosen()
   }
 
   if @tool == :anchor {
@@ -111,23 +85,18 @@ pub fn Hand.press(edit self, world: World, at: Vec2) {
   } else if chart.city_near(at, @reach) is some(city) {
     (@at, @is_dragging, @sketch_before_drag) = (at, true, @sketch)
     if @sketch is none or @sketch?.from == city {
-      @sketch = Sketch { ..Sketch(city), tracing: Tracing(world, city) }
+      @sketch = Sketch(city, tracing: Tracing(world, city))
     }
 
     @aim(at)
   }
 }
 
-pub fn Hand.move(edit self, edit world: World, to: Vec2) {
-  claim @sketch?.from == (old @sketch)?.from and @sketch?.picked == (old @sketch)?.picked
+// The pointer has gone to this point, whether or not it's pressed.
+pub fn Hand.slide(edit self, to: Vec2) {
+  claim @sketch?.from == (old @sketch)?.from and @sketch?.chosen() == (old @sketch)?.chosen()
 
-  if @anchor() is some(from) { world.drag_anchor(from, to) }
-  if @is_dragging and edit @sketch is some(sketch) {
-    is_new = sketch.stroke.last() is some(last) and (last - to).length() > 1.5
-    if is_new and sketch.stroke.size < longest_stroke { sketch.stroke.push(to) }
-    if edit sketch.tracing is some(tracing) and @at is some(from) { tracing.follow(from, to) }
-  }
-
+  if @is_dragging and @at is some(from) and edit @sketch is some(sketch) { sketch.draw(from, to) }
   @at = to
   @aim(to)
 }
@@ -135,13 +104,13 @@ pub fn Hand.move(edit self, edit world: World, to: Vec2) {
 // A sketch that's let go on its first city waits for a second one.
 pub fn Hand.release(edit self) -> Order? {
   claim if succeeds and result is some(order) {
-    old @sketch is some(before) and begins_in(order, before.from, before.picked)
+    old @sketch is some(before) and begins_in(order, before.from, before.chosen())
   }
 
   claim if @sketch is some(after)
       and @at is some(at)
       and chart.city_near(at, @reach) != after.from {
-    old @sketch is some(before) and after.from == before.from and after.picked == before.picked
+    old @sketch is some(before) and after.from == before.from and after.chosen() == before.chosen()
   }
 
   if not @is_dragging { return none }
@@ -175,29 +144,24 @@ fn Hand.finish(edit self, sketch: Sketch, to: Place?) -> Order? {
   :lay(sketch.from, try to, sketch.course, @strands)
 }
 
-// The trenches that a waiting cable can take next, without coming back to where it has been.
+// The trenches that a waiting cable can take next.
 pub fn Hand.ways_on(self) -> List<Trench> {
   if @tool != :cable or @is_dragging { return [] }
-  sketch = @sketch else return []
-  tip = sketch.tip()
-  Trench.all.filter(
-    it => (it.from == tip or it.to == tip) and not survey.passes(sketch.picked, it.across_from(tip))
-  )
+  @sketch?.ways_on() else []
 }
 
 // Takes a waiting cable along one more trench, and orders it once it has reached a city.
 pub fn Hand.steer(edit self, trench: Trench) -> Order? {
   claim if succeeds and old @sketch is some(was) and (old self).ways_on().has(trench) {
     match result {
-      some(order) => begins_in(order, was.from, was.picked + [trench])
-      none => @sketch is some(now) and now.from == was.from and now.picked == was.picked + [trench]
+      some(order) => begins_in(order, was.from, was.chosen() + [trench])
+      none =>
+        @sketch is some(now) and now.from == was.from and now.chosen() == was.chosen() + [trench]
     }
   }
 
   if not @ways_on().has(trench) { return none }
-  before = try @sketch.take()
-  picked = before.picked + [trench]
-  sketch = Sketch { from: before.from, stroke: [], course: picked, picked }
+  sketch = (try @sketch.take()).going_on_by(trench)
   if sketch.tip().is_city() { return @finish(sketch, sketch.tip()) }
   @sketch = sketch
   none
@@ -210,17 +174,11 @@ pub fn Hand.tap(edit self, world: World, at: Vec2) {
 }
 
 fn Hand.aim(edit self, at: Vec2) {
-  (reach, is_cable, moved) = (@reach, @tool == :cable, copy @moving?.cable)
   edit sketch = @sketch else return
-  city = chart.city_near(at, reach)
-  sketch.to = if city == sketch.from { none } else { city }
-  end = sketch.to else survey.junction_near(at)
-  sketch.course = if not is_cable or city == sketch.from {
-    sketch.picked
-  } else if sketch.picked.is_empty() {
-    stroke = if sketch.stroke.size > 1 { Line(sketch.stroke + [at]) } else { none }
-    sketch.tracing?.course_to(end, moved) else survey.course(sketch.from, end, stroke)
+  city = chart.city_near(at, @reach)
+  if @tool == :cable {
+    sketch.aim_course_at(at, city, @moving?.cable.id)
   } else {
-    sketch.picked + (survey.onward(sketch.picked, sketch.tip(), end) else [])
+    sketch.aim_at(city)
   }
 }

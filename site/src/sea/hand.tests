@@ -3,11 +3,14 @@ import ../rules/network { Network }
 import ./crowds
 import ./layout
 
-fn drag_through(edit hand: Hand, places: [Place]) -> Order? {
-  var world = World(Network())
-  hand.press(world, chart.position(places[0]))
-  for place in places[1..] { hand.move(edit world, chart.position(place)) }
+fn draw(edit hand: Hand, world: World, stroke: [Vec2]) -> Order? {
+  hand.press(world, stroke[0])
+  for point in stroke[1..] { hand.slide(point) }
   hand.release()
+}
+
+fn drag_through(edit hand: Hand, places: [Place]) -> Order? {
+  draw(edit hand, World(Network()), places.map(chart.position))
 }
 
 fn holding(tool: Tool) -> Hand { Hand { tool } }
@@ -43,10 +46,11 @@ fn any_point(edit rng: random.Rng) -> Vec2 {
 }
 
 test "however the pointer wanders, a cable runs unbroken between two different cities" (seed: u16) {
-  var hand = holding(:cable), world = World(Network()), rng = random.new(seed)
+  var hand = holding(:cable), rng = random.new(seed)
+  world = World(Network())
   for _ in 0..20 {
     hand.press(world, any_point(edit rng))
-    for _ in 0..rng.below(6) { hand.move(edit world, any_point(edit rng)) }
+    for _ in 0..rng.below(6) { hand.slide(any_point(edit rng)) }
     some(:lay(from, to, course, _)) = hand.release() else continue
     expect from != to and from.is_city() and to.is_city()
 
@@ -77,13 +81,13 @@ fn every_course(passed: [Place], most: Int) -> List<List<Trench>> {
 
 test "each course of up to six trenches can be traced by the pointer, or steered by keys" {
   from = each(atlas.cities)
-  var world = World(Network())
+  world = World(Network())
   for course in every_course([from], 6) {
     path = chart.line_along(from, course)
     to = chart.city_near(path.at(path.length()), 0.1) else panic("it ends at a city")
     var hand = holding(:cable)
     hand.press(world, path.at(0))
-    for point in path.spaced(course.size * 4) { hand.move(edit world, point) }
+    for point in path.spaced(course.size * 4) { hand.slide(point) }
     expect hand.release() == :lay(from, to, course, 4)
 
     expect drag_through(edit hand, [from]) is none
@@ -137,7 +141,7 @@ test "after any trenches, any city is reached by the shortest way that's left, o
   seed: u16,
 ) {
   set_time_limit(2m)
-  var rng = random.new(seed), world = World(Network()), cities = copy atlas.cities
+  var rng = random.new(seed), cities = copy atlas.cities
   rng.shuffle(edit cities)
   for to in cities[1..] {
     (from, is_move, is_backward) = (cities[0], rng.below(2) == 0, rng.below(2) == 0)
@@ -146,14 +150,14 @@ test "after any trenches, any city is reached by the shortest way that's left, o
     var hand = holding(:cable)
     if is_move { hand.begin_move(cable) }
     passed = set_out(edit hand, from, edit rng)
-    picked = copy (hand.sketch?.picked else panic("it's waiting"))
+    chosen = copy (hand.sketch?.chosen() else panic("it's waiting"))
 
     // The pointer may wander on its way to the city, and while it's pressed there.
-    for _ in 0..rng.below(3) { hand.move(edit world, any_point(edit rng)) }
+    for _ in 0..rng.below(3) { hand.slide(any_point(edit rng)) }
     slips = List.filled_by(rng.below(3), _ => Place.all[rng.below(Place.all.size)])
     stroke = [to] + slips + [to]
     if shortest_rest(passed, to) is some(rest) {
-      course = picked + rest
+      course = chosen + rest
       expect drag_through(edit hand, stroke)
         == (if is_move {
           Order.move_cable(cable, if is_backward { course.reversed() } else { course })
@@ -236,10 +240,11 @@ test "a move is refused unless it's drawn between the cable's two cities, in a w
 test "however the pointer wanders, a move orders nothing else, and ends with its order" (
   seed: u16,
 ) {
-  var hand = moving_with(:anchor), world = World(Network()), rng = random.new(seed)
+  var hand = moving_with(:anchor), rng = random.new(seed)
+  world = World(Network())
   for _ in 0..20 {
     hand.press(world, any_point(edit rng))
-    for _ in 0..rng.below(6) { hand.move(edit world, any_point(edit rng)) }
+    for _ in 0..rng.below(6) { hand.slide(any_point(edit rng)) }
     if rng.below(4) == 0 { hand.abandon_drag() }
     order = hand.release()
     expect (order is none) == (hand.moving is not none)
@@ -283,17 +288,10 @@ fn stroke_on(world: World, cable: Cable, edit rng: random.Rng) -> List<Vec2> {
   points + [path.at(path.length())]
 }
 
-fn draw(edit hand: Hand, edit world: World, stroke: [Vec2]) -> Order? {
-  hand.press(world, stroke[0])
-  for point in stroke[1..] { hand.move(edit world, point) }
-  hand.release()
-}
-
 test "a stroke that stays on a cable gives its course, to a move or to a new cable" (seed: u16) {
   set_time_limit(5m)
   var rng = random.new(seed), hand = holding(:cable)
-  (ocean, rivals) = ocean_of_rivals(edit rng)
-  var world = ocean
+  (world, rivals) = ocean_of_rivals(edit rng)
   (cable, other) = (rivals[rng.below(rivals.size)], rivals[rng.below(rivals.size)])
   var stroke = stroke_on(world, cable, edit rng)
   var laid = Order.lay(cable.from, cable.to, cable.trenches, 4)
@@ -301,22 +299,21 @@ test "a stroke that stays on a cable gives its course, to a move or to a new cab
     (stroke, laid) = (stroke.reversed(), :lay(cable.to, cable.from, cable.trenches.reversed(), 4))
   }
 
-  expect draw(edit hand, edit world, stroke) == laid
+  expect draw(edit hand, world, stroke) == laid
   for moved in [cable, other] {
     hand.begin_move(moved)
-    expect draw(edit hand, edit world, stroke) == :move_cable(moved, cable.trenches)
+    expect draw(edit hand, world, stroke) == :move_cable(moved, cable.trenches)
   }
 }
 
 test "a stroke along other trenches still moves a cable there" (seed: u16) {
   set_time_limit(5m)
   var rng = random.new(seed), hand = holding(:cable)
-  (ocean, rivals) = ocean_of_rivals(edit rng)
-  var world = ocean
+  (world, rivals) = ocean_of_rivals(edit rng)
   cable = rivals[0]
   for course in every_course([cable.from], 4).filter(it => routes.joins(it, cable.from, cable.to)) {
     hand.begin_move(cable)
     stroke = chart.line_along(cable.from, course).spaced(course.size * 4)
-    expect draw(edit hand, edit world, stroke) == :move_cable(cable, course)
+    expect draw(edit hand, world, stroke) == :move_cable(cable, course)
   }
 }

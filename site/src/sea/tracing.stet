@@ -46,9 +46,9 @@ pub fn Tracing.follow(edit self, from: Vec2, to: Vec2) {
 
 // The course of the cable that the stroke has stayed on as far as `to`, in the stroke's direction.
 // Of several, it's the closest, unless the stroke never left the one that's being moved.
-pub fn Tracing.course_to(self, to: Place, moving: Cable?) -> List<Trench>? {
+pub fn Tracing.course_to(self, to: Place, moving_id: Int?) -> List<Trench>? {
   arriving = @traces.filter(it => it.cable.from == to or it.cable.to == to)
-  closest = try arriving.min_by(it => (it.cable.id != moving?.id or it.stray > 0, it.stray))
+  closest = try arriving.min_by(it => (it.cable.id != moving_id or it.stray > 0, it.stray))
   cable = closest.cable
   if cable.to == to { cable.trenches } else { cable.trenches.reversed() }
 }

@@ -97,6 +97,12 @@ pub fn cut_or_mend(trench: Trench) {
   }
 }
 
+fn drag_anchor(from: Vec2, to: Vec2) {
+  (revision, before) = (@world.revision, copy @world.service)
+  @world.drag_anchor(from, to)
+  if @world.revision != revision { note_goals(before_cut: before) }
+}
+
 pub fn mend_all() {
   for trench in copy @world.service.cuts { mend(trench) }
 }
@@ -147,15 +153,14 @@ pub fn press(event: PointerEvent) {
 
 fn is_plain(event: PointerEvent) -> Bool { event.button == 0 and not event.shift }
 
-pub fn move(event: PointerEvent) {
+pub fn slide(event: PointerEvent) {
   motion = @pointers.move(event)
   if not @hand.is_dragging and motion is some(panning) {
     look(panning)
   } else if motion is not none or @pointers.count() == 0 {
-    revision = @world.revision
-    before = if @hand.anchor() is none { none } else { some(copy @world.service) }
-    @hand.move(edit @world, @lens.point_under(event.x, event.y))
-    if @world.revision != revision { note_goals(before_cut: before) }
+    to = @lens.point_under(event.x, event.y)
+    if @hand.anchor() is some(from) { drag_anchor(from, to) }
+    @hand.slide(to)
   }
 }
 
