@@ -10,9 +10,12 @@ pub const most_connections = 24
 
 pub type Order =
   | lay(from: Place, to: Place, course: Course, strands: StrandCount)
-  | link(from: Place, to: Place)
+  | raise(cable_id: Int)
   | resize(cable: Cable, strands: StrandCount)
   | move_cable(cable: Cable, course: Course)
+  | link(from: Place, to: Place)
+  | unlink(id: Int)
+  | supply(Remedy)
 
 // ui/words.stet has a sentence for each.
 pub type Refusal =
@@ -34,6 +37,8 @@ pub fn Order.refusal(self, network: Network, cuts: [Trench] = []) -> Refusal? {
     }
     :resize(cable, strands) => network.strands_in_use(cable).size <= strands
     :move_cable(cable, course) => cuts.is_empty() and routes.joins(course, cable.from, cable.to)
+    :supply(remedy) => cuts.is_empty() and network.cables.size + remedy.twins() <= 30
+    :raise(_) | :unlink(_) => true
   }
 
   match self {
@@ -45,6 +50,7 @@ pub fn Order.refusal(self, network: Network, cuts: [Trench] = []) -> Refusal? {
     :move_cable(..) if not cuts.is_empty() => :move_while_cut
     :move_cable(cable, course) if not routes.joins(course, cable.from, cable.to) =>
       :move_to_elsewhere(cable.from, cable.to)
+    :supply(remedy) => hindrances(remedy, network, cuts).first()
     else => none
   }
 }

@@ -5,6 +5,7 @@ import ../rules/remedy { Remedy }
 import ../rules/routes { Cable, Connection, Leg }
 import ../rules/strands
 import ../sea/hand { Focus }
+import ./ordering
 import ./roster { Badge, Name }
 import ./state
 import ./toolbox { Thickness }
@@ -54,7 +55,7 @@ view ConnectionDetails(id: Int, connection: Connection) {
     <h3>"Shares spare strands with"</h3>
     <Connections ids={sharers}/>
   }
-  <button class="small" on.click={state.unlink(id)}>"Remove this connection"</button>
+  <button class="small" on.click={ordering.unlink(id)}>"Remove this connection"</button>
 }
 
 // The button comes first, so that a long list doesn't push it out of a small window.
@@ -66,7 +67,7 @@ view RemedyDetails(remedy: Remedy) {
         class="primary small"
         aria-describedby="promise"
         disabled={not state.hindrances.is_empty()}
-        on.click={state.supply_remedy()}
+        on.click={ordering.supply_remedy()}
       >
         "Add the strands"
       </button>
@@ -101,7 +102,7 @@ view CableDetails(cable: Cable) {
   <Thickness
     label="Strands in this cable"
     chosen={cable.strands}
-    on.choose={state.resize(cable, value)}
+    on.choose={ordering.resize(cable, value)}
   />
   <ol class="strands">
     for number in 0..cable.strands {
@@ -134,7 +135,7 @@ view CableDetails(cable: Cable) {
     <button class="small" disabled={not is_whole} on.click={toolbox.begin_move(cable)}>
       "Move this cable"
     </button>
-    <button class="small" on.click={state.raise(cable.id)}>"Raise this cable"</button>
+    <button class="small" on.click={ordering.raise(cable.id)}>"Raise this cable"</button>
   </div>
 }
 

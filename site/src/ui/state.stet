@@ -2,14 +2,13 @@
 import shading { Vec2 }
 import storage
 import extra/gestures
-import widgets/toasts
 import ../rules/atlas { Place, Trench }
 import ../rules/exposure
 import ../rules/network { Network }
-import ../rules/orders { Order }
+import ../rules/orders { Order, Refusal }
 import ../rules/planner
 import ../rules/remedy { remedy_for, remedy_once_mended }
-import ../rules/routes { Cable, Connection, StrandCount }
+import ../rules/routes { Cable, StrandCount }
 import ../rules/service { Service }
 import ../sea/chart
 import ../sea/hand { Focus, Hand, Tool }
@@ -18,8 +17,8 @@ import ../sea/logbook { Logbook }
 import ../sea/opening
 import ../sea/world { World }
 import ./goals { Goal }
+import ./ordering
 import ./placards
-import ./words
 
 // How near to a city the pointer has to be, in the page's pixels.
 const reach: F32 = 24
@@ -81,6 +80,8 @@ pub fn allow_trawlers(is_on: Bool) { @world.has_trawlers = is_on }
 pub fn single_out(chosen: Focus?) { @hand.focus = chosen }
 
 pub fn begin_move(cable: Cable) { @hand.begin_move(cable) }
+
+pub fn drop() { @hand.drop() }
 
 pub fn dismiss() {
   if @hand.sketch is none and @hand.moving is none { @hand.focus = none }
@@ -185,43 +186,35 @@ pub fn choose(city: Place) {
 }
 
 fn let_go() {
-  order = @hand.release() catch dead_end { return warn(words.no_way_to(dead_end.city)) }
-  if order is some(given) { carry_out(given) }
+  order = @hand.release() catch dead_end { return ordering.refuse(dead_end) }
+  if order is some(given) { ordering.give(given) }
 }
 
 pub fn steer(trench: Trench) {
-  order = @hand.steer(trench) catch dead_end { return warn(words.no_way_to(dead_end.city)) }
-  if order is some(given) { carry_out(given) }
+  order = @hand.steer(trench) catch dead_end { return ordering.refuse(dead_end) }
+  if order is some(given) { ordering.give(given) }
 }
-
-fn warn(sentence: Text) { toasts.show(sentence, kind: :warning) }
 
 // ## Changing the network
 
-fn carry_out(order: Order) {
+// Every order comes through here. Returns the reason if it's refused.
+pub fn carry_out(order: Order) -> Refusal? {
   if order.refusal(@world.service.network, cuts: @world.service.cuts) is some(reason) {
-    return warn(words.why_refused(reason))
+    return reason
   }
 
   match order {
     :lay(from, to, course, count) => @world.lay(from, to, course, count)
-    :link(from, to) => @world.link(from, to)
+    :raise(cable_id) => @world.raise(cable_id)
     :resize(cable, count) => @world.resize(cable.id, count)
-    :move_cable(cable, course) => if not @world.move_cable(cable.id, course) { return }
+    :move_cable(cable, course) => if not @world.move_cable(cable.id, course) { return none }
+    :link(from, to) => @world.link(from, to)
+    :unlink(id) => @world.unlink(id)
+    :supply(remedy) => @world.supply(remedy)
   }
 
   note_change()
-}
-
-pub fn resize(cable: Cable, count: StrandCount) {
-  if count != cable.strands { carry_out(:resize(cable, count)) }
-}
-
-pub fn supply_remedy() {
-  found = copy (@open_remedy else return)
-  if not @hindrances.is_empty() { return }
-  @world.supply(found)
-  note_change()
+  none
 }
 
 fn note_change() {
@@ -267,30 +260,4 @@ fn show(network: Network) {
   @hand.focus = none
   @hand.drop()
   @world.start_over(network)
-}
-
-pub action raise(cable_id: Int) {
-  overlap if running
-
-  Cable { from, to, trenches, strands: count, .. } =
-    copy (@world.service.network.cables.get(cable_id) else return)
-  @hand.focus = none
-  if @moving?.id == cable_id { @hand.drop() }
-  @world.raise(cable_id)
-  note_change()
-  if await toasts.show_with_button("The cable is raised.", "Lay it again") {
-    carry_out(:lay(from, to, trenches, count))
-  }
-}
-
-pub action unlink(id: Int) {
-  overlap if running
-
-  Connection { from, to, .. } = copy (@world.service.network.connections.get(id) else return)
-  @hand.focus = none
-  @world.unlink(id)
-  note_change()
-  if await toasts.show_with_button("The connection is removed.", "Link it again") {
-    carry_out(:link(from, to))
-  }
 }
