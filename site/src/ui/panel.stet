@@ -5,6 +5,7 @@ import ../sea/opening
 import ./goals { Goal }
 import ./help { HelpButton }
 import ./inspector { Inspector }
+import ./progress
 import ./roster { CableList, Roster }
 import ./state
 import ./toolbox { Toolbox }
@@ -63,8 +64,8 @@ fn start_over(verb: Str, network: Network) {
 
 view NextGoal() {
   <section class="goal" aria-live="polite">
-    <h2>"Things to try " <small>"{state.goals_met.size} of {Goal.all.size} done"</small></h2>
-    if Goal.all.first_where(goal => not state.goals_met.has(goal)) is some(goal) {
+    <h2>"Things to try " <small>"{progress.goals_met.size} of {Goal.all.size} done"</small></h2>
+    if Goal.all.first_where(goal => not progress.goals_met.has(goal)) is some(goal) {
       <p key={goal.name}>{goals.wording(goal)}</p>
     } else {
       <p>"You’ve done them all. The ocean is yours."</p>

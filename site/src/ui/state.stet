@@ -1,36 +1,27 @@
 // All that the page knows, and the ways in which it changes.
 import shading { Vec2 }
-import storage
 import extra/gestures
 import ../rules/atlas { Place, Trench }
 import ../rules/exposure
 import ../rules/network { Network }
 import ../rules/orders { Order, Refusal }
-import ../rules/planner
 import ../rules/remedy { remedy_for, remedy_once_mended }
 import ../rules/routes { Cable, StrandCount }
-import ../rules/service { Service }
 import ../sea/chart
 import ../sea/hand { Focus, Hand, Tool }
 import ../sea/lens { Lens }
-import ../sea/logbook { Logbook }
-import ../sea/opening
 import ../sea/world { World }
-import ./goals { Goal }
 import ./ordering
 import ./placards
+import ./progress
+import ./saving
 
 // How near to a city the pointer has to be, in the page's pixels.
 const reach: F32 = 24
 
-// Each tab follows what the others save, or its next change would undo theirs.
-live saved =
-  storage.slot("network", Logbook(opening.network()), on.outside_change: follow_other_tab())
-
-pub var world = World(mended(saved_network()))
+pub var world = World(saving.first_network())
 pub var lens = Lens(1280.0, 800.0)
 pub var hand = Hand()
-pub var goals_met = List<Goal>()
 var pointers = gestures.Pointers.new()
 
 // The world changes on every frame. Views read these instead, which seldom do.
@@ -94,14 +85,14 @@ pub fn cut_or_mend(trench: Trench) {
   } else {
     before = copy @world.service
     @world.cut(trench, chart.bed(trench).middle())
-    note_goals(before_cut: before)
+    progress.note(@world.service, before_cut: before)
   }
 }
 
 fn drag_anchor(from: Vec2, to: Vec2) {
   (revision, before) = (@world.revision, copy @world.service)
   @world.drag_anchor(from, to)
-  if @world.revision != revision { note_goals(before_cut: before) }
+  if @world.revision != revision { progress.note(@world.service, before_cut: before) }
 }
 
 pub fn mend_all() {
@@ -218,45 +209,16 @@ pub fn carry_out(order: Order) -> Refusal? {
 }
 
 fn note_change() {
-  save()
-  note_goals()
-}
-
-fn save() { @saved.set(Logbook(@world.service.network)) }
-
-fn saved_network() -> Network { @saved.value.rebuild() else opening.network() }
-
-// The breaks aren't saved, so opening the page counts as their repair.
-fn mended(take network: Network) -> Network {
-  planner.plan(edit network)
-  network
-}
-
-task save_mended_routes {
-  if saved_network() != @world.service.network { save() }
-}
-
-// A tab that has only opened, and saved this network as it will be once it's mended, is no reason
-// to clear the breaks here.
-fn follow_other_tab() {
-  if @saved.value != Logbook(mended(@world.service.network)) { show(saved_network()) }
-}
-
-// Goals are only looked at after something has changed, and not on every frame.
-fn note_goals(before_cut: Service? = none) {
-  for goal in Goal.all {
-    if not @goals_met.has(goal) and goal.is_met(@world.service, before_cut: before_cut) {
-      @goals_met.push(goal)
-    }
-  }
+  saving.save(@world.service.network)
+  progress.note(@world.service)
 }
 
 pub fn start_over(network: Network) {
   show(network)
-  save()
+  saving.save(@world.service.network)
 }
 
-fn show(network: Network) {
+pub fn show(network: Network) {
   @hand.focus = none
   @hand.drop()
   @world.start_over(network)
