@@ -7,10 +7,13 @@ import widgets/dialog
 import widgets/toasts
 import widgets/tooltips
 import ./paint/scene { Scene }
+import ./ui/advice
+import ./ui/controls
 import ./ui/help { Help }
+import ./ui/ocean
 import ./ui/overlay { Labels, News }
 import ./ui/panel { Panel }
-import ./ui/state
+import ./ui/viewport
 
 var screen: HTMLCanvasElement? = none
 var has_gpu: Bool? = none
@@ -31,17 +34,19 @@ task find_gpu {
 task play {
   run while @has_gpu == true and @screen is some(canvas)
 
-  var scene = Scene(state.world)
+  var scene = Scene(ocean.world)
   var last_frame = await Window.next_frame()
   loop {
     now = await Window.next_frame()
 
     // A hidden tab gets no frames, so the gap is limited.
-    state.step(F32(min(now - last_frame, 100.0) / 1000.0))
+    ocean.step(F32(min(now - last_frame, 100.0) / 1000.0))
     last_frame = now
     graphics.resize_to_display(canvas)
-    state.fit(F64(canvas.client_width), F64(canvas.client_height))
-    scene.draw(canvas, state.world, state.hand, state.lens, state.ringed, state.picked)
+    viewport.fit(F64(canvas.client_width), F64(canvas.client_height))
+    scene.draw(
+      canvas, ocean.world, controls.hand, viewport.lens, advice.ringed, advice.remedy_cables,
+    )
   }
 }
 
@@ -51,11 +56,11 @@ view Page() {
       role="img"
       aria-label="A chart of the North Atlantic, with cables in the trenches of its floor and traffic glittering along them."
       on.mount={@screen = element}
-      on.pointerdown={state.press(event)}
-      on.pointermove={state.slide(event)}
-      on.pointerup={state.lift(event)}
-      on.pointercancel={state.cancel(event)}
-      on.wheel.prevent={state.look(gestures.wheel(event, always_zooms: true))}
+      on.pointerdown={controls.press(event)}
+      on.pointermove={controls.slide(event)}
+      on.pointerup={controls.lift(event)}
+      on.pointercancel={controls.cancel(event)}
+      on.wheel.prevent={viewport.look(gestures.wheel(event, always_zooms: true))}
       on.contextmenu.prevent={}
     ></canvas>
     if @has_gpu == false {

@@ -49,7 +49,7 @@ pub fn halo(world: World, focus: Focus?) -> List<Piece<Ink>> {
 }
 
 // A bright, dashed outline round each cable that a remedy names.
-pub fn picked_out(world: World, cables: [Cable]) -> List<Piece<Ink>> {
+pub fn outlines(world: World, cables: [Cable]) -> List<Piece<Ink>> {
   cables.flat_map(
     cable => stroke(
       world.layout.lines[cable.id],

@@ -38,13 +38,13 @@ pub fn Scene.new(world: World) -> Scene {
   }
 }
 
-fn build(world: World, focus: Focus?, picked: [Cable]) -> Built {
+fn build(world: World, focus: Focus?, remedy_cables: [Cable]) -> Built {
   Built {
     revision: world.revision,
     focus,
     cables: Cables(world),
     traffic: Traffic(world),
-    halo: gpu.Buffer.of(guides.halo(world, focus) + guides.picked_out(world, picked)),
+    halo: gpu.Buffer.of(guides.halo(world, focus) + guides.outlines(world, remedy_cables)),
   }
 }
 
@@ -55,10 +55,10 @@ pub fn Scene.draw(
   hand: Hand,
   lens: Lens,
   ringed: [Trench],
-  picked: [Cable],
+  remedy_cables: [Cable],
 ) {
   if @built.revision != world.revision or @built.focus != hand.focus {
-    @built = build(world, hand.focus, picked)
+    @built = build(world, hand.focus, remedy_cables)
   }
 
   var frame = Frame.new(canvas)

@@ -3,7 +3,9 @@ import icons { Icon }
 import widgets/dialog
 import widgets/shortcuts { Command }
 import ../sea/hand { Tool }
-import ./state
+import ./controls
+import ./ocean
+import ./viewport
 
 type Action = take_up(Tool) | mend | dismiss | explain
 
@@ -21,11 +23,11 @@ var is_open = false
 
 pub fn hear(event: KeyEvent) {
   match @listener.press(event, commands) {
-    some(:take_up(tool)) => state.take_up(tool)
-    some(:mend) => state.mend_all()
-    some(:dismiss) => state.dismiss()
+    some(:take_up(tool)) => controls.take_up(tool)
+    some(:mend) => ocean.mend_all()
+    some(:dismiss) => controls.dismiss()
     some(:explain) => @is_open = true
-    none => if state.lens.motion_for(event) is some(motion) { state.look(motion) }
+    none => if viewport.lens.motion_for(event) is some(motion) { viewport.look(motion) }
   }
 }
 

@@ -5,18 +5,20 @@ import ../rules/remedy { Remedy }
 import ../rules/routes { Cable, Connection, Leg }
 import ../rules/strands
 import ../sea/hand { Focus }
+import ./advice
+import ./controls
+import ./ocean
 import ./ordering
 import ./roster { Badge, Name }
-import ./state
 import ./toolbox { Thickness }
 import ./words
 
 pub view Inspector(focus: Focus) {
-  network = state.service.network
+  network = ocean.service.network
 
   // The section takes the focus when a remedy's button goes.
   <section class="inspector" aria-label="Details" tabindex="-1">
-    <button class="ghost small back" autofocus on.click={state.single_out(none)}>
+    <button class="ghost small back" autofocus on.click={controls.single_out(none)}>
       <Icon name={icons.arrow_left}/>
       "All connections"
     </button>
@@ -31,25 +33,25 @@ pub view Inspector(focus: Focus) {
 
 view ConnectionDetails(id: Int, connection: Connection) {
   <h2><Name id={id}/><Badge id={id}/></h2>
-  if words.loss(state.service, id) is some(loss) { <p class="loss">{loss}</p> }
-  if state.exposures.get(id) is some(found) { <p class="warning">{words.why_exposed(found)}</p> }
+  if words.loss(ocean.service, id) is some(loss) { <p class="loss">{loss}</p> }
+  if ocean.exposures.get(id) is some(found) { <p class="warning">{words.why_exposed(found)}</p> }
 
-  status = words.status_of(state.service, id)
+  status = words.status_of(ocean.service, id)
 
   if status == :at_risk {
     <p class="warning">
       "Until the ocean is mended, its backup is broken or another connection needs it."
     </p>
   }
-  if status is :at_risk | :on_backup { <p class="warning">{words.next_cut(state.fatal_cut)}</p> }
+  if status is :at_risk | :on_backup { <p class="warning">{words.next_cut(advice.fatal_cut)}</p> }
   if connection.working.is_empty() {
     <p>"No cables with a free strand join these cities. Lay one, and it will be routed."</p>
   }
-  if state.open_remedy is some(remedy) { <RemedyDetails remedy={remedy}/> }
+  if advice.open_remedy is some(remedy) { <RemedyDetails remedy={remedy}/> }
   <RouteDetails title="Working" route={connection.working}/>
   <RouteDetails title="Backup" route={connection.backup}/>
 
-  sharers = strands.sharers_with(state.service.network, id)
+  sharers = strands.sharers_with(ocean.service.network, id)
 
   if not sharers.is_empty() {
     <h3>"Shares spare strands with"</h3>
@@ -66,18 +68,18 @@ view RemedyDetails(remedy: Remedy) {
       <button
         class="primary small"
         aria-describedby="promise"
-        disabled={not state.hindrances.is_empty()}
+        disabled={not advice.hindrances.is_empty()}
         on.click={ordering.supply_remedy()}
       >
         "Add the strands"
       </button>
     </header>
-    for k, reason in state.hindrances key k { <p class="warning">{words.why_refused(reason)}</p> }
+    for k, reason in advice.hindrances key k { <p class="warning">{words.why_refused(reason)}</p> }
     <p id="promise">{words.promise(remedy)}</p>
     <ul>
       for cable in remedy.cables key cable.id {
         <li>
-          <span>{words.short_name(state.service.network, cable)}</span>
+          <span>{words.short_name(ocean.service.network, cable)}</span>
           " "
           <b>{words.addition(cable)}</b>
         </li>
@@ -93,7 +95,7 @@ view RouteDetails(title: Str, route: List<Leg>) {
 }
 
 view CableDetails(cable: Cable) {
-  total = strands.tally(state.service.network, cable)
+  total = strands.tally(ocean.service.network, cable)
 
   <h2>"{cable.from.title} – {cable.to.title} cable"</h2>
   <p class="tally">
@@ -107,7 +109,7 @@ view CableDetails(cable: Cable) {
   <ol class="strands">
     for number in 0..cable.strands {
       <li>
-        match strands.use_of(state.service.network, cable.id, number) {
+        match strands.use_of(ocean.service.network, cable.id, number) {
           :free => <small>"Free"</small>
           :working(id) => {
             <small>"Working"</small>
@@ -126,7 +128,7 @@ view CableDetails(cable: Cable) {
   <h3>"Lies in " <small>"{cable.kilometers().with_commas()} km of trenches"</small></h3>
   <Trenches trenches={cable.trenches}/>
 
-  is_whole = state.service.cuts.is_empty()
+  is_whole = ocean.service.cuts.is_empty()
 
   if not is_whole {
     <p class="warning">{words.why_refused(:move_while_cut)}</p>
@@ -154,8 +156,8 @@ view Trenches(trenches: List<Trench>) {
       <button
         class="plain"
         aria-label="Cut the {trench.title}"
-        aria-pressed={state.service.cuts.has(trench)}
-        on.click={state.cut_or_mend(trench)}
+        aria-pressed={ocean.service.cuts.has(trench)}
+        on.click={ocean.cut_or_mend(trench)}
       >
         <Icon name={icons.scissors}/>
         {trench.title}

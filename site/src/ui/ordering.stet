@@ -3,11 +3,13 @@ import widgets/toasts
 import ../rules/orders { Order }
 import ../rules/routes { Cable, Connection, StrandCount }
 import ../sea/hand { DeadEnd }
-import ./state
+import ./advice
+import ./controls
+import ./ocean
 import ./words
 
 pub fn give(order: Order) {
-  if state.carry_out(order) is some(refusal) { warn(words.why_refused(refusal)) }
+  if ocean.carry_out(order) is some(refusal) { warn(words.why_refused(refusal)) }
 }
 
 pub fn refuse(dead_end: DeadEnd) { warn(words.no_way_to(dead_end.city)) }
@@ -19,15 +21,15 @@ pub fn resize(cable: Cable, count: StrandCount) {
 }
 
 // A refusal needs no warning, since the remedy's details already show every hindrance.
-pub fn supply_remedy() { _ = state.carry_out(:supply(state.open_remedy else return)) }
+pub fn supply_remedy() { _ = ocean.carry_out(:supply(advice.open_remedy else return)) }
 
 pub action raise(cable_id: Int) {
   overlap if running
 
   Cable { from, to, trenches, strands, .. } =
-    copy (state.service.network.cables.get(cable_id) else return)
-  state.single_out(none)
-  if state.moving?.id == cable_id { state.drop() }
+    copy (ocean.service.network.cables.get(cable_id) else return)
+  controls.single_out(none)
+  if controls.moving?.id == cable_id { controls.drop() }
   give(:raise(cable_id))
   if await toasts.show_with_button("The cable is raised.", "Lay it again") {
     give(:lay(from, to, trenches, strands))
@@ -37,8 +39,8 @@ pub action raise(cable_id: Int) {
 pub action unlink(id: Int) {
   overlap if running
 
-  Connection { from, to, .. } = copy (state.service.network.connections.get(id) else return)
-  state.single_out(none)
+  Connection { from, to, .. } = copy (ocean.service.network.connections.get(id) else return)
+  controls.single_out(none)
   give(:unlink(id))
   if await toasts.show_with_button("The connection is removed.", "Link it again") {
     give(:link(from, to))

@@ -3,12 +3,15 @@ import browser
 import shading { vec2 }
 import ../rules/atlas { Place }
 import ../sea/chart
+import ./advice
+import ./controls
+import ./ocean
 import ./placards { NewsShape }
-import ./state
+import ./viewport
 import ./words { Report }
 
 pub view Labels() {
-  live arranged = placards.arrange(state.lens, state.weak_trenches, state.ringed)
+  live arranged = placards.arrange(viewport.lens, ocean.weak_trenches, advice.ringed)
 
   <div class="labels">
     <svg class="tethers" aria-hidden="true">
@@ -21,7 +24,7 @@ pub view Labels() {
     for placard in @arranged {
       middle = placard.middle
       <span class="weak" style.left="{middle.x}px" style.top="{middle.y}px">
-        <span>{words.exposed_at(state.service.network, state.exposures, placard.trench)}</span>
+        <span>{words.exposed_at(ocean.service.network, ocean.exposures, placard.trench)}</span>
         " exposed at the "
         <b>{placard.trench.title}</b>
       </span>
@@ -35,11 +38,11 @@ view CityName(city: Place) {
 
   fn show() {
     if @label is some(label) {
-      state.show_city(city, vec2(F32(label.offset_width), F32(label.offset_height)))
+      viewport.show_city(city, vec2(F32(label.offset_width), F32(label.offset_height)))
     }
   }
 
-  (x, y) = state.lens.on_page(chart.position(city))
+  (x, y) = viewport.lens.on_page(chart.position(city))
 
   <span
     class="city {placards.side_of(city).name}"
@@ -49,8 +52,8 @@ view CityName(city: Place) {
   >
     <button
       class="plain"
-      disabled={state.tool == :anchor}
-      on.click={state.choose(city)}
+      disabled={controls.tool == :anchor}
+      on.click={controls.choose(city)}
       on.focus={show()}
     >
       {city.title}
@@ -68,13 +71,13 @@ fn abridged(losses: [Text]) -> List<Text> {
 
 // The news of several cuts is always in full, since it tells who took a shared strand.
 fn shape_of(report: Report) -> NewsShape {
-  if state.service.cuts.size > 1 { return :full }
+  if ocean.service.cuts.size > 1 { return :full }
   letters = ([report.outcome] + abridged(report.losses)).join(" ").char_count()
-  placards.news_shape(state.lens, letters)
+  placards.news_shape(viewport.lens, letters)
 }
 
 pub view News() {
-  live report = words.report(state.service)
+  live report = words.report(ocean.service)
   live shape = @report.map(shape_of) else :full
 
   <div class="news {@shape.name}" role="status">
@@ -90,7 +93,7 @@ pub view News() {
             <p class.loss={is_grave}>{report.in_brief()}</p>
           }
         </div>
-        <button class="small" on.click={state.mend_all()}>"Mend now"</button>
+        <button class="small" on.click={ocean.mend_all()}>"Mend now"</button>
       </section>
     }
   </div>

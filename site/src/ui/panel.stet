@@ -2,12 +2,13 @@
 import widgets/dialog
 import ../rules/network { Network }
 import ../sea/opening
+import ./controls
 import ./goals { Goal }
 import ./help { HelpButton }
 import ./inspector { Inspector }
+import ./ocean
 import ./progress
 import ./roster { CableList, Roster }
-import ./state
 import ./toolbox { Toolbox }
 import ./words
 
@@ -18,11 +19,11 @@ pub view Panel() {
       <HelpButton/>
     </header>
     <Toolbox/>
-    if state.focus is some(focus) {
+    if controls.focus is some(focus) {
       <Inspector focus={focus}/>
     } else {
       <Roster/>
-      <p class="sharing">{words.sharing(state.service.network)}</p>
+      <p class="sharing">{words.sharing(ocean.service.network)}</p>
       <CableList/>
       <NextGoal/>
     }
@@ -31,8 +32,8 @@ pub view Panel() {
         <input
           type="checkbox"
           role="switch"
-          checked={state.sends_repair_ships}
-          on.change={state.send_repair_ships(checked)}
+          checked={ocean.sends_repair_ships}
+          on.change={ocean.send_repair_ships(checked)}
         />
         "Repair ships"
       </label>
@@ -40,8 +41,8 @@ pub view Panel() {
         <input
           type="checkbox"
           role="switch"
-          checked={state.has_trawlers}
-          on.change={state.allow_trawlers(checked)}
+          checked={ocean.has_trawlers}
+          on.change={ocean.allow_trawlers(checked)}
         />
         "Stray trawlers"
       </label>
@@ -58,7 +59,7 @@ pub view Panel() {
 fn start_over(verb: Str, network: Network) {
   detail = "The cables and connections that are there now will be lost."
   if await dialog.confirm("{verb}?", detail: detail, is_destructive: true) {
-    state.start_over(network)
+    ocean.start_over(network)
   }
 }
 

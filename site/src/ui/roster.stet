@@ -1,17 +1,18 @@
 // The table of connections, and the list of cables.
 import fields
 import extra/data_table
-import ./state
+import ./controls
+import ./ocean
 import ./words
 
 data Row { id: Int, name: Text, status: Text }
 Row is fields.Fields
 
 pub view Roster() {
-  live rows = state.service.network.connections.map((id, connection) => Row {
+  live rows = ocean.service.network.connections.map((id, connection) => Row {
     id,
     name: words.name_of(connection),
-    status: words.status_of(state.service, id).label,
+    status: words.status_of(ocean.service, id).label,
   })
 
   live columns = [
@@ -20,7 +21,7 @@ pub view Roster() {
   ]
   live table = data_table.table(@rows, row => "{row.id}", @columns, is_paged: false)
 
-  if not @rows.is_empty() { <p class="census">{words.census(state.service)}</p> }
+  if not @rows.is_empty() { <p class="census">{words.census(ocean.service)}</p> }
   <data_table.Table
     table={@table}
     label="Connections"
@@ -36,7 +37,7 @@ pub view Roster() {
 
 // This is the keyboard's way to a cable, which a pointer can tap on the chart.
 pub view CableList() {
-  network = state.service.network
+  network = ocean.service.network
 
   <details class="cables">
     <summary>
@@ -46,7 +47,11 @@ pub view CableList() {
     for id, cable in network.cables {
       in_use = network.strands_in_use(cable).size
       <div>
-        <button class="plain" aria-describedby="load-{id}" on.click={state.single_out(:cable(id))}>
+        <button
+          class="plain"
+          aria-describedby="load-{id}"
+          on.click={controls.single_out(:cable(id))}
+        >
           "{cable.from.title} – {cable.to.title} "
           <small>"by the {cable.trenches[0].title}"</small>
         </button>
@@ -60,21 +65,21 @@ pub view CableList() {
 }
 
 pub view Link(id: Int) {
-  <button class="plain" on.click={state.single_out(:connection(id))}><Name id={id}/></button>
+  <button class="plain" on.click={controls.single_out(:connection(id))}><Name id={id}/></button>
 }
 
 // A connection's name, after a dot of its color.
 pub view Name(id: Int) {
-  connection = state.service.network.connections.get(id) else return
-  hue = state.hues.get(id) else return
+  connection = ocean.service.network.connections.get(id) else return
+  hue = ocean.hues.get(id) else return
 
   <span class="name hue-{hue.name}">{words.name_of(connection)}</span>
 }
 
 pub view Badge(id: Int) {
-  if not state.service.network.connections.has(id) { return }
+  if not ocean.service.network.connections.has(id) { return }
 
-  status = words.status_of(state.service, id)
+  status = words.status_of(ocean.service, id)
 
   <span class="badge {status.tone}">{status.label}</span>
 }

@@ -4,7 +4,7 @@ import ../rules/network { Network }
 import ../rules/planner
 import ../sea/logbook { Logbook }
 import ../sea/opening
-import ./state
+import ./ocean
 
 // Each tab follows what the others save, or its next change would undo theirs.
 live saved =
@@ -18,14 +18,14 @@ fn saved_network() -> Network { @saved.value.rebuild() else opening.network() }
 pub fn first_network() -> Network { planned_with_no_cuts(saved_network()) }
 
 task save_first_routes {
-  if saved_network() != state.world.service.network { save(state.world.service.network) }
+  if saved_network() != ocean.world.service.network { save(ocean.world.service.network) }
 }
 
 // A tab that has only opened, and saved this network as it will be once it's mended, is no reason
 // to clear the breaks here.
 fn follow_other_tab() {
-  if @saved.value != Logbook(planned_with_no_cuts(state.world.service.network)) {
-    state.show(saved_network())
+  if @saved.value != Logbook(planned_with_no_cuts(ocean.world.service.network)) {
+    ocean.show(saved_network())
   }
 }
 

@@ -2,7 +2,7 @@
 import icons { Icon }
 import ../rules/routes { Cable, StrandCount }
 import ../sea/hand { Tool }
-import ./state
+import ./controls
 import ./words
 
 table label_of(tool: Tool) -> Str {
@@ -21,7 +21,7 @@ pub view Toolbox() {
   <div class="toolbox">
     <div class="segmented" role="group" aria-label="Tool">
       for tool in Tool.all {
-        <button aria-pressed={state.tool == tool} on.click={state.take_up(tool)}>
+        <button aria-pressed={controls.tool == tool} on.click={controls.take_up(tool)}>
           match tool {
             :anchor => <Icon name={icons.anchor}/>
             :cable => <Icon name={icons.cable}/>
@@ -31,22 +31,22 @@ pub view Toolbox() {
         </button>
       }
     </div>
-    if state.moving is some(cable) {
+    if controls.moving is some(cable) {
       <Moving cable={cable}/>
     } else {
       <p class="hint">
-        if state.first_city is some(city) {
+        if controls.first_city is some(city) {
           "From {city.title} to which city?"
         } else {
-          {hint_for(state.tool)}
+          {hint_for(controls.tool)}
         }
       </p>
-      if state.tool == :cable {
+      if controls.tool == :cable {
         <WaysOn/>
         <Thickness
           label="Strands in a new cable"
-          chosen={state.strands}
-          on.choose={state.set_strands(value)}
+          chosen={controls.strands}
+          on.choose={controls.set_strands(value)}
         />
       }
     }
@@ -55,21 +55,21 @@ pub view Toolbox() {
 
 // The focus brings the keyboard to the cable's cities, and a small panel back to its top.
 pub fn begin_move(cable: Cable) {
-  state.begin_move(cable)
+  controls.begin_move(cable)
   Window.focus("moving")
 }
 
 view Moving(cable: Cable) {
   <section id="moving" class="moving" aria-labelledby="moving-title" tabindex="-1">
     <h2 id="moving-title">"Moving the {cable.from.title} – {cable.to.title} cable"</h2>
-    if state.first_city is some(city) {
+    if controls.first_city is some(city) {
       <p class="hint">"Draw on from {city.title}."</p>
       <WaysOn/>
     } else {
       <p class="hint">"Draw its new course from either city to the other."</p>
       <div class="trenches">
         for city in [cable.from, cable.to] {
-          <button class="plain" on.click={state.choose(city)}>"Start at {city.title}"</button>
+          <button class="plain" on.click={controls.choose(city)}>"Start at {city.title}"</button>
         }
       </div>
     }
@@ -78,13 +78,13 @@ view Moving(cable: Cable) {
 
 // This is the keyboard's way to draw. The group takes the focus when a pressed button goes.
 view WaysOn() {
-  tip = state.cable_tip else return
+  tip = controls.cable_tip else return
 
-  if state.ways_on.is_empty() { return }
+  if controls.ways_on.is_empty() { return }
   <div class="trenches" role="group" aria-label="The cable’s next trench" tabindex="-1">
     <span class="hint">"Or go by"</span>
-    for trench in state.ways_on {
-      <button class="plain" on.click={state.steer(trench)}>{words.way_from(tip, trench)}</button>
+    for trench in controls.ways_on {
+      <button class="plain" on.click={controls.steer(trench)}>{words.way_from(tip, trench)}</button>
     }
   </div>
 }
