@@ -154,8 +154,8 @@ test "the wheel zooms the cities and the sea floor together" {
 test "a trawler comes to a calm ocean, and cuts the trench that it crosses" {
   set_time_limit(12m)
   var twin = World(opening.network())
-  while (twin.trawler?.sailed else 0) < 5 { twin.step(0.1) }
-  boat = twin.trawler else panic("it has just sailed")
+  while (twin.fleet.at_sea?.sailed else 0) < 5 { twin.step(0.1) }
+  boat = twin.fleet.at_sea else panic("it has just sailed")
 
   tab = open_ocean()
   wait(Duration.from_ms((twin.clock() * 1000).to_int_clamped()) - 5400ms)

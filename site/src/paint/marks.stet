@@ -28,10 +28,7 @@ pub fn all(world: World, hand: Hand, ringed: [Trench], pixel: F32) -> List<Mark>
   }
 
   marks.extend(world.breaks.map(repair_ship))
-  if world.trawler is some(boat) {
-    marks.extend(trawler(boat, boat.has_anchor_out(world.service.cuts, hand.moving is not none)))
-  }
-
+  if world.fleet.at_sea is some(boat) { marks.extend(trawler(boat)) }
   if hand.sketch is some(sketch) {
     marks.push(beacon(sketch.from, world.clock()))
     if sketch.to is some(city) { marks.push(beacon(city, world.clock())) }
@@ -98,7 +95,7 @@ fn repair_ship(broken: Break) -> Mark {
   }
 }
 
-fn trawler(boat: Trawler, has_anchor_out: Bool) -> List<Mark> {
+fn trawler(boat: Trawler) -> List<Mark> {
   (heading, opacity) = (boat.run.heading(boat.sailed), boat.opacity())
   [
     Mark {
@@ -107,7 +104,7 @@ fn trawler(boat: Trawler, has_anchor_out: Bool) -> List<Mark> {
       radius: 1.3,
       color: steel,
       heading: heading.perpendicular(),
-      opacity: if has_anchor_out { opacity * smoothstep(2.6, 4, boat.sailed) } else { 0 },
+      opacity: if boat.has_anchor_out { opacity * smoothstep(2.6, 4, boat.sailed) } else { 0 },
     },
     Mark {
       shape: :ship,

@@ -8,7 +8,7 @@ import ./coast
 import ./layout
 import ./line { Line }
 
-pub const calm_seconds: F32 = 10
+const calm_seconds: F32 = 10
 const speed: F32 = 1.7
 const run_length: F32 = 15
 
@@ -16,7 +16,45 @@ const run_length: F32 = 15
 const chain_length: F32 = 2.6
 const dragging_length: F32 = 2.4
 
-pub data Trawler { trench: Trench, run: Line, sailed: F32 = 0 }
+// `calm` is how long it's been since anything happened.
+pub type Fleet { pub readonly at_sea: Trawler? = none, calm: F32 = 0 }
+
+pub fn Fleet.new() -> Fleet { Fleet {} }
+
+// Keeps the trawlers away for a while, so that they don't spoil what a person is doing.
+pub fn Fleet.disturb(edit self) { @calm = 0 }
+
+pub fn Fleet.recall(edit self) { @at_sea = none }
+
+// Returns the stretch of the sea floor that an anchor scraped, if one did. `seed` picks the trench
+// for a trawler that sets out.
+pub fn Fleet.step(
+  edit self,
+  seconds: F32,
+  service: Service,
+  holds_off_trawlers: Bool,
+  seed: Int,
+) -> (Vec2, Vec2)? {
+  claim if holds_off_trawlers { result is none }
+
+  if @at_sea?.has_gone() == true { @recall() }
+  if edit @at_sea is some(boat) {
+    // It cuts nothing while it's held off, and never makes one break into two.
+    boat.has_anchor_out = not holds_off_trawlers and service.cuts.all(cut => cut == boat.trench)
+    return boat.step(seconds)
+  }
+
+  // The next sets out after a calm. Time doesn't count while it's held off, or a trench is cut.
+  if holds_off_trawlers or not service.cuts.is_empty() { return none }
+  @calm += seconds
+  if @calm >= calm_seconds {
+    (@at_sea, @calm) = (Trawler.set_out(service, shading.random(seed)), 0)
+  }
+
+  none
+}
+
+pub data Trawler { trench: Trench, run: Line, sailed: F32 = 0, has_anchor_out: Bool = true }
 
 fn run_across(trench: Trench) -> Line {
   bed = chart.bed(trench)
@@ -48,17 +86,12 @@ pub fn Trawler.set_out(service: Service, luck: F32) -> Trawler? {
   Trawler { trench, run: run_across(trench) }
 }
 
-// It hauls its anchor in while it's held off, and while another trench is cut, so that it never
-// makes one break into two.
-pub fn Trawler.has_anchor_out(self, cuts: [Trench], is_held_off: Bool) -> Bool {
-  not is_held_off and cuts.all(cut => cut == @trench)
-}
-
 // Returns the stretch of the sea floor that the anchor scraped, if it's down.
-pub fn Trawler.step(edit self, seconds: F32) -> (Vec2, Vec2)? {
+fn Trawler.step(edit self, seconds: F32) -> (Vec2, Vec2)? {
   before = @anchor()
   @sailed += speed * seconds
-  if (@anchor() - @run.middle()).length() < dragging_length { (before, @anchor()) } else { none }
+  is_down = @has_anchor_out and (@anchor() - @run.middle()).length() < dragging_length
+  if is_down { (before, @anchor()) } else { none }
 }
 
 pub fn Trawler.anchor(self) -> Vec2 { @run.at(@sailed - chain_length) }

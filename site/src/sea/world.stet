@@ -14,12 +14,12 @@ import ./effects { Effect }
 import ./hues
 import ./layout { Layout }
 import ./stream { Stream }
-import ./trawlers { Trawler }
+import ./trawlers { Fleet }
 
 // `streams` has one for each connection, under the same id. `revision` goes up whenever the service
-// changes, so that what's drawn from it can be kept until then. `calm` is how long it's been since
-// anything happened. `has_new_orders` says whether there's been an order since the ocean was last
-// whole, so that some routes may have been chosen round a break.
+// changes, so that what's drawn from it can be kept until then. `has_new_orders` says whether
+// there's been an order since the ocean was last whole, so that some routes may have been chosen
+// round a break.
 pub type World {
   pub readonly service: Service,
   pub readonly layout: Layout,
@@ -28,12 +28,11 @@ pub type World {
   pub readonly breaks: List<Break> = [],
   pub readonly effects: List<Effect> = [],
   pub readonly newest_cable: Laying? = none,
-  pub readonly trawler: Trawler? = none,
+  pub readonly fleet: Fleet = Fleet(),
   pub readonly revision: Int = 0,
   pub readonly has_new_orders: Bool = false,
   pub sends_repair_ships: Bool = true,
   pub has_trawlers: Bool = true,
-  calm: F32 = 0,
   time: F64 = 0.0,
 }
   // The breaks on the chart are the cuts that the traffic is routed round.
@@ -151,26 +150,16 @@ pub fn World.step(edit self, seconds: F32, holds_off_trawlers: Bool = false) -> 
   }
 
   has_moved = @breaks.first_where(it => it.spliced() == 1)?.trench is some(trench) and @mend(trench)
-  @trawl(seconds, holds_off_trawlers)
+  if not @has_trawlers {
+    @fleet.recall()
+  } else if @fleet.step(seconds, @service, holds_off_trawlers, @revision) is some((from, to)) {
+    @drag_anchor(from, to)
+  }
+
   has_moved
 }
 
-// Keeps the trawlers away for a while, so that they don't spoil what a person is doing.
-pub fn World.disturb(edit self) { @calm = 0 }
-
-fn World.trawl(edit self, seconds: F32, is_held_off: Bool) {
-  if not @has_trawlers or @trawler?.has_gone() == true { @trawler = none }
-  if edit @trawler is some(boat) {
-    if boat.step(seconds) is some((from, to)) and boat.has_anchor_out(@service.cuts, is_held_off) {
-      @drag_anchor(from, to)
-    }
-  } else if @has_trawlers and @breaks.is_empty() and not is_held_off {
-    @calm += seconds
-    if @calm < trawlers.calm_seconds { return }
-    @trawler = Trawler.set_out(@service, shading.random(@revision))
-    @calm = 0
-  }
-}
+pub fn World.disturb(edit self) { @fleet.disturb() }
 
 // ## Planning
 
@@ -334,7 +323,8 @@ pub fn World.supply(edit self, remedy: Remedy) {
 
 // Ids start again in a new network, so nothing that's kept by id can stay.
 pub fn World.start_over(edit self, network: Network) {
-  (@newest_cable, @trawler) = (none, none)
+  @newest_cable = none
+  @fleet.recall()
   @serve(Service(Network(), []), Map(), [])
   @adopt(network)
 }

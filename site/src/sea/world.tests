@@ -151,7 +151,7 @@ test "a trawler cuts just one trench, however crowded the ocean is" (seed: u16) 
   world.sends_repair_ships = false
   for _ in 0..20 {
     run_for(edit world, 20)
-    expect world.trawler is none and world.service.cuts.size == 1
+    expect world.fleet.at_sea is none and world.service.cuts.size == 1
     world.mend(world.service.cuts[0])
   }
 }
@@ -159,10 +159,23 @@ test "a trawler cuts just one trench, however crowded the ocean is" (seed: u16) 
 test "a trawler that has set out doesn't turn a person's one cut into two" {
   var world = World(opening.network())
   run_for(edit world, 11)
-  expect world.trawler is not none
+  expect world.fleet.at_sea is not none
   rake(edit world, :hudson)
   run_for(edit world, 8)
   expect world.service.cuts == [:hudson]
+}
+
+test "a trawler's anchor is hauled in just while it's held off, or another trench is cut" {
+  var world = World(opening.network())
+  run_for(edit world, 11)
+  for is_held_off in [true, false] {
+    world.step(0.1, holds_off_trawlers: is_held_off)
+    expect world.fleet.at_sea?.has_anchor_out == not is_held_off
+  }
+
+  rake(edit world, :hudson)
+  world.step(0.1)
+  expect world.fleet.at_sea?.has_anchor_out == false
 }
 
 test "whenever a person cuts, the passing of time never adds a second break" (seed: u16) {
@@ -182,7 +195,7 @@ test "no trawler comes if they're turned off, or to an empty ocean" {
   for _ in 0..60 {
     run_for(edit guarded, 1)
     run_for(edit empty, 1)
-    expect guarded.trawler is none and empty.trawler is none
+    expect guarded.fleet.at_sea is none and empty.fleet.at_sea is none
   }
 }
 
