@@ -19,7 +19,7 @@ canvas { position: fixed; inset: 0; width: 100%; height: 100%; touch-action: non
 .hue-orchid { --hue: #dd5cff; }
 .name::before { content: ""; display: inline-block; width: 8px; height: 8px; margin-right: 8px; border-radius: 50%; background: var(--hue); box-shadow: 0 0 7px var(--hue); }
 
-/* Over the chart. ui/placards.stet knows these sizes and offsets. */
+/* Over the chart. ui/patches.stet knows the sizes and offsets of .city, and ui/placards.stet the size of .weak. */
 /* If the overflow were only hidden, the browser would scroll the names to reach the focused one. */
 .labels { position: fixed; inset: 0; overflow: clip; pointer-events: none; user-select: none; }
 .labels > * { position: absolute; white-space: nowrap; text-shadow: 0 0 4px #000, 0 1px 2px #000, 0 0 8px #000; }
@@ -34,7 +34,11 @@ canvas { position: fixed; inset: 0; width: 100%; height: 100%; touch-action: non
 .tethers { width: 100%; height: 100%; stroke: var(--amber); opacity: 0.6; }
 .weak > * { display: block; }
 
+/* The panel and the news are cards of glass, and both tell of losses. */
 .panel, .news section { border: 1px solid var(--edge); border-radius: 12px; background: var(--glass); box-shadow: 0 8px 30px rgb(0 0 0 / 0.4); }
+.loss { color: var(--alarm); }
+
+/* The news. ui/news.stet chooses its shape, and has a constant for each size here that it relies on. */
 .news { position: fixed; top: 12px; left: 342px; width: 290px; pointer-events: none; }
 .news section { display: grid; gap: 4px; justify-items: start; padding: 10px 14px 12px; border-left: 3px solid #3ee0a0; }
 .news section.grave { border-left-color: var(--alarm); }
@@ -42,7 +46,31 @@ canvas { position: fixed; inset: 0; width: 100%; height: 100%; touch-action: non
 .news section > div { display: grid; gap: 4px; }
 .news p { margin: 0; font-size: 13px; }
 .news button { margin-top: 4px; pointer-events: auto; }
-.loss { color: var(--alarm); }
+
+/* The compact layout, which has to fit in the corner that's west of Qaqortoq and north of St John's. */
+@media (width < 1400px) or (height < 860px) {
+  .news { width: min(290px, 47.6vw - 206px); }
+  .news section { grid-template: "headline button" "story story" / 1fr auto; gap: 3px 8px; align-items: center; padding: 7px 8px 8px 10px; font-size: 12px; line-height: 15px; }
+  .news h2 { grid-area: headline; font-size: 13px; line-height: 16px; }
+  .news section > div { grid-area: story; display: block; }
+  .news p { display: inline; font-size: inherit; line-height: inherit; }
+  .news p::after { content: " "; }
+  .news button { grid-area: button; margin: 0; padding-inline: 8px; font-size: 12px; }
+}
+
+/* A narrow window has its panel along the bottom. */
+@media (width < 860px) {
+  .news { top: 8px; left: 8px; width: min(290px, 100% - 16px); }
+  .news:is(.strip, .box) { left: 4px; }
+}
+
+/* The brief shapes, for where the full news would hide a city. */
+.news.strip { top: 4px; width: min(344px, 100% - 8px); }
+.news.strip section { grid-template-areas: "headline button" "story button"; gap: 0 4px; padding: 1px 1px 1px 8px; }
+.news.box { top: 4px; width: 184px; }
+.news.box section { grid-template-areas: "headline headline" "story button"; gap: 0 4px; padding: 3px 3px 3px 8px; }
+.news:is(.strip, .box) h2 { font-size: 12px; line-height: 15px; }
+.news:is(.strip, .box) section { border-radius: 8px; }
 
 /* The panel */
 .panel { position: fixed; top: 12px; left: 12px; display: flex; flex-direction: column; gap: 12px; box-sizing: border-box; width: 318px; max-height: calc(100% - 24px); padding: 16px; overflow-y: auto; scroll-padding-block: 48px 12px; }
@@ -117,36 +145,15 @@ button:hover > .name { text-decoration: underline; }
   .help .pages > * { break-inside: avoid; }
 }
 
-/* The news has to fit in the corner that's west of Qaqortoq and north of St John's. */
-@media (width < 1400px) or (height < 860px) {
-  .news { width: min(290px, 47.6vw - 206px); }
-  .news section { grid-template: "headline button" "story story" / 1fr auto; gap: 3px 8px; align-items: center; padding: 7px 8px 8px 10px; font-size: 12px; line-height: 15px; }
-  .news h2 { grid-area: headline; font-size: 13px; line-height: 16px; }
-  .news section > div { grid-area: story; display: block; }
-  .news p { display: inline; font-size: inherit; line-height: inherit; }
-  .news p::after { content: " "; }
-  .news button { grid-area: button; margin: 0; padding-inline: 8px; font-size: 12px; }
-}
-
 /* Lens.new leaves room for the panel in both of its places. */
 @media (width < 860px) {
   .panel { inset: auto 0 0; width: auto; height: 36%; max-height: none; padding: 12px; border-radius: 12px 12px 0 0; }
   .panel h1, .panel h1 small { display: inline; font-size: 17px; }
   .panel .census { top: -12px; }
   .panel :is(.roster, .inspector) { flex: none; }
-  .news { top: 8px; left: 8px; width: min(290px, 100% - 16px); }
   .city { font-size: 10px; letter-spacing: 0; }
   .city.east { translate: -42% 4px; }
   .city.west { translate: -70% 4px; }
   .city.south { translate: -50% 4px; }
   .weak { font-size: 9px; }
-  .news:is(.strip, .box) { left: 4px; }
 }
-
-/* Where the full news would hide a city. ui/placards.stet chooses the shape, and knows its size. */
-.news.strip { top: 4px; width: min(344px, 100% - 8px); }
-.news.strip section { grid-template-areas: "headline button" "story button"; gap: 0 4px; padding: 1px 1px 1px 8px; }
-.news.box { top: 4px; width: 184px; }
-.news.box section { grid-template-areas: "headline headline" "story button"; gap: 0 4px; padding: 3px 3px 3px 8px; }
-.news:is(.strip, .box) h2 { font-size: 12px; line-height: 15px; }
-.news:is(.strip, .box) section { border-radius: 8px; }

@@ -5,10 +5,12 @@ import ../rules/atlas { Place }
 import ../sea/chart
 import ./advice
 import ./controls
+import ./news
 import ./ocean
-import ./placards { NewsShape }
+import ./patches
+import ./placards
 import ./viewport
-import ./words { Report }
+import ./words
 
 pub view Labels() {
   live arranged = placards.arrange(viewport.lens, ocean.weak_trenches, advice.ringed)
@@ -45,7 +47,7 @@ view CityName(city: Place) {
   (x, y) = viewport.lens.on_page(chart.position(city))
 
   <span
-    class="city {placards.side_of(city).name}"
+    class="city {patches.side_of(city).name}"
     style.left="{x}px"
     style.top="{y}px"
     on.mount={@label = element}
@@ -61,24 +63,10 @@ view CityName(city: Place) {
   </span>
 }
 
-const most_losses = 3
-
-// The first few losses, and a count of the rest.
-fn abridged(losses: [Text]) -> List<Text> {
-  if losses.size <= most_losses { return losses }
-  losses[..most_losses] + ["And {losses.size - most_losses} more."]
-}
-
-// The news of several cuts is always in full, since it tells who took a shared strand.
-fn shape_of(report: Report) -> NewsShape {
-  if ocean.service.cuts.size > 1 { return :full }
-  letters = ([report.outcome] + abridged(report.losses)).join(" ").char_count()
-  placards.news_shape(viewport.lens, letters)
-}
-
 pub view News() {
   live report = words.report(ocean.service)
-  live shape = @report.map(shape_of) else :full
+  live shape =
+    @report.map(it => news.shape_of(it, ocean.service.cuts.size, viewport.lens)) else :full
 
   <div class="news {@shape.name}" role="status">
     if @report is some(report) {
@@ -88,7 +76,7 @@ pub view News() {
         <div>
           if @shape == :full {
             if not report.outcome.is_empty() { <p>{report.outcome}</p> }
-            for k, loss in abridged(report.losses) key k { <p class="loss">{loss}</p> }
+            for k, loss in news.abridged(report.losses) key k { <p class="loss">{loss}</p> }
           } else {
             <p class.loss={is_grave}>{report.in_brief()}</p>
           }
