@@ -57,7 +57,7 @@ test "raising a cable takes away the routes that used it" {
   network.raise(spare.id)
   expect network.connections[id].standing() == :exposed
   network.raise(north.id)
-  expect network.connections[id].standing() == :waiting
+  expect network.connections[id].standing() == :unrouted
 }
 
 test "a cable is thinned whichever strands are in use, and those that shared one still do" {

@@ -65,7 +65,7 @@ pub spec fn is_no_worse(after: Network, before: Network, cuts: [Trench]) -> Bool
 pub spec fn keeps(after: Network, id: Int, was: Connection, cuts: [Trench]) -> Bool {
   after.connections.get(id) is some(now)
     and (now.from, now.to) == (was.from, was.to)
-    and (was.standing() == :waiting or now.standing() != :waiting)
+    and (was.standing() == :unrouted or now.standing() != :unrouted)
     and (was.standing() != :protected or now.standing() == :protected)
     and if now.standing() == was.standing() and now != was {
       not laws.is_broken(now.working, cuts)
@@ -130,5 +130,5 @@ fn is_better(a: Connection, b: Connection, cuts: [Trench]) -> Bool {
     return not is_broken(a.working, cuts) and kilometers(a.working) < kilometers(b.working)
   }
 
-  a.standing() == :protected or b.standing() == :waiting
+  a.standing() == :protected or b.standing() == :unrouted
 }

@@ -138,7 +138,7 @@ test "connections round a ring of two-strand cables all share the second strand"
 
   late = network.link(:miami, :bermuda)
   plan(edit network)
-  expect network.connections[late].standing() == :waiting
+  expect network.connections[late].standing() == :unrouted
 }
 
 // ## Against a search of every pair of routes
@@ -181,7 +181,7 @@ fn expect_nothing_better(network: Network, id: Int) {
   connection = network.connections[id]
   all = every_route(network, connection.from, connection.to, [])
   for working in all.filter(route => accepts(network, id, route, [])) {
-    expect connection.standing() != :waiting
+    expect connection.standing() != :unrouted
     if all.any(backup => accepts(network, id, working, backup)) {
       expect connection.standing() == :protected
       expect kilometers(connection.working) <= kilometers(working)
@@ -210,7 +210,7 @@ fn expect_best_choice(service: Service, id: Int, had_backup: Bool) {
   (connection, cuts) = (service.network.connections[id], service.cuts)
   (is_protected, is_dark) = (connection.standing() == :protected, service.carrier(id).is_empty())
   (open, safe) = model.choices(service.network, id)
-  expect (connection.standing() == :waiting) == open.is_empty()
+  expect (connection.standing() == :unrouted) == open.is_empty()
 
   // It only waits for a backup while it's lit, and wouldn't be on any safe pair.
   if is_protected {

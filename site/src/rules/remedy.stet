@@ -29,7 +29,7 @@ pub fn remedy_for(network: Network, id: Int) -> Remedy? {
   market = Market(others, connection.from, connection.to)
   (ids, promised) = match market.to_protect() {
     some(ids) => (ids, Standing.protected)
-    none if connection.standing() == :waiting => (try market.to_route(), Standing.exposed)
+    none if connection.standing() == :unrouted => (try market.to_route(), Standing.exposed)
     none => return none
   }
 

@@ -44,10 +44,10 @@ pub fn Leg.to(self) -> Place {
 // A route is empty until the planner has found one.
 pub data Connection { from: Place, to: Place, working: List<Leg> = [], backup: List<Leg> = [] }
 
-pub type Standing = protected | exposed | waiting
+pub type Standing = protected | exposed | unrouted
 
 pub fn Connection.standing(self) -> Standing {
-  if @working.is_empty() { :waiting } else if @backup.is_empty() { :exposed } else { :protected }
+  if @working.is_empty() { :unrouted } else if @backup.is_empty() { :exposed } else { :protected }
 }
 
 pub fn kilometers(route: [Leg]) -> Int { route.sum(leg => leg.cable.kilometers()) }
@@ -117,7 +117,7 @@ pub fn Connection.is_sound(self) -> Bool {
   claim result == laws.is_sound(self)
 
   match @standing() {
-    :waiting => @backup.is_empty()
+    :unrouted => @backup.is_empty()
     :exposed => leads(@working, @from, @to)
     :protected => leads(@working, @from, @to)
       and leads(@backup, @from, @to)

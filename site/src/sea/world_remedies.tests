@@ -79,7 +79,7 @@ test "strands that a detour has taken aren't named, since the repair will free t
   world.cut(:kelvin, chart.bed(:kelvin).middle())
   _ = link(edit world, :new_york, :bermuda)
   id = link(edit world, :new_york, :miami)
-  expect standings(world, [id]) == [:waiting]
+  expect standings(world, [id]) == [:unrouted]
   expect remedy_for(world.service.network, id) is not none
   expect remedy_once_mended(world.service.network, id) is none
 
