@@ -217,14 +217,17 @@ pub fn Service.is_covered(self, id: Int) -> Bool {
 }
 
 // The page marks a connection protected only while it's covered. It then survives any one more
-// trench being cut, whatever is cut already.
+// trench being cut, whatever is cut already. In a whole ocean, it's covered just if it has a
+// backup.
 pub proof fn covered_survives_another_cut(
   before: Service,
   after: Service,
   id: Int,
   trench: Trench,
 ) {
-  require identical(after.network, before.network) and after.cuts == before.cuts + [trench]
+  require identical(after.network, before.network)
+  require every cut in before.cuts { after.cuts.has(cut) }
+  require every cut in after.cuts { cut == trench or before.cuts.has(cut) }
 
   claim if before.network.connections.get(id) is some(connection) {
     (if before.cuts.is_empty() {
@@ -232,19 +235,8 @@ pub proof fn covered_survives_another_cut(
     })
       and if before.is_covered(id) {
         laws.leads(after.carrier(id), connection.from, connection.to)
+          and after.fate(id) is :working | :on_backup
       }
-  }
-}
-
-// A connection that has a backup survives any one trench being cut.
-pub proof fn protected_survives_one_cut(service: Service, id: Int, trench: Trench) {
-  require service.network.connections.has(id)
-  require every cut in service.cuts { cut == trench }
-
-  spec connection = service.network.connections[id]
-  claim if connection.standing() == :protected {
-    laws.leads(service.carrier(id), connection.from, connection.to)
-      and service.fate(id) is :working | :on_backup
   }
 }
 
