@@ -74,6 +74,7 @@ pub spec fn keeps(after: Network, id: Int, was: Connection, cuts: [Trench]) -> B
     }
 }
 
+// Moves a connection to its best routes, if it has a motive to. Returns whether it moved.
 fn improve(edit planned: Service, id: Int, start: Service) -> Bool {
   proved require harms_nobody(planned, start)
   claim harms_nobody(planned, start)
@@ -81,54 +82,78 @@ fn improve(edit planned: Service, id: Int, start: Service) -> Bool {
   // This goes by the start, since a backup that has only just been found is no reason to stay dark
   // if another connection then frees a whole route.
   had_backup = not start.network.connections[id].backup.is_empty()
-  is_dark = planned.carrier(id).is_empty()
   best = best_routes(planned, id, had_backup) else return false
-  is_gain = is_better(best, planned.network.connections[id], planned.cuts)
-  if not is_gain and (had_backup or not is_dark) { return false }
-
-  var network = copy planned.network
-  if not network.assign(id, best.working, best.backup) {
-    panic("the search proposed an unsafe route")
-  }
-
-  moved = planned.changed_to(network, planned.cuts)
-  if moved.carrier(id).is_empty() {
-    if not is_dark {
-      panic("the search proposed routes that would put the traffic out")
-    }
-
-    if not is_gain { return false }
-  }
-
+  motive = motive_for(best, planned, id, had_backup) else return false
+  moved = rerouted(planned, id, best)
+  if motive == :get_through and moved.carrier(id).is_empty() { return false }
   planned = moved
   true
 }
 
-// A safe pair that gets the traffic through comes first, then a whole route, and then the dark.
+// ## Why a connection moves
+
+// These are the only reasons, as in README.md's "Planning". The last is for a dark connection that
+// had no backup, and only counts if its traffic then does get through.
+type Motive = gain_route | gain_backup | shorten | get_through
+
+fn motive_for(best: Connection, service: Service, id: Int, had_backup: Bool) -> Motive? {
+  now = service.network.connections[id]
+  match (now.standing(), best.standing()) {
+    (:unrouted, :exposed | :protected) => :gain_route
+    (:exposed, :protected) => :gain_backup
+    (:exposed, :exposed) | (:protected, :protected) if is_shortcut(best, now, service.cuts) =>
+      :shorten
+    _ if not had_backup and service.carrier(id).is_empty() => :get_through
+    else => none
+  }
+}
+
+fn is_shortcut(best: Connection, now: Connection, cuts: [Trench]) -> Bool {
+  not is_broken(best.working, cuts) and kilometers(best.working) < kilometers(now.working)
+}
+
+// ## Where it moves to
+
+// The first of these that fits around the other connections, as in README.md's "Planning":
+// 1. The shortest safe pair, if its traffic is sure to get through.
+// 2. A safe pair whose working route is whole.
+// 3. A safe pair whose backup the traffic could take at once.
+// 4. A whole route, with no backup.
+// 5. The shortest safe pair, or else the shortest route, to be dark on until a repair.
 fn best_routes(service: Service, id: Int, had_backup: Bool) -> Connection? {
   Connection { from, to, .. } = service.network.connections[id]
   cuts = service.cuts
   var others = copy service.network
   others.unlink(id)
   search = Search(others, from, to)
-  shortest_pair = search.protected()
-  if shortest_pair is some(pair) {
-    // A safe pair gets through one cut. Under several, its backup may be broken or taken.
-    if cuts.size < 2 or not is_broken(pair.working, cuts) { return pair }
-    if search.protected(avoided: cuts) is some(whole) { return whole }
-    if had_backup { return none }
-    busy = service.switched.flat_map(other => service.carrier(other))
-    if search.with_ready_backups(cuts, busy).protected() is some(lit) { return lit }
-  }
 
-  if search.shortest(avoided: cuts) is some(working) { return Connection { from, to, working } }
-  shortest_pair else Connection { from, to, working: try search.shortest() }
+  // If there's no safe pair, only a single route is left to look for.
+  shortest_pair =
+    search.protected() else return (search.unprotected(avoided: cuts) else search.unprotected())
+
+  // A safe pair gets through one cut. Under several, its backup may be broken or taken.
+  if cuts.size < 2 or not is_broken(shortest_pair.working, cuts) { return shortest_pair }
+  whole_pair = search.protected(avoided: cuts)
+
+  // One that had a backup only moves to a whole pair, so the other searches would be wasted.
+  if had_backup or whole_pair is not none { return whole_pair }
+  busy = service.switched.flat_map(other => service.carrier(other))
+  search.with_ready_backups(cuts, busy).protected()
+    else search.unprotected(avoided: cuts)
+    else shortest_pair
 }
 
-fn is_better(a: Connection, b: Connection, cuts: [Trench]) -> Bool {
-  if a.standing() == b.standing() {
-    return not is_broken(a.working, cuts) and kilometers(a.working) < kilometers(b.working)
+// The search isn't proved, so what it proposes is checked here.
+fn rerouted(service: Service, id: Int, best: Connection) -> Service {
+  var network = copy service.network
+  if not network.assign(id, best.working, best.backup) {
+    panic("the search proposed an unsafe route")
   }
 
-  a.standing() == :protected or b.standing() == :unrouted
+  moved = service.changed_to(network, service.cuts)
+  if moved.carrier(id).is_empty() and not service.carrier(id).is_empty() {
+    panic("the search proposed routes that would put the traffic out")
+  }
+
+  moved
 }

@@ -61,8 +61,8 @@ pub fn Search.with_ready_backups(take self, cuts: [Trench], busy: [Leg]) -> Sear
 
 // The shortest route over free strands that lies in none of the `avoided` trenches, whether or not
 // it could have a backup.
-pub fn Search.shortest(self, avoided: [Trench] = []) -> List<Leg>? {
-  @route_along(@free_edges(avoided))
+pub fn Search.unprotected(self, avoided: [Trench] = []) -> Connection? {
+  Connection { from: @from, to: @to, working: try @route_along(@free_edges(avoided)) }
 }
 
 // The shortest working route that can have a backup, with its cheapest backup. The shortest route
