@@ -136,7 +136,7 @@ button:hover > .name { text-decoration: underline; }
 .sample.working { background: #22dcff; box-shadow: 0 0 8px #22dcff; }
 .sample.spare { background: repeating-linear-gradient(90deg, #9af02e 0 8px, #0000 0 12px, #ff5fcf 0 20px, #0000 0 24px); }
 .sample.free { background: #47556a; }
-.sample.picked { height: 8px; border-block: 2px dashed #e6f2ff; }
+.sample.remedy-cable { height: 8px; border-block: 2px dashed #e6f2ff; }
 .sample.hazard { width: 16px; height: 16px; margin: 0 20px; border: 2px solid var(--amber); border-radius: 50%; }
 
 @media (width >= 860px) {

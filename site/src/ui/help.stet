@@ -60,7 +60,7 @@ pub view Help() {
         </li>
         <li><span class="sample free"></span>"A free strand"</li>
         <li><span class="sample hazard"></span>"A cut that would put a connection out"</li>
-        <li><span class="sample picked"></span>"A cable that a remedy names"</li>
+        <li><span class="sample remedy-cable"></span>"A cable that a remedy names"</li>
       </ul>
       <p>
         "To take a cable by other trenches, press “Move this cable” in its details while no trench is "
