@@ -165,6 +165,19 @@ test "a trawler that has set out doesn't turn a person's one cut into two" {
   expect world.service.cuts == [:hudson]
 }
 
+test "no trawler sets out while they're held off, and that time doesn't count as calm" {
+  var world = World(opening.network())
+  for _ in 0..300 {
+    world.step(0.1, holds_off_trawlers: true)
+    expect world.fleet.at_sea is none
+  }
+
+  run_for(edit world, 9)
+  expect world.fleet.at_sea is none
+  run_for(edit world, 2)
+  expect world.fleet.at_sea is not none
+}
+
 test "a trawler's anchor is hauled in just while it's held off, or another trench is cut" {
   var world = World(opening.network())
   run_for(edit world, 11)
